@@ -1,0 +1,104 @@
+// Folds the branches that are identical, wherever they were written in their parent.
+import ./kinds { Kind }
+import ./outline { Entry, part_numbered, written_panels }
+
+// One piece of equipment, with all that's connected beneath it. It doesn't know where it was
+// written, so `==` compares two of them all the way down and by nothing else.
+pub type Piece {
+  pub readonly kind: Kind,
+  pub readonly model: Text,
+  pub readonly inputs: Int,
+  pub readonly groups: List<Group>,
+}
+  // Each number from 1 to `inputs` belongs to just one piece.
+  claim every number: Int {
+    @groups.sum(group => group.numbers.count_of(number))
+      == (if 1 <= number <= @inputs { 1 } else { 0 })
+  }
+
+// Identical pieces in one parent, and the numbers that they have there.
+pub data Group { numbers: List<Int>, piece: Piece }
+
+pub spec fn panels_in(piece: Piece) -> Int {
+  (if piece.kind == :panel { 1 } else { 0 })
+    + piece.groups.sum(group => group.numbers.size * panels_in(group.piece))
+}
+
+// Whether `piece` is just what `entry` describes, number by number and all the way down.
+pub spec fn stands_for(piece: Piece, entry: Entry) -> Bool {
+  piece.kind == entry.kind
+    and piece.model == entry.model
+    and piece.inputs == entry.parts.sum(part => part.count)
+    and every group in piece.groups {
+      every number in group.numbers {
+        part_numbered(entry.parts, number) is some(part) and stands_for(group.piece, part)
+      }
+    }
+}
+
+pub fn fold(entry: Entry) -> Piece {
+  claim stands_for(result, entry)
+  claim panels_in(result) == written_panels(entry)
+
+  var groups = List<Group>(), inputs = 0
+  for done, part in entry.parts {
+    invariant inputs == entry.parts[..done].sum(it => it.count)
+    invariant every number: Int {
+      groups.sum(group => group.numbers.count_of(number))
+        == (if 1 <= number <= inputs { 1 } else { 0 })
+    }
+
+    invariant groups.sum(group => group.numbers.size * panels_in(group.piece))
+      == entry.parts[..done].sum(it => it.count * written_panels(it))
+    invariant every group in groups {
+      every number in group.numbers {
+        number <= inputs
+          and part_numbered(entry.parts[..done], number) is some(it)
+          and stands_for(group.piece, it)
+      }
+    }
+
+    prove entry.parts[..done + 1][..done] == entry.parts[..done]
+    prove every number: Int {
+      part_numbered(entry.parts[..done + 1], number)
+        == (if inputs < number <= inputs + part.count {
+          some(part)
+        } else {
+          part_numbered(entry.parts[..done], number)
+        })
+    }
+
+    join(edit groups, numbers_after(inputs, part.count), fold(part))
+    inputs += part.count
+  }
+
+  Piece { kind: entry.kind, model: entry.model, inputs, groups }
+}
+
+fn numbers_after(last: Int, count: Size) -> List<Int> {
+  claim result.size == count
+  claim every number: Int {
+    result.count_of(number) == (if last < number <= last + count { 1 } else { 0 })
+  }
+
+  var numbers = List<Int>()
+  for offset in 0..count { numbers.push(last + offset + 1) }
+  numbers
+}
+
+// Adds pieces to the group that's identical to them, or else starts a group.
+fn join(edit groups: List<Group>, take numbers: List<Int>, take piece: Piece) {
+  claim every group in groups {
+    every number in group.numbers {
+      (group.piece == piece and numbers.has(number)) or any earlier in old groups {
+        earlier.piece == group.piece and earlier.numbers.has(number)
+      }
+    }
+  }
+
+  if groups.find_where(group => group.piece == piece) is some(at) {
+    groups[at].numbers.append(numbers)
+  } else {
+    groups.push(Group { numbers, piece })
+  }
+}

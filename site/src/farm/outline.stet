@@ -1,0 +1,26 @@
+// The farm as it was written, with a repeat count on each line.
+import ./kinds { Kind }
+
+pub const max_count = 9999
+
+pub type Count = Int where 1 <= it <= max_count
+
+// `count` pieces side by side, each of which holds all of `parts`. `model` may be empty.
+pub data Entry { line: Size, count: Count, kind: Kind, model: Text, parts: List<Entry> = [] }
+
+// How many pieces are connected straight to one of these.
+pub fn Entry.inputs(self) -> Int { @parts.sum(part => part.count) }
+
+// The pieces in a parent are numbered from 1, in the order that they were written.
+pub spec fn part_numbered(parts: [Entry], number: Int) -> Entry? {
+  last = try parts.last()
+  earlier = parts[..parts.size - 1]
+  before = earlier.sum(part => part.count)
+  if before < number <= before + last.count { last } else { part_numbered(earlier, number) }
+}
+
+// The panels in one of these, by multiplying out what was written.
+pub spec fn written_panels(entry: Entry) -> Int {
+  (if entry.kind == :panel { 1 } else { 0 })
+    + entry.parts.sum(part => part.count * written_panels(part))
+}
