@@ -1,0 +1,196 @@
+// Lists a farm as cards, each of which stands for one piece or for several identical ones. The
+// drawing and the schedule both show these, so the rules about folding and tags are proved here.
+import ./folding { Group, Piece, panels_in, stands_for }
+import ./outline { Entry, part_numbered }
+import ./tags { Step, copies, product, tag_text }
+import ./unfolding { Unfolding }
+
+// `twins` has the numbers of the whole group that the card is from, even if that's unfolded.
+pub data Card { path: List<Step>, twins: List<Int>, piece: Piece }
+
+pub data TooManyCards {}
+
+pub fn Card.tags(self) -> Text { tag_text(@path) }
+
+pub fn Card.copies(self) -> Int { copies(@path) }
+
+// Returns the site's card and all the others, with each parent before what it holds.
+pub fn list_cards(site: Piece, unfolding: Unfolding, limit: Size) -> List<Card> {
+  // However it's unfolded, the panels on the cards add up to the same number.
+  claim if succeeds { result.sum(panels_on) == panels_in(site) }
+
+  // No piece is on two cards, so no tag is used twice.
+  claim if succeeds {
+    every address: List<Int> { result.count(card => names(card.path, address)) <= 1 }
+  }
+
+  // Every piece that a card names is, as it was written, just what the card shows.
+  claim if succeeds {
+    every written: Entry {
+      if stands_for(site, written) {
+        every card in result { is_true_to(written, card.path, card.piece) }
+      }
+    }
+  }
+
+  cards_from(Card { path: [], twins: [], piece: site }, unfolding, limit)
+}
+
+fn cards_from(top: Card, unfolding: Unfolding, limit: Size) -> List<Card> fails TooManyCards {
+  claim if succeeds {
+    result.sum(panels_on) == product(top.path) * panels_in(top.piece)
+  }
+
+  claim if succeeds {
+    every address: List<Int> {
+      result.count(card => names(card.path, address))
+        <= (if leads_to(top.path, address) { 1 } else { 0 })
+    }
+  }
+
+  claim if succeeds {
+    every written: Entry {
+      if is_true_to(written, top.path, top.piece) {
+        every card in result { is_true_to(written, card.path, card.piece) }
+      }
+    }
+  }
+
+  branches = branches_of(top, unfolding)
+  var cards: List<Card> = [top]
+  for done, branch in branches {
+    invariant cards.sum(panels_on)
+      == panels_on(top) + product(top.path) * branches[..done].sum(panels_under)
+    invariant every address: List<Int> {
+      cards.count(card => names(card.path, address))
+        <= times_reached(top.path, branches[..done], address)
+    }
+
+    invariant every written: Entry {
+      if is_true_to(written, top.path, top.piece) {
+        every card in cards { is_true_to(written, card.path, card.piece) }
+      }
+    }
+
+    step = Step { kind: branch.piece.kind, numbers: branch.numbers }
+    proof one_step_further(top.path, step)
+    child = Card { path: copy top.path + [step], twins: branch.twins, piece: branch.piece }
+    cards.append(cards_from(child, unfolding, limit))
+    if cards.size > limit { fail TooManyCards {} }
+  }
+
+  prove every address: List<Int> { times_reached(top.path, branches, address) <= 1 } by {
+    reached_at_most_once(top, branches, address)
+  }
+
+  cards
+}
+
+data Branch { numbers: List<Int>, twins: List<Int>, piece: Piece }
+
+// Returns a branch for each folded group, and one for each piece of an unfolded group.
+fn branches_of(parent: Card, unfolding: Unfolding) -> List<Branch> {
+  claim regroups(result, parent.piece.groups)
+
+  var branches = List<Branch>()
+  for done, group in parent.piece.groups {
+    invariant regroups(branches, parent.piece.groups[..done])
+
+    step = Step { kind: group.piece.kind, numbers: group.numbers }
+    branches.append(split(group, unfolding.is_open(copy parent.path + [step])))
+  }
+
+  branches
+}
+
+fn split(group: Group, is_open: Bool) -> List<Branch> {
+  claim result.sum(panels_under) == group.numbers.size * panels_in(group.piece)
+  claim every number: Int {
+    result.sum(it => it.numbers.count_of(number)) == group.numbers.count_of(number)
+  }
+
+  claim every branch in result { is_part_of(branch, group) }
+
+  whole = Branch { numbers: group.numbers, twins: group.numbers, piece: group.piece }
+  if not is_open { return [whole] }
+
+  var branches = List<Branch>()
+  for number in group.numbers { branches.push(Branch { ..whole, numbers: [number] }) }
+  branches
+}
+
+// The rest of this file is only for the claims. An address is a piece's number at each level.
+
+spec fn panels_on(card: Card) -> Int {
+  if card.piece.kind == :panel { product(card.path) } else { 0 }
+}
+
+spec fn panels_under(branch: Branch) -> Int { branch.numbers.size * panels_in(branch.piece) }
+
+spec fn leads_to(path: [Step], address: [Int]) -> Bool {
+  path.size <= address.size
+    and every level in 0..path.size { path[level].numbers.has(address[level]) }
+}
+
+spec fn names(path: [Step], address: [Int]) -> Bool {
+  path.size == address.size and leads_to(path, address)
+}
+
+spec fn written_at(site: Entry, address: [Int]) -> Entry? {
+  number = address.last() else return site
+  parent = try written_at(site, address[..address.size - 1])
+  part_numbered(parent.parts, number)
+}
+
+spec fn is_true_to(site: Entry, path: [Step], piece: Piece) -> Bool {
+  every address: List<Int> {
+    if names(path, address) {
+      written_at(site, address) is some(entry) and stands_for(piece, entry)
+    }
+  }
+}
+
+spec fn times_reached(path: [Step], branches: [Branch], address: [Int]) -> Int {
+  if not leads_to(path, address) { return 0 }
+  if address.size == path.size { return 1 }
+  branches.sum(it => it.numbers.count_of(address[path.size]))
+}
+
+spec fn is_part_of(branch: Branch, group: Group) -> Bool {
+  branch.piece == group.piece and every number in branch.numbers { group.numbers.has(number) }
+}
+
+spec fn regroups(branches: [Branch], groups: [Group]) -> Bool {
+  branches.sum(panels_under) == groups.sum(group => group.numbers.size * panels_in(group.piece))
+    and every number: Int {
+      branches.sum(it => it.numbers.count_of(number))
+        == groups.sum(group => group.numbers.count_of(number))
+    }
+    and every branch in branches {
+      any group in groups { is_part_of(branch, group) }
+    }
+}
+
+proof fn one_step_further(path: [Step], step: Step) {
+  claim product(path + [step]) == product(path) * step.numbers.size
+  claim every address: List<Int> {
+    leads_to(path + [step], address)
+      == (leads_to(path, address)
+        and address.size > path.size
+        and step.numbers.has(address[path.size]))
+  }
+}
+
+proof fn reached_at_most_once(top: Card, branches: [Branch], address: [Int]) {
+  require regroups(branches, top.piece.groups)
+  claim times_reached(top.path, branches, address) <= 1
+
+  if address.size > top.path.size {
+    numbered_at_most_once(top.piece, branches, address[top.path.size])
+  }
+}
+
+proof fn numbered_at_most_once(piece: Piece, branches: [Branch], number: Int) {
+  require regroups(branches, piece.groups)
+  claim branches.sum(it => it.numbers.count_of(number)) <= 1
+}
