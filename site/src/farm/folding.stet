@@ -24,6 +24,15 @@ pub spec fn panels_in(piece: Piece) -> Int {
     + piece.groups.sum(group => group.numbers.size * panels_in(group.piece))
 }
 
+// How many pieces of a kind there are in this one, counting itself.
+pub fn Piece.count(self, kind: Kind) -> Int {
+  claim if kind == :panel { result == panels_in(self) }
+
+  var total = if @kind == kind { 1 } else { 0 }
+  for group in @groups { total += group.numbers.size * group.piece.count(kind) }
+  total
+}
+
 // Whether `piece` is just what `entry` describes, number by number and all the way down.
 pub spec fn stands_for(piece: Piece, entry: Entry) -> Bool {
   piece.kind == entry.kind

@@ -1,0 +1,68 @@
+// Adds voltages along strings, and currents across branches.
+import ../farm/folding { Piece }
+import ../farm/kinds { Kind }
+import ./amounts { Amount, Gap, Rule, Share, combine, voltage_at, with_margin }
+import ./figures { Catalog, Figure, Model, the_site }
+
+// Each quantity starts from one figure of a datasheet.
+pub table Quantity    | figure: Figure | in_series: Rule | in_parallel: Rule {
+  power               | :power         | :sum            | :sum
+  ac_power            | :ac            | :sum            | :sum
+  cold_voltage        | :voc           | :sum            | :highest
+  open_voltage        | :voc           | :sum            | :highest
+  lowest_open_voltage | :voc           | :sum            | :lowest
+  working_voltage     | :vmp           | :sum            | :highest
+  lowest_hot_voltage  | :vmp           | :sum            | :lowest
+  // Bypass diodes let a string's strongest panel drive a short circuit, though its weakest sets
+  // the working current.
+  design_current      | :isc           | :highest        | :sum
+  short_current       | :isc           | :highest        | :sum
+  working_current     | :imp           | :lowest         | :sum
+}
+
+pub fn model_of(piece: Piece) -> Model { Model { kind: piece.kind, name: piece.model } }
+
+pub fn load(piece: Piece, quantity: Quantity, catalog: Catalog) -> Amount {
+  if piece.kind == quantity.source() { return own_load(model_of(piece), quantity, catalog) }
+  combine(quantity.rule_in(piece.kind), shares(piece, quantity, catalog))
+}
+
+pub fn Quantity.rule_in(self, kind: Kind) -> Rule {
+  if kind == :string { @in_series } else { @in_parallel }
+}
+
+fn Quantity.source(self) -> Kind {
+  if self == :ac_power { :inverter } else { :panel }
+}
+
+// A spare branch is left out, so that its 0 V isn't taken for the lowest string's.
+pub fn shares(piece: Piece, quantity: Quantity, catalog: Catalog) -> List<Share> {
+  piece.groups.filter_map(group => {
+    if group.piece.count(quantity.source()) == 0 { return none }
+    some(Share { copies: group.numbers.size, amount: load(group.piece, quantity, catalog) })
+  })
+}
+
+fn own_load(model: Model, quantity: Quantity, catalog: Catalog) -> Amount {
+  stated = catalog.get(model, quantity.figure) else return lacking(model, quantity.figure, 0)
+  match quantity {
+    :cold_voltage => {
+      drift = catalog.get(model, :voc_temp) else return lacking(model, :voc_temp, stated)
+      cold = catalog.get(the_site, :cold) else return lacking(the_site, :cold, stated)
+      Amount { at_least: voltage_at(stated, drift, cold) }
+    }
+    :lowest_hot_voltage => {
+      drift = catalog.get(model, :vmp_temp) else return lacking(model, :vmp_temp, 0)
+      hot = catalog.get(the_site, :hot) else return lacking(the_site, :hot, 0)
+      Amount { at_least: voltage_at(stated, drift, hot) }
+    }
+    :design_current => Amount {
+      at_least: with_margin(stated, catalog.get(the_site, :margin) else 0),
+    }
+    else => Amount { at_least: stated }
+  }
+}
+
+fn lacking(model: Model, figure: Figure, at_least: Int) -> Amount {
+  Amount { at_least, gap: Gap { model, figure } }
+}
