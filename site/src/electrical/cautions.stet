@@ -1,0 +1,36 @@
+// What a short row does. It overloads nothing, but it can cost power.
+import ../farm/folding { Piece }
+import ./amounts { Gap }
+import ./figures { Catalog }
+import ./loads { load, model_of }
+
+pub const uneven_percent = 5
+
+pub type Caution =
+  | uneven_strings(lowest: Int, highest: Int)
+  | below_tracking(lowest: Int, minimum: Int)
+  | tracking_unknown(Gap)
+
+pub fn cautions_of(piece: Piece, catalog: Catalog) -> List<Caution> {
+  [unevenness(piece, catalog), tracking(piece, catalog)].filter_map(caution => caution)
+}
+
+// Only a box is asked, since each input of an inverter may have a tracker of its own.
+fn unevenness(piece: Piece, catalog: Catalog) -> Caution? {
+  if piece.kind != :box { return none }
+  lowest = load(piece, :lowest_open_voltage, catalog)
+  highest = load(piece, :open_voltage, catalog).at_least
+  if lowest.gap is not none or (highest - lowest.at_least) * 100 <= highest * uneven_percent {
+    return none
+  }
+
+  Caution.uneven_strings(lowest.at_least, highest)
+}
+
+fn tracking(piece: Piece, catalog: Catalog) -> Caution? {
+  minimum = try catalog.get(model_of(piece), :min_voltage)
+  lowest = load(piece, :lowest_hot_voltage, catalog)
+  if lowest.gap is some(gap) { return Caution.tracking_unknown(gap) }
+  if piece.count(:panel) == 0 or lowest.at_least >= minimum { return none }
+  Caution.below_tracking(lowest.at_least, minimum)
+}

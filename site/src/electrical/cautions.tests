@@ -1,0 +1,40 @@
+import ../farm/folding { fold }
+import ../farm/kinds { Kind }
+import ../farm/outline { Count, Entry }
+import ./figures { Model, the_site }
+import ./units { one }
+
+const panel = Model { kind: :panel, name: "" }
+
+fn with_strings(kind: Kind, lengths: [Count]) -> Piece {
+  parts = lengths.map(count => {
+    panels = Entry { line: 1, count, kind: :panel, model: "" }
+    Entry { line: 1, count: 1, kind: :string, model: "", parts: [panels] }
+  })
+
+  fold(Entry { line: 1, count: 1, kind, model: "", parts })
+}
+
+test "strings in a box may differ by a twentieth" {
+  var catalog = Catalog {}
+  catalog.figures[(panel, :voc)] = 10 * one
+  expect cautions_of(with_strings(:box, [20, 19]), catalog) == []
+  expect cautions_of(with_strings(:box, [19, 18]), catalog)
+    == [:uneven_strings(180 * one, 190 * one)]
+  expect cautions_of(with_strings(:inverter, [19, 18]), catalog) == []
+}
+
+test "on a hot day, the shortest string has to reach the inverter's minimum" {
+  var catalog = Catalog {}
+  catalog.figures[(Model { kind: :inverter, name: "" }, :min_voltage)] = 640 * one
+  catalog.figures[(panel, :vmp)] = 40 * one
+  catalog.figures[(panel, :vmp_temp)] = -400_000
+  expect cautions_of(with_strings(:inverter, [20]), catalog)
+    == [:tracking_unknown(Gap { model: the_site, figure: :hot })]
+
+  catalog.figures[(the_site, :hot)] = 75 * one
+  expect cautions_of(with_strings(:inverter, [26, 20]), catalog) == []
+  expect cautions_of(with_strings(:inverter, [26, 19]), catalog)
+    == [:below_tracking(608 * one, 640 * one)]
+  expect cautions_of(with_strings(:inverter, []), catalog) == []
+}
