@@ -1,0 +1,51 @@
+// Nests a description's lines by how far they're indented.
+import ./phrases { Mistake, Phrase }
+
+pub const deepest = 12
+
+pub data Block { head: Phrase, children: List<Block> }
+
+data Line { indent: Int, phrase: Phrase }
+
+pub fn read_blocks(text: Str) -> List<Block> {
+  var lines = Deque<Line>()
+  for index, raw in text.lines() {
+    if read_line(raw, index + 1) is some(line) { lines.push_back(line) }
+  }
+
+  blocks_under(-1, 0, edit lines)
+}
+
+fn read_line(raw: Str, number: Size) -> Line? {
+  // Datasheets are full of no-break spaces. One takes two bytes, so two spaces keep each offset.
+  text = raw.cut('#').0.replace("\u{a0}", "  ")
+  phrase = Phrase { text, line: number }.part(0, text.size)
+  if phrase.text.is_empty() { return none }
+
+  indent = text.bytes[..phrase.start].sum(byte => if byte == '\t' { 4 } else { 1 })
+  Line { indent, phrase }
+}
+
+fn blocks_under(parent_indent: Int, depth: Int, edit lines: Deque<Line>) -> List<Block>
+    fails Mistake {
+  var blocks = List<Block>()
+  indent = lines.first()?.indent else return blocks
+  while (lines.first()?.indent else -1) > parent_indent {
+    line = lines.pop_front() else break
+    if line.indent != indent {
+      fail line.phrase.mistake("This line doesn't line up with any above it.")
+    }
+
+    if depth >= deepest { fail line.phrase.mistake("This is nested too deeply.") }
+    blocks.push(Block { head: line.phrase, children: blocks_under(indent, depth + 1, edit lines) })
+  }
+
+  blocks
+}
+
+test "lines nest by their indent, without comments or blank lines" {
+  blocks = read_blocks("a # one\r\n  b\n\n# two\n    c\n  d\ne")
+  expect blocks.map(block => block.head.text) == ["a", "e"]
+  expect blocks[0].children.map(block => (block.head.line, block.children.size)) == [(2, 1), (6, 0)]
+  expect read_blocks("a\n    b\n  c") fails Mistake { .. }
+}
