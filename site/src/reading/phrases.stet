@@ -16,6 +16,10 @@ pub fn Phrase.mistake(self, message: Str) -> Mistake { Mistake { place: @place()
 
 pub fn Phrase.says(self, word: Str) -> Bool { @text.equals_no_case_ascii(word) }
 
+pub fn Phrase.starts_with_letter(self) -> Bool {
+  @text.bytes.first() is some('a'..='z' | 'A'..='Z')
+}
+
 pub fn Phrase.part(self, from: Size, to: Size) -> Phrase {
   spaced = @text[from..to]
   skipped = spaced.size - spaced.trim_start().size

@@ -1,0 +1,105 @@
+import ../electrical/figures { Model, the_site }
+import ../electrical/units { one }
+
+fn sketch(parts: [Entry]) -> Text {
+  parts
+    .map(part => {
+      inside = if part.parts.is_empty() { "" } else { "({sketch(part.parts)})" }
+      "{part.count}{part.kind.prefix}{if part.model.is_empty() { "" } else { "=" }}{part.model}{inside}"
+    })
+    .join(" ")
+}
+
+fn outline(text: Str) -> Text { sketch(read_description(text).site.parts) }
+
+fn complaint(text: Str) -> Text {
+  _ = read_description(text) catch mistake { return "{mistake.place.line}: {mistake.message}" }
+  ""
+}
+
+test "a piece can be written in several ways" {
+  line = each("2 x string of 3 x A", "2 Strings OF 3 A panels", "2× string\n\t3x panel A")
+  expect outline("{line}\npanel A: voc 1 V") == "2S(3P=A)"
+}
+
+test "figures can go on over indented lines" {
+  equipment = read_description("site Big Field: cold -5 C\nbox B:\n  max 9 A,\n  max 7 V").equipment
+  expect equipment.site_name == "Big Field"
+  expect equipment.catalog.get(the_site, :cold) == -5 * one
+  expect equipment.places.get((Model { kind: :box, name: "B" }, :max_voltage))
+    == Place { line: 4, start: 2, end: 9 }
+}
+
+test "an exception at the margin takes a whole tag" {
+  expect outline("2 boxes of 3 strings of 9 panels\nexcept jb2.s1,3: 8 panels")
+    == "1JB(3S(9P)) 1JB(1S(8P) 1S(9P) 1S(8P))"
+  expect outline("3 boxes of 3 strings of 9 panels\nexcept JB2–3: use Big")
+    == "1JB(3S(9P)) 2JB=Big(3S(9P))"
+}
+
+test "an indented exception applies in every copy of what it's under" {
+  indent = each("  ", "    ")
+  expect outline("2 boxes\n  3 strings of 9 panels\n{indent}except S3: 8 panels")
+    == "2JB(2S(9P) 1S(8P))"
+}
+
+test "an outer exception overrides an inner one, and a later one an earlier" {
+  text = "except JB1.S2: 5 panels\nexcept JB1.S2: 7 panels\nbox of 2 strings of 9 panels\n  except S2: 8 panels"
+  expect outline(text) == "1JB(1S(9P) 1S(7P))"
+}
+
+test "a mistake is reported on its line" {
+  expect complaint("box\n  26 panels") == "2: Panels go in a string, as in “string of 26 panels”."
+  expect complaint("box of inverter") == "1: The box that this is under can't hold inverters."
+  expect complaint("0 boxes") == "1: A count goes from 1 to 9,999."
+  expect complaint("99999999999999999999 boxes") == "1: A count goes from 1 to 9,999."
+  expect complaint("-3 boxes").starts_with("1: Give a whole count")
+  expect complaint("1,000 boxes").starts_with("1: Give a whole count")
+  expect complaint("box Big One") == "1: A model's name is one word that begins with a letter."
+  expect complaint("panel A:\nbox A") == "2: A is a model of panel, and not of box."
+  expect complaint("box A: max 1 V\nbox A: max 2 V")
+    == "2: This figure was already given, on line 1."
+  expect complaint("2 boxes\nexcept JB3: use A")
+    == "2: There's no JB3, since the numbers there end at 2."
+  expect complaint("box of box\nexcept JB1.S1: use A")
+    == "2: There's no S1 there, but there is JB1."
+  expect complaint("box of string\nexcept S1: use A")
+    .starts_with("2: Begin this tag at the top, as in JB1")
+  expect complaint("string\nexcept S1: 3 panels")
+    == "2: That piece is empty, so it has nothing to repeat."
+}
+
+test "a farm that's too large or too deep is refused" {
+  expect complaint("9999 boxes of 9999 boxes").starts_with("1: That makes more than 20,000,000")
+  expect complaint("9999 boxes\nbox") == "2: One site can't hold more than 9,999 pieces."
+  expect complaint("box of ".repeat(500) + "box") == "1: This is nested too deeply."
+}
+
+const words: List<Text> = [
+  "\n",
+  "\n  ",
+  "\n    ",
+  " of ",
+  "3 ",
+  "9999 x ",
+  "box ",
+  "string ",
+  "panel ",
+  "site ",
+  "é",
+  "A",
+  ":",
+  ",",
+  "except ",
+  "JB1",
+  "S2–3",
+  ".",
+  "use ",
+  "max 5 V",
+  "\u{a0}",
+  "#",
+]
+
+test "no jumble of the language's words makes it panic" (picks: List<u8>) {
+  _ = complaint(picks.map(pick => words[pick % words.size]).join(""))
+}

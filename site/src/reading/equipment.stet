@@ -1,0 +1,84 @@
+// Reads the lines that give figures, such as "box JB16: max 1500 V, max 315 A".
+import ../electrical/figures { Catalog, Figure, Model, the_site }
+import ../farm/kinds { Kind }
+import ./blocks { Block }
+import ./datasheets { figures_in, read_figure }
+import ./phrases { Mistake, Phrase, Place }
+
+pub data Equipment {
+  site_name: Text = "",
+  catalog: Catalog = Catalog {},
+  kinds: Map<Text, Kind> = Map(),
+  places: Map<(Model, Figure), Place> = Map(),
+}
+
+pub fn kind_named(word: Phrase) -> Kind? {
+  Kind.all.first_where(kind => word.says(kind.name) or word.says(kind.plural))
+}
+
+pub fn gives_figures(block: Block) -> Bool {
+  (first, _) = block.head.first_word()
+  first.says("site") or (block.head.text.has(':') and not first.says("except"))
+}
+
+pub fn Equipment.read(edit self, block: Block) {
+  (heading, figures) = block.head.cut(':')
+  (first, name) = heading.first_word()
+  kind = kind_named(first) else fail block.head.mistake(
+    "Figures go on a line of their own that begins with a kind, as in “box JB16: max 315 A”."
+  )
+
+  model = @declare(kind, name)
+  if figures is some(line) { @add_figures(model, line) }
+  @add_indented(model, block.children)
+}
+
+fn Equipment.declare(edit self, kind: Kind, name: Phrase) -> Model {
+  if name.text.is_empty() { return Model { kind, name: "" } }
+  if kind == :site {
+    @site_name = name.text
+    return the_site
+  }
+
+  model = Model { kind, name: @model_name(name, kind) }
+  @kinds[model.name] = kind
+  model
+}
+
+// A name that has no figures is allowed, so that a farm can be drawn before it's rated.
+pub fn Equipment.model_name(self, name: Phrase, kind: Kind) -> Text {
+  if name.text.is_empty() { return "" }
+  if not name.first_word().1.text.is_empty() or not name.starts_with_letter() {
+    fail name.mistake("A model's name is one word that begins with a letter.")
+  }
+
+  if kind_named(name) is not none or ["x", "of", "except"].any(word => name.says(word)) {
+    fail name.mistake("“{name.text}” can't be a model's name.")
+  }
+
+  if @kinds.get(name.text) is some(declared) and declared != kind {
+    fail name.mistake("{name.text} is a model of {declared.name}, and not of {kind.name}.")
+  }
+
+  name.text
+}
+
+fn Equipment.add_indented(edit self, model: Model, blocks: [Block]) fails Mistake {
+  for block in blocks {
+    @add_figures(model, block.head)
+    @add_indented(model, block.children)
+  }
+}
+
+fn Equipment.add_figures(edit self, model: Model, line: Phrase) {
+  for phrase in figures_in(line) {
+    (figure, value) = read_figure(phrase, model.kind)
+    key = (copy model, figure)
+    if @places.get(key) is some(earlier) {
+      fail phrase.mistake("This figure was already given, on line {earlier.line}.")
+    }
+
+    @places[key] = phrase.place()
+    @catalog.figures[key] = value
+  }
+}

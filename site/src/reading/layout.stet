@@ -1,0 +1,119 @@
+// Puts the layout's lines together into an outline, and applies their exceptions.
+import ../farm/exceptions { Exception, Misfit }
+import ../farm/kinds { Kind, can_hold }
+import ../farm/outline { Entry, max_count }
+import ./blocks { Block, deepest }
+import ./equipment { Equipment, gives_figures }
+import ./phrases { Mistake, Phrase }
+import ./pieces { cut_at_of, read_exception, read_piece }
+
+// With this many pieces, each at its largest figure, a sum still fits in an Int.
+const most_pieces = 20_000_000
+const most_copied_entries = 50_000
+
+data Waiting { exception: Exception, line: Phrase }
+
+pub fn read_layout(blocks: [Block], equipment: Equipment) -> Entry {
+  var site = Entry { line: 0, count: 1, kind: :site, model: "" }, room = most_copied_entries
+  if fill(edit site, blocks, equipment, 0, edit room).first() is some(stray) {
+    start = site.parts.first().map(part => "{part.kind.prefix}1") else "T1"
+    fail stray.line.mistake(
+      "Begin this tag at the top, as in {start}, or indent the line under what it's in."
+    )
+  }
+
+  site
+}
+
+// An exception belongs to the nearest line above it that holds the first kind in its tag. Returns
+// those that have to go further up.
+fn fill(
+  edit parent: Entry,
+  blocks: [Block],
+  equipment: Equipment,
+  depth: Int,
+  edit room: Int,
+) -> List<Waiting> fails Mistake {
+  var waiting = List<Waiting>()
+  for block in blocks {
+    if block.head.first_word().0.says("except") {
+      waiting.push(Waiting { exception: read_exception(block.head, equipment), line: block.head })
+      continue
+    }
+
+    if gives_figures(block) {
+      fail block.head.mistake("Figures go on a line of their own, at the left margin.")
+    }
+
+    if depth >= deepest { fail block.head.mistake("This is nested too deeply.") }
+    nested = without_of(block)
+    var part = read_piece(nested.head, equipment)
+    if not can_hold(parent.kind, part.kind) {
+      fail nested.head.mistake(misplaced(parent.kind, part.kind))
+    }
+
+    waiting.append(fill(edit part, nested.children, equipment, depth + 1, edit room))
+    parent.parts.push(part)
+    check_size(parent, nested.head)
+  }
+
+  apply_own(edit parent, waiting, edit room)
+}
+
+// "A of B" is short for B indented under A.
+fn without_of(block: Block) -> Block {
+  (head, some(inner)) = cut_at_of(block.head) else return block
+  Block { head, children: [Block { head: inner, children: block.children }] }
+}
+
+fn apply_own(edit parent: Entry, take waiting: List<Waiting>, edit room: Int) -> List<Waiting> {
+  var others = List<Waiting>()
+  for next in take waiting {
+    if not parent.parts.any(part => part.kind == next.exception.target[0].kind) {
+      others.push(next)
+      continue
+    }
+
+    next.exception.apply(edit parent, edit room) catch misfit {
+      fail next.line.mistake(explain(misfit))
+    }
+
+    check_size(parent, next.line)
+  }
+
+  others
+}
+
+fn check_size(entry: Entry, latest: Phrase) {
+  if entry.inputs() > max_count {
+    fail latest.mistake(
+      "One {entry.kind.name} can't hold more than {max_count.with_commas()} pieces."
+    )
+  }
+
+  if pieces_in(entry) > most_pieces {
+    fail latest.mistake(
+      "That makes more than {most_pieces.with_commas()} pieces, which is too many."
+    )
+  }
+}
+
+fn pieces_in(entry: Entry) -> Int { 1 + entry.parts.sum(part => part.count * pieces_in(part)) }
+
+fn misplaced(parent: Kind, child: Kind) -> Text {
+  if child == :panel { return "Panels go in a string, as in “string of 26 panels”." }
+  "The {parent.name} that this is under can't hold {child.plural}."
+}
+
+fn explain(misfit: Misfit) -> Text {
+  match misfit {
+    :no_such_number(kind, number, inputs) =>
+      "There's no {kind.prefix}{number}, since the numbers there end at {inputs}."
+    :other_kind(named, number, found) =>
+      "There's no {named.prefix}{number} there, but there is {found.prefix}{number}."
+    :holds_other_kind(holder, found) =>
+      "That {holder.name} holds {found.plural}, so this count doesn't fit it."
+    :nothing_to_copy => "That piece is empty, so it has nothing to repeat."
+    :too_many_variants => "The exceptions single out too many branches."
+  }
+}
