@@ -17,7 +17,7 @@ pub table Limit | rating: Figure | title: Str {
   current       | :max_current   | "Design current"
   dc_power      | :max_power     | "DC power"
   ac_power      | :max_ac        | "AC power"
-  inputs        | :max_inputs    | "Connections"
+  inputs        | :max_inputs    | "Input count"
 }
 
 pub data Check { limit: Limit, load: Amount, rating: Int? }
@@ -30,13 +30,15 @@ table is_needed(kind: Kind, limit: Limit) -> Bool {
   _                            | _                    => false
 }
 
+pub spec fn is_rated(model: Model, catalog: Catalog) -> Bool {
+  any limit: Limit { catalog.get(model, limit.rating) is not none }
+}
+
 // `circuit` is what loads the piece. For a panel that's its string, whose whole voltage the panel
 // has to withstand, and for anything else it's the piece itself.
 pub fn checks_of(model: Model, circuit: Piece, catalog: Catalog) -> List<Check> {
   // Equipment with no stated rating is unchecked.
-  claim if every limit: Limit { catalog.get(model, limit.rating) is none } {
-    verdict_of(result) == :unchecked
-  }
+  claim if not is_rated(model, catalog) { verdict_of(result) == :unchecked }
 
   // A rating for its voltage doesn't vouch for its current, nor the other way round.
   claim if verdict_of(result) == :within and model.kind is :string | :box | :inverter {

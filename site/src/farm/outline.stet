@@ -1,5 +1,6 @@
 // The farm as it was written, with a repeat count on each line.
 import ./kinds { Kind }
+import ./tags { Step }
 
 pub const max_count = 9999
 
@@ -23,4 +24,19 @@ pub spec fn part_numbered(parts: [Entry], number: Int) -> Entry? {
 pub spec fn written_panels(entry: Entry) -> Int {
   (if entry.kind == :panel { 1 } else { 0 })
     + entry.parts.sum(part => part.count * written_panels(part))
+}
+
+// The lines that the pieces at the end of a path were written on.
+pub fn Entry.lines_at(self, path: [Step]) -> List<Int> {
+  step = path.first() else return [@line]
+  var lines = List<Int>(), before = 0
+  for part in @parts {
+    if step.numbers.any(number => before < number <= before + part.count) {
+      lines.append(part.lines_at(path[1..]))
+    }
+
+    before += part.count
+  }
+
+  lines
 }

@@ -1,0 +1,57 @@
+// A description that has been read, folded and checked. None of this depends on what's unfolded.
+import ../electrical/checks { Verdict }
+import ../electrical/figures { Catalog }
+import ../electrical/loads { model_of }
+import ../farm/cards { list_cards }
+import ../farm/folding { Piece, fold }
+import ../farm/tags { Step }
+import ../farm/unfolding { Unfolding }
+import ../reading/description { Description, read_description }
+import ../reading/phrases { Place }
+import ./items { Item, check_cards }
+
+pub data Design { description: Description, site: Piece, folded: List<Item> }
+
+pub fn Design.new(text: Str) -> Design {
+  description = read_description(text)
+  var design = Design { site: fold(description.site), description, folded: [] }
+  design.folded = design.items(Unfolding.folded(), 1 << 56) else panic("no list is that long")
+  design
+}
+
+pub fn Design.catalog(self) -> read Catalog { @description.equipment.catalog }
+
+pub fn Design.title(self) -> Text {
+  name = @description.equipment.site_name
+  if name.is_empty() { "Solar farm" } else { name }
+}
+
+// The equipment, without the site itself, or none if there would be more than `limit` items.
+pub fn Design.items(self, unfolding: Unfolding, limit: Size) -> List<Item>? {
+  cards = list_cards(@site, unfolding, limit) catch _ { return none }
+  check_cards(cards[1..], @catalog())
+}
+
+pub fn Design.pieces_that_are(self, verdict: Verdict) -> Int {
+  @folded.sum(item => if item.verdict == verdict { item.card.copies() } else { 0 })
+}
+
+pub fn Design.lines_of(self, path: [Step]) -> List<Place> {
+  lines = Set.of(@description.site.lines_at(path))
+  lines.filter_map(line => @description.lines.get(line)).sorted_by(place => place.line)
+}
+
+// The lines that overloaded pieces come from, and the ratings that they exceed.
+pub fn Design.overloaded_places(self) -> List<Place> {
+  var places = Set<Place>()
+  for item in @folded {
+    if item.verdict != :overloaded { continue }
+    for place in @lines_of(item.card.path) { places.add(place) }
+    for check in item.checks {
+      rating = @description.equipment.places.get((model_of(item.card.piece), check.limit.rating))
+      if check.verdict() == :overloaded and rating is some(place) { places.add(place) }
+    }
+  }
+
+  places.map(place => place).sorted_by(place => (place.line, place.start))
+}

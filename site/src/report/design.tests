@@ -1,0 +1,76 @@
+import ../examples { Example }
+import ./findings { findings_in }
+
+fn findings(text: Str) -> List<Text> {
+  findings_in(Design(text).folded)
+    .map(it => "{it.topic.model.kind.counted(it.pieces)}: {it.topic.message}")
+}
+
+fn marked(text: Str) -> List<Text> {
+  lines = text.lines()
+  Design(text).overloaded_places().map(place => "{lines[place.line - 1][place.start..place.end]}")
+}
+
+test "each example has the panels that its lines multiply out to" {
+  counts = Example.all.map(example => Design(example.source).site.count(:panel))
+  expect counts == [2 * 4 * 4 * 16 * 26, 18 + 18 + 15, (48 * 18 * 18 + 4 * 4) * 27, 2 * 4 * 12 * 20]
+}
+
+// One panel gives 49.6 V × (1 + 0.0027 × 37) = 54.55504 V when it's cold, so 28 give 1,527.54 V.
+test "a long row overloads its panels, its box and its inverter" {
+  over = "Cold-morning voltage is 1,527.5 V, which is 27.54 V over the rating of 1,500 V."
+  expect findings(Example.larkfield.source) == [
+    "28 panels: {over}",
+    "1 box: {over}",
+    "1 inverter: {over}",
+    "1 box: Strings of 1,289.6 V and 1,388.8 V at 25 °C are in parallel.",
+    "1 box: Strings of 1,190.4 V and 1,289.6 V at 25 °C are in parallel.",
+    "2 transformers: No rating is stated in kVA.",
+  ]
+}
+
+test "the text is marked where the overloaded pieces and their ratings are" {
+  expect marked(Example.larkfield.source) == [
+    "4 x inverter Central800",
+    "4 x box JB16",
+    "except T1.INV2.JB1.S16: 28 panels",
+    "max 1500 V",
+    "max 1500 V",
+    "max 1500 V",
+  ]
+  expect marked(Example.mesa.source)
+    == ["except T1.T47-48.INV1.JB17-18: 22 strings", "max 400 A", "max 20 inputs"]
+  expect marked(Example.barn.source) == []
+}
+
+test "every line that's folded into an overloaded group is marked, and no other" {
+  text = "box: max 2 inputs\n2 boxes of 3 strings\nbox of 2 strings\nbox of 3 strings"
+  expect marked(text) == ["max 2 inputs", "2 boxes of 3 strings", "box of 3 strings"]
+}
+
+test "without a cold morning, a voltage can fail but can't pass" {
+  panel = "panel: voc 50 V, voc-temp -0.3 %/C, max 1000 V"
+  expect findings("{panel}\nstring of 20 panels")[0]
+    == "20 panels: Cold-morning voltage needs “cold” for the site."
+  expect Design("{panel}\nstring of 20 panels").pieces_that_are(:within) == 0
+  expect Design("{panel}\nstring of 21 panels").pieces_that_are(:overloaded) == 21
+}
+
+test "sums are exact, and the least excess is reported" {
+  layout = "panel: isc 0.1 A\nbox of 3 strings of panel"
+  expect marked("{layout}\nbox: max 0.3 A") == []
+  expect findings("{layout}\nbox: max 0.299999 A")[0].contains("0.000001 A over")
+}
+
+test "an inverter is loaded by its panels' power, and a transformer by its inverters'" {
+  text = """
+    panel: power 500 W
+    inverter: ac 8 kVA, max 9 kW
+    transformer: max 20 kVA
+    transformer of 3 inverters of 2 strings of 10 panels
+    """
+  expect findings(text)[..2] == [
+    "3 inverters: DC power is 10 kW, which is 1 kW over the rating of 9 kW.",
+    "1 transformer: AC power is 24 kVA, which is 4 kVA over the rating of 20 kVA.",
+  ]
+}

@@ -1,0 +1,46 @@
+// Says in a sentence what a check found.
+import ../electrical/amounts { Amount, Gap }
+import ../electrical/cautions { Caution }
+import ../electrical/checks { Check }
+import ../electrical/units { Unit }
+
+pub fn amount_text(amount: Amount, unit: Unit) -> Text {
+  if amount.gap is none { return unit.rounded(amount.at_least) }
+  if amount.at_least == 0 { "? {unit.symbol}" } else { "≥ {unit.rounded(amount.at_least)}" }
+}
+
+pub fn explain_check(check: Check) -> Text {
+  unit = check.limit.rating.unit
+  rating = check.rating else return "No rating is stated in {unit.symbol}."
+  spare = rating - check.load.at_least
+  if spare < 0 {
+    // A very small excess would be rounded to nothing.
+    excess = if unit.rounded(-spare) == unit.rounded(0) {
+      unit.exact(-spare)
+    } else {
+      unit.rounded(-spare)
+    }
+
+    return "{check.limit.title} is {amount_text(check.load, unit)}, which is {excess} over the rating of {unit.exact(rating)}."
+  }
+
+  if check.load.gap is some(gap) { return "{check.limit.title} needs {gap_text(gap)}." }
+  "{unit.rounded(spare)} to spare."
+}
+
+pub fn explain_caution(caution: Caution) -> Text {
+  match caution {
+    :uneven_strings(lowest, highest) =>
+      "Strings of {volts(lowest)} and {volts(highest)} at 25 °C are in parallel."
+    :below_tracking(lowest, minimum) =>
+      "A string falls to {volts(lowest)} when it's hot, below the minimum of {volts(minimum)}."
+    :tracking_unknown(gap) => "The minimum voltage is unchecked, since that needs {gap_text(gap)}."
+  }
+}
+
+fn volts(value: Int) -> Text { Unit.volts.rounded(value) }
+
+fn gap_text(gap: Gap) -> Text {
+  owner = if gap.model.name.is_empty() { "the {gap.model.kind.name}" } else { gap.model.name }
+  "“{gap.figure.word}” for {owner}"
+}
