@@ -77,6 +77,13 @@ pub fn Check.verdict(self) -> Verdict {
   if @load.gap is none { :within } else { :unchecked }
 }
 
+// It's rounded up, so that only a load within its rating shows as 100 or less.
+pub fn Check.percent_used(self) -> Int? {
+  rating = try @rating
+  if @verdict() == :unchecked or rating == 0 { return none }
+  Int.of((i128(@load.at_least) * 100 + (rating - 1)).floor_div(rating))
+}
+
 pub fn verdict_of(checks: [Check]) -> Verdict {
   // An overload is never hidden, even by a figure that's missing.
   claim (result == :overloaded) == any check in checks {

@@ -14,6 +14,11 @@ pub fn Card.tags(self) -> Text { tag_text(@path) }
 
 pub fn Card.copies(self) -> Int { copies(@path) }
 
+pub fn Card.own_step(self) -> Step { @path.last() else Step { kind: :site, numbers: [1] } }
+
+// How many pieces it stands for in each of its parents.
+pub fn Card.side_by_side(self) -> Size { @own_step().numbers.size }
+
 // Returns the site's card and all the others, with each parent before what it holds.
 pub fn list_cards(site: Piece, unfolding: Unfolding, limit: Size) -> List<Card> {
   // However it's unfolded, the panels on the cards add up to the same number.

@@ -2,6 +2,7 @@
 import ../electrical/amounts { Amount, Gap }
 import ../electrical/cautions { Caution }
 import ../electrical/checks { Check }
+import ../electrical/figures { Catalog, the_site }
 import ../electrical/units { Unit }
 
 pub fn amount_text(amount: Amount, unit: Unit) -> Text {
@@ -36,6 +37,16 @@ pub fn explain_caution(caution: Caution) -> Text {
       "A string falls to {volts(lowest)} when it's hot, below the minimum of {volts(minimum)}."
     :tracking_unknown(gap) => "The minimum voltage is unchecked, since that needs {gap_text(gap)}."
   }
+}
+
+pub fn conditions_text(catalog: Catalog) -> Text {
+  voltages = match catalog.get(the_site, :cold) {
+    some(cold) => "Voltages are open-circuit, on a morning of {Unit.degrees.exact(cold)}."
+    none => "No cold morning is stated, so voltages are open-circuit at 25 °C."
+  }
+
+  margin = catalog.get(the_site, :margin).map(it => "a margin of {Unit.percent.exact(it)}")
+  "{voltages} Currents are short-circuit, with {margin else "no margin"}."
 }
 
 fn volts(value: Int) -> Text { Unit.volts.rounded(value) }

@@ -1,0 +1,73 @@
+// Places the items on a grid, with the utility at the left and the panels at the right. A parent
+// shares a row with its first child, so unfolding a group moves nothing that's above it.
+import ../report/items { Item }
+
+pub const column_width = 172
+pub const row_height = 88
+
+const left_margin = 116
+const top_margin = 84
+const last_column_width = 176
+
+pub data Spot { column: Int, row: Int }
+
+// The middle of the symbol.
+pub fn Spot.x(self) -> Int { left_margin + @column * column_width }
+
+pub fn Spot.y(self) -> Int { top_margin + @row * row_height }
+
+// `parent` is none at the top level. `bus_from` is the row of the sibling above, if there is one.
+pub data Placed { key tags: Text, item: Item, spot: Spot, parent: Spot?, bus_from: Int? }
+
+pub data Sheet { placed: List<Placed>, headings: List<Text>, width: Int, height: Int }
+
+pub fn arrange(items: [Item]) -> Sheet {
+  // Strings line up, even where some have fewer boxes above them than others.
+  string_column = items
+      .filter(item => item.card.piece.kind == :string)
+      .map(item => item.card.path.size - 1)
+      .max()
+    else 0
+
+  var placed = List<Placed>(), trail = List<Spot>(), row = 0
+  for item in items {
+    depth = item.card.path.size - 1
+    bus_from = trail.get(depth)?.row
+    if bus_from is not none { row += 1 }
+    column = match item.card.piece.kind {
+      :string => string_column
+      :panel => string_column + 1
+      else => depth
+    }
+
+    spot = Spot { column, row }
+    trail.truncate(depth)
+    placed.push(Placed {
+      tags: item.card.tags(),
+      item: copy item,
+      spot,
+      parent: trail.last(),
+      bus_from,
+    })
+
+    trail.push(spot)
+  }
+
+  corner = Spot { column: placed.map(it => it.spot.column).max() else 0, row }
+  Sheet {
+    headings: List.filled_by(corner.column + 1, column => heading(placed, column)),
+    placed,
+    width: corner.x() + last_column_width,
+    height: corner.y() + row_height,
+  }
+}
+
+fn heading(placed: [Placed], column: Int) -> Text {
+  kinds = Set.of(placed.filter_map(it => if it.spot.column == column {
+    some(it.item.card.piece.kind)
+  } else {
+    none
+  }))
+
+  kinds.map(kind => "{kind.plural}").join(", ")
+}

@@ -1,0 +1,59 @@
+// The line diagram. Its styles are in site/sheet.css.
+import ../report/design { Design }
+import ../report/wording { conditions_text }
+import ./arrangement { Placed, Sheet, Spot }
+import ./node { Node }
+import ./symbols { Symbol }
+
+const grid_x = 34
+const bus_offset = 36
+const least_width = 640
+
+pub view Diagram(design: Design, sheet: Sheet) {
+  width = max(sheet.width, least_width)
+  first = Spot { column: 0, row: 0 }
+
+  <svg
+    id="sheet"
+    class="sheet"
+    viewBox="0 0 {width} {sheet.height + 24}"
+    role="group"
+    aria-label="Line diagram"
+  >
+    <rect class="paper" width="100%" height="100%"/>
+    <text class="heading" x={grid_x - 18} y="24">"grid"</text>
+    for column, heading in sheet.headings key column {
+      <text class="heading" x={Spot { column, row: 0 }.x() - 20} y="24">{heading}</text>
+    }
+    for placed in sheet.placed { <Wire placed={placed}/> }
+    <g class="symbol" transform="translate({grid_x} {first.y()})"><Symbol kind={:site}/></g>
+    for placed in sheet.placed {
+      <g transform="translate({placed.spot.x()} {placed.spot.y()})"><Node item={placed.item}/></g>
+    }
+    <g class="title-block" transform="translate(16 {sheet.height - 26})">
+      <path d="M0 0H{width - 32}"/>
+      <text class="name" y="20">
+        "{design.title()}, {design.site.count(:panel).with_noun("panel", "panels")}"
+      </text>
+      <text y="37">{conditions_text(design.catalog())}</text>
+    </g>
+  </svg>
+}
+
+view Wire(placed: Placed) {
+  (x, y) = (placed.spot.x(), placed.spot.y())
+  bus_x = x - bus_offset
+
+  match placed.bus_from.map(row => Spot { column: 0, row }.y()) {
+    none => <path class="wire" d="M{placed.parent?.x() else grid_x} {y}H{x}"/>
+    // Panels are in series, so the wire snakes back from the far end of those in the row above.
+    some(above) if placed.item.card.piece.kind == :panel => <path
+      class="wire"
+      d="M{x + 17} {above}H{x + 164}V{y - 43}H{bus_x}V{y}H{x}"
+    />
+    some(above) => {
+      <path class="bus" d="M{bus_x} {above}V{y}"/>
+      <path class="wire" d="M{bus_x} {y}H{x}"/>
+    }
+  }
+}

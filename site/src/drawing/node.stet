@@ -1,0 +1,105 @@
+// One item in the drawing: its symbol, its tags, its loads and its verdict.
+import ../electrical/checks { Check, Verdict }
+import ../farm/cards { Card }
+import ../farm/tags { tag_text }
+import ../report/items { Item }
+import ../report/wording { amount_text }
+import ./symbols { Silhouette, Symbol }
+
+const gauge_width = 30
+
+pub view Node(item: Item) {
+  card = item.card
+  is_chain = card.piece.kind == :panel and card.side_by_side() > 1
+
+  <g
+    class="node is-{item.verdict.name}"
+    role="img"
+    aria-label="{card.tags()}, {item.verdict.title}"
+  >
+    <title>"{card.piece.kind.title} {card.tags()} {card.piece.model}"</title>
+    <Tags card={card}/>
+    <g class="symbol">
+      if is_chain { <Chain count={card.side_by_side()}/> } else { <Stack card={card}/> }
+    </g>
+    <g transform="translate({if is_chain { 74 } else { 31 }} 0)">
+      <text class="model" y="-6">{shortened(card.piece.model, 13)}</text>
+      for row, check in telling_checks(item) key row {
+        <Reading check={check} y={14 + row * 13} has_gauge={not is_chain}/>
+      }
+      <Stamp item={item} y={14 + telling_checks(item).size * 13}/>
+    </g>
+  </g>
+}
+
+view Tags(card: Card) {
+  own = shortened(card.own_step().text(), 18)
+  above = tag_text(card.path[..card.path.size - 1])
+  room = (if card.piece.kind == :panel { 31 } else { 27 }) - own.char_count()
+
+  <text class="tags" x="-20" y="-28">
+    if not above.is_empty() { <tspan>"{shortened(above, room)}."</tspan> }
+    <tspan class="own">{own}</tspan>
+  </text>
+}
+
+view Stack(card: Card) {
+  for behind in reverse 1..min(card.side_by_side(), 3) {
+    <g class="behind" transform="translate({3 * behind} {-3 * behind})">
+      <Silhouette kind={card.piece.kind}/>
+    </g>
+  }
+  <Symbol kind={card.piece.kind}/>
+}
+
+// The first and last of some panels in series.
+view Chain(count: Int) {
+  <path d="M17 0H33" class.skipping={count > 2}/>
+  <Symbol kind={:panel}/>
+  <g transform="translate(50 0)"><Symbol kind={:panel}/></g>
+}
+
+view Reading(check: Check, y: Int, has_gauge: Bool) {
+  <g class="reading is-{check.verdict().name}" transform="translate(0 {y})">
+    <text>{amount_text(check.load, check.limit.rating.unit)}</text>
+    if has_gauge and check.percent_used() is some(percent) {
+      <rect class="gauge" x="65" y="-6" width={gauge_width} height="4" rx="2"/>
+      <rect
+        class="used"
+        x="65"
+        y="-6"
+        width={gauge_width * min(percent, 100) / 100}
+        height="4"
+        rx="2"
+      />
+    }
+  </g>
+}
+
+// Trouble is put in words as well as color, so that it survives a black-and-white printer.
+view Stamp(item: Item, y: Int) {
+  if item.verdict != :within {
+    <text class="stamp" y={y}>{item.verdict.title}</text>
+  } else if not item.cautions.is_empty() {
+    <text class="stamp is-caution" y={y}>"Caution"</text>
+  }
+}
+
+// There's room for two readings, and one that's overloaded always gets a place.
+fn telling_checks(item: Item) -> List<Check> {
+  var checks = item.checks.sorted_by(check => check.verdict() != :overloaded)
+  checks.truncate(2)
+  checks.sorted_by(check => Int(check.limit))
+}
+
+fn shortened(text: Str, most: Int) -> Text {
+  if text.char_count() <= most { return text }
+  var short = ""
+  for char in text.chars {
+    if short.char_count() < most - 1 { short.push_char(char) }
+  }
+
+  "{short}…"
+}
+
+expect shortened("S1–3,5", 6) == "S1–3,5" and shortened("S1–3,5", 5) == "S1–3…"

@@ -1,0 +1,23 @@
+import test_tabs { BrowserTab, css, open_tab }
+
+pub fn open_with(text: Str) -> BrowserTab {
+  tab = open_tab("/")
+  tab.type("Description", text)
+  tab
+}
+
+pub fn totals(tab: BrowserTab) -> List<Text> { tab.texts(css(".totals dd")) }
+
+pub fn drawn_tags(tab: BrowserTab) -> List<Text> { tab.texts(css(".node .tags")) }
+
+// Each panel gives 55 V on a cold morning, and each string 12.5 A with its margin.
+pub const small_farm = """
+  site Plot: cold -15 C, margin 25 %
+  panel A: power 400 W, voc 50 V, voc-temp -0.25 %/C, isc 10 A, max 1000 V
+  box B: max 600 V, max 40 A
+  inverter I: max 600 V, max 100 A
+  inverter I
+    2 x B
+      3 x string of 10 x A
+  except INV1.JB2: 4 strings
+  """
