@@ -27,5 +27,9 @@
 .sheet .reading.is-overloaded { font-weight: 700 }
 .sheet .reading.is-overloaded .used { fill: currentColor }
 
+.sheet .fold rect { fill: #ffd97a }
+.sheet .fold text { fill: #1d2836; font-size: 10.5px; font-weight: 700; text-anchor: middle }
+.sheet .fold.open { display: none }
+
 .sheet .title-block path { stroke: currentColor; stroke-opacity: 0.25 }
 .sheet .title-block .name { font-size: 13px; font-weight: 700 }

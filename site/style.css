@@ -36,10 +36,24 @@
 .totals dt { font-size: 12px; font-weight: 400; color: var(--muted-foreground) }
 .totals dd { margin: 0; font-size: 19px; font-weight: 650; font-variant-numeric: tabular-nums; color: inherit }
 .totals .is-overloaded { margin-left: auto }
+.toolbar { display: flex; flex-wrap: wrap; align-items: center; gap: 4px 12px; min-height: 45px; padding: 0 16px; border-bottom: 1px solid var(--border) }
+.levels { margin-left: auto }
 
 /* The drawing */
-.drawing { flex: 1; min-height: 0; overflow: auto; background: var(--paper) }
-.sheet { display: block; width: 100% }
+.drawing-pane { position: relative; flex: 1; min-height: 0 }
+.drawing { height: 100%; overflow: auto; background: var(--paper); outline-offset: -2px }
+.sheet {
+  display: block; max-width: none; margin: 0 auto;
+  width: calc(var(--zoom) * clamp(var(--sheet-width) * 0.75, 100%, var(--sheet-width) * 1.3));
+}
+
+@media screen {
+  .sheet .fold { cursor: pointer; user-select: none }
+  .sheet .fold.open { display: inline }
+  .sheet .fold.open rect { fill: var(--paper); stroke: var(--border) }
+  .sheet .fold.open text { fill: var(--muted-foreground); font-weight: 400 }
+  .sheet .fold:hover rect { stroke: var(--ink) }
+}
 
 @media screen and (prefers-color-scheme: dark) {
   .sheet, .sheet .reading.is-within { color: var(--ink) }

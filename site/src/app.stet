@@ -1,5 +1,6 @@
 import icons { Icon }
 import extra/panes { Pane, Panes }
+import widgets/toasts
 import ./views/editor { Editor }
 import ./views/preview { Preview }
 
@@ -17,5 +18,6 @@ view Page() {
         }
       </Panes>
     </main>
+    <toasts.ToastList/>
   </div>
 }

@@ -38,10 +38,12 @@ test "an empty description says what to try" {
 }
 
 test "the text outlasts a reload, and is the same in two tabs" {
-  tab = open_with("2 boxes")
+  tab = open_tab("/")
+  tab.type("Description", "2 boxes")
   tab.reload()
   expect tab.value("Description") == "2 boxes"
-  other = open_with("5 boxes")
+  other = open_tab("/")
+  other.type("Description", "5 boxes")
   expect drawn_tags(tab) == ["JB1–5"]
   tab.type("Description", "6 boxes")
   expect other.value("Description") == "6 boxes"

@@ -1,8 +1,11 @@
-import test_tabs { BrowserTab, css, open_tab }
+import json
+import test_tabs { BrowserTab, css, open_blank_tab }
 
+// The text goes in by way of storage, since typing it a key at a time is slow.
 pub fn open_with(text: Str) -> BrowserTab {
-  tab = open_tab("/")
-  tab.type("Description", text)
+  tab = open_blank_tab()
+  tab.store(:local, "description", json.encode<Text>(text))
+  tab.visit("/")
   tab
 }
 

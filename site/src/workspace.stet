@@ -1,7 +1,14 @@
 // What the page knows about the farm that's being described.
+import widgets/toasts
+import ./farm/tags { Step }
+import ./farm/unfolding { Unfolding }
 import ./reading/phrases { Mistake }
 import ./report/design { Design }
+import ./report/items { Item }
 import ./source
+
+// With more symbols than this, the drawing couldn't keep up with typing.
+const most_symbols = 1500
 
 type Reading = understood(Design) | mistaken(Mistake)
 
@@ -25,3 +32,32 @@ task remember_good_text {
 live last_good_design = Design(@last_good_text) catch _ { panic("this text was read before") }
 
 pub live design: Design = if @reading is :understood(current) { current } else { @last_good_design }
+
+var wanted_unfolding = Unfolding.folded()
+
+live unfolded = @design.items(@wanted_unfolding, most_symbols)
+
+// An edit can make the farm too large for the unfolding that was asked for.
+pub live unfolding: Unfolding = if @unfolded is none {
+  Unfolding.folded()
+} else {
+  @wanted_unfolding
+}
+
+pub live shown: List<Item> = @unfolded else @design.folded
+
+pub fn unfold(wanted: Unfolding) {
+  if wanted == Unfolding.folded() or @design.items(wanted, most_symbols) is not none {
+    @wanted_unfolding = wanted
+  } else {
+    toasts.show(
+      "That would draw more than {most_symbols.with_commas()} symbols. Unfold a smaller part."
+    )
+  }
+}
+
+pub fn toggle(group: [Step]) {
+  var next = copy @unfolding
+  next.toggle(group)
+  unfold(next)
+}

@@ -8,6 +8,7 @@ pub const row_height = 88
 const left_margin = 116
 const top_margin = 84
 const last_column_width = 176
+const least_width = 700
 
 pub data Spot { column: Int, row: Int }
 
@@ -57,7 +58,7 @@ pub fn arrange(items: [Item]) -> Sheet {
   Sheet {
     headings: List.filled_by(corner.column + 1, column => heading(placed, column)),
     placed,
-    width: corner.x() + last_column_width,
+    width: max(corner.x() + last_column_width, least_width),
     height: corner.y() + row_height,
   }
 }

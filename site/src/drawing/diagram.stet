@@ -2,15 +2,15 @@
 import ../report/design { Design }
 import ../report/wording { conditions_text }
 import ./arrangement { Placed, Sheet, Spot }
+import ./fold_button { FoldButton }
 import ./node { Node }
 import ./symbols { Symbol }
 
 const grid_x = 34
 const bus_offset = 36
-const least_width = 640
 
 pub view Diagram(design: Design, sheet: Sheet) {
-  width = max(sheet.width, least_width)
+  width = sheet.width
   first = Spot { column: 0, row: 0 }
 
   <svg
@@ -28,7 +28,10 @@ pub view Diagram(design: Design, sheet: Sheet) {
     for placed in sheet.placed { <Wire placed={placed}/> }
     <g class="symbol" transform="translate({grid_x} {first.y()})"><Symbol kind={:site}/></g>
     for placed in sheet.placed {
-      <g transform="translate({placed.spot.x()} {placed.spot.y()})"><Node item={placed.item}/></g>
+      <g transform="translate({placed.spot.x()} {placed.spot.y()})">
+        <Node item={placed.item}/>
+        <FoldButton card={placed.item.card}/>
+      </g>
     }
     <g class="title-block" transform="translate(16 {sheet.height - 26})">
       <path d="M0 0H{width - 32}"/>

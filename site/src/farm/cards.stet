@@ -19,6 +19,13 @@ pub fn Card.own_step(self) -> Step { @path.last() else Step { kind: :site, numbe
 // How many pieces it stands for in each of its parents.
 pub fn Card.side_by_side(self) -> Size { @own_step().numbers.size }
 
+// The path of the whole group that it's from.
+pub fn Card.group(self) -> List<Step> {
+  var path = @path
+  if path.pop() is some(step) { path.push(Step { kind: step.kind, numbers: @twins }) }
+  path
+}
+
 // Returns the site's card and all the others, with each parent before what it holds.
 pub fn list_cards(site: Piece, unfolding: Unfolding, limit: Size) -> List<Card> {
   // However it's unfolded, the panels on the cards add up to the same number.

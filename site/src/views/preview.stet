@@ -1,27 +1,21 @@
 // The side of the page that shows the farm.
-import ../drawing/arrangement { arrange }
-import ../drawing/diagram { Diagram }
 import ../electrical/checks { Verdict }
 import ../electrical/loads { Quantity, load }
+import ../farm/kinds { Kind }
+import ../farm/unfolding { Unfolding }
 import ../report/design { Design }
 import ../report/wording { amount_text }
 import ../workspace
+import ./drawing_pane { DrawingPane }
 
 pub view Preview() {
-  live sheet = arrange(workspace.design.folded)
-
   <section class="preview" class.stale={workspace.mistake is not none}>
     if workspace.mistake is some(mistake) {
       <p class="stale-notice">"Out of date until line {mistake.place.line} is mended"</p>
     }
     <Totals design={workspace.design}/>
-    <div class="drawing">
-      if @sheet.placed.is_empty() {
-        <p class="empty">"Nothing to draw yet. Try “inverter of 4 strings of 20 panels”."</p>
-      } else {
-        <Diagram design={workspace.design} sheet={@sheet}/>
-      }
-    </div>
+    <div class="toolbar"><Levels/></div>
+    <DrawingPane/>
   </section>
 }
 
@@ -41,4 +35,28 @@ view Totals(design: Design) {
 
 fn site_load(design: Design, quantity: Quantity) -> Text {
   amount_text(load(design.site, quantity, design.catalog()), quantity.figure.unit)
+}
+
+table Level | depth: Kind | label: Str {
+  folded    | :site       | "Folded"
+  inverters | :inverter   | "Inverters"
+  boxes     | :box        | "Boxes"
+  strings   | :string     | "Strings"
+  panels    | :panel      | "Panels"
+}
+
+view Levels() {
+  <div class="levels segmented" role="group" aria-label="Unfold down to">
+    for level in Level.all {
+      if workspace.design.site.count(level.depth) == 0 { continue }
+      unfolding = Unfolding.down_to(level.depth)
+      <button
+        class="small"
+        aria-pressed={workspace.unfolding == unfolding}
+        on.click={workspace.unfold(unfolding)}
+      >
+        {level.label}
+      </button>
+    }
+  </div>
 }

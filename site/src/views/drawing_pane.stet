@@ -1,0 +1,56 @@
+// The diagram, in a frame that scrolls and zooms.
+import page
+import extra/zoomable/buttons { Buttons }
+import ../drawing/arrangement { arrange }
+import ../drawing/diagram { Diagram }
+import ../workspace
+
+const least_zoom = 0.25
+const most_zoom = 4.0
+
+pub view DrawingPane() {
+  var zoom = 1.0
+  live sheet = arrange(workspace.shown)
+
+  // The buttons ask for a doubling, which is taken in two steps, or for 0, which fits the width.
+  fn zoom_by(factor: F64) {
+    next = if factor == 0.0 { 1.0 } else { (@zoom * factor.sqrt()).clamp(least_zoom, most_zoom) }
+    keep_middle_in_place(next / @zoom)
+    @zoom = next
+  }
+
+  <div class="drawing-pane">
+    <div
+      id="drawing"
+      class="drawing"
+      tabindex="0"
+      style.--zoom={@zoom}
+      style.--sheet-width="{@sheet.width}px"
+    >
+      if @sheet.placed.is_empty() {
+        <p class="empty">"Nothing to draw yet. Try “inverter of 4 strings of 20 panels”."</p>
+      } else {
+        <Diagram design={workspace.design} sheet={@sheet}/>
+      }
+    </div>
+    <Buttons
+      can_zoom_in={@zoom < most_zoom}
+      can_zoom_out={@zoom > least_zoom}
+      on.zoom={zoom_by(value)}
+    />
+  </div>
+}
+
+fn keep_middle_in_place(growth: F64) {
+  frame = page.rect("#drawing") else return
+  sheet = page.rect("#sheet") else return
+  Window.scroll(
+    "drawing",
+    scroll_after(frame.x - sheet.x, frame.width, growth),
+    scroll_after(frame.y - sheet.y, frame.height, growth),
+  )
+}
+
+fn scroll_after(scrolled: F64, frame: F64, growth: F64) -> Int {
+  ((scrolled + frame / 2.0) * growth - frame / 2.0).to_int_clamped(0, 1 << 30)
+}

@@ -1,0 +1,52 @@
+import test_tabs { css, open_tab }
+import ../helpers { drawn_tags, open_with, totals }
+
+with test_tabs
+
+test "a group unfolds by its count, and folds again from any of its pieces" {
+  tab = open_with("2 strings of 5 panels")
+  expect tab.texts(css(".fold")) == ["×2", "×5"]
+  tab.click("Unfold S1–2")
+  expect drawn_tags(tab) == ["S1", "S1.P1–5", "S2", "S2.P1–5"] and totals(tab)[0] == "10"
+  expect tab.texts(css(".fold")) == ["fold", "×5", "fold", "×5"]
+  tab.click("Fold S2 into S1–2")
+  expect drawn_tags(tab) == ["S1–2", "S1–2.P1–5"]
+  tab.press("enter")
+  expect drawn_tags(tab).size == 4
+}
+
+test "the whole farm unfolds to a level, and folds back whatever was toggled" {
+  tab = open_with("2 boxes of 2 strings of 3 panels")
+  tab.click("Strings")
+  expect drawn_tags(tab).size == 2 + 4 + 4
+    and tab.texts(css(".levels [aria-pressed=true]")) == ["Strings"]
+  tab.click("Unfold JB2.S1.P1–3")
+  expect drawn_tags(tab).size == 12 and tab.count(css(".levels [aria-pressed=true]")) == 0
+  tab.click("Folded")
+  expect drawn_tags(tab).size == 3
+}
+
+test "an unfolding that's too large to draw is refused" {
+  tab = open_with("2 boxes of 9000 strings")
+  tab.click("Boxes")
+  tab.click(each("Strings", "Unfold JB1.S1–9000"))
+  expect tab.has_text(css(".toasts"), "more than 1,500 symbols") and drawn_tags(tab).size == 4
+}
+
+test "a farm that outgrows its unfolding is shown folded, and can still be unfolded in part" {
+  tab = open_with("2 strings of 2 panels\n")
+  tab.click("Strings")
+  tab.paste("Description", "9000 strings")
+  expect drawn_tags(tab) == ["S1–2", "S1–2.P1–2", "S3–9002"]
+  expect tab.texts(css(".levels [aria-pressed=true]")) == ["Folded"]
+  tab.click("Unfold S1–2")
+  expect drawn_tags(tab).size == 5
+}
+
+test "two steps of zoom double the drawing" {
+  tab = open_tab("/")
+  fitted = tab.bounding_box(css("#sheet")).width
+  tab.click("Zoom in")
+  tab.click("Zoom in")
+  expect (tab.bounding_box(css("#sheet")).width - 2.0 * fitted).abs() < 1.0
+}
