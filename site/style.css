@@ -14,6 +14,10 @@
 .is-unchecked { --tone: light-dark(#5d6b94, #9fadd6) }
 .is-within { --tone: light-dark(#1c7a4e, #5fd19a) }
 .toned { color: var(--tone) }
+.pill {
+  padding: 1px 8px; border-radius: 99px; font-size: 12px; font-weight: 600; white-space: nowrap;
+  color: var(--tone); background: color-mix(in srgb, var(--tone) 12%, transparent);
+}
 
 /* The frame */
 .app { display: flex; flex-direction: column; height: 100dvh }
@@ -48,6 +52,11 @@
 }
 
 @media screen {
+  .sheet .node { cursor: pointer; outline: none }
+  .sheet .target { pointer-events: all }
+  .sheet .node:hover .target { fill: #e8990f12 }
+  .sheet .node:focus-visible .target { stroke: var(--ink); stroke-width: 2 }
+  .sheet #selected { fill: #e8990f1f; stroke: #e8990f }
   .sheet .fold { cursor: pointer; user-select: none }
   .sheet .fold.open { display: inline }
   .sheet .fold.open rect { fill: var(--paper); stroke: var(--border) }

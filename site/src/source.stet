@@ -2,6 +2,7 @@
 import storage
 import extra/code_view { CodeField, Mark }
 import ./examples { Example }
+import ./reading/phrases { Place }
 
 const first_text: Text = Example.larkfield.source
 
@@ -15,6 +16,19 @@ task save {
   restart on @text
 
   if @text != @saved.value { @saved.set(@text) }
+}
+
+pub fn go_to(place: Place) { put_caret_after(@text[..place.offsets_in(@text).1]) }
+
+// The caret is left just after the count, which is the line's last word but one.
+pub fn add_exception(line: Str) {
+  if not @text.ends_with("\n{line}\n") { @text = "{@text.trim_end()}\n{line}\n" }
+  put_caret_after(@text.cut_last(' ').0)
+}
+
+fn put_caret_after(text_before: Str) {
+  Window.place_caret("description", text_before)
+  Window.focus("description")
 }
 
 // This view is here because only a var's own file can tie a field to it. Python's colors suit the

@@ -1,9 +1,10 @@
 // The line diagram. Its styles are in site/sheet.css.
 import ../report/design { Design }
 import ../report/wording { conditions_text }
+import ../selection
 import ./arrangement { Placed, Sheet, Spot }
 import ./fold_button { FoldButton }
-import ./node { Node }
+import ./node { Cell, Node }
 import ./symbols { Symbol }
 
 const grid_x = 34
@@ -25,11 +26,12 @@ pub view Diagram(design: Design, sheet: Sheet) {
     for column, heading in sheet.headings key column {
       <text class="heading" x={Spot { column, row: 0 }.x() - 20} y="24">{heading}</text>
     }
+    <Highlight sheet={sheet}/>
     for placed in sheet.placed { <Wire placed={placed}/> }
     <g class="symbol" transform="translate({grid_x} {first.y()})"><Symbol kind={:site}/></g>
     for placed in sheet.placed {
       <g transform="translate({placed.spot.x()} {placed.spot.y()})">
-        <Node item={placed.item}/>
+        <Node item={placed.item} on.select={selection.select(placed.item.card.path)}/>
         <FoldButton card={placed.item.card}/>
       </g>
     }
@@ -41,6 +43,18 @@ pub view Diagram(design: Design, sheet: Sheet) {
       <text y="37">{conditions_text(design.catalog())}</text>
     </g>
   </svg>
+}
+
+view Highlight(sheet: Sheet) {
+  tags = selection.item.map(item => item.card.tags()) else return
+  placed = sheet.placed.first_where(it => it.tags == tags) else return
+
+  <Cell
+    id="selected"
+    fill="none"
+    kind={placed.item.card.piece.kind}
+    transform="translate({placed.spot.x()} {placed.spot.y()})"
+  />
 }
 
 view Wire(placed: Placed) {

@@ -1,6 +1,7 @@
 // One item in the drawing: its symbol, its tags, its loads and its verdict.
 import ../electrical/checks { Check, Verdict }
 import ../farm/cards { Card }
+import ../farm/kinds { Kind }
 import ../farm/tags { tag_text }
 import ../report/items { Item }
 import ../report/wording { amount_text }
@@ -8,16 +9,21 @@ import ./symbols { Silhouette, Symbol }
 
 const gauge_width = 30
 
-pub view Node(item: Item) {
+pub view Node(item: Item, on.select) {
   card = item.card
   is_chain = card.piece.kind == :panel and card.side_by_side() > 1
 
   <g
     class="node is-{item.verdict.name}"
-    role="img"
+    role="button"
+    tabindex="0"
+    on.click={on.select()}
+    on.keydown.enter={on.select()}
+    on.keydown.space.prevent={on.select()}
     aria-label="{card.tags()}, {item.verdict.title}"
   >
     <title>"{card.piece.kind.title} {card.tags()} {card.piece.model}"</title>
+    <Cell kind={card.piece.kind} class="target" fill="none"/>
     <Tags card={card}/>
     <g class="symbol">
       if is_chain { <Chain count={card.side_by_side()}/> } else { <Stack card={card}/> }
@@ -30,6 +36,11 @@ pub view Node(item: Item) {
       <Stamp item={item} y={14 + telling_checks(item).size * 13}/>
     </g>
   </g>
+}
+
+// The room that a node takes up.
+pub view Cell(kind: Kind, ...rect) {
+  <rect x="-27" y="-43" width={if kind == :panel { 198 } else { 159 }} height="88" rx="8" .../>
 }
 
 view Tags(card: Card) {

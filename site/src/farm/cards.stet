@@ -19,6 +19,17 @@ pub fn Card.own_step(self) -> Step { @path.last() else Step { kind: :site, numbe
 // How many pieces it stands for in each of its parents.
 pub fn Card.side_by_side(self) -> Size { @own_step().numbers.size }
 
+pub fn Card.has(self, address: [Int]) -> Bool {
+  claim result == names(@path, address)
+
+  if @path.size != address.size { return false }
+  for level, step in @path {
+    if not step.numbers.has(address[level]) { return false }
+  }
+
+  true
+}
+
 // The path of the whole group that it's from.
 pub fn Card.group(self) -> List<Step> {
   var path = @path

@@ -3,6 +3,12 @@
 // Lines count from 1. `start` and `end` are offsets in the line's bytes.
 pub data Place { line: Size, start: Size, end: Size }
 
+// Where it starts and ends in the bytes of the whole text.
+pub fn Place.offsets_in(self, text: Str) -> (Int, Int) {
+  line_start = text.split('\n').list()[..@line - 1].sum(line => line.size + 1)
+  (line_start + @start, line_start + @end)
+}
+
 pub data Mistake { place: Place, message: Text }
 
 // A part of a line, with no spaces at its ends.

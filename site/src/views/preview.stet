@@ -1,12 +1,14 @@
 // The side of the page that shows the farm.
 import ../electrical/checks { Verdict }
-import ../electrical/loads { Quantity, load }
+import ../electrical/loads { Quantity }
 import ../farm/kinds { Kind }
 import ../farm/unfolding { Unfolding }
 import ../report/design { Design }
-import ../report/wording { amount_text }
+import ../report/working { load_text }
+import ../selection
 import ../workspace
 import ./drawing_pane { DrawingPane }
+import ./inspector { Inspector }
 
 pub view Preview() {
   <section class="preview" class.stale={workspace.mistake is not none}>
@@ -16,6 +18,7 @@ pub view Preview() {
     <Totals design={workspace.design}/>
     <div class="toolbar"><Levels/></div>
     <DrawingPane/>
+    if selection.item is some(item) { <Inspector item={item}/> }
   </section>
 }
 
@@ -34,7 +37,7 @@ view Totals(design: Design) {
 }
 
 fn site_load(design: Design, quantity: Quantity) -> Text {
-  amount_text(load(design.site, quantity, design.catalog()), quantity.figure.unit)
+  load_text(design.site, quantity, design.catalog())
 }
 
 table Level | depth: Kind | label: Str {

@@ -1,0 +1,72 @@
+import test_tabs { css, open_tab }
+import ../helpers { drawn_tags, open_with, small_farm, totals }
+
+with test_tabs
+
+test "a box shows its checks, and the sums behind them" {
+  tab = open_tab("/")
+  tab.click("T1.INV2.JB1, Overloaded")
+  expect tab.is_visible("1 box JB16, with 418 panels")
+  expect tab.texts(css(".checks strong"))
+    == ["1,527.5 V of 1,500 V", "280 A of 315 A", "16 inputs of 16 inputs"]
+  expect tab.texts(css(".checks small"))[1] == "35 A to spare."
+  expect tab.texts(css(".working dd")) == [
+    "highest of 1,418.4 V and 1,527.5 V = 1,527.5 V",
+    "16 × 17.5 A = 280 A",
+    "15 × 14.3 kW + 1 × 15.4 kW = 229.9 kW",
+    "1,388.8 V, 224 A",
+    "1,167.6 V, 211.2 A",
+    "932.4 V",
+  ]
+  tab.click("Close")
+  expect tab.count(css(".inspector")) == 0
+}
+
+test "a panel shows how cold raises its voltage, and a string how those add up" {
+  tab = open_with(small_farm)
+  tab.click("INV1.JB2.S1–4.P1–10, Within ratings")
+  expect tab.texts(css(".working dd")) == [
+    "50 V × (1 + 0.25 %/°C × 40 °C) = 55 V",
+    "10 A + 25 % = 12.5 A",
+    "400 W",
+    "50 V, 10 A",
+    "? V, ? A",
+    "? V",
+  ]
+  expect tab.texts(css(".checks strong")) == ["550 V of 1,000 V"]
+  tab.press_in("INV1.JB2.S1–4, Unchecked", "enter")
+  expect tab.is_visible("4 strings, with 10 panels each and 40 in all")
+  expect tab.texts(css(".working dd"))[..2] == ["10 × 55 V = 550 V", "12.5 A"]
+}
+
+test "the selection follows its piece into a fold, and goes when the piece does" {
+  tab = open_with("3 boxes")
+  tab.click("Boxes")
+  tab.click("JB3, Unchecked")
+  tab.click("Folded")
+  expect tab.texts(css(".inspector h2")) == ["JB1–3"]
+  tab.type("Description", "2 boxes")
+  expect tab.count(css(".inspector")) == 0
+}
+
+test "a line's button puts the caret at the end of that line" {
+  tab = open_with("# é\n3 boxes\n2 strings")
+  tab.click("JB1–3, Unchecked")
+  tab.click("Line 2")
+  tab.press("space")
+  expect tab.value("Description") == "# é\n3 boxes \n2 strings"
+}
+
+test "an added exception changes nothing until its count is edited" {
+  tab = open_with("3 strings of 26 panels")
+  tab.click("Strings")
+  tab.click("S2, Unchecked")
+  tab.click("Add an exception")
+  tab.click("Add an exception")
+  expect tab.value("Description") == "3 strings of 26 panels\nexcept S2: 26 panels\n"
+  expect totals(tab)[0] == "78"
+  tab.press("backspace")
+  tab.press("4")
+  tab.click("Folded")
+  expect drawn_tags(tab) == ["S1,3", "S1,3.P1–26", "S2", "S2.P1–24"] and totals(tab)[0] == "76"
+}
