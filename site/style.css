@@ -26,9 +26,6 @@
 .masthead h1 { display: flex; align-items: center; gap: 10px; margin: 0 auto 0 0; font-size: 16px }
 .masthead h1 svg { width: 24px; height: 24px; color: #e8990f }
 
-/* The text */
-.editor { display: flex; flex-direction: column; height: 100% }
-
 /* The preview */
 .preview { position: relative; display: flex; flex-direction: column; height: 100% }
 .preview.stale > :not(.stale-notice) { opacity: 0.45; transition: opacity 0.2s 0.3s }

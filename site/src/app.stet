@@ -1,6 +1,7 @@
 import icons { Icon }
 import extra/panes { Pane, Panes }
 import widgets/toasts
+import widgets/tooltips
 import ./views/editor { Editor }
 import ./views/preview { Preview }
 
@@ -19,5 +20,6 @@ view Page() {
       </Panes>
     </main>
     <toasts.ToastList/>
+    <tooltips.Tooltips/>
   </div>
 }

@@ -18,6 +18,11 @@ task save {
   if @text != @saved.value { @saved.set(@text) }
 }
 
+pub fn rewrite(place: Place, words: Str) {
+  (start, end) = place.offsets_in(@text)
+  @text = "{@text[..start]}{words}{@text[end..]}"
+}
+
 pub fn go_to(place: Place) { put_caret_after(@text[..place.offsets_in(@text).1]) }
 
 // The caret is left just after the count, which is the line's last word but one.

@@ -55,3 +55,18 @@ pub fn Design.overloaded_places(self) -> List<Place> {
 
   places.map(place => place).sorted_by(place => (place.line, place.start))
 }
+
+// For each line that has any, its first overloaded item, or else its first unchecked one.
+pub fn Design.worst_by_line(self) -> Map<Int, Item> {
+  var worst = Map<Int, Item>()
+  for verdict in [Verdict.overloaded, Verdict.unchecked] {
+    for item in @folded {
+      if item.verdict != verdict { continue }
+      for line in @description.site.lines_at(item.card.path) {
+        if not worst.has(line) { worst[line] = copy item }
+      }
+    }
+  }
+
+  worst
+}

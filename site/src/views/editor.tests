@@ -1,0 +1,56 @@
+import test_tabs { BrowserTab, css }
+import ../examples { Example }
+import ../helpers { open_with, small_farm, totals }
+
+with test_tabs
+
+// A mark is drawn in pieces, one for each color, so this leaves out the spaces.
+fn marked(tab: BrowserTab) -> Text { tab.texts(css(".is-marked")).join("").replace(" ", "") }
+
+test "an overload is marked in the text, until it's mended" {
+  tab = open_with(small_farm)
+  expect marked(tab) == "max40A" + "exceptINV1.JB2:4strings"
+  expect tab.is_visible("Line 8: Overloaded")
+    and tab.is_visible("Line 7: Unchecked")
+    and tab.count(css(".flag")) == 2
+  tab.paste("Description", "\nexcept INV1.JB2: use Big\nbox Big: max 600 V, max 50 A")
+  expect marked(tab) == "" and tab.count(css(".flag")) == 1
+}
+
+test "findings are listed worst first, and each leads to its piece" {
+  tab = open_with(small_farm)
+  expect tab.texts(css(".findings :is(.pill, strong)"))
+    == ["Overloaded", "1 box B", "Unchecked", "7 strings"]
+  expect tab.texts(css(".findings p")) == [
+    "Design current is 50 A, which is 10 A over the rating of 40 A.",
+    "No rating is stated in V. No rating is stated in A.",
+  ]
+  tab.click("INV1.JB2.S1–4")
+  expect tab.texts(css(".inspector h2")) == ["INV1.JB2.S1–4"]
+}
+
+test "a flag is level with its line, however far down, and leads to its piece" {
+  tab = open_with("\n".repeat(80) + "box of 2 strings\nbox: max 1 input")
+  (flag, line) = (tab.bounding_box("Line 81: Overloaded"), tab.bounding_boxes(css(".is-marked"))[0])
+  expect (flag.y + flag.height / 2.0 - line.y - line.height / 2.0).abs() < 2.0
+  tab.click("Line 81: Overloaded")
+  expect tab.texts(css(".inspector h2")) == ["JB1"]
+}
+
+test "a mistake takes the place of the findings and their marks" {
+  tab = open_with(small_farm)
+  tab.paste("Description", "\nstring: max 20")
+  expect tab.is_visible("Give this figure's unit as V or A.") and marked(tab) == "max20"
+  expect tab.count(css(".findings, .flag, #cold")) == 0
+}
+
+// 18 panels give 700.2 V × (1 + 0.0025 × 57) = 799.98 V at −32 °C, and the inverter takes 800 V.
+test "the slider rewrites the cold morning, and finds the degree at which the inverter fails" {
+  tab = open_with(Example.barn.source)
+  tab.type("Coldest morning", "-32")
+  expect tab.is_visible("Every piece is within its stated ratings.")
+  tab.type("Coldest morning", "-33")
+  expect totals(tab)[2..4] == ["801.7 V", "1"] and tab.is_visible("−33 °C")
+  expect not tab.is_visible("Every piece is within its stated ratings.")
+  expect tab.value("Description") == Example.barn.source.replace("cold -15 C", "cold -33 C")
+}
