@@ -46,8 +46,7 @@ pub view Diagram(design: Design, sheet: Sheet) {
 }
 
 view Highlight(sheet: Sheet) {
-  tags = selection.item.map(item => item.card.tags()) else return
-  placed = sheet.placed.first_where(it => it.tags == tags) else return
+  placed = sheet.placed.first_where(it => selection.is_on(it.item.card)) else return
 
   <Cell
     id="selected"

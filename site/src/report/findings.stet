@@ -30,7 +30,7 @@ pub fn findings_in(items: [Item]) -> List<Finding> {
   findings.values().sorted_by(it => (Int(it.topic.concern), -Int(it.topic.model.kind)))
 }
 
-fn topics_of(item: Item) -> List<Topic> {
+pub fn topics_of(item: Item) -> List<Topic> {
   model = model_of(item.card.piece)
   topics = [
     Topic { concern: :overloaded, model, message: explain(item, :overloaded) },

@@ -3,7 +3,9 @@ import page
 import extra/zoomable/buttons { Buttons }
 import ../drawing/arrangement { arrange }
 import ../drawing/diagram { Diagram }
+import ../selection
 import ../workspace
+import ./inspector { Inspector }
 
 const least_zoom = 0.25
 const most_zoom = 4.0
@@ -39,6 +41,7 @@ pub view DrawingPane() {
       on.zoom={zoom_by(value)}
     />
   </div>
+  if selection.among(workspace.shown) is some(item) { <Inspector item={item}/> }
 }
 
 fn keep_middle_in_place(growth: F64) {

@@ -1,24 +1,48 @@
 // The side of the page that shows the farm.
+import widgets/tabs
 import ../electrical/checks { Verdict }
 import ../electrical/loads { Quantity }
 import ../farm/kinds { Kind }
 import ../farm/unfolding { Unfolding }
 import ../report/design { Design }
 import ../report/working { load_text }
-import ../selection
 import ../workspace
 import ./drawing_pane { DrawingPane }
-import ./inspector { Inspector }
+import ./schedule_pane { SchedulePane }
+
+table Output | label: Str {
+  diagram    | "Diagram"
+  schedule   | "Schedule"
+}
 
 pub view Preview() {
+  var output = Output.diagram
+
   <section class="preview" class.stale={workspace.mistake is not none}>
     if workspace.mistake is some(mistake) {
       <p class="stale-notice">"Out of date until line {mistake.place.line} is mended"</p>
     }
     <Totals design={workspace.design}/>
-    <div class="toolbar"><Levels/></div>
-    <DrawingPane/>
-    if selection.item is some(item) { <Inspector item={item}/> }
+    <div class="toolbar">
+      <tabs.Tabs
+        id="outputs"
+        aria-label="Outputs"
+        items={Output.all}
+        selected={@output}
+        on.select={@output = value}
+      >
+        view label(it) { {it.label} }
+      </tabs.Tabs>
+      if @output == :diagram {
+        <span class="muted end wide-only">"Unfold down to"</span><Levels/>
+      }
+    </div>
+    <tabs.Panel id="outputs" class="output">
+      match @output {
+        :diagram => <DrawingPane/>
+        :schedule => <SchedulePane/>
+      }
+    </tabs.Panel>
   </section>
 }
 

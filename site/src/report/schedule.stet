@@ -1,0 +1,93 @@
+// The equipment schedule, which lists the pieces one by one. A string's panels share a row.
+import csv
+import fields
+import ../electrical/checks { Limit }
+import ../electrical/units { one }
+import ../farm/kinds { Kind }
+import ../farm/unfolding { Unfolding }
+import ./design { Design }
+import ./findings { topics_of }
+import ./items { Item }
+
+// `still_folded` is the first kind that there was no room to list one by one.
+pub data Schedule { items: List<Item>, still_folded: Kind? = none }
+
+pub fn schedule_of(design: Design, most_rows: Size) -> Schedule {
+  var still_folded: Kind? = none
+  for depth in [Kind.string, Kind.box, Kind.inverter, Kind.transformer] {
+    if design.items(Unfolding.down_to(depth), most_rows) is some(items) {
+      return Schedule { items, still_folded }
+    }
+
+    still_folded = depth
+  }
+
+  Schedule { items: design.folded, still_folded }
+}
+
+// A load that isn't fully known is left blank.
+pub data Row {
+  position: Size,
+  tag: Text,
+  kind: Text,
+  model: Text,
+  quantity: Int,
+  panels: Int,
+  volts: F64?,
+  amps: F64?,
+  verdict: Text,
+  notes: Text,
+}
+
+pub Row is fields.Fields
+
+pub fn Schedule.rows(self) -> List<Row> {
+  List.filled_by(@items.size, position => row_of(@items[position], position))
+}
+
+fn row_of(item: Item, position: Size) -> Row {
+  (card, piece) = (item.card, item.card.piece)
+  Row {
+    position,
+    tag: card.tags(),
+    kind: piece.kind.title,
+    model: piece.model,
+    quantity: card.copies(),
+    panels: card.copies() * piece.count(:panel),
+    volts: known_load(item, :voltage),
+    amps: known_load(item, :current),
+    verdict: item.verdict.title,
+    notes: topics_of(item).map(topic => topic.message).join(" "),
+  }
+}
+
+fn known_load(item: Item, limit: Limit) -> F64? {
+  load = (try item.checks.first_where(check => check.limit == limit)).load
+  if load.gap is none { F64(load.at_least) / F64(one) } else { none }
+}
+
+const headings: List<Text> = [
+  "Tag", "Kind", "Model", "Quantity", "Panels", "Cold-morning V", "Design A", "Verdict", "Notes",
+]
+
+pub fn Schedule.csv(self) -> Text {
+  var out = csv.Writer.for_people(',')
+  out.write_row(headings)
+  for row in @rows() {
+    out.write_row([
+      row.tag,
+      row.kind,
+      row.model,
+      "{row.quantity}",
+      "{row.panels}",
+      cell(row.volts),
+      cell(row.amps),
+      row.verdict,
+      row.notes,
+    ])
+  }
+
+  out.take_text()
+}
+
+fn cell(value: F64?) -> Text { value.map(it => it.to_fixed(2)) else "" }

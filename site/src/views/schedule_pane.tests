@@ -1,0 +1,28 @@
+import test_tabs { css, open_tab }
+import ../examples { Example }
+import ../helpers { open_with, small_farm }
+
+with test_tabs
+
+test "the schedule lists each piece with its loads" {
+  tab = open_with(small_farm)
+  tab.click("Schedule")
+  expect tab.count(css("tbody tr")) == 1 + 2 + 7 + 7
+  expect tab.texts(css("tbody tr:nth-child(9) > *"))
+    == ["INV1.JB2", "Junction box", "B", "40", "550.0", "50.0", "Overloaded"]
+}
+
+test "one string can be found among hundreds, and given an exception" {
+  tab = open_tab("/")
+  tab.click("Schedule")
+  tab.paste(css(".schedule input[type=search]"), "T2.INV3.JB2.S7")
+  tab.click("T2.INV3.JB2.S7")
+  tab.click("Add an exception")
+  expect tab.value("Description").ends_with("\nexcept T2.INV3.JB2.S7: 26 panels\n")
+}
+
+test "a very large farm's schedule says that its strings are folded" {
+  tab = open_with(Example.mesa.source)
+  tab.click("Schedule")
+  expect tab.has_text(css(".schedule"), "too many strings to list one by one")
+}
