@@ -38,8 +38,8 @@
 .totals dd { margin: 0; font-size: 19px; font-weight: 650; font-variant-numeric: tabular-nums; color: inherit }
 .totals .is-overloaded { margin-left: auto }
 .toolbar { display: flex; flex-wrap: wrap; align-items: center; gap: 4px 12px; min-height: 45px; padding: 0 16px; border-bottom: 1px solid var(--border) }
-.toolbar [role=tablist] { align-self: stretch; margin: 0; border: 0; box-shadow: none }
-.toolbar .end { margin-left: auto; font-size: 12px }
+.toolbar [role=tablist] { align-self: stretch; margin: 0 auto 0 0; border: 0; box-shadow: none }
+.toolbar .muted { font-size: 12px }
 .output { display: flex; flex-direction: column; flex: 1; min-height: 0; margin: 0; padding: 0; gap: 0 }
 .schedule { flex: 1; min-height: 0; overflow: auto; padding: 12px 16px }
 .schedule > p { margin: 0 0 12px }

@@ -1,17 +1,16 @@
-import icons { Icon }
 import extra/panes { Pane, Panes }
+import widgets/dialog
 import widgets/toasts
 import widgets/tooltips
 import ./views/editor { Editor }
+import ./views/masthead { Masthead }
 import ./views/preview { Preview }
 
 const sides = [Pane { label: "Text", size: 480, least: 280 }, Pane { label: "Preview", least: 360 }]
 
 view Page() {
   <div class="app">
-    <header class="masthead">
-      <h1><Icon name={icons.sun}/>"Solar Farm Line Diagram"</h1>
-    </header>
+    <Masthead/>
     <main>
       <Panes class="sides" panes={sides}>
         view pane(index) {
@@ -19,6 +18,7 @@ view Page() {
         }
       </Panes>
     </main>
+    <dialog.ConfirmDialog/>
     <toasts.ToastList/>
     <tooltips.Tooltips/>
   </div>

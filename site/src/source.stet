@@ -18,6 +18,8 @@ task save {
   if @text != @saved.value { @saved.set(@text) }
 }
 
+pub fn replace_all(text: Str) { @text = text }
+
 pub fn rewrite(place: Place, words: Str) {
   (start, end) = place.offsets_in(@text)
   @text = "{@text[..start]}{words}{@text[end..]}"

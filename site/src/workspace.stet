@@ -61,3 +61,9 @@ pub fn toggle(group: [Step]) {
   next.toggle(group)
   unfold(next)
 }
+
+// Forgets the last farm, once its text has been replaced by another's.
+pub fn start_afresh() {
+  @wanted_unfolding = Unfolding.folded()
+  if @mistake is not none { @last_good_text = "" }
+}

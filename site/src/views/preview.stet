@@ -1,5 +1,7 @@
 // The side of the page that shows the farm.
+import icons { Icon }
 import widgets/tabs
+import ../downloads
 import ../electrical/checks { Verdict }
 import ../electrical/loads { Quantity }
 import ../farm/kinds { Kind }
@@ -10,9 +12,9 @@ import ../workspace
 import ./drawing_pane { DrawingPane }
 import ./schedule_pane { SchedulePane }
 
-table Output | label: Str {
-  diagram    | "Diagram"
-  schedule   | "Schedule"
+table Output | label: Str | format: Str {
+  diagram    | "Diagram"  | "SVG"
+  schedule   | "Schedule" | "CSV"
 }
 
 pub view Preview() {
@@ -34,8 +36,9 @@ pub view Preview() {
         view label(it) { {it.label} }
       </tabs.Tabs>
       if @output == :diagram {
-        <span class="muted end wide-only">"Unfold down to"</span><Levels/>
+        <span class="muted wide-only">"Unfold down to"</span><Levels/>
       }
+      <Download output={@output}/>
     </div>
     <tabs.Panel id="outputs" class="output">
       match @output {
@@ -44,6 +47,17 @@ pub view Preview() {
       }
     </tabs.Panel>
   </section>
+}
+
+view Download(output: Output) {
+  <button
+    class="small"
+    aria-label="Download {output.format}"
+    disabled={workspace.mistake is not none or workspace.shown.is_empty()}
+    on.click={if output == :diagram { downloads.diagram() } else { downloads.schedule() }}
+  >
+    <Icon name={icons.download}/>{output.format}
+  </button>
 }
 
 view Totals(design: Design) {

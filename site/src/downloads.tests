@@ -1,0 +1,36 @@
+import test_tabs
+import ./helpers { open_with, small_farm }
+
+with test_tabs
+
+test "the text is saved as it stands, but a drawing that's out of date can't be" {
+  tab = open_with(small_farm)
+  tab.paste("Description", "\n2 bx")
+  tab.click("Save")
+  expect tab.downloads().map(file => (file.name, file.text()))
+    == [("Plot.txt", "{small_farm}\n2 bx")]
+  expect tab.is_disabled("Download SVG")
+}
+
+test "the drawing downloads as an SVG that carries its styles" {
+  tab = open_with(small_farm.replace("Plot", "Hill & Dale"))
+  tab.click("Download SVG")
+  svg = tab.downloads()[0].text()
+  expect svg.starts_with(`<svg xmlns="http://www.w3.org/2000/svg"`)
+    and svg.ends_with("</style></svg>")
+  expect svg.contains("Hill &amp; Dale, 70 panels") and svg.contains("INV1.JB2, Overloaded")
+}
+
+test "the schedule downloads with a row for each piece" {
+  tab = open_with(small_farm)
+  tab.click("Schedule")
+  tab.click("Download CSV")
+  text = tab.downloads()[0].text()
+  lines = text.lines()
+  expect lines.size == 18
+    and lines[0].ends_with("Tag,Kind,Model,Quantity,Panels,Cold-morning V,Design A,Verdict,Notes")
+  expect lines[4] == "INV1.JB1.S1.P1–10,Panel,A,10,10,550.00,,Within ratings,"
+  expect lines[9].starts_with(
+    `INV1.JB2,Junction box,B,1,40,550.00,50.00,Overloaded,"Design current is 50 A`
+  )
+}
