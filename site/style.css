@@ -47,27 +47,27 @@
 /* The drawing */
 .drawing-pane { position: relative; flex: 1; min-height: 0 }
 .drawing { height: 100%; overflow: auto; background: var(--paper); outline-offset: -2px }
-.sheet {
+.diagram {
   display: block; max-width: none; margin: 0 auto;
   width: calc(var(--zoom) * clamp(var(--sheet-width) * 0.75, 100%, var(--sheet-width) * 1.3));
 }
 
 @media screen {
-  .sheet .node { cursor: pointer; outline: none }
-  .sheet .target { pointer-events: all }
-  .sheet .node:hover .target { fill: #e8990f12 }
-  .sheet .node:focus-visible .target { stroke: var(--ink); stroke-width: 2 }
-  .sheet #selected { fill: #e8990f1f; stroke: #e8990f }
-  .sheet .fold { cursor: pointer; user-select: none }
-  .sheet .fold.open { display: inline }
-  .sheet .fold.open rect { fill: var(--paper); stroke: var(--border) }
-  .sheet .fold.open text { fill: var(--muted-foreground); font-weight: 400 }
-  .sheet .fold:hover rect { stroke: var(--ink) }
+  .diagram .node { cursor: pointer; outline: none }
+  .diagram .target { pointer-events: all }
+  .diagram .node:hover .target { fill: #e8990f12 }
+  .diagram .node:focus-visible .target { stroke: var(--ink); stroke-width: 2 }
+  .diagram #selected { fill: #e8990f1f; stroke: #e8990f }
+  .diagram .fold { cursor: pointer; user-select: none }
+  .diagram .fold.open { display: inline }
+  .diagram .fold.open rect { fill: var(--paper); stroke: var(--border) }
+  .diagram .fold.open text { fill: var(--muted-foreground); font-weight: 400 }
+  .diagram .fold:hover rect { stroke: var(--ink) }
 }
 
 @media screen and (prefers-color-scheme: dark) {
-  .sheet, .sheet .reading.is-within { color: var(--ink) }
-  .sheet :is(.paper, .body) { fill: var(--paper) }
-  .sheet :is(.is-overloaded, .is-caution, .is-unchecked) { color: var(--tone) }
-  .sheet .is-overloaded .body { fill: #431c1f }
+  .diagram, .diagram .reading.is-within { color: var(--ink) }
+  .diagram :is(.paper, .body) { fill: var(--paper) }
+  .diagram :is(.is-overloaded, .is-caution, .is-unchecked) { color: var(--tone) }
+  .diagram .is-overloaded .body { fill: #431c1f }
 }

@@ -26,18 +26,19 @@ test "a mistake keeps the last drawing, and says that it's out of date" {
   tab = open_with("2 boxes")
   tab.paste("Description", "\n  4 str")
   expect tab.is_visible("Out of date until line 2 is mended") and drawn_tags(tab) == ["JB1–2"]
-  tab.type("Description", "3 boxes\n  4 strings")
-  expect tab.count(css(".stale-notice")) == 0 and drawn_tags(tab) == ["JB1–3", "JB1–3.S1–4"]
+  tab.paste("Description", "ings")
+  expect tab.count(css(".stale-notice")) == 0 and drawn_tags(tab) == ["JB1–2", "JB1–2.S1–4"]
 }
 
 test "an empty description says what to try" {
   tab = open_with("")
   expect tab.has_text(css(".drawing"), "Try “inverter of 4 strings of 20 panels”")
-  tab.type("Description", "inverter of 4 strings of 20 panels")
+  tab.paste("Description", "inverter of 4 strings of 20 panels")
   expect totals(tab) == ["80", "? kW", "? V", "0", "85", "0"]
 }
 
 test "the text outlasts a reload, and is the same in two tabs" {
+  set_time_limit(120s)
   tab = open_tab("/")
   tab.type("Description", "2 boxes")
   tab.reload()

@@ -16,7 +16,7 @@ pub view Diagram(design: Design, sheet: Sheet) {
 
   <svg
     id="sheet"
-    class="sheet"
+    class="diagram"
     viewBox="0 0 {width} {sheet.height + 24}"
     role="group"
     aria-label="Line diagram"

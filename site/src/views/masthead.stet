@@ -9,8 +9,11 @@ import ../examples { Example }
 import ../selection
 import ../source
 import ../workspace
+import ./guide { Guide }
 
 pub view Masthead() {
+  var shows_guide = false
+
   <header class="masthead">
     <h1><Icon name={icons.sun}/>"Solar Farm Line Diagram"</h1>
     <menus.Menu class="ghost">
@@ -30,7 +33,9 @@ pub view Masthead() {
     <button class="ghost" on.click={downloads.description()}>
       <Icon name={icons.save}/>"Save"
     </button>
+    <button on.click={@shows_guide = true}><Icon name={icons.book_open}/>"Guide"</button>
   </header>
+  if @shows_guide { <Guide on.close={@shows_guide = false}/> }
 }
 
 action open(file: File) {

@@ -1,0 +1,90 @@
+// How to write a description. Its samples make a whole farm when they're put together.
+import icons { Icon }
+import extra/code_view
+import widgets/dialog
+
+table Topic  | title: Str          | sample: Str       | words: Str {
+  layout     | "Lay out the farm"  | layout_sample     | layout_words
+  exceptions | "Make exceptions"   | exceptions_sample | exceptions_words
+  figures    | "Give the figures"  | figures_sample    | figures_words
+  site       | "Describe the site" | site_sample       | site_words
+}
+
+const layout_sample = """
+  transformer TX
+    2 x inverter Central
+      4 x box JB16
+        16 x string PV6 of 26 x panel Aurora
+  """
+
+const layout_words = """
+  Each line has a count, a kind and a model, and only the kind is needed. Indent a line under the
+  one that it feeds, or join the two with “of”. Panels in a string are in series, and all else is
+  in parallel. Boxes can feed boxes, and strings can go straight to an inverter.
+  """
+
+const exceptions_sample = """
+  except T1.INV2.JB3.S16: 25 panels
+  except T1.INV1.JB1-2,4: 18 strings
+  except T1.INV1.JB1-2,4: use JB20
+  """
+
+const exceptions_words = """
+  Name pieces by their tags, and give a new count or model. Exceptions apply in order, and a larger
+  count repeats the last piece. Indent one under a line, with a shorter tag, to make it in every
+  copy of that line.
+  """
+
+const figures_sample = """
+  panel Aurora: power 550 W, max 1500 V
+    voc 49.6 V, voc-temp -0.27 %/C, isc 14 A
+    vmp 41.7 V, vmp-temp -0.35 %/C, imp 13.2 A
+  string PV6: max 1500 V, max 25 A  # Its cable
+  box JB16: max 1500 V, max 315 A, max 16 inputs
+  box JB20: max 1500 V, max 400 A
+  inverter Central: ac 800 kVA, max 1.1 MW
+    min 850 V, max 1500 V, max 1250 A
+  transformer TX: max 1.6 MVA
+  """
+
+const figures_words = """
+  “max” states a rating. To pass, a panel needs one in V, a transformer one in kVA, and the rest in
+  both V and A. Anything that lacks a rating, or a figure that its load depends on, is unchecked.
+  """
+
+const site_sample = "site Long Acre: cold -12 C, hot 65 C, margin 25 %"
+
+const site_words = """
+  Voltage ratings are held against Voc at the “cold” temperature, and current ratings against Isc
+  plus the margin. A piece is loaded by what's beneath it, and a panel by its whole string. You get
+  a caution if the strings in a box differ by over 5%, or if Vmp at the “hot” cell temperature is
+  under an inverter's “min”.
+  """
+
+pub view Guide(on.close) {
+  <dialog.Sheet
+    class="guide"
+    side={:right}
+    aria-label="How to describe a farm"
+    on.close={on.close()}
+  >
+    <header>
+      <h2>"How to describe a farm"</h2>
+      <button class="ghost icon" aria-label="Close the guide" on.click={on.close()}>
+        <Icon name={icons.x}/>
+      </button>
+    </header>
+    for topic in Topic.all {
+      <section>
+        <h3>{topic.title}</h3>
+        <p>{topic.words}</p>
+        <code_view.Lines
+          text={topic.sample}
+          title={topic.title}
+          language="python"
+          line_numbers={false}
+        />
+      </section>
+    }
+  </dialog.Sheet>
+}

@@ -1,0 +1,17 @@
+import test_tabs { open_tab }
+import ../report/design { Design }
+import ../report/findings { findings_in }
+
+test "the guide's samples make a farm with nothing wrong" {
+  design = Design(Topic.all.map(topic => "{topic.sample}\n").join(""))
+  expect design.site.count(:panel) == (5 * 16 + 3 * 18) * 26 - 1
+  expect findings_in(design.folded) == []
+}
+
+test "the guide opens and closes" with test_tabs {
+  tab = open_tab("/")
+  tab.click("Guide")
+  expect tab.is_visible("Close the guide")
+  tab.press("escape")
+  expect not tab.is_visible("Close the guide")
+}
