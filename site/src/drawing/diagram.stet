@@ -2,7 +2,7 @@
 import ../report/design { Design }
 import ../report/wording { conditions_text }
 import ../selection
-import ./arrangement { Placed, Sheet, Spot }
+import ./arrangement { Placed, Sheet, Spot, column_width }
 import ./fold_button { FoldButton }
 import ./node { Cell, Node }
 import ./symbols { Symbol }
@@ -58,14 +58,16 @@ view Highlight(sheet: Sheet) {
 
 view Wire(placed: Placed) {
   (x, y) = (placed.spot.x(), placed.spot.y())
-  bus_x = x - bus_offset
+
+  // The bus is the parent's, even where a string skips a column to reach it.
+  bus_x = (placed.parent.map(parent => parent.x() + column_width) else x) - bus_offset
 
   match placed.bus_from.map(row => Spot { column: 0, row }.y()) {
     none => <path class="wire" d="M{placed.parent?.x() else grid_x} {y}H{x}"/>
     // Panels are in series, so the wire snakes back from the far end of those in the row above.
     some(above) if placed.item.card.piece.kind == :panel => <path
       class="wire"
-      d="M{x + 17} {above}H{x + 164}V{y - 43}H{bus_x}V{y}H{x}"
+      d="M{x + 17} {above}H{x + 164}V{y - 45}H{bus_x}V{y}H{x}"
     />
     some(above) => {
       <path class="bus" d="M{bus_x} {above}V{y}"/>

@@ -2,7 +2,7 @@
 import ../electrical/checks { Check, Verdict }
 import ../farm/cards { Card }
 import ../farm/kinds { Kind }
-import ../farm/tags { tag_text }
+import ../farm/tags { first_piece, tag_text }
 import ../report/items { Item }
 import ../report/wording { amount_text }
 import ./symbols { Silhouette, Symbol }
@@ -43,13 +43,17 @@ pub view Cell(kind: Kind, ...rect) {
   <rect x="-27" y="-43" width={if kind == :panel { 198 } else { 159 }} height="88" rx="8" .../>
 }
 
+// Tags that were cut short could read the same. So long ones are squeezed, and of a very long list
+// only the first is shown.
 view Tags(card: Card) {
-  own = shortened(card.own_step().text(), 18)
-  above = tag_text(card.path[..card.path.size - 1])
-  room = (if card.piece.kind == :panel { 31 } else { 27 }) - own.char_count()
+  is_too_long = card.copies() > 1 and card.tags().char_count() > 40
+  path = if is_too_long { first_piece(card.path) } else { card.path }
+  own = tag_text(path[path.size - 1..]) + (if is_too_long { " etc." } else { "" })
+  above = tag_text(path[..path.size - 1])
+  squeezed_to = if above.char_count() + own.char_count() > 27 { some(164) } else { none }
 
-  <text class="tags" x="-20" y="-28">
-    if not above.is_empty() { <tspan>"{shortened(above, room)}."</tspan> }
+  <text class="tags" x="-20" y="-28" textLength={squeezed_to} lengthAdjust="spacingAndGlyphs">
+    if not above.is_empty() { <tspan>"{above}."</tspan> }
     <tspan class="own">{own}</tspan>
   </text>
 }
@@ -113,4 +117,4 @@ fn shortened(text: Str, most: Int) -> Text {
   "{short}…"
 }
 
-expect shortened("S1–3,5", 6) == "S1–3,5" and shortened("S1–3,5", 5) == "S1–3…"
+expect shortened("Aurora", 6) == "Aurora" and shortened("Aurora", 5) == "Auro…"

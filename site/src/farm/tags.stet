@@ -28,6 +28,10 @@ pub fn tag_text(path: [Step]) -> Text {
   if path.size == 1 { first.text() } else { "{first.text()}.{tag_text(path[1..])}" }
 }
 
+pub fn first_piece(path: [Step]) -> List<Step> {
+  path.map(step => Step { kind: step.kind, numbers: step.numbers[..1] })
+}
+
 // The number at each level of the first piece that a path names.
 pub fn first_address(path: [Step]) -> List<Int> { path.filter_map(step => step.numbers.first()) }
 
