@@ -46,9 +46,10 @@
 
 /* The drawing */
 .drawing-pane { position: relative; flex: 1; min-height: 0 }
+.drawing-pane > :not(.drawing) { inset: auto auto 20px 12px; flex-direction: column }
 .drawing { height: 100%; overflow: auto; background: var(--paper); outline-offset: -2px }
 .diagram {
-  display: block; max-width: none; margin: 0 auto;
+  display: block; max-width: none; margin: 0 auto 128px;
   width: calc(var(--zoom) * clamp(var(--sheet-width) * 0.75, 100%, var(--sheet-width) * 1.3));
 }
 
@@ -58,11 +59,11 @@
   .diagram .node:hover .target { fill: #e8990f12 }
   .diagram .node:focus-visible .target { stroke: var(--ink); stroke-width: 2 }
   .diagram #selected { fill: #e8990f1f; stroke: #e8990f }
-  .diagram .fold { cursor: pointer; user-select: none }
+  .diagram .fold { cursor: pointer; user-select: none; outline: none }
   .diagram .fold.open { display: inline }
-  .diagram .fold.open rect { fill: var(--paper); stroke: var(--border) }
+  .diagram .fold.open rect { fill: var(--paper); stroke: #8a94a380 }
   .diagram .fold.open text { fill: var(--muted-foreground); font-weight: 400 }
-  .diagram .fold:hover rect { stroke: var(--ink) }
+  .diagram .fold:is(:hover, :focus-visible) rect { stroke: var(--ink); stroke-width: 1.5 }
 }
 
 @media screen and (prefers-color-scheme: dark) {
@@ -70,4 +71,25 @@
   .diagram :is(.paper, .body) { fill: var(--paper) }
   .diagram :is(.is-overloaded, .is-caution, .is-unchecked) { color: var(--tone) }
   .diagram .is-overloaded .body { fill: #431c1f }
+}
+
+/* On a phone the preview comes first, and the page scrolls on to the text. */
+@media screen and (max-width: 860px) {
+  .app { height: auto }
+  .masthead { flex-wrap: wrap; justify-content: space-between; gap: 4px 0 }
+  .masthead h1 { width: 100% }
+  .masthead button { padding-inline: 8px }
+  .preview { height: 78dvh; min-height: 520px }
+  .totals { display: grid; grid-template-columns: repeat(3, auto); gap: 4px 12px }
+  .totals dd { font-size: 16px }
+  .totals .is-overloaded { margin: 0 }
+  .toolbar .levels { order: 1; margin-block: 4px 8px }
+  .stale-notice { top: 50% }
+}
+
+/* A printout has just the totals and the drawing, or the schedule. */
+@media print {
+  .masthead, .toolbar, .inspector, .drawing-pane > :not(.drawing), .sides > :not(:has(.preview)) { display: none !important }
+  .app, .sides, .sides > *, .preview, .output, .drawing, .schedule { display: block; height: auto; overflow: visible }
+  .diagram { width: 100%; margin: 0 }
 }

@@ -49,3 +49,18 @@ test "the text outlasts a reload, and is the same in two tabs" {
   tab.type("Description", "6 boxes")
   expect other.value("Description") == "6 boxes"
 }
+
+test "the page fits a phone" {
+  tab = open_tab("/")
+  tab.resize(390, 800)
+  tab.click("T1.INV2.JB1.S16.P1–28")
+  expect tab.is_visible(css(".inspector")) and not tab.overflows_horizontally(css("html"))
+  selected = tab.bounding_box(css("#selected"))
+  expect 0.0 <= selected.x + selected.width / 2.0 <= 390.0
+    and 0.0 <= selected.y + selected.height / 2.0 <= 800.0
+}
+
+test "nothing that's pressed or typed at random breaks the page" {
+  set_time_limit(180s)
+  open_with(small_farm).run_random_steps(60)
+}

@@ -14,9 +14,10 @@ pub view DrawingPane() {
   var zoom = 1.0
   live sheet = arrange(workspace.shown)
 
-  // The buttons ask for a doubling, which is taken in two steps, or for 0, which fits the width.
+  // The buttons ask for a doubling, which is taken in two steps, or for 0, which shows all.
   fn zoom_by(factor: F64) {
-    next = if factor == 0.0 { 1.0 } else { (@zoom * factor.sqrt()).clamp(least_zoom, most_zoom) }
+    wanted = if factor == 0.0 { min(@zoom * growth_to_fit(), 1.0) } else { @zoom * factor.sqrt() }
+    next = wanted.clamp(least_zoom, most_zoom)
     keep_middle_in_place(next / @zoom)
     @zoom = next
   }
@@ -42,6 +43,12 @@ pub view DrawingPane() {
     />
   </div>
   if selection.among(workspace.shown) is some(item) { <Inspector item={item}/> }
+}
+
+fn growth_to_fit() -> F64 {
+  frame = page.rect("#drawing") else return 1.0
+  sheet = page.rect("#sheet") else return 1.0
+  min(frame.width / sheet.width, frame.height / sheet.height)
 }
 
 fn keep_middle_in_place(growth: F64) {

@@ -1,9 +1,13 @@
 .editor { display: flex; flex-direction: column; height: 100%; background: var(--card) }
 
 /* The field grows with its text and this box scrolls, so the flags stay beside their lines. */
-.text { --line-height: 20px; --top: 8px; display: grid; grid-template-columns: minmax(0, 1fr) 28px; flex: 3; min-height: 0; overflow-y: auto }
+.text {
+  --line-height: 20px; --top: 8px; --code-min-height: 100cqh;
+  container-type: size; display: grid; grid-template-columns: minmax(0, 1fr) 28px;
+  flex: 3; min-height: 0; overflow-y: auto;
+}
 .text :global(.viewer-frame) { min-height: max-content; border: 0; border-radius: 0; outline: none; box-shadow: none; background: none }
-.text :global(.code-field) { line-height: var(--line-height) }
+.text :global(.code-field) { line-height: var(--line-height); outline: none }
 .text :global(.is-marked) {
   color: light-dark(#b01c14, #ff9a8e); background: light-dark(#ffe3de, #4a1d20);
   text-decoration: underline; text-underline-offset: 4px;
@@ -25,5 +29,11 @@
   position: sticky; top: 0; z-index: 1; display: flex; align-items: center; gap: 10px; padding: 8px 16px;
   border-bottom: 1px solid var(--border); background: light-dark(#eaf4fd, #142438);
 }
-.cold input { flex: 1; min-width: 0; accent-color: #2f7fd1 }
+.cold input { flex: 1; min-width: 0 }
 .cold output { min-width: 3.6em; font-weight: 600; text-align: right }
+
+@media (max-width: 860px) {
+  .editor { height: auto; border-top: 1px solid var(--border) }
+  .text { flex: none; height: 50dvh }
+  .outcome { flex: none; min-height: 40dvh }
+}

@@ -50,3 +50,11 @@ test "two steps of zoom double the drawing" {
   tab.click("Zoom in")
   expect (tab.bounding_box(css("#sheet")).width - 2.0 * fitted).abs() < 1.0
 }
+
+test "a tall drawing can be shrunk to fit its frame" {
+  tab = open_with("12 boxes")
+  tab.click("Boxes")
+  tab.click(css(".drawing-pane button:last-child"))
+  expect (tab.bounding_box(css("#sheet")).height - tab.bounding_box(css("#drawing")).height).abs()
+    < 1.0
+}
