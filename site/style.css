@@ -47,7 +47,7 @@
 /* The drawing */
 .drawing-pane { position: relative; flex: 1; min-height: 0 }
 .drawing-pane > :not(.drawing) { inset: auto auto 20px 12px; flex-direction: column }
-.drawing { height: 100%; overflow: auto; background: var(--paper); outline-offset: -2px }
+.drawing { contain: strict; will-change: scroll-position; height: 100%; overflow: auto; background: var(--paper); outline-offset: -2px }
 .diagram {
   display: block; max-width: none; margin: 0 auto 128px;
   width: calc(var(--zoom) * clamp(var(--sheet-width) * 0.75, 100%, var(--sheet-width) * 1.3));
@@ -91,5 +91,6 @@
 @media print {
   .masthead, .toolbar, .inspector, .drawing-pane > :not(.drawing), .sides > :not(:has(.preview)) { display: none !important }
   .app, .sides, .sides > *, .preview, .output, .drawing, .schedule { display: block; height: auto; overflow: visible }
+  .drawing { contain: none }
   .diagram { width: 100%; margin: 0 }
 }

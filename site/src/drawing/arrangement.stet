@@ -1,6 +1,8 @@
 // Places the items on a grid, with the utility at the left and the panels at the right. A parent
 // shares a row with its first child, so unfolding a group moves nothing that's above it.
+import ../report/design { Design }
 import ../report/items { Item }
+import ../report/wording { conditions_text }
 
 pub const column_width = 172
 pub const row_height = 88
@@ -20,9 +22,33 @@ pub fn Spot.y(self) -> Int { top_margin + @row * row_height }
 // `parent` is none at the top level. `bus_from` is the row of the sibling above, if there is one.
 pub data Placed { key tags: Text, item: Item, spot: Spot, parent: Spot?, bus_from: Int? }
 
-pub data Sheet { placed: List<Placed>, headings: List<Text>, width: Int, height: Int }
+pub data Sheet {
+  title: Text,
+  conditions: Text,
+  placed: List<Placed>,
+  headings: List<Text>,
+  width: Int,
+  height: Int,
+}
 
-pub fn arrange(items: [Item]) -> Sheet {
+pub fn arrange(design: Design, items: [Item]) -> Sheet {
+  placed = place(items)
+  corner = Spot {
+    column: placed.map(it => it.spot.column).max() else 0,
+    row: placed.last()?.spot.row else 0,
+  }
+
+  Sheet {
+    title: "{design.title()}, {design.site.count(:panel).with_noun("panel", "panels")}",
+    conditions: conditions_text(design.catalog()),
+    headings: List.filled_by(corner.column + 1, column => heading(placed, column)),
+    placed,
+    width: max(corner.x() + last_column_width, least_width),
+    height: corner.y() + row_height,
+  }
+}
+
+fn place(items: [Item]) -> List<Placed> {
   // Strings line up, even where some have fewer boxes above them than others.
   string_column = items
       .filter(item => item.card.piece.kind == :string)
@@ -54,13 +80,7 @@ pub fn arrange(items: [Item]) -> Sheet {
     trail.push(spot)
   }
 
-  corner = Spot { column: placed.map(it => it.spot.column).max() else 0, row }
-  Sheet {
-    headings: List.filled_by(corner.column + 1, column => heading(placed, column)),
-    placed,
-    width: max(corner.x() + last_column_width, least_width),
-    height: corner.y() + row_height,
-  }
+  placed
 }
 
 fn heading(placed: [Placed], column: Int) -> Text {

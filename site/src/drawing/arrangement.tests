@@ -1,9 +1,8 @@
 import ../report/design { Design }
 
 test "branches get rows of their own, and strings line up" {
-  sheet = arrange(
-    Design("inverter\n  box\n    string of panel\n    string of 2 panels\n  string of panel").folded
-  )
+  design = Design("inverter\n  box\n    string of panel\n    string of 2 panels\n  string of panel")
+  sheet = arrange(design, design.folded)
   expect sheet.placed.map(it => "{it.tags} {it.spot.column},{it.spot.row}") == [
     "INV1 0,0",
     "INV1.JB1 1,0",

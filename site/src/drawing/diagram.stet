@@ -1,6 +1,4 @@
 // The line diagram. Its styles are in site/sheet.css.
-import ../report/design { Design }
-import ../report/wording { conditions_text }
 import ../selection
 import ./arrangement { Placed, Sheet, Spot, column_width }
 import ./fold_button { FoldButton }
@@ -10,7 +8,7 @@ import ./symbols { Symbol }
 const grid_x = 34
 const bus_offset = 36
 
-pub view Diagram(design: Design, sheet: Sheet) {
+pub view Diagram(sheet: Sheet) {
   width = sheet.width
   first = Spot { column: 0, row: 0 }
 
@@ -37,10 +35,8 @@ pub view Diagram(design: Design, sheet: Sheet) {
     }
     <g class="title-block" transform="translate(16 {sheet.height - 26})">
       <path d="M0 0H{width - 32}"/>
-      <text class="name" y="20">
-        "{design.title()}, {design.site.count(:panel).with_noun("panel", "panels")}"
-      </text>
-      <text y="37">{conditions_text(design.catalog())}</text>
+      <text class="name" y="20">{sheet.title}</text>
+      <text y="37">{sheet.conditions}</text>
     </g>
   </svg>
 }

@@ -9,10 +9,19 @@ import ./inspector { Inspector }
 
 const least_zoom = 0.25
 const most_zoom = 4.0
+const many_symbols = 200
 
 pub view DrawingPane() {
   var zoom = 1.0
-  live sheet = arrange(workspace.shown)
+  var sheet = arrange(workspace.design, workspace.shown)
+
+  // A large drawing waits for a pause, so that redrawing it doesn't hold up each key.
+  task redraw {
+    restart on workspace.design, workspace.shown
+
+    if min(@sheet.placed.size, workspace.shown.size) > many_symbols { await sleep(300ms) }
+    @sheet = arrange(workspace.design, workspace.shown)
+  }
 
   // The buttons ask for a doubling, which is taken in two steps, or for 0, which shows all.
   fn zoom_by(factor: F64) {
@@ -33,7 +42,7 @@ pub view DrawingPane() {
       if @sheet.placed.is_empty() {
         <p class="empty">"Nothing to draw yet. Try “inverter of 4 strings of 20 panels”."</p>
       } else {
-        <Diagram design={workspace.design} sheet={@sheet}/>
+        <Diagram sheet={@sheet}/>
       }
     </div>
     <Buttons

@@ -1,4 +1,4 @@
-import test_tabs { css, open_tab }
+import test_tabs { css, open_tab, wait }
 import ../helpers { drawn_tags, open_with, totals }
 
 with test_tabs
@@ -57,4 +57,13 @@ test "a tall drawing can be shrunk to fit its frame" {
   tab.click(css(".drawing-pane button:last-child"))
   expect (tab.bounding_box(css("#sheet")).height - tab.bounding_box(css("#drawing")).height).abs()
     < 1.0
+}
+
+test "a large drawing catches up once the typing pauses" {
+  tab = open_with("210 boxes")
+  tab.click("Boxes")
+  tab.paste("Description", "\nstring")
+  expect totals(tab)[4] == "211"
+  wait(400ms)
+  expect drawn_tags(tab).last() == "S211"
 }
