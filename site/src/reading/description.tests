@@ -55,7 +55,9 @@ test "a mistake is reported on its line" {
   expect complaint("99999999999999999999 boxes") == "1: A count goes from 1 to 9,999."
   expect complaint("-3 boxes").starts_with("1: Give a whole count")
   expect complaint("1,000 boxes").starts_with("1: Give a whole count")
-  expect complaint("box Big One") == "1: A model's name is one word that begins with a letter."
+  expect complaint("box Big One")
+    == "1: A model's name is one word that begins with a letter. Figures follow a colon."
+  expect complaint("3 strings except S3: 2 panels") == "1: An exception goes on a line of its own."
   expect complaint("panel A:\nbox A") == "2: A is a model of panel, and not of box."
   expect complaint("box A: max 1 V\nbox A: max 2 V")
     == "2: This figure was already given, on line 1."
