@@ -111,7 +111,7 @@ fn cards_from(top: Card, unfolding: Unfolding, limit: Size) -> List<Card> fails 
 
 data Branch { numbers: List<Int>, twins: List<Int>, piece: Piece }
 
-// Returns a branch for each folded group, and one for each piece of an unfolded group.
+// Returns a branch for each folded group, and one for each piece of an unfolded group, in order.
 fn branches_of(parent: Card, unfolding: Unfolding) -> List<Branch> {
   claim regroups(result, parent.piece.groups)
 
@@ -123,6 +123,7 @@ fn branches_of(parent: Card, unfolding: Unfolding) -> List<Branch> {
     branches.append(split(group, unfolding.is_open(copy parent.path + [step])))
   }
 
+  branches.sort_by(branch => branch.numbers.first() else 0)
   branches
 }
 

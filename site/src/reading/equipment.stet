@@ -23,7 +23,10 @@ pub fn gives_figures(block: Block) -> Bool {
 
 pub fn Equipment.read(edit self, block: Block) {
   (heading, figures) = block.head.cut(':')
-  if heading.text.contains(" except ") { fail block.head.mistake("An exception goes on a line of its own.") }
+  if heading.text.contains(" except ") {
+    fail block.head.mistake("An exception goes on a line of its own.")
+  }
+
   (first, name) = heading.first_word()
   kind = kind_named(first) else fail block.head.mistake(
     "Figures go on a line of their own that begins with a kind, as in “box JB16: max 315 A”."
@@ -50,7 +53,9 @@ fn Equipment.declare(edit self, kind: Kind, name: Phrase) -> Model {
 pub fn Equipment.model_name(self, name: Phrase, kind: Kind) -> Text {
   if name.text.is_empty() { return "" }
   if not name.first_word().1.text.is_empty() or not name.starts_with_letter() {
-    fail name.mistake("A model's name is one word that begins with a letter. Figures follow a colon.")
+    fail name.mistake(
+      "A model's name is one word that begins with a letter. Figures follow a colon."
+    )
   }
 
   if kind_named(name) is not none or ["x", "of", "except"].any(word => name.says(word)) {

@@ -18,3 +18,8 @@ test "a load that's only partly known is left blank" {
   rows = schedule_of(Design("panel: voc 50 V, isc 9 A\nstring of 2 panels"), 9).rows()
   expect rows[0].volts is none and rows[0].amps == 9.0
 }
+
+test "pieces are listed in order, even where an odd one parts a group" {
+  rows = schedule_of(Design("3 boxes\nexcept JB2: use Big"), 9).rows()
+  expect rows.map(row => row.tag) == ["JB1", "JB2", "JB3"]
+}
