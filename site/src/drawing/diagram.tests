@@ -1,5 +1,5 @@
-import test_tabs { css }
-import ../helpers { drawn_tags, open_with }
+import test_tabs { css, open_tab }
+import ../helpers { drawn_tags, open_with, small_farm }
 
 with test_tabs
 
@@ -21,4 +21,26 @@ test "tags that are too long to draw still read differently" {
 test "an overload is among the readings, even if it's neither volts nor amps" {
   tab = open_with("box: max 2 inputs\nbox of 3 strings")
   expect tab.texts(css(".reading.is-overloaded")) == ["3 inputs"]
+}
+
+test "each gauge is filled by its share of the rating" {
+  tab = open_with(
+    "panel: isc 10 A\nbox: max 40 A\nbox of string of panel\nbox of 5 strings of panel"
+  )
+  expect tab.attribute(css(`[aria-label="JB1, Unchecked"] .used`), "width") == "7"
+  expect tab.attribute(css(`[aria-label="JB2, Overloaded"] .used`), "width") == "30"
+  expect tab.count(css(".gauge")) == 2
+}
+
+test "the drawing names its models, and the conditions that its loads are for" {
+  tab = open_with(small_farm)
+  expect tab.texts(css(".model")).join("") == "IBABA"
+  expect tab.texts(css(".title-block text")) == [
+    "Plot, 70 panels",
+    "Voltages are open-circuit, on a morning of −15 °C. Currents are short-circuit, with a margin of 25 %.",
+  ]
+}
+
+test "the box with a short row is drawn with a caution" {
+  expect open_tab("/").texts(css(".node:has(.is-caution) .tags")) == ["T1.INV2.JB4"]
 }

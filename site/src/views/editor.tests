@@ -54,3 +54,11 @@ test "the slider rewrites the cold morning, and finds the degree at which the in
   expect not tab.is_visible("Every piece is within its stated ratings.")
   expect tab.value("Description") == Example.barn.source.replace("cold -15 C", "cold -33 C")
 }
+
+test "a finding about many groups names three, until it's asked for the rest" {
+  tab = open_with("box\nbox of box\nbox of 2 boxes")
+  expect tab.texts(css(".findings :is(strong, button)"))
+    == ["6 boxes", "JB1", "JB2", "JB2.JB1", "2 more"]
+  tab.click("2 more")
+  expect tab.texts(css(".findings button"))[3..] == ["JB3", "JB3.JB1–2"]
+}
