@@ -74,3 +74,7 @@ test "an inverter is loaded by its panels' power, and a transformer by its inver
     "1 transformer: AC power is 24 kVA, which is 4 kVA over the rating of 20 kVA.",
   ]
 }
+
+test "a finding counts its pieces in every copy of their parent" {
+  expect findings("2 boxes of 3 strings of 5 panels")[0] == "30 panels: No rating is stated in V."
+}

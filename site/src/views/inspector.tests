@@ -70,3 +70,9 @@ test "an added exception changes nothing until its count is edited" {
   tab.click("Folded")
   expect drawn_tags(tab) == ["S1,3", "S1,3.P1–26", "S2", "S2.P1–24"] and totals(tab)[0] == "76"
 }
+
+test "a group in a folded parent counts the panels in all of its copies" {
+  tab = open_with("2 boxes of 3 strings of 5 panels")
+  tab.click("JB1–2.S1–3, Unchecked")
+  expect tab.is_visible("6 strings, with 5 panels each and 30 in all")
+}
