@@ -67,16 +67,6 @@ pub fn fold(entry: Entry) -> Piece {
       }
     }
 
-    prove entry.parts[..done + 1][..done] == entry.parts[..done]
-    prove every number: Int {
-      part_numbered(entry.parts[..done + 1], number)
-        == (if inputs < number <= inputs + part.count {
-          some(part)
-        } else {
-          part_numbered(entry.parts[..done], number)
-        })
-    }
-
     join(edit groups, numbers_after(inputs, part.count), fold(part))
     inputs += part.count
   }

@@ -59,6 +59,8 @@ pub proof fn tags_are_unique(a: [Step], b: [Step]) {
 
   splits_at_its_first_dot(a)
   splits_at_its_first_dot(b)
+
+  // What comes before the dot settles the first step, and the rest follows by induction.
   steps_are_unique(a[0], b[0])
   if a.size > 1 { tags_are_unique(a[1..], b[1..]) }
 }
