@@ -11,6 +11,7 @@ pub data Item { card: Card, checks: List<Check>, verdict: Verdict, cautions: Lis
 // it.
 pub fn check_cards(cards: [Card], catalog: Catalog) -> List<Item> {
   claim result.map(item => item.card) == cards
+  claim every item in result { item.verdict == verdict_of(item.checks) }
   claim every item in result {
     item.verdict == :unchecked or is_rated(model_of(item.card.piece), catalog)
   }
