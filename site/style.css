@@ -27,7 +27,7 @@
 .masthead h1 svg { width: 24px; height: 24px; color: #e8990f }
 
 /* The preview */
-.preview { position: relative; display: flex; flex-direction: column; height: 100% }
+.preview { container: preview / inline-size; position: relative; display: flex; flex-direction: column; height: 100% }
 .preview.stale > :not(.stale-notice) { opacity: 0.45; transition: opacity 0.2s 0.3s }
 .stale-notice {
   position: absolute; z-index: 2; top: 124px; left: 50%; translate: -50%; width: max-content;
@@ -73,6 +73,16 @@
   .diagram .is-overloaded .body { fill: #431c1f }
 }
 
+@container preview (max-width: 700px) {
+  .totals { display: grid; grid-template-columns: repeat(3, auto); gap: 4px 12px }
+  .totals dd { font-size: 16px }
+  .totals .is-overloaded { margin: 0 }
+  .toolbar .levels { order: 1; margin-block: 4px 8px }
+  .stale-notice { top: 50% }
+  .toolbar .muted { display: none }
+  .toolbar [role=tablist] { width: 60% }
+}
+
 /* On a phone the preview comes first, and the page scrolls on to the text. */
 @media screen and (max-width: 860px) {
   .app { height: auto }
@@ -80,11 +90,6 @@
   .masthead h1 { width: 100% }
   .masthead button { padding-inline: 8px }
   .preview { height: 78dvh; min-height: 520px }
-  .totals { display: grid; grid-template-columns: repeat(3, auto); gap: 4px 12px }
-  .totals dd { font-size: 16px }
-  .totals .is-overloaded { margin: 0 }
-  .toolbar .levels { order: 1; margin-block: 4px 8px }
-  .stale-notice { top: 50% }
 }
 
 /* A printout has just the totals and the drawing, or the schedule. */

@@ -8,6 +8,7 @@
 }
 .text :global(.viewer-frame) { min-height: max-content; border: 0; border-radius: 0; outline: none; box-shadow: none; background: none }
 .text :global(.code-field) { line-height: var(--line-height); outline: none }
+.text :global(textarea) { outline: none; box-shadow: none }
 .text :global(.is-marked) {
   color: light-dark(#b01c14, #ff9a8e); background: light-dark(#ffe3de, #4a1d20);
   text-decoration: underline; text-underline-offset: 4px;

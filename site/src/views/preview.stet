@@ -36,7 +36,7 @@ pub view Preview() {
         view label(it) { {it.label} }
       </tabs.Tabs>
       if @output == :diagram {
-        <span class="muted wide-only">"Unfold down to"</span><Levels/>
+        <span class="muted">"Unfold down to"</span><Levels/>
       }
       <Download output={@output}/>
     </div>
