@@ -30,6 +30,22 @@ test "a mistake keeps the last drawing, and says that it's out of date" {
   expect tab.count(css(".stale-notice")) == 0 and drawn_tags(tab) == ["JB1–2", "JB1–2.S1–4"]
 }
 
+test "a stray space before an exception is a mistake, and hides no overload" {
+  line = "except T1.INV2.JB1.S16: 28 panels"
+  tab = open_tab("/")
+  tab.click("Line 12: Overloaded")
+  tab.click("Line 12")
+  tab.press("home")
+  tab.press("space")
+  expect tab.value("Description").lines()[11] == " {line}"
+  expect tab.is_visible("Out of date until line 12 is mended") and tab.is_disabled("Download SVG")
+  expect tab.has_text(css(".mistake"), "Nothing goes under an exception.")
+  expect tab.texts(css(".is-marked")).join("").replace(" ", "") == line.replace(" ", "")
+  tab.press("backspace")
+  expect tab.count(css(".stale-notice, .mistake")) == 0 and not tab.is_disabled("Download SVG")
+  expect totals(tab) == ["13,312", "7.32 MW", "1,527.5 V", "30", "2", "13,834"]
+}
+
 test "an empty description says what to try" {
   tab = open_with("")
   expect tab.has_text(css(".drawing"), "Try “inverter of 4 strings of 20 panels”")

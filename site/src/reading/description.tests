@@ -71,6 +71,43 @@ test "a mistake is reported on its line" {
     == "2: That piece is empty, so it has nothing to repeat."
 }
 
+const nothing_under = "Nothing goes under an exception. Line this up with the exception, or move it under the line that it belongs to."
+
+test "a line under an exception is a mistake" {
+  expect complaint(
+    "2 x box\n  3 x string of 10 panels\nexcept JB1: 4 strings\n  except S4: 8 panels"
+  ) == "4: {nothing_under}"
+  expect complaint("inverter\n  2 x box\n  except JB2: use Big\n    3 x string of 10 panels")
+    == "4: {nothing_under}"
+  expect complaint("3 x string of 10 panels\nexcept S1: 8 panels\n       S2: 9 panels")
+    == "3: {nothing_under}"
+}
+
+test "the first line under an exception is the one reported, whatever it says" {
+  indent = each(" ", "\t", "\u{a0}")
+  lines = each("panel A: voc 1 V", "site Plot", "?", ",", "box\n        box", "  box\n box")
+  expect complaint("string of 9 x A\nEXCEPT S1: 8 panels\n\n# why\n{indent}{lines}")
+    == "5: {nothing_under}"
+}
+
+test "a line under the deepest exception isn't taken for one that's too deep" {
+  boxes = List.filled_by(11, depth => " ".repeat(depth) + "box\n").join("")
+  expect complaint("{boxes}{" ".repeat(11)}except JB1: use A\n{" ".repeat(12)}box")
+    == "13: {nothing_under}"
+}
+
+test "comments and blank lines can go under an exception" {
+  text = """
+    2 x box
+      3 x string of 10 panels
+      except S3: 8 panels
+          # the ditch
+
+    except JB2.S1: 9 panels
+    """
+  expect outline(text) == "1JB(2S(10P) 1S(8P)) 1JB(1S(9P) 1S(10P) 1S(8P))"
+}
+
 test "a farm that's too large or too deep is refused" {
   expect complaint("9999 boxes of 9999 boxes").starts_with("1: That makes more than 20,000,000")
   expect complaint("9999 boxes\nbox") == "2: One site can't hold more than 9,999 pieces."
