@@ -142,3 +142,35 @@ const words: List<Text> = [
 test "no jumble of the language's words makes it panic" (picks: List<u8>) {
   _ = complaint(picks.map(pick => words[pick % words.size]).join(""))
 }
+
+// Each sort of line. With its own number in place of N, each says something that no other does.
+table Sort    | words: Str {
+  inverter    | "2 x inverter"
+  box         | "2 x box"
+  full_box    | "box of 2 strings of 2 panels"
+  string      | "2 x string"
+  panel       | "2 x panel"
+  refit_box   | "except JB1: use MN"
+  refit_row   | "Except S2: use MN"
+  resize_row  | "except S1: 1N panels"
+  site        | "site PlotN"
+  model       | "box MN:"
+  rated_model | "string MN: max N V"
+  figure      | "max N A"
+}
+
+type Indent = Int where 0 <= it <= 3
+
+// A line that's refused is left out, so that the text goes on growing.
+test "every line changes the farm or its figures, or else is a mistake" (
+  lines: [(Indent, Sort); 40],
+) {
+  var text = ""
+  for number, (indent, sort) in lines {
+    longer = "{text}{" ".repeat(indent)}{sort.words.replace("N", "{number}")}\n"
+    before = read_description(text)
+    after = read_description(longer) catch _ { continue }
+    expect (after.site, after.equipment) != (before.site, before.equipment)
+    text = longer
+  }
+}
