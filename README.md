@@ -15,6 +15,8 @@ text in the browser. It's written in Stet, whose pages are experimental.
     inverter Central: max 1500 V, max 1250 A
 
 - **Guide** explains the language, and **Examples** has four farms with made-up equipment.
+- Every line that isn't blank or a comment is taken into account, or reported as a mistake. Nothing
+  goes under an exception, so a line that's indented under one is a mistake.
 - Press a count such as ×16 to unfold it, or a symbol to see its checks and the sums behind them.
 - Overloads are red in the drawing and in the text. Drag **Coldest morning** to see where they begin.
 - **Schedule** lists the pieces by tag. Download it as CSV, or the drawing as SVG, or print the page.
@@ -52,7 +54,8 @@ The proofs start from the outline, which is what the text says once its exceptio
 
 Reading the text, applying exceptions, marking the text, cautions, downloads and all that's drawn
 are only tested. One test compares generated farms, from text to verdicts, with a plain model that
-lists every piece. The page tests run in Chromium.
+lists every piece. Another checks that each line of a generated description changes the farm or its
+figures, or is refused. The page tests run in Chromium.
 
     stet prove --thorough && stet test --thorough --scripts
 

@@ -3,9 +3,12 @@ import ./phrases { Mistake, Phrase }
 
 pub const deepest = 12
 
+// An exception has no children, since `read_blocks` refuses a line that's under one.
 pub data Block { head: Phrase, children: List<Block> }
 
 data Line { indent: Int, phrase: Phrase }
+
+pub fn is_exception(line: Phrase) -> Bool { line.first_word().0.says("except") }
 
 pub fn read_blocks(text: Str) -> List<Block> {
   var lines = Deque<Line>()
@@ -37,6 +40,12 @@ fn blocks_under(parent_indent: Int, depth: Int, edit lines: Deque<Line>) -> List
     }
 
     if depth >= deepest { fail line.phrase.mistake("This is nested too deeply.") }
+    if is_exception(line.phrase) and lines.first() is some(next) and next.indent > indent {
+      fail next.phrase.mistake(
+        "Nothing goes under an exception. Line this up with the exception, or move it under the line that it belongs to."
+      )
+    }
+
     blocks.push(Block { head: line.phrase, children: blocks_under(indent, depth + 1, edit lines) })
   }
 

@@ -1,7 +1,7 @@
 // Reads the lines that give figures, such as "box JB16: max 1500 V, max 315 A".
 import ../electrical/figures { Catalog, Figure, Model, the_site }
 import ../farm/kinds { Kind }
-import ./blocks { Block }
+import ./blocks { Block, is_exception }
 import ./datasheets { figures_in, read_figure }
 import ./phrases { Mistake, Phrase, Place }
 
@@ -18,7 +18,7 @@ pub fn kind_named(word: Phrase) -> Kind? {
 
 pub fn gives_figures(block: Block) -> Bool {
   (first, _) = block.head.first_word()
-  first.says("site") or (block.head.text.has(':') and not first.says("except"))
+  first.says("site") or (block.head.text.has(':') and not is_exception(block.head))
 }
 
 pub fn Equipment.read(edit self, block: Block) {

@@ -2,7 +2,7 @@
 import ../farm/exceptions { Exception, Misfit }
 import ../farm/kinds { Kind, can_hold }
 import ../farm/outline { Entry, max_count }
-import ./blocks { Block, deepest }
+import ./blocks { Block, deepest, is_exception }
 import ./equipment { Equipment, gives_figures }
 import ./phrases { Mistake, Phrase }
 import ./pieces { cut_at_of, read_exception, read_piece }
@@ -36,7 +36,7 @@ fn fill(
 ) -> List<Waiting> fails Mistake {
   var waiting = List<Waiting>()
   for block in blocks {
-    if block.head.first_word().0.says("except") {
+    if is_exception(block.head) {
       waiting.push(Waiting { exception: read_exception(block.head, equipment), line: block.head })
       continue
     }

@@ -32,7 +32,8 @@ const exceptions_sample = """
 const exceptions_words = """
   Name pieces by their tags, and give a new count or model. Exceptions apply in order, and a larger
   count repeats the last piece. Indent one under a line, with a shorter tag, to make it in every
-  copy of that line.
+  copy of that line. Nothing goes under an exception: a line that's indented under one is a mistake.
+  Comments and blank lines can go anywhere.
   """
 
 const figures_sample = """

@@ -1,4 +1,4 @@
-import test_tabs { open_tab }
+import test_tabs { css, open_tab }
 import ../report/design { Design }
 import ../report/findings { findings_in }
 
@@ -12,6 +12,7 @@ test "the guide opens and closes" with test_tabs {
   tab = open_tab("/")
   tab.click("Guide")
   expect tab.is_visible("Close the guide")
+  expect tab.has_text(css(".guide"), "Nothing goes under an exception")
   tab.press("escape")
   expect not tab.is_visible("Close the guide")
 }
