@@ -32,6 +32,16 @@ test "a file from Windows opens, and one that isn't text is refused" {
     and drawn_tags(tab) == ["JB1–2", "JB1–2.S1–3"]
 }
 
+test "every line of a file is read, however its lines end" {
+  ending = each("\n", "\r\n", "\r")
+  text = "3 strings of 10 panels # rows\nexcept S1: 28 panels\n"
+  tab = open_with("")
+  tab.add_file("farm.txt", "text/plain", text.replace("\n", ending))
+  tab.type(css("input[type=file]"), "farm.txt")
+  expect tab.value("Description") == text
+  expect totals(tab)[0] == "48"
+}
+
 test "a file with a mistake isn't shown beside the farm that it replaced" {
   tab = open_tab("/")
   tab.add_file("farm.txt", "text/plain", "2 bxes")
