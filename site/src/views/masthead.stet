@@ -42,7 +42,7 @@ action open(file: File) {
   restart if running
 
   match await Files.read_text(file) {
-    some(text) => start_from(text.replace("\u{feff}", "").replace("\r\n", "\n"))
+    some(text) => start_from(text.replace("\u{feff}", "").replace("\r\n", "\n").replace("\r", "\n"))
     none => toasts.show("That file isn't plain text.", kind: :error)
   }
 }
