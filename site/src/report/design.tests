@@ -78,3 +78,37 @@ test "an inverter is loaded by its panels' power, and a transformer by its inver
 test "a finding counts its pieces in every copy of their parent" {
   expect findings("2 boxes of 3 strings of 5 panels")[0] == "30 panels: No rating is stated in V."
 }
+
+// The panels, and then the pieces that are overloaded and unchecked.
+fn counts(design: Design) -> (Int, Int, Int) {
+  (
+    design.site.count(:panel),
+    design.pieces_that_are(:overloaded),
+    design.pieces_that_are(:unchecked),
+  )
+}
+
+test "a junction box has no model, and is held to a box's rating" {
+  text = "junction box of 3 strings of 3 panels\npanel: isc 10 A\nbox: max 20 A"
+  design = Design(text)
+  expect counts(design) == (9, 1, 12)
+  expect design.folded[0].card.tags() == "JB1" and design.folded[0].card.piece.model == ""
+  expect findings(text)[0]
+    == "1 box: Design current is 30 A, which is 10 A over the rating of 20 A."
+  expect marked(text) == ["junction box of 3 strings of 3 panels", "max 20 A"]
+}
+
+test "a junction box can have a model, a new count and figures" {
+  text = """
+    inverter
+      2 x junction box JB16 of 3 strings of 3 panels
+    except INV1: 3 Junction Boxes
+    panel: isc 10 A
+    junction box JB16: max 20 A
+    """
+  design = Design(text)
+  expect counts(design) == (27, 3, 37)
+  expect design.folded[1].card.tags() == "INV1.JB1–3"
+    and design.folded[1].card.piece.model == "JB16"
+  expect marked(text) == ["2 x junction box JB16 of 3 strings of 3 panels", "max 20 A"]
+}

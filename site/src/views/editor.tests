@@ -17,6 +17,14 @@ test "an overload is marked in the text, until it's mended" {
   expect marked(tab) == "" and tab.count(css(".flag")) == 1
 }
 
+test "an overloaded junction box is drawn and marked as a box is" {
+  tab = open_with("junction box of 3 strings of 3 panels\npanel: isc 10 A\nJunction Box: max 20 A")
+  expect totals(tab) == ["9", "? kW", "? V", "1", "12", "0"]
+  expect tab.texts(css(".node.is-overloaded .tags")) == ["JB1"]
+  expect tab.texts(css(".model")).join("") == ""
+  expect marked(tab) == "junctionboxof3stringsof3panels" + "max20A"
+}
+
 test "findings are listed worst first, and each leads to its piece" {
   tab = open_with(small_farm)
   expect tab.texts(css(".findings :is(.pill, strong)"))
