@@ -1,5 +1,6 @@
-import ../electrical/figures { Model, the_site }
+import ../electrical/figures { Catalog, Model, the_site }
 import ../electrical/units { one }
+import ../farm/kinds { Kind }
 
 fn sketch(parts: [Entry]) -> Text {
   parts
@@ -172,5 +173,42 @@ test "every line changes the farm or its figures, or else is a mistake" (
     after = read_description(longer) catch _ { continue }
     expect (after.site, after.equipment) != (before.site, before.equipment)
     text = longer
+  }
+}
+
+// Each place where a kind can be named, or mustn't be, with K for its name.
+table Mention | words: Str {
+  alone       | "K"
+  counted     | "inverter of 2 x K of string"
+  modeled     | "2 K Big"
+  after_model | "2 x Big K"
+  in_string   | "string\n  2 K"
+  new_count   | "inverter of box\nexcept INV1: 3 K"
+  figures     | "K: max 5 A"
+  model_sheet | "K Big:\n  max 5 A\n2 x Big"
+  as_model    | "box\nexcept JB1: use K"
+}
+
+fn meaning(text: Str) -> (Entry, Catalog)? {
+  description = read_description(text) catch _ { return none }
+  (description.site, description.equipment.catalog)
+}
+
+test "whatever the page calls a kind of equipment is read as that kind" (capitals: [Bool; 8]) {
+  for kind in Kind.all.filter(it => it != :site) {
+    titles = "{kind.title}{kind.plural.trim_prefix(kind.name)}"
+    for called in [kind.name, kind.plural, kind.title, titles] {
+      var typed = ""
+      for at, letter in called.char_list() {
+        typed.add(
+          if capitals[at % 8] { "{letter}".upper_ascii() } else { "{letter}".lower_ascii() }
+        )
+      }
+
+      for mention in Mention.all {
+        expect meaning(mention.words.replace("K", typed))
+          == meaning(mention.words.replace("K", kind.name))
+      }
+    }
   }
 }
