@@ -17,6 +17,7 @@ text in the browser. It's written in Stet, whose pages are experimental.
 - **Guide** explains the language, and **Examples** has four farms with made-up equipment.
 - Every line that isn't blank or a comment is taken into account, or reported as a mistake. Nothing
   goes under an exception, so a line that's indented under one is a mistake.
+- "junction box" and "junction boxes" mean just what "box" and "boxes" do, in any capitals.
 - Press a count such as ×16 to unfold it, or a symbol to see its checks and the sums behind them.
 - Overloads are red in the drawing and in the text. Drag **Coldest morning** to see where they begin.
 - **Schedule** lists the pieces by tag. Download it as CSV, or the drawing as SVG, or print the page.

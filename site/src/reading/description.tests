@@ -23,6 +23,21 @@ test "a piece can be written in several ways" {
   expect outline("{line}\npanel A: voc 1 V") == "2S(3P=A)"
 }
 
+test "any spaces can part “junction” from “box”" {
+  gap = each("  ", "\t", "\u{a0}")
+  expect outline("2 junction{gap}boxes B") == "2JB=B"
+}
+
+test "“junction” is still a model's name, unless “box” follows it" {
+  expect outline("box junction of 2 junction strings") == "1JB=junction(2S=junction)"
+  expect outline("2 x junction\njunction box\nbox junction:") == "2JB=junction 1JB"
+}
+
+test "a mistake after “junction box” is marked on its own words" {
+  text = each("junction  box 9x", "junction  box 9x: max 1 A")
+  expect read_description(text) fails Mistake { place: Place { line: 1, start: 14, end: 16 }, .. }
+}
+
 test "figures can go on over indented lines" {
   equipment = read_description("site Big Field: cold -5 C\nbox B:\n  max 9 A,\n  max 7 V").equipment
   expect equipment.site_name == "Big Field"

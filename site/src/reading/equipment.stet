@@ -12,8 +12,22 @@ pub data Equipment {
   places: Map<(Model, Figure), Place> = Map(),
 }
 
-pub fn kind_named(word: Phrase) -> Kind? {
-  Kind.all.first_where(kind => word.says(kind.name) or word.says(kind.plural))
+// Returns the kind that a phrase begins with, and what's after it.
+pub fn leading_kind(phrase: Phrase) -> (Kind, Phrase)? {
+  (first, rest) = phrase.first_word()
+  if first.says("junction") {
+    (second, after) = rest.first_word()
+    if is_word_for(second, :box) { return (:box, after) }
+  }
+
+  (try Kind.all.first_where(kind => is_word_for(first, kind)), rest)
+}
+
+fn is_word_for(word: Phrase, kind: Kind) -> Bool { word.says(kind.name) or word.says(kind.plural) }
+
+pub fn kind_named(phrase: Phrase) -> Kind? {
+  (kind, rest) = try leading_kind(phrase)
+  if rest.text.is_empty() { kind } else { none }
 }
 
 pub fn gives_figures(block: Block) -> Bool {
@@ -27,8 +41,7 @@ pub fn Equipment.read(edit self, block: Block) {
     fail block.head.mistake("An exception goes on a line of its own.")
   }
 
-  (first, name) = heading.first_word()
-  kind = kind_named(first) else fail block.head.mistake(
+  (kind, name) = leading_kind(heading) else fail block.head.mistake(
     "Figures go on a line of their own that begins with a kind, as in “box JB16: max 315 A”."
   )
 

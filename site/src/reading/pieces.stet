@@ -3,7 +3,7 @@ import ../farm/exceptions { Change, Exception }
 import ../farm/kinds { Kind }
 import ../farm/outline { Count, Entry, max_count }
 import ../farm/tags { Step }
-import ./equipment { Equipment, kind_named }
+import ./equipment { Equipment, kind_named, leading_kind }
 import ./phrases { Phrase }
 
 // Returns what's before the word "of", and what's after it.
@@ -36,8 +36,8 @@ fn leading_count(phrase: Phrase) -> (Int?, Phrase) {
 
 // Accepts "panel Aurora", "Aurora panels", "panels" and "Aurora".
 fn kind_and_name(phrase: Phrase, equipment: Equipment) -> (Kind, Phrase)? {
+  if leading_kind(phrase) is some(found) { return found }
   (first, rest) = phrase.first_word()
-  if kind_named(first) is some(kind) { return (kind, rest) }
   if kind_named(rest) is some(kind) and first.starts_with_letter() { return (kind, first) }
   (try equipment.kinds.get(phrase.text), first)
 }

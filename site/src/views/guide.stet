@@ -20,7 +20,8 @@ const layout_sample = """
 const layout_words = """
   Each line has a count, a kind and a model, and only the kind is needed. Indent a line under the
   one that it feeds, or join the two with “of”. Panels in a string are in series, and all else is
-  in parallel. Boxes can feed boxes, and strings can go straight to an inverter.
+  in parallel. Boxes can feed boxes, and strings can go straight to an inverter. You can write
+  “junction box” wherever you'd write “box”.
   """
 
 const exceptions_sample = """
