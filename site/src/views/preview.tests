@@ -1,4 +1,4 @@
-import test_tabs { css, open_tab, wait }
+import test_tabs { BrowserTab, css, open_tab, wait }
 import ../helpers { drawn_tags, open_with, totals }
 
 with test_tabs
@@ -57,6 +57,27 @@ test "a tall drawing can be shrunk to fit its frame" {
   tab.click(css(".drawing-pane button:last-child"))
   expect (tab.bounding_box(css("#sheet")).height - tab.bounding_box(css("#drawing")).height).abs()
     < 1.0
+}
+
+const zoom_buttons: List<Text> = ["Zoom in", "Zoom out", "Show all"]
+
+fn buttons_over(tab: BrowserTab, selector: Str) -> List<Text> {
+  area = tab.bounding_box(css(selector))
+  zoom_buttons.filter(label => {
+    button = tab.bounding_box(label)
+    area.x - button.width < button.x < area.x + area.width
+      and area.y - button.height < button.y < area.y + area.height
+  })
+}
+
+test "the drawing's title and its sentence can be read on the first screen" {
+  tab = open_tab("/")
+  tab.resize(1440, 900)
+  for words in [".title-block .name", ".title-block .name + text"] {
+    expect buttons_over(tab, words) == []
+    area = tab.bounding_box(css(words))
+    expect area.x + area.width <= 1440.0 and area.y + area.height <= 900.0
+  }
 }
 
 test "a large drawing catches up once the typing pauses" {
