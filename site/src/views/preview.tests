@@ -80,6 +80,22 @@ test "the drawing's title and its sentence can be read on the first screen" {
   }
 }
 
+// The frame clips the drawing, so this covers every farm, however it's zoomed or scrolled.
+test "the zoom buttons show outside the drawing's frame, in large and small windows" {
+  tab = open_tab("/")
+  if each(false, true) { tab.click("T1, Unchecked") }
+  windows = [(1920, 1080), (1440, 900), (1280, 720), (900, 600), (768, 1024), (390, 800)]
+  for (width, height) in windows {
+    tab.resize(width, height)
+    expect buttons_over(tab, "#drawing") == []
+    for label in zoom_buttons {
+      button = tab.bounding_box(label)
+      expect 0.0 <= button.x < button.x + button.width <= F64(width)
+      expect 0.0 <= button.y < button.y + button.height <= F64(height)
+    }
+  }
+}
+
 test "a large drawing catches up once the typing pauses" {
   tab = open_with("210 boxes")
   tab.click("Boxes")
