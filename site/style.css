@@ -44,12 +44,12 @@
 .schedule { flex: 1; min-height: 0; overflow: auto; padding: 12px 16px }
 .schedule > p { margin: 0 0 12px }
 
-/* The drawing */
-.drawing-pane { position: relative; flex: 1; min-height: 0 }
-.drawing-pane > :not(.drawing) { inset: auto auto 20px 12px; flex-direction: column }
-.drawing { contain: strict; will-change: scroll-position; height: 100%; overflow: auto; background: var(--paper); outline-offset: -2px }
+/* The drawing. The zoom buttons have a margin of their own, so that they cover none of it. */
+.drawing-pane { display: flex; flex-direction: row-reverse; flex: 1; min-height: 0; background: var(--paper) }
+.drawing-pane > :not(.drawing) { position: static; align-self: end; flex-direction: column; margin: 0 4px 20px 8px }
+.drawing { contain: strict; will-change: scroll-position; flex: 1; height: 100%; overflow: auto; outline-offset: -2px }
 .diagram {
-  display: block; max-width: none; margin: 0 auto 128px;
+  display: block; max-width: none; margin: 0 auto;
   width: calc(var(--zoom) * clamp(var(--sheet-width) * 0.75, 100%, var(--sheet-width) * 1.3));
 }
 
@@ -95,7 +95,7 @@
 /* A printout has just the totals and the drawing, or the schedule. */
 @media print {
   .masthead, .toolbar, .inspector, .drawing-pane > :not(.drawing), .sides > :not(:has(.preview)) { display: none !important }
-  .app, .sides, .sides > *, .preview, .output, .drawing, .schedule { display: block; height: auto; overflow: visible }
+  .app, .sides, .sides > *, .preview, .output, .drawing-pane, .drawing, .schedule { display: block; height: auto; overflow: visible }
   .drawing { contain: none }
   .diagram { width: 100%; margin: 0 }
 }
