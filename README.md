@@ -26,8 +26,8 @@ To run it, use `stet run --watch`. `stet release` writes the site to site/dist.
 
 ## What the brief left open
 
-The page checks your figures against each other, and not against any electrical code. An engineer
-should look over these choices.
+The page checks your figures against each other, and not against any electrical code. The owner has
+confirmed the first three of these choices, and an engineer should look over the rest.
 
 - Voltage ratings are held against Voc on the cold morning, and current ratings against Isc plus
   the site's margin. No temperature, coefficient or margin is assumed, and Isc isn't corrected for
@@ -40,6 +40,9 @@ should look over these choices.
   boxes whose short rows have different numbers aren't folded together.
 - A tag is a path, such as `INV2.JB4.S16.P24`. The pieces in a parent share one run of numbers,
   whatever their kinds, so adding a line renumbers those after it.
+- A line that's overridden counts as taken into account, and isn't a mistake. A later or outer
+  exception overrides another, and a later name for the site replaces an earlier one. Spare commas
+  among figures say nothing, even on a line of their own.
 
 ## The rules, and what's proved
 
