@@ -94,8 +94,12 @@
 
 /* A printout has just the totals and the drawing, or the schedule. */
 @media print {
-  .masthead, .toolbar, .inspector, .drawing-pane > :not(.drawing), .sides > :not(:has(.preview)) { display: none !important }
+  .masthead, .editor, .toolbar, .inspector, .drawing-pane > :not(.drawing), .sides > :not(:has(.preview)) { display: none !important }
   .app, .sides, .sides > *, .preview, .output, .drawing-pane, .drawing, .schedule { display: block; height: auto; overflow: visible }
   .drawing { contain: none }
+  .drawing, .diagram * { outline: none }
   .diagram { width: 100%; margin: 0 }
+
+  /* Printers leave out backgrounds, so this is in ink. */
+  .stale-notice { position: static; translate: none; background: none; color: var(--ink); font-weight: 700 }
 }

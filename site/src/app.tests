@@ -80,3 +80,64 @@ test "nothing that's pressed or typed at random breaks the page" {
   set_time_limit(180s)
   open_with(small_farm).run_random_steps(60)
 }
+
+// A phone's window and a laptop's, whose pages are laid out differently.
+const window_widths = [390, 1280]
+
+test "a printout has the totals and the drawing, and no text or controls" {
+  tab = open_with(small_farm)
+  tab.resize(window_widths[each(0..2)], 800)
+  tab.click("Unfold INV1.JB1.S1–3")
+  tab.click("INV1.JB2, Overloaded")
+  screen_only = [".masthead", ".editor", ".toolbar", ".inspector", "button"]
+  expect screen_only.filter(part => not tab.is_visible(css(part))) == []
+  tags = drawn_tags(tab)
+
+  tab.set_printing(true)
+  expect screen_only.filter(part => tab.is_visible(css(part))) == []
+  expect totals(tab) == ["70", "28 kW", "550 V", "1", "7", "72"]
+  expect drawn_tags(tab) == tags and tags.size == 11
+  expect tab.texts(css(".is-overloaded .stamp")) == ["Overloaded"]
+}
+
+test "the whole drawing is printed as wide as the paper, however it's zoomed and scrolled" {
+  tab = open_with("30 boxes of string")
+  tab.resize(window_widths[each(0..2)], 800)
+  tab.click("Boxes")
+  tab.click("Zoom in")
+  tab.scroll_by(css("#drawing"), 200.0, 900.0)
+
+  tab.set_printing(true)
+  (paper, sheet) = (tab.bounding_box(css("html")), tab.bounding_box(css("#sheet")))
+  above = tab.bounding_box(css(".totals"))
+  expect sheet.x == paper.x and sheet.width == paper.width and sheet.height > 800.0
+  expect (sheet.y - above.y - above.height).abs() < 1.0
+
+  // A box around it that ended sooner would cut it off, and one that ended later would waste paper.
+  for frame in tab.bounding_boxes(css(":has(#sheet)")) {
+    expect (frame.y + frame.height - sheet.y - sheet.height).abs() < 1.0
+  }
+}
+
+test "a printout that's out of date says so, without covering any of the farm" {
+  tab = open_with(small_farm)
+  tab.paste("Description", "\n2 bx")
+  tab.set_printing(true)
+  expect tab.is_visible("Out of date until line 9 is mended")
+  notice = tab.bounding_box(css(".stale-notice"))
+  expect not tab.bounding_boxes(css(".totals, #sheet")).any(part => part.overlaps(notice))
+}
+
+test "a printed schedule has every row of its page, and says how many there are in all" {
+  tab = open_tab("/")
+  tab.click("Schedule")
+  tab.set_printing(true)
+  tab.resize(720, 1000)  // About a sheet of A4.
+  expect tab.is_visible("1–25 of 1,066") and not tab.is_visible(css(".editor"))
+  rows = tab.bounding_boxes(css("tbody tr"))
+  expect rows.size == 25
+  for frame in tab.bounding_boxes(css(":has(tbody)")) {
+    expect frame.x <= rows[0].x and rows[0].x + rows[0].width <= frame.x + frame.width
+    expect frame.y <= rows[0].y and rows[24].y + rows[24].height <= frame.y + frame.height
+  }
+}
