@@ -1,8 +1,10 @@
 // Compares made-up farms, from their text onward, with the plain model.
-import ../farm/kinds { Kind }
+import ../electrical/checks { Limit, Verdict }
+import ../farm/kinds { Kind, can_hold }
 import ../farm/unfolding { Unfolding }
 import ./design { Design }
 import ./items { Item }
+import ./plain_checks { Load, limits_for, write_figures }
 import ./plain_farm { Writer, spelled_out }
 
 fn unfolded_somehow(design: Design, edit writer: Writer) -> List<Item> {
@@ -64,4 +66,81 @@ test "an exception that doesn't fit the model is a mistake on its line" (seed: u
   var writer = Writer(seed)
   _ = writer.write_layout()
   for text in writer.misfits { expect mistaken_line(text) == text.lines().size }
+}
+
+test "each piece has the model's loads, ratings and verdict, however it's unfolded" (seed: u32) {
+  var writer = Writer(seed)
+  site = writer.write_layout()
+  sheets = write_figures(edit writer, site)
+  design = Design(writer.text())
+  items = unfolded_somehow(design, edit writer)
+  positions = positions_by_tag(items)
+  for listed in site.listed() {
+    item = items[positions[listed.tag]]
+    found = item.checks.map(
+      it => (it.limit, Load { least: it.load.at_least, is_known: it.load.gap is none }, it.rating)
+    )
+    expect found == sheets.judge(listed).map(it => (it.limit, it.load, it.rating?.value))
+    expect item.verdict == sheets.verdict(listed)
+  }
+
+  verdicts = site.listed().map(it => sheets.verdict(it))
+  for verdict in Verdict.all {
+    expect design.pieces_that_are(verdict) == verdicts.count(it => it == verdict)
+  }
+}
+
+test "just the lines and ratings of the model's overloads are marked" (seed: u32) {
+  var writer = Writer(seed)
+  site = writer.write_layout()
+  sheets = write_figures(edit writer, site)
+  var marks = Set<(Int, Text)>(), flags = Map<Int, Verdict>()
+  for listed in site.listed() {
+    line = listed.thing.line
+    if sheets.verdict(listed) == :unchecked and not flags.has(line) { flags[line] = :unchecked }
+    for judged in sheets.judge(listed) {
+      if judged.is_over() and judged.rating is some(rating) {
+        flags[line] = :overloaded
+        marks.add((line, writer.lines[line - 1].trim()))
+        marks.add((rating.line, rating.words))
+      }
+    }
+  }
+
+  design = Design(writer.text())
+  found = design.overloaded_places()
+    .map(it => (Int(it.line), "{writer.lines[it.line - 1][it.start..it.end]}"))
+  expect found == marks.map(mark => mark).sorted()
+  expect design.worst_by_line().map((line, item) => (line, item.verdict)).sorted_by(it => it.0)
+    == flags.map((line, verdict) => (line, verdict)).sorted_by(it => it.0)
+}
+
+// Otherwise a change to how the farms are made up could leave the tests above with little to do.
+test "the made-up farms have every nesting, verdict and kind of overload" {
+  var nestings = Set<(Kind, Kind)>(), verdicts = Set<(Kind, Verdict)>()
+  var overloads = Set<(Kind, Limit)>(), partly_known = Set<Limit>(), text = "", misfits = 0
+  for seed in 0..200 {
+    var writer = Writer(u32(seed))
+    site = writer.write_layout()
+    sheets = write_figures(edit writer, site)
+    text.add(writer.text())
+    misfits += writer.misfits.size
+    for listed in site.listed() {
+      nestings.add((listed.parent.kind, listed.thing.kind))
+      verdicts.add((listed.thing.kind, sheets.verdict(listed)))
+      for judged in sheets.judge(listed).filter(it => it.is_over()) {
+        overloads.add((listed.thing.kind, judged.limit))
+        if not judged.load.is_known { partly_known.add(judged.limit) }
+      }
+    }
+  }
+
+  expect nestings.size == Kind.all.sum(parent => Kind.all.count(child => can_hold(parent, child)))
+  expect overloads.size == Kind.all.sum(kind => limits_for(kind).0.size + limits_for(kind).1.size)
+  expect verdicts.size == 5 * 3 and partly_known.size == 4 and misfits > 0
+  for words in [
+    "\nexcept T", "  except JB", ": use panel", ": use box", ": 0 strings", ": 5 panels",
+  ] {
+    expect text.contains(words)
+  }
 }

@@ -23,12 +23,12 @@ pub fn models_of(kind: Kind) -> List<Text> { ["", "{kind.name}A", "{kind.name}B"
 
 // A kind is repeated to make it likelier.
 table kinds_under(kind: Kind) -> List<Kind> {
-  :site             => [:transformer, :transformer, :inverter, :box, :string]
-  :transformer      => [:transformer, :inverter, :inverter, :inverter]
-  :inverter         => [:box, :box, :string]
-  :box              => [:box, :string, :string]
-  :string           => [:panel]
-  :panel            => []
+  :site        => [:transformer, :transformer, :inverter, :box, :string]
+  :transformer => [:transformer, :inverter, :inverter, :inverter]
+  :inverter    => [:box, :box, :string]
+  :box         => [:box, :string, :string]
+  :string      => [:panel]
+  :panel       => []
 }
 
 pub fn Writer.write_layout(edit self) -> Thing {
