@@ -1,6 +1,7 @@
 // Lists a farm as cards, each of which stands for one piece or for several identical ones. The
 // drawing and the schedule both show these, so the rules about folding and tags are proved here.
-import ./folding { Group, Piece, panels_in, stands_for }
+import ./folding { Group, Piece, count_in, stands_for }
+import ./kinds { Kind }
 import ./outline { Entry, part_numbered }
 import ./tags { Step, copies, product, tag_text }
 import ./unfolding { Unfolding }
@@ -39,8 +40,16 @@ pub fn Card.group(self) -> List<Step> {
 
 // Returns the site's card and all the others, with each parent before what it holds.
 pub fn list_cards(site: Piece, unfolding: Unfolding, limit: Size) -> List<Card> {
-  // However it's unfolded, the panels on the cards add up to the same number.
-  claim if succeeds { result.sum(panels_on) == panels_in(site) }
+  claim if succeeds {
+    result.first() is some(top) and top.path.is_empty() and top.piece == site
+  }
+
+  // However it's unfolded, the cards have as many panels as the site, and as many of all else.
+  claim if succeeds {
+    every kinds: List<Kind> {
+      result.sum(card => count_on(card, kinds)) == count_in(site, kinds)
+    }
+  }
 
   // No piece is on two cards, so no tag is used twice.
   claim if succeeds {
@@ -60,8 +69,11 @@ pub fn list_cards(site: Piece, unfolding: Unfolding, limit: Size) -> List<Card> 
 }
 
 fn cards_from(top: Card, unfolding: Unfolding, limit: Size) -> List<Card> fails TooManyCards {
+  claim if succeeds { result.first() == top }
   claim if succeeds {
-    result.sum(panels_on) == product(top.path) * panels_in(top.piece)
+    every kinds: List<Kind> {
+      result.sum(card => count_on(card, kinds)) == product(top.path) * count_in(top.piece, kinds)
+    }
   }
 
   claim if succeeds {
@@ -82,8 +94,12 @@ fn cards_from(top: Card, unfolding: Unfolding, limit: Size) -> List<Card> fails 
   branches = branches_of(top, unfolding)
   var cards: List<Card> = [top]
   for done, branch in branches {
-    invariant cards.sum(panels_on)
-      == panels_on(top) + product(top.path) * branches[..done].sum(panels_under)
+    invariant every kinds: List<Kind> {
+      cards.sum(card => count_on(card, kinds))
+        == count_on(top, kinds)
+          + product(top.path) * branches[..done].sum(it => count_under(it, kinds))
+    }
+
     invariant every address: List<Int> {
       cards.count(card => names(card.path, address))
         <= times_reached(top.path, branches[..done], address)
@@ -128,7 +144,10 @@ fn branches_of(parent: Card, unfolding: Unfolding) -> List<Branch> {
 }
 
 fn split(group: Group, is_open: Bool) -> List<Branch> {
-  claim result.sum(panels_under) == group.numbers.size * panels_in(group.piece)
+  claim every kinds: List<Kind> {
+    result.sum(it => count_under(it, kinds)) == group.numbers.size * count_in(group.piece, kinds)
+  }
+
   claim every number: Int {
     result.sum(it => it.numbers.count_of(number)) == group.numbers.count_of(number)
   }
@@ -145,11 +164,13 @@ fn split(group: Group, is_open: Bool) -> List<Branch> {
 
 // The rest of this file is only for the claims. An address is a piece's number at each level.
 
-spec fn panels_on(card: Card) -> Int {
-  if card.piece.kind == :panel { product(card.path) } else { 0 }
+pub spec fn count_on(card: Card, kinds: [Kind]) -> Int {
+  if kinds.has(card.piece.kind) { product(card.path) } else { 0 }
 }
 
-spec fn panels_under(branch: Branch) -> Int { branch.numbers.size * panels_in(branch.piece) }
+spec fn count_under(branch: Branch, kinds: [Kind]) -> Int {
+  branch.numbers.size * count_in(branch.piece, kinds)
+}
 
 spec fn leads_to(path: [Step], address: [Int]) -> Bool {
   path.size <= address.size
@@ -185,7 +206,10 @@ spec fn is_part_of(branch: Branch, group: Group) -> Bool {
 }
 
 spec fn regroups(branches: [Branch], groups: [Group]) -> Bool {
-  branches.sum(panels_under) == groups.sum(group => group.numbers.size * panels_in(group.piece))
+  (every kinds: List<Kind> {
+    branches.sum(it => count_under(it, kinds))
+      == groups.sum(group => group.numbers.size * count_in(group.piece, kinds))
+  })
     and every number: Int {
       branches.sum(it => it.numbers.count_of(number))
         == groups.sum(group => group.numbers.count_of(number))

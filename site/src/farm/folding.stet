@@ -1,6 +1,6 @@
 // Folds the branches that are identical, wherever they were written in their parent.
 import ./kinds { Kind }
-import ./outline { Entry, part_numbered, written_panels }
+import ./outline { Entry, part_numbered, written_count }
 
 // One piece of equipment, with all that's connected beneath it. It doesn't know where it was
 // written, so `==` compares two of them all the way down and by nothing else.
@@ -19,14 +19,14 @@ pub type Piece {
 // Identical pieces in one parent, and the numbers that they have there.
 pub data Group { numbers: List<Int>, piece: Piece }
 
-pub spec fn panels_in(piece: Piece) -> Int {
-  (if piece.kind == :panel { 1 } else { 0 })
-    + piece.groups.sum(group => group.numbers.size * panels_in(group.piece))
+pub spec fn count_in(piece: Piece, kinds: [Kind]) -> Int {
+  (if kinds.has(piece.kind) { 1 } else { 0 })
+    + piece.groups.sum(group => group.numbers.size * count_in(group.piece, kinds))
 }
 
 // How many pieces of a kind there are in this one, counting itself.
 pub fn Piece.count(self, kind: Kind) -> Int {
-  claim if kind == :panel { result == panels_in(self) }
+  claim result == count_in(self, [kind])
 
   var total = if @kind == kind { 1 } else { 0 }
   for group in @groups { total += group.numbers.size * group.piece.count(kind) }
@@ -47,7 +47,7 @@ pub spec fn stands_for(piece: Piece, entry: Entry) -> Bool {
 
 pub fn fold(entry: Entry) -> Piece {
   claim stands_for(result, entry)
-  claim panels_in(result) == written_panels(entry)
+  claim every kinds: List<Kind> { count_in(result, kinds) == written_count(entry, kinds) }
 
   var groups = List<Group>(), inputs = 0
   for done, part in entry.parts {
@@ -57,8 +57,11 @@ pub fn fold(entry: Entry) -> Piece {
         == (if 1 <= number <= inputs { 1 } else { 0 })
     }
 
-    invariant groups.sum(group => group.numbers.size * panels_in(group.piece))
-      == entry.parts[..done].sum(it => it.count * written_panels(it))
+    invariant every kinds: List<Kind> {
+      groups.sum(group => group.numbers.size * count_in(group.piece, kinds))
+        == entry.parts[..done].sum(it => it.count * written_count(it, kinds))
+    }
+
     invariant every group in groups {
       every number in group.numbers {
         number <= inputs
@@ -87,6 +90,12 @@ fn numbers_after(last: Int, count: Size) -> List<Int> {
 
 // Adds pieces to the group that's identical to them, or else starts a group.
 fn join(edit groups: List<Group>, take numbers: List<Int>, take piece: Piece) {
+  claim every kinds: List<Kind> {
+    groups.sum(group => group.numbers.size * count_in(group.piece, kinds))
+      == (old groups).sum(group => group.numbers.size * count_in(group.piece, kinds))
+        + numbers.size * count_in(piece, kinds)
+  }
+
   claim every group in groups {
     every number in group.numbers {
       (group.piece == piece and numbers.has(number)) or any earlier in old groups {

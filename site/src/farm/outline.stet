@@ -20,10 +20,10 @@ pub spec fn part_numbered(parts: [Entry], number: Int) -> Entry? {
   if before < number <= before + last.count { last } else { part_numbered(earlier, number) }
 }
 
-// The panels in one of these, by multiplying out what was written.
-pub spec fn written_panels(entry: Entry) -> Int {
-  (if entry.kind == :panel { 1 } else { 0 })
-    + entry.parts.sum(part => part.count * written_panels(part))
+// How many pieces of some kinds there are in one of these, by multiplying out what was written.
+pub spec fn written_count(entry: Entry, kinds: [Kind]) -> Int {
+  (if kinds.has(entry.kind) { 1 } else { 0 })
+    + entry.parts.sum(part => part.count * written_count(part, kinds))
 }
 
 // The lines that the pieces at the end of a path were written on.

@@ -2,21 +2,33 @@
 import ../electrical/checks { Verdict }
 import ../electrical/figures { Catalog }
 import ../electrical/loads { model_of }
-import ../farm/cards { list_cards }
-import ../farm/folding { Piece, fold }
-import ../farm/tags { Step }
+import ../farm/cards { count_on, list_cards }
+import ../farm/folding { Piece, count_in, fold, stands_for }
+import ../farm/kinds { Kind }
+import ../farm/outline { written_count }
+import ../farm/tags { Step, product }
 import ../farm/unfolding { Unfolding }
 import ../reading/description { Description, read_description }
 import ../reading/phrases { Place }
 import ./items { Item, check_cards }
 
-pub data Design { description: Description, site: Piece, folded: List<Item> }
+pub type Design {
+  pub readonly description: Description,
+  pub readonly site: Piece,
+  pub readonly folded: List<Item>,
+}
+  claim stands_for(@site, @description.site)
+  claim every kinds: List<Kind> {
+    count_in(@site, kinds) == written_count(@description.site, kinds)
+  }
+  claim 1 + @folded.sum(item => product(item.card.path)) == count_in(@site, Kind.all)
 
 pub fn Design.new(text: Str) -> Design {
   description = read_description(text)
-  var design = Design { site: fold(description.site), description, folded: [] }
-  design.folded = design.items(Unfolding.folded(), 1 << 56) else panic("no list is that long")
-  design
+  site = fold(description.site)
+  folded = items_of(site, description.equipment.catalog, Unfolding.folded(), 1 << 56)
+    else panic("no list is that long")
+  Design { description, site, folded }
 }
 
 pub fn Design.catalog(self) -> read Catalog { @description.equipment.catalog }
@@ -28,12 +40,32 @@ pub fn Design.title(self) -> Text {
 
 // The equipment, without the site itself, or none if there would be more than `limit` items.
 pub fn Design.items(self, unfolding: Unfolding, limit: Size) -> List<Item>? {
-  cards = list_cards(@site, unfolding, limit) catch _ { return none }
-  check_cards(cards[1..], @catalog())
+  items_of(@site, @catalog(), unfolding, limit)
+}
+
+fn items_of(site: Piece, catalog: Catalog, unfolding: Unfolding, limit: Size) -> List<Item>? {
+  claim if result is some(items) {
+    1 + items.sum(item => product(item.card.path)) == count_in(site, Kind.all)
+  }
+
+  cards = list_cards(site, unfolding, limit) catch _ { return none }
+  proof sum_same(cards, card => count_on(card, Kind.all), card => product(card.path))
+  check_cards(cards[1..], catalog)
 }
 
 pub fn Design.pieces_that_are(self, verdict: Verdict) -> Int {
+  claim result
+    == @folded.sum(item => if item.verdict == verdict { product(item.card.path) } else { 0 })
+
   @folded.sum(item => if item.verdict == verdict { item.card.copies() } else { 0 })
+}
+
+// The three totals come to all that was written, apart from the site itself.
+pub proof fn totals_add_up(design: Design) {
+  claim design.pieces_that_are(:overloaded)
+      + design.pieces_that_are(:unchecked)
+      + design.pieces_that_are(:within)
+    == written_count(design.description.site, Kind.all) - 1
 }
 
 pub fn Design.lines_of(self, path: [Step]) -> List<Place> {

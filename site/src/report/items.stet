@@ -4,6 +4,7 @@ import ../electrical/checks { Check, Verdict, checks_of, is_rated, verdict_of }
 import ../electrical/figures { Catalog }
 import ../electrical/loads { model_of }
 import ../farm/cards { Card }
+import ../farm/tags { product }
 
 pub data Item { card: Card, checks: List<Check>, verdict: Verdict, cautions: List<Caution> }
 
@@ -11,6 +12,7 @@ pub data Item { card: Card, checks: List<Check>, verdict: Verdict, cautions: Lis
 // it.
 pub fn check_cards(cards: [Card], catalog: Catalog) -> List<Item> {
   claim result.map(item => item.card) == cards
+  claim result.sum(item => product(item.card.path)) == cards.sum(card => product(card.path))
   claim every item in result { item.verdict == verdict_of(item.checks) }
   claim every item in result {
     item.verdict == :unchecked or is_rated(model_of(item.card.piece), catalog)
