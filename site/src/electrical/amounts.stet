@@ -60,6 +60,8 @@ pub fn voltage_at(voltage: Int, percent_per_degree: Int, temperature: Int) -> In
 
 // A current with a margin added, rounded up to a microamp.
 pub fn with_margin(current: Int, percent: Int) -> Int {
+  spec exact = current * (100_000_000 + percent)
+  claim (result - 1) * 100_000_000 < exact <= result * 100_000_000
   claim if current >= 0 and percent >= 0 { result >= current }
 
   current + (current * percent).ceil_div(100 * one)

@@ -3,6 +3,7 @@ import ../farm/folding { Piece }
 import ../farm/kinds { Kind }
 import ./amounts { Amount, Gap, Rule, Share, combine, voltage_at, with_margin }
 import ./figures { Catalog, Figure, Model, the_site }
+import ./laws { has_figures, is_known, is_live, is_load, least_load, least_output }
 
 // Each quantity starts from one figure of a datasheet.
 pub table Quantity    | figure: Figure | in_series: Rule | in_parallel: Rule {
@@ -23,6 +24,8 @@ pub table Quantity    | figure: Figure | in_series: Rule | in_parallel: Rule {
 pub fn model_of(piece: Piece) -> Model { Model { kind: piece.kind, name: piece.model } }
 
 pub fn load(piece: Piece, quantity: Quantity, catalog: Catalog) -> Amount {
+  claim is_load(result, piece, quantity, catalog)
+
   if piece.kind == quantity.source() { return own_load(model_of(piece), quantity, catalog) }
   combine(quantity.rule_in(piece.kind), shares(piece, quantity, catalog))
 }
@@ -37,6 +40,22 @@ fn Quantity.source(self) -> Kind {
 
 // A spare branch is left out, so that its 0 V isn't taken for the lowest string's.
 pub fn shares(piece: Piece, quantity: Quantity, catalog: Catalog) -> List<Share> {
+  claim result.sum(share => share.copies * share.amount.at_least)
+    == piece.groups.sum(group => group.numbers.size * least_load(group.piece, quantity, catalog))
+  claim result.map(share => share.amount.at_least) == piece.groups.flat_map(group => {
+    if is_live(group.piece, quantity) { [least_load(group.piece, quantity, catalog)] } else { [] }
+  })
+
+  claim (every share in result { share.amount.gap is none })
+    == every group in piece.groups { is_known(group.piece, quantity, catalog) }
+
+  prove every group in piece.groups {
+    is_live(group.piece, quantity)
+      or is_load(Amount { at_least: 0 }, group.piece, quantity, catalog)
+  } by {
+    laws.spare_has_no_load(group.piece, quantity, catalog)
+  }
+
   piece.groups.filter_map(group => {
     if group.piece.count(quantity.source()) == 0 { return none }
     some(Share { copies: group.numbers.size, amount: load(group.piece, quantity, catalog) })
@@ -44,6 +63,10 @@ pub fn shares(piece: Piece, quantity: Quantity, catalog: Catalog) -> List<Share>
 }
 
 fn own_load(model: Model, quantity: Quantity, catalog: Catalog) -> Amount {
+  claim result.at_least == least_output(model, quantity, catalog)
+  claim (result.gap is none) == has_figures(model, quantity, catalog)
+  claim if result.gap is some(gap) { catalog.get(gap.model, gap.figure) is none }
+
   stated = catalog.get(model, quantity.figure) else return lacking(model, quantity.figure, 0)
   match quantity {
     :cold_voltage => {

@@ -15,11 +15,14 @@ pub type Piece {
     @groups.sum(group => group.numbers.count_of(number))
       == (if 1 <= number <= @inputs { 1 } else { 0 })
   }
+  claim every group in @groups { group.numbers.size > 0 }
 
 // Identical pieces in one parent, and the numbers that they have there.
 pub data Group { numbers: List<Int>, piece: Piece }
 
 pub spec fn count_in(piece: Piece, kinds: [Kind]) -> Int {
+  claim result >= 0
+
   (if kinds.has(piece.kind) { 1 } else { 0 })
     + piece.groups.sum(group => group.numbers.size * count_in(group.piece, kinds))
 }

@@ -1,0 +1,141 @@
+// What each load has to be. This file is only for the claims. It says the rules again without the
+// tables or the helpers that the code uses, so that a slip in those can't be in both.
+import ../farm/folding { Piece, count_in }
+import ../farm/kinds { Kind }
+import ./amounts { Amount, Rule }
+import ./figures { Catalog, Figure, Model }
+import ./loads { Quantity }
+
+// A load has a gap just if a figure that it depends on is missing.
+pub spec fn is_load(amount: Amount, piece: Piece, quantity: Quantity, catalog: Catalog) -> Bool {
+  amount.at_least == least_load(piece, quantity, catalog)
+    and (amount.gap is none) == is_known(piece, quantity, catalog)
+}
+
+pub spec fn source_of(quantity: Quantity) -> Kind {
+  if quantity == :ac_power { :inverter } else { :panel }
+}
+
+// Voltages add along a string, currents add across branches, and power adds everywhere.
+pub spec fn law(quantity: Quantity, holder: Kind) -> Rule {
+  match quantity {
+    :power | :ac_power => :sum
+    :cold_voltage | :open_voltage | :working_voltage => if holder == :string {
+      :sum
+    } else {
+      :highest
+    }
+    :lowest_open_voltage | :lowest_hot_voltage => if holder == :string { :sum } else { :lowest }
+    :design_current | :short_current => if holder == :string { :highest } else { :sum }
+    :working_current => if holder == :string { :lowest } else { :sum }
+  }
+}
+
+pub spec fn is_live(piece: Piece, quantity: Quantity) -> Bool {
+  count_in(piece, [source_of(quantity)]) != 0
+}
+
+pub spec fn least_load(piece: Piece, quantity: Quantity, catalog: Catalog) -> Int {
+  if piece.kind == source_of(quantity) {
+    return least_output(Model { kind: piece.kind, name: piece.model }, quantity, catalog)
+  }
+
+  loads = piece.groups.flat_map(group => {
+    if is_live(group.piece, quantity) { [least_load(group.piece, quantity, catalog)] } else { [] }
+  })
+
+  match law(quantity, piece.kind) {
+    :highest => highest(loads)
+    :lowest => lowest(loads)
+    :sum =>
+      piece.groups.sum(group => group.numbers.size * least_load(group.piece, quantity, catalog))
+  }
+}
+
+spec fn highest(loads: [Int]) -> Int {
+  claim every load in loads { load <= result }
+  claim if loads.size == 0 {
+    result == 0
+  } else {
+    any load in loads { load == result }
+  }
+
+  if loads.size == 0 { return 0 }
+  if loads.size == 1 { loads[0] } else { max(loads[0], highest(loads[1..])) }
+}
+
+spec fn lowest(loads: [Int]) -> Int {
+  claim every load in loads { load >= result }
+  claim if loads.size == 0 {
+    result == 0
+  } else {
+    any load in loads { load == result }
+  }
+
+  if loads.size == 0 { return 0 }
+  if loads.size == 1 { loads[0] } else { min(loads[0], lowest(loads[1..])) }
+}
+
+pub spec fn is_known(piece: Piece, quantity: Quantity, catalog: Catalog) -> Bool {
+  if piece.kind == source_of(quantity) {
+    return has_figures(Model { kind: piece.kind, name: piece.model }, quantity, catalog)
+  }
+
+  every group in piece.groups { is_known(group.piece, quantity, catalog) }
+}
+
+spec fn of_site(figure: Figure, catalog: Catalog) -> Int? {
+  catalog.figures.get((Model { kind: :site, name: "" }, figure))
+}
+
+// What one panel or inverter gives. Without a figure, a cold panel gives at least its Voc.
+pub spec fn least_output(model: Model, quantity: Quantity, catalog: Catalog) -> Int {
+  stated = on_datasheet(model, quantity, catalog) else return 0
+  match quantity {
+    :cold_voltage =>
+      drifted(stated, catalog.figures.get((model, :voc_temp)), of_site(:cold, catalog)) else stated
+    :lowest_hot_voltage =>
+      drifted(stated, catalog.figures.get((model, :vmp_temp)), of_site(:hot, catalog)) else 0
+    :design_current =>
+      (stated * (100_000_000 + (of_site(:margin, catalog) else 0))).ceil_div(100_000_000)
+    else => stated
+  }
+}
+
+pub spec fn has_figures(model: Model, quantity: Quantity, catalog: Catalog) -> Bool {
+  on_datasheet(model, quantity, catalog) is not none and match quantity {
+    :cold_voltage => catalog.figures.has((model, :voc_temp)) and of_site(:cold, catalog) is not none
+    :lowest_hot_voltage =>
+      catalog.figures.has((model, :vmp_temp)) and of_site(:hot, catalog) is not none
+    else => true
+  }
+}
+
+spec fn on_datasheet(model: Model, quantity: Quantity, catalog: Catalog) -> Int? {
+  figure: Figure = match quantity {
+    :power => :power
+    :ac_power => :ac
+    :cold_voltage | :open_voltage | :lowest_open_voltage => :voc
+    :working_voltage | :lowest_hot_voltage => :vmp
+    :design_current | :short_current => :isc
+    :working_current => :imp
+  }
+
+  catalog.figures.get((model, figure))
+}
+
+spec fn drifted(voltage: Int, percent_per_degree: Int?, temperature: Int?) -> Int? {
+  change = (try percent_per_degree) * ((try temperature) - 25_000_000)
+  (voltage * (100_000_000_000_000 + change)).ceil_div(100_000_000_000_000)
+}
+
+pub proof fn spare_has_no_load(piece: Piece, quantity: Quantity, catalog: Catalog) {
+  claim is_live(piece, quantity) or is_load(Amount { at_least: 0 }, piece, quantity, catalog)
+
+  prove every group in piece.groups {
+    is_live(group.piece, quantity)
+      or is_load(Amount { at_least: 0 }, group.piece, quantity, catalog)
+  } by {
+    spare_has_no_load(group.piece, quantity, catalog)
+  }
+}
