@@ -3,6 +3,7 @@ import ../farm/folding { Piece }
 import ../farm/kinds { Kind }
 import ./amounts { Amount }
 import ./figures { Catalog, Figure, Model }
+import ./laws { are_checks_of, is_load_for }
 import ./loads { load, model_of }
 import ./units { one }
 
@@ -37,6 +38,8 @@ pub spec fn is_rated(model: Model, catalog: Catalog) -> Bool {
 // `circuit` is what loads the piece. For a panel that's its string, whose whole voltage the panel
 // has to withstand, and for anything else it's the piece itself.
 pub fn checks_of(model: Model, circuit: Piece, catalog: Catalog) -> List<Check> {
+  claim are_checks_of(result, model, circuit, catalog)
+
   // Equipment with no stated rating is unchecked.
   claim if not is_rated(model, catalog) { verdict_of(result) == :unchecked }
 
@@ -62,6 +65,8 @@ pub fn checks_of(model: Model, circuit: Piece, catalog: Catalog) -> List<Check> 
 }
 
 fn load_against(limit: Limit, circuit: Piece, catalog: Catalog) -> Amount {
+  claim is_load_for(limit, result, circuit, catalog)
+
   match limit {
     :voltage => load(circuit, :cold_voltage, catalog)
     :current => load(circuit, :design_current, catalog)

@@ -1,10 +1,62 @@
-// What each load has to be. This file is only for the claims. It says the rules again without the
-// tables or the helpers that the code uses, so that a slip in those can't be in both.
+// What each check and each load has to be. This file is only for the claims. It says the rules
+// again without the tables or the helpers that the code uses, so that a slip in those can't be in
+// both.
 import ../farm/folding { Piece, count_in }
 import ../farm/kinds { Kind }
 import ./amounts { Amount, Rule }
+import ./checks { Check, Limit }
 import ./figures { Catalog, Figure, Model }
 import ./loads { Quantity }
+
+// A piece is checked against each rating that it has or needs, and each check has the right load.
+pub spec fn are_checks_of(checks: [Check], model: Model, circuit: Piece, catalog: Catalog) -> Bool {
+  (every limit: Limit {
+    (any check in checks { check.limit == limit })
+      == (needs(model.kind, limit) or catalog.figures.has((model, rating_for(limit))))
+  })
+    and every check in checks {
+      check.rating == catalog.figures.get((model, rating_for(check.limit)))
+        and is_load_for(check.limit, check.load, circuit, catalog)
+    }
+}
+
+spec fn needs(kind: Kind, limit: Limit) -> Bool {
+  match limit {
+    :voltage => kind is :panel | :string | :box | :inverter
+    :current => kind is :string | :box | :inverter
+    :ac_power => kind == :transformer
+    :dc_power | :inputs => false
+  }
+}
+
+spec fn rating_for(limit: Limit) -> Figure {
+  // A figure is read by its unit, so a current is never held against a rating typed in volts.
+  claim result.unit == match limit {
+    :voltage => :volts
+    :current => :amps
+    :dc_power => :kilowatts
+    :ac_power => :kilovolt_amps
+    :inputs => :inputs
+  }
+
+  match limit {
+    :voltage => :max_voltage
+    :current => :max_current
+    :dc_power => :max_power
+    :ac_power => :max_ac
+    :inputs => :max_inputs
+  }
+}
+
+pub spec fn is_load_for(limit: Limit, load: Amount, circuit: Piece, catalog: Catalog) -> Bool {
+  match limit {
+    :voltage => is_load(load, circuit, :cold_voltage, catalog)
+    :current => is_load(load, circuit, :design_current, catalog)
+    :dc_power => is_load(load, circuit, :power, catalog)
+    :ac_power => is_load(load, circuit, :ac_power, catalog)
+    :inputs => load.at_least == circuit.inputs * 1_000_000 and load.gap is none
+  }
+}
 
 // A load has a gap just if a figure that it depends on is missing.
 pub spec fn is_load(amount: Amount, piece: Piece, quantity: Quantity, catalog: Catalog) -> Bool {
@@ -125,6 +177,12 @@ spec fn on_datasheet(model: Model, quantity: Quantity, catalog: Catalog) -> Int?
 }
 
 spec fn drifted(voltage: Int, percent_per_degree: Int?, temperature: Int?) -> Int? {
+  claim if voltage >= 0
+      and (percent_per_degree else 0) <= 0
+      and (temperature else 0) <= 25_000_000 {
+    (result else voltage) >= voltage
+  }
+
   change = (try percent_per_degree) * ((try temperature) - 25_000_000)
   (voltage * (100_000_000_000_000 + change)).ceil_div(100_000_000_000_000)
 }
@@ -138,4 +196,40 @@ pub proof fn spare_has_no_load(piece: Piece, quantity: Quantity, catalog: Catalo
   } by {
     spare_has_no_load(group.piece, quantity, catalog)
   }
+}
+
+// Whether `later` has all that `earlier` does, and no figure that would be refused.
+spec fn fills_in(later: Catalog, earlier: Catalog) -> Bool {
+  (every key, value in earlier.figures { later.figures.get(key) == value })
+    and every key, value in later.figures { key.1.allows(value) }
+}
+
+// Whatever the missing figures turn out to be, a load that's checked is no less than was shown.
+// So an overload that's found without them is never a false alarm.
+pub proof fn missing_figures_only_add(
+  piece: Piece,
+  quantity: Quantity,
+  earlier: Catalog,
+  later: Catalog,
+) {
+  require quantity is :cold_voltage | :design_current | :power | :ac_power
+  require fills_in(later, earlier)
+  claim least_load(piece, quantity, earlier) <= least_load(piece, quantity, later)
+
+  output_only_grows(Model { kind: piece.kind, name: piece.model }, quantity, earlier, later)
+  prove every group in piece.groups {
+    least_load(group.piece, quantity, earlier) <= least_load(group.piece, quantity, later)
+  } by {
+    missing_figures_only_add(group.piece, quantity, earlier, later)
+  }
+}
+
+proof fn output_only_grows(model: Model, quantity: Quantity, earlier: Catalog, later: Catalog) {
+  require quantity is :cold_voltage | :design_current | :power | :ac_power
+  require fills_in(later, earlier)
+  claim least_output(model, quantity, earlier) <= least_output(model, quantity, later)
+
+  prove (later.figures.get((model, :voc)) else 0) >= 0
+  prove (later.figures.get((model, :voc_temp)) else 0) <= 0
+  prove (of_site(:cold, later) else 0) <= 25_000_000
 }
