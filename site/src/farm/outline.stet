@@ -14,10 +14,22 @@ pub fn Entry.inputs(self) -> Int { @parts.sum(part => part.count) }
 
 // The pieces in a parent are numbered from 1, in the order that they were written.
 pub spec fn part_numbered(parts: [Entry], number: Int) -> Entry? {
+  claim (result is not none) == (1 <= number <= parts.sum(part => part.count))
+  claim if result is some(part) { parts.has(part) }
+
   last = try parts.last()
   earlier = parts[..parts.size - 1]
   before = earlier.sum(part => part.count)
   if before < number <= before + last.count { last } else { part_numbered(earlier, number) }
+}
+
+pub proof fn numbered_in_order(parts: [Entry], at: Int, number: Int) {
+  require 0 <= at < parts.size
+  claim if 0 < number - parts[..at].sum(part => part.count) <= parts[at].count {
+    part_numbered(parts, number) == parts[at]
+  }
+
+  if at < parts.size - 1 { numbered_in_order(parts[..parts.size - 1], at, number) }
 }
 
 // How many pieces of some kinds there are in one of these, by multiplying out what was written.
