@@ -65,11 +65,14 @@ pub fn list_cards(site: Piece, unfolding: Unfolding, limit: Size) -> List<Card> 
     }
   }
 
+  claim if succeeds { panels_follow_strings(result) }
+
   cards_from(Card { path: [], twins: [], piece: site }, unfolding, limit)
 }
 
 fn cards_from(top: Card, unfolding: Unfolding, limit: Size) -> List<Card> fails TooManyCards {
-  claim if succeeds { result.first() == top }
+  claim if succeeds { result.first() == top and panels_follow_strings(result) }
+  claim if succeeds and top.piece.kind == :panel { result.size == 1 }
   claim if succeeds {
     every kinds: List<Kind> {
       result.sum(card => count_on(card, kinds)) == product(top.path) * count_in(top.piece, kinds)
@@ -94,6 +97,13 @@ fn cards_from(top: Card, unfolding: Unfolding, limit: Size) -> List<Card> fails 
   branches = branches_of(top, unfolding)
   var cards: List<Card> = [top]
   for done, branch in branches {
+    invariant cards.first() == top and panels_follow_strings(cards)
+    invariant if top.piece.kind == :string {
+      cards.last() is some(last)
+        and last.piece.kind is :string | :panel
+        and circuit_path(last) == top.path
+    }
+
     invariant every kinds: List<Kind> {
       cards.sum(card => count_on(card, kinds))
         == count_on(top, kinds)
@@ -172,6 +182,21 @@ spec fn count_under(branch: Branch, kinds: [Kind]) -> Int {
   branch.numbers.size * count_in(branch.piece, kinds)
 }
 
+// The path of what loads a card's pieces: a panel's string, and for anything else, itself.
+pub spec fn circuit_path(card: Card) -> [Step] {
+  if card.piece.kind == :panel { card.path[..max(card.path.size - 1, 0)] } else { card.path }
+}
+
+// A panel's card comes straight after its string's, or after that of another panel in its string.
+pub spec fn panels_follow_strings(cards: [Card]) -> Bool {
+  every at in 1..cards.size {
+    if cards[at].piece.kind == :panel {
+      cards[at - 1].piece.kind is :string | :panel
+        and circuit_path(cards[at - 1]) == circuit_path(cards[at])
+    }
+  }
+}
+
 spec fn leads_to(path: [Step], address: [Int]) -> Bool {
   path.size <= address.size
     and every level in 0..path.size { path[level].numbers.has(address[level]) }
@@ -187,7 +212,7 @@ spec fn written_at(site: Entry, address: [Int]) -> Entry? {
   part_numbered(parent.parts, number)
 }
 
-spec fn is_true_to(site: Entry, path: [Step], piece: Piece) -> Bool {
+pub spec fn is_true_to(site: Entry, path: [Step], piece: Piece) -> Bool {
   every address: List<Int> {
     if names(path, address) {
       written_at(site, address) is some(entry) and stands_for(piece, entry)

@@ -1,6 +1,6 @@
 // An exception changes some of the pieces that a repeat count made, and leaves the rest alone.
-import ./kinds { Kind }
-import ./outline { Count, Entry, numbered_in_order, part_numbered }
+import ./kinds { Kind, can_hold }
+import ./outline { Count, Entry, is_well_nested, numbered_in_order, part_numbered }
 import ./tags { Step }
 
 pub type Change = resize(count: Size, kind: Kind) | refit(model: Text)
@@ -22,12 +22,15 @@ pub fn Exception.apply(self, edit parent: Entry, edit room: Int) {
     @turns(old parent, parent, 0) and parent.count == old parent.count
   }
 
+  claim if succeeds and is_well_nested(old parent) { is_well_nested(parent) }
+
   @apply_from(0, edit parent, edit room)
 }
 
 fn Exception.apply_from(self, level: Size, edit entry: Entry, edit room: Int) fails Misfit {
   claim entry.kind == old entry.kind and entry.count == old entry.count
   claim if succeeds { @turns(old entry, entry, level) }
+  claim if succeeds and is_well_nested(old entry) { is_well_nested(entry) }
 
   step = @target.get(level) else return @alter(edit entry)
   inputs = entry.inputs()
@@ -40,6 +43,10 @@ fn Exception.apply_from(self, level: Size, edit entry: Entry, edit room: Int) fa
   spec all_runs = runs
   for done, run in take runs {
     invariant parts.sum(part => part.count) == all_runs[..done].sum(it => it.entry.count)
+    invariant if is_well_nested(entry) {
+      every part in parts { can_hold(entry.kind, part.kind) and is_well_nested(part) }
+    }
+
     invariant every number in 1..=parts.sum(part => part.count) {
       @turns_part(entry.parts, parts, number, level)
     }
@@ -103,6 +110,7 @@ fn entries_in(entry: Entry) -> Int { 1 + entry.parts.sum(entries_in) }
 fn Exception.alter(self, edit entry: Entry) {
   claim entry.kind == old entry.kind and entry.count == old entry.count
   claim if succeeds { @alters(old entry, entry) }
+  claim if succeeds and is_well_nested(old entry) { is_well_nested(entry) }
 
   entry.line = @line
   match @change {
@@ -128,6 +136,9 @@ fn Exception.alter(self, edit entry: Entry) {
 fn resized(parts: [Entry], count: Size) -> List<Entry> {
   claim if succeeds { result.sum(part => part.count) == count }
   claim if succeeds { is_resized(result, parts) }
+  claim if succeeds {
+    every part in result { is_cut_from(part, parts) }
+  }
 
   var kept = List<Entry>(), left: Int = count
   for at, part in parts {
@@ -201,6 +212,10 @@ spec fn Exception.alters(self, before: Entry, after: Entry) -> Bool {
 // Whether two entries differ only in how many pieces they stand for.
 spec fn are_alike(a: Entry, b: Entry) -> Bool { Entry { ..a, count: 1 } == Entry { ..b, count: 1 } }
 
+spec fn is_cut_from(entry: Entry, parts: [Entry]) -> Bool {
+  any part in parts { are_alike(part, entry) }
+}
+
 spec fn part_or_last(parts: [Entry], number: Int) -> Entry? {
   if number <= parts.sum(part => part.count) { part_numbered(parts, number) } else { parts.last() }
 }
@@ -220,7 +235,7 @@ spec fn are_runs_of(runs: [Run], parts: [Entry], picked: Set<Int>) -> Bool {
 }
 
 spec fn is_run_of(run: Run, parts: [Entry], picked: Set<Int>) -> Bool {
-  every number: Int {
+  is_cut_from(run.entry, parts) and every number: Int {
     if run.first <= number < run.first + run.entry.count {
       picked.has(number) == run.is_picked
         and part_numbered(parts, number) is some(part)

@@ -1,6 +1,6 @@
 // Folds the branches that are identical, wherever they were written in their parent.
-import ./kinds { Kind }
-import ./outline { Entry, part_numbered, written_count }
+import ./kinds { Kind, can_hold }
+import ./outline { Entry, is_well_nested, part_numbered, written_count }
 
 // One piece of equipment, with all that's connected beneath it. It doesn't know where it was
 // written, so `==` compares two of them all the way down and by nothing else.
@@ -15,7 +15,7 @@ pub type Piece {
     @groups.sum(group => group.numbers.count_of(number))
       == (if 1 <= number <= @inputs { 1 } else { 0 })
   }
-  claim every group in @groups { group.numbers.size > 0 }
+  claim every group in @groups { group.numbers.size > 0 and can_hold(@kind, group.piece.kind) }
 
 // Identical pieces in one parent, and the numbers that they have there.
 pub data Group { numbers: List<Int>, piece: Piece }
@@ -49,6 +49,7 @@ pub spec fn stands_for(piece: Piece, entry: Entry) -> Bool {
 }
 
 pub fn fold(entry: Entry) -> Piece {
+  proved require is_well_nested(entry)
   claim stands_for(result, entry)
   claim every kinds: List<Kind> { count_in(result, kinds) == written_count(entry, kinds) }
 

@@ -1,5 +1,5 @@
 // The farm as it was written, with a repeat count on each line.
-import ./kinds { Kind }
+import ./kinds { Kind, can_hold }
 import ./tags { Step }
 
 pub const max_count = 9999
@@ -11,6 +11,10 @@ pub data Entry { line: Size, count: Count, kind: Kind, model: Text, parts: List<
 
 // How many pieces are connected straight to one of these.
 pub fn Entry.inputs(self) -> Int { @parts.sum(part => part.count) }
+
+pub spec fn is_well_nested(entry: Entry) -> Bool {
+  every part in entry.parts { can_hold(entry.kind, part.kind) and is_well_nested(part) }
+}
 
 // The pieces in a parent are numbered from 1, in the order that they were written.
 pub spec fn part_numbered(parts: [Entry], number: Int) -> Entry? {

@@ -1,7 +1,7 @@
 // Puts the layout's lines together into an outline, and applies their exceptions.
 import ../farm/exceptions { Exception, Misfit }
 import ../farm/kinds { Kind, can_hold }
-import ../farm/outline { Entry, max_count }
+import ../farm/outline { Entry, is_well_nested, max_count }
 import ./blocks { Block, deepest, is_exception }
 import ./equipment { Equipment, gives_figures }
 import ./phrases { Mistake, Phrase }
@@ -14,6 +14,9 @@ const most_copied_entries = 50_000
 data Waiting { exception: Exception, line: Phrase }
 
 pub fn read_layout(blocks: [Block], equipment: Equipment) -> Entry {
+  // Panels are only ever in strings, which the checks rely on to find a panel's string.
+  claim if succeeds { result.kind == :site and is_well_nested(result) }
+
   var site = Entry { line: 0, count: 1, kind: :site, model: "" }, room = most_copied_entries
   if fill(edit site, blocks, equipment, 0, edit room).first() is some(stray) {
     start = site.parts.first().map(part => "{part.kind.prefix}1") else "T1"
@@ -34,6 +37,9 @@ fn fill(
   depth: Int,
   edit room: Int,
 ) -> List<Waiting> fails Mistake {
+  proved require is_well_nested(parent)
+  claim if succeeds { parent.kind == old parent.kind and is_well_nested(parent) }
+
   var waiting = List<Waiting>()
   for block in blocks {
     if is_exception(block.head) {
@@ -67,6 +73,9 @@ fn without_of(block: Block) -> Block {
 }
 
 fn apply_own(edit parent: Entry, take waiting: List<Waiting>, edit room: Int) -> List<Waiting> {
+  proved require is_well_nested(parent)
+  claim if succeeds { parent.kind == old parent.kind and is_well_nested(parent) }
+
   var others = List<Waiting>()
   for next in take waiting {
     if not parent.parts.any(part => part.kind == next.exception.target[0].kind) {

@@ -2,26 +2,29 @@
 import ../electrical/checks { Verdict }
 import ../electrical/figures { Catalog }
 import ../electrical/loads { model_of }
-import ../farm/cards { count_on, list_cards }
+import ../farm/cards { circuit_path, count_on, is_true_to, list_cards }
 import ../farm/folding { Piece, count_in, fold, stands_for }
 import ../farm/kinds { Kind }
-import ../farm/outline { written_count }
+import ../farm/outline { Entry, written_count }
 import ../farm/tags { Step, product }
 import ../farm/unfolding { Unfolding }
 import ../reading/description { Description, read_description }
 import ../reading/phrases { Place }
-import ./items { Item, check_cards }
+import ./items { Item, check_cards, is_checked_on }
 
 pub type Design {
   pub readonly description: Description,
   pub readonly site: Piece,
   pub readonly folded: List<Item>,
 }
-  claim stands_for(@site, @description.site)
+  claim @site.kind == :site and stands_for(@site, @description.site)
   claim every kinds: List<Kind> {
     count_in(@site, kinds) == written_count(@description.site, kinds)
   }
   claim 1 + @folded.sum(item => product(item.card.path)) == count_in(@site, Kind.all)
+  claim every item in @folded {
+    is_right(item, @description.site, @description.equipment.catalog)
+  }
 
 pub fn Design.new(text: Str) -> Design {
   description = read_description(text)
@@ -40,10 +43,25 @@ pub fn Design.title(self) -> Text {
 
 // The equipment, without the site itself, or none if there would be more than `limit` items.
 pub fn Design.items(self, unfolding: Unfolding, limit: Size) -> List<Item>? {
+  claim if result is some(items) {
+    every item in items {
+      is_right(item, @description.site, @description.equipment.catalog)
+    }
+  }
+
   items_of(@site, @catalog(), unfolding, limit)
 }
 
 fn items_of(site: Piece, catalog: Catalog, unfolding: Unfolding, limit: Size) -> List<Item>? {
+  proved require site.kind == :site
+  claim if result is some(items) {
+    every written: Entry {
+      if stands_for(site, written) {
+        every item in items { is_right(item, written, catalog) }
+      }
+    }
+  }
+
   claim if result is some(items) {
     1 + items.sum(item => product(item.card.path)) == count_in(site, Kind.all)
   }
@@ -51,6 +69,14 @@ fn items_of(site: Piece, catalog: Catalog, unfolding: Unfolding, limit: Size) ->
   cards = list_cards(site, unfolding, limit) catch _ { return none }
   proof sum_same(cards, card => count_on(card, Kind.all), card => product(card.path))
   check_cards(cards[1..], catalog)
+}
+
+// The item shows what's written at each of its tags, and is loaded by what's written there too.
+// For a panel, that's the string whose tag its own begins with.
+spec fn is_right(item: Item, written: Entry, catalog: Catalog) -> Bool {
+  is_true_to(written, item.card.path, item.card.piece) and any circuit: Piece {
+    is_true_to(written, circuit_path(item.card), circuit) and is_checked_on(item, circuit, catalog)
+  }
 }
 
 pub fn Design.pieces_that_are(self, verdict: Verdict) -> Int {
