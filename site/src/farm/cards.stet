@@ -65,6 +65,8 @@ pub fn list_cards(site: Piece, unfolding: Unfolding, limit: Size) -> List<Card> 
     }
   }
 
+  // Until something is unfolded, each group of identical pieces has one card for them all.
+  claim if succeeds and unfolding == Unfolding.folded() { keeps_groups_whole(result) }
   claim if succeeds { panels_follow_strings(result) }
 
   cards_from(Card { path: [], twins: [], piece: site }, unfolding, limit)
@@ -72,6 +74,7 @@ pub fn list_cards(site: Piece, unfolding: Unfolding, limit: Size) -> List<Card> 
 
 fn cards_from(top: Card, unfolding: Unfolding, limit: Size) -> List<Card> fails TooManyCards {
   claim if succeeds { result.first() == top and panels_follow_strings(result) }
+  claim if succeeds and unfolding == Unfolding.folded() { keeps_groups_whole(result) }
   claim if succeeds and top.piece.kind == :panel { result.size == 1 }
   claim if succeeds {
     every kinds: List<Kind> {
@@ -97,6 +100,11 @@ fn cards_from(top: Card, unfolding: Unfolding, limit: Size) -> List<Card> fails 
   branches = branches_of(top, unfolding)
   var cards: List<Card> = [top]
   for done, branch in branches {
+    invariant if unfolding == Unfolding.folded() {
+      (every branch in branches[..done] { has_card(cards, top.path, branch.numbers, branch.piece) })
+        and every card in cards { card == top or has_its_groups(cards, card) }
+    }
+
     invariant cards.first() == top and panels_follow_strings(cards)
     invariant if top.piece.kind == :string {
       cards.last() is some(last)
@@ -140,6 +148,13 @@ data Branch { numbers: List<Int>, twins: List<Int>, piece: Piece }
 // Returns a branch for each folded group, and one for each piece of an unfolded group, in order.
 fn branches_of(parent: Card, unfolding: Unfolding) -> List<Branch> {
   claim regroups(result, parent.piece.groups)
+  claim if unfolding == Unfolding.folded() {
+    every group in parent.piece.groups {
+      any branch in result {
+        branch.numbers == group.numbers and branch.piece == group.piece
+      }
+    }
+  }
 
   var branches = List<Branch>()
   for done, group in parent.piece.groups {
@@ -194,6 +209,23 @@ pub spec fn panels_follow_strings(cards: [Card]) -> Bool {
       cards[at - 1].piece.kind is :string | :panel
         and circuit_path(cards[at - 1]) == circuit_path(cards[at])
     }
+  }
+}
+
+spec fn keeps_groups_whole(cards: [Card]) -> Bool {
+  every card in cards { has_its_groups(cards, card) }
+}
+
+spec fn has_its_groups(cards: [Card], parent: Card) -> Bool {
+  every group in parent.piece.groups { has_card(cards, parent.path, group.numbers, group.piece) }
+}
+
+spec fn has_card(cards: [Card], above: [Step], numbers: [Int], piece: Piece) -> Bool {
+  any card in cards {
+    card.piece == piece
+      and card.path.last() is some(step)
+      and card.path == above + [step]
+      and step.numbers == numbers
   }
 }
 

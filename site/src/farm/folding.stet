@@ -2,6 +2,8 @@
 import ./kinds { Kind, can_hold }
 import ./outline { Entry, is_well_nested, part_numbered, written_count }
 
+part proofs/folding
+
 // One piece of equipment, with all that's connected beneath it. It doesn't know where it was
 // written, so `==` compares two of them all the way down and by nothing else.
 pub type Piece {
@@ -15,10 +17,28 @@ pub type Piece {
     @groups.sum(group => group.numbers.count_of(number))
       == (if 1 <= number <= @inputs { 1 } else { 0 })
   }
-  claim every group in @groups { group.numbers.size > 0 and can_hold(@kind, group.piece.kind) }
+  claim every group in @groups { can_hold(@kind, group.piece.kind) }
+  claim are_tidy(@groups)
 
 // Identical pieces in one parent, and the numbers that they have there.
 pub data Group { numbers: List<Int>, piece: Piece }
+
+// No two groups have the same piece, and all is in order, so there's just one way to fold anything.
+spec fn are_tidy(groups: [Group]) -> Bool {
+  (every group in groups { group.numbers.size > 0 and ascends(group.numbers) })
+    and every later in 0..groups.size {
+      every earlier in 0..later {
+        groups[earlier].piece != groups[later].piece
+          and groups[earlier].numbers[0] < groups[later].numbers[0]
+      }
+    }
+}
+
+spec fn ascends(numbers: [Int]) -> Bool {
+  every later in 0..numbers.size {
+    every earlier in 0..later { numbers[earlier] < numbers[later] }
+  }
+}
 
 pub spec fn count_in(piece: Piece, kinds: [Kind]) -> Int {
   claim result >= 0
@@ -55,6 +75,7 @@ pub fn fold(entry: Entry) -> Piece {
 
   var groups = List<Group>(), inputs = 0
   for done, part in entry.parts {
+    invariant are_tidy(groups)
     invariant inputs == entry.parts[..done].sum(it => it.count)
     invariant every number: Int {
       groups.sum(group => group.numbers.count_of(number))
@@ -83,6 +104,7 @@ pub fn fold(entry: Entry) -> Piece {
 
 fn numbers_after(last: Int, count: Size) -> List<Int> {
   claim result.size == count
+  claim every at, number in result { number == last + at + 1 }
   claim every number: Int {
     result.count_of(number) == (if last < number <= last + count { 1 } else { 0 })
   }
@@ -112,5 +134,47 @@ fn join(edit groups: List<Group>, take numbers: List<Int>, take piece: Piece) {
     groups[at].numbers.append(numbers)
   } else {
     groups.push(Group { numbers, piece })
+  }
+}
+
+// Whether two pieces were written alike, number by number and all the way down, on whatever lines.
+pub spec fn are_identical(a: Entry, b: Entry) -> Bool {
+  a.kind == b.kind
+    and a.model == b.model
+    and a.parts.sum(part => part.count) == b.parts.sum(part => part.count)
+    and every part in a.parts {
+      every number: Int {
+        if part_numbered(a.parts, number) == part {
+          part_numbered(b.parts, number) is some(other) and are_identical(part, other)
+        }
+      }
+    }
+}
+
+// A group has just those pieces in its parent that are identical to any one of its own.
+pub proof fn identical_branches_fold(
+  piece: Piece,
+  entry: Entry,
+  group: Group,
+  own: Int,
+  other: Int,
+) {
+  require stands_for(piece, entry) and piece.groups.has(group) and group.numbers.has(own)
+  claim group.numbers.has(other)
+    == (part_numbered(entry.parts, own) is some(a)
+      and part_numbered(entry.parts, other) is some(b)
+      and are_identical(a, b))
+
+  if part_numbered(entry.parts, own) is some(a) and part_numbered(entry.parts, other) is some(b) {
+    if group.numbers.has(other) { stands_only_for_twins(group.piece, a, b) }
+    if are_identical(a, b) {
+      stands_for_both(group.piece, a, b)
+      is_in_a_group(piece, other)
+      prove every rival in piece.groups {
+        if rival.numbers.has(other) { rival.piece == group.piece }
+      } by {
+        folds_one_way(rival.piece, group.piece, b)
+      }
+    }
   }
 }

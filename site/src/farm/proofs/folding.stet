@@ -1,0 +1,149 @@
+// The lemmas behind `identical_branches_fold`.
+part of folding
+
+proof fn stands_only_for_twins(piece: Piece, a: Entry, b: Entry) {
+  require stands_for(piece, a) and stands_for(piece, b)
+  claim are_identical(a, b)
+
+  prove every group in piece.groups {
+    every number in group.numbers {
+      part_numbered(a.parts, number) is some(in_a)
+        and part_numbered(b.parts, number) is some(in_b)
+        and are_identical(in_a, in_b)
+    }
+  } by {
+    if part_numbered(a.parts, number) is some(in_a)
+        and part_numbered(b.parts, number) is some(in_b) {
+      stands_only_for_twins(group.piece, in_a, in_b)
+    }
+  }
+
+  prove every number: Int {
+    (1 <= number <= piece.inputs) == any group in piece.groups { group.numbers.has(number) }
+  } by {
+    is_in_a_group(piece, number)
+  }
+}
+
+proof fn stands_for_both(piece: Piece, a: Entry, b: Entry) {
+  require stands_for(piece, a) and are_identical(a, b)
+  claim stands_for(piece, b)
+
+  prove every group in piece.groups {
+    every number in group.numbers {
+      part_numbered(b.parts, number) is some(part) and stands_for(group.piece, part)
+    }
+  } by {
+    if part_numbered(a.parts, number) is some(in_a)
+        and part_numbered(b.parts, number) is some(in_b) {
+      stands_for_both(group.piece, in_a, in_b)
+    }
+  }
+}
+
+pub proof fn is_in_a_group(piece: Piece, number: Int) {
+  claim (1 <= number <= piece.inputs) == any group in piece.groups { group.numbers.has(number) }
+
+  prove piece.groups.sum(group => group.numbers.count_of(number))
+    == (if 1 <= number <= piece.inputs { 1 } else { 0 })
+}
+
+proof fn folds_one_way(a: Piece, b: Piece, entry: Entry) {
+  require stands_for(a, entry) and stands_for(b, entry)
+  claim a == b
+
+  // By induction, they have the same piece at each number.
+  prove every ours in a.groups {
+    every theirs in b.groups {
+      every number in ours.numbers {
+        if theirs.numbers.has(number) { ours.piece == theirs.piece }
+      }
+    }
+  } by {
+    if part_numbered(entry.parts, number) is some(part) {
+      folds_one_way(ours.piece, theirs.piece, part)
+    }
+  }
+
+  is_covered(a, b)
+  is_covered(b, a)
+  groups_are_equal(a.groups, b.groups)
+}
+
+// Whether each number in `ours` has the same piece in `theirs`.
+spec fn are_within(ours: [Group], theirs: [Group]) -> Bool {
+  every group in ours {
+    every number in group.numbers {
+      any other in theirs { other.piece == group.piece and other.numbers.has(number) }
+    }
+  }
+}
+
+proof fn is_covered(a: Piece, b: Piece) {
+  require a.inputs == b.inputs
+  require every ours in a.groups {
+    every theirs in b.groups {
+      every number in ours.numbers {
+        if theirs.numbers.has(number) { ours.piece == theirs.piece }
+      }
+    }
+  }
+
+  claim are_within(a.groups, b.groups)
+
+  prove every group in a.groups {
+    every number in group.numbers {
+      any other in b.groups { other.numbers.has(number) }
+    }
+  } by {
+    is_in_a_group(a, number)
+    is_in_a_group(b, number)
+  }
+}
+
+proof fn groups_are_equal(a: [Group], b: [Group]) {
+  require are_tidy(a) and are_tidy(b) and are_within(a, b) and are_within(b, a)
+  claim a == b
+
+  prove every group in a { b.has(group) } by { has_the_group(a, b, group) }
+  prove every group in b { a.has(group) } by { has_the_group(b, a, group) }
+
+  groups_are_in_one_order(a, b)
+}
+
+proof fn has_the_group(a: [Group], b: [Group], group: Group) {
+  require are_tidy(a) and are_tidy(b) and are_within(a, b) and are_within(b, a) and a.has(group)
+  claim b.has(group)
+
+  prove any other in b {
+    other.piece == group.piece and other.numbers.has(group.numbers[0])
+  }
+
+  prove every other in b {
+    if other.piece == group.piece { other.numbers == group.numbers }
+  } by {
+    numbers_are_in_one_order(other.numbers, group.numbers)
+  }
+}
+
+proof fn numbers_are_in_one_order(a: [Int], b: [Int]) {
+  require ascends(a) and ascends(b)
+  require (every number in a { b.has(number) }) and every number in b { a.has(number) }
+  claim a == b
+
+  if a.size > 0 and b.size > 0 {
+    prove b.has(a[0]) and a.has(b[0]) and a[0] == b[0]
+    numbers_are_in_one_order(a[1..], b[1..])
+  }
+}
+
+proof fn groups_are_in_one_order(a: [Group], b: [Group]) {
+  require are_tidy(a) and are_tidy(b)
+  require (every group in a { b.has(group) }) and every group in b { a.has(group) }
+  claim a == b
+
+  if a.size > 0 and b.size > 0 {
+    prove b.has(a[0]) and a.has(b[0]) and a[0] == b[0]
+    groups_are_in_one_order(a[1..], b[1..])
+  }
+}
