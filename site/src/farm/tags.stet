@@ -1,21 +1,61 @@
 // A piece's tag is the path to it from the site, as in INV2.JB3.S16.
 import ./kinds { Kind }
 
+part proofs/tags
+
 // One level of a path. With several numbers, as in JB1–6, it names several pieces.
 pub data Step { kind: Kind, numbers: List<Int> }
 
 pub fn Step.text(self) -> Text {
-  if @numbers is [only] { return "{@kind.prefix}{only}" }
-  "{@kind.prefix}{ranges_text(@numbers)}"
+  claim not result.has('.')
+  claim every kind: Kind {
+    every number: Int {
+      step_names(result, kind, number) == (kind == @kind and @numbers.has(number))
+    }
+  }
+
+  if @numbers is [only] {
+    proof one_more_range([], only, only)
+    proof prefix_reads_back(@kind, signed_decimal(only))
+    return "{@kind.prefix}{only}"
+  }
+
+  ranges = ranges_text(@numbers)
+  proof prefix_reads_back(@kind, ranges)
+  "{@kind.prefix}{ranges}"
 }
 
 fn ranges_text(numbers: [Int]) -> Text {
+  claim every number: Int { ranges_name(result, number) == numbers.has(number) }
+  claim every byte in result.bytes { byte is not 'A'..='Z' | '.' }
+
   var text = ""
+
+  // The latest range began with `first`, and `earlier` is the text before it.
+  spec var earlier: [u8] = []
+  spec var first = 0
   for at, number in numbers {
+    invariant every byte in text.bytes { byte is not 'A'..='Z' | '.' }
+    invariant at > 0 or text == ""
+    invariant if 0 < at < numbers.size and numbers[at] == numbers[at - 1] + 1 {
+      text == earlier + signed_decimal(first)
+        and (earlier.last() else ',') == ','
+        and Int.min_value() <= first <= numbers[at - 1]
+        and every it: Int {
+          numbers[..at].has(it) == (ranges_name(earlier, it) or first <= it <= numbers[at - 1])
+        }
+    } else {
+      every it: Int { numbers[..at].has(it) == ranges_name(text, it) }
+    }
+
     starts_range = at == 0 or numbers[at - 1] != number - 1
     if starts_range {
+      spec earlier = if at == 0 { [] } else { text.bytes + [','] }
+      spec first = number
+      proof one_more_range(earlier, first, number)
       text.add(if at == 0 { "{number}" } else { ",{number}" })
     } else if numbers.get(at + 1) != number + 1 {
+      proof one_more_range(earlier, first, number)
       text.add("–{number}")
     }
   }
@@ -24,6 +64,14 @@ fn ranges_text(numbers: [Int]) -> Text {
 }
 
 pub fn tag_text(path: [Step]) -> Text {
+  // A shortened tag, such as JB1–3,5.S2, names each of its own pieces and no other.
+  claim path.is_empty() or every piece: List<(Kind, Int)> {
+    tag_names(result, piece)
+      == (piece.size == path.size and every level, step in path {
+        step.kind == piece[level].0 and step.numbers.has(piece[level].1)
+      })
+  }
+
   first = path.first() else return ""
   if path.size == 1 { first.text() } else { "{first.text()}.{tag_text(path[1..])}" }
 }
@@ -46,6 +94,34 @@ pub fn copies(path: [Step]) -> Int {
 pub spec fn product(path: [Step]) -> Int {
   last = path.last() else return 1
   product(path[..path.size - 1]) * last.numbers.size
+}
+
+// Whether a reader would take a tag to name a piece, which has a kind and a number at each level.
+spec fn tag_names(tag: [u8], piece: [(Kind, Int)]) -> Bool {
+  (kind, number) = piece.first() else return false
+  (step, beneath) = tag.cut('.')
+  step_names(step, kind, number) and match beneath {
+    some(rest) => tag_names(rest, piece[1..])
+    none => piece.size == 1
+  }
+}
+
+spec fn step_names(step: [u8], kind: Kind, number: Int) -> Bool {
+  letters = step.find_where(byte => byte is not 'A'..='Z') else step.size
+  step[..letters] == kind.prefix and ranges_name(step[letters..], number)
+}
+
+spec fn ranges_name(ranges: [u8], number: Int) -> Bool {
+  any range in ranges.parts(',') { range_names(range, number) }
+}
+
+spec fn range_names(range: [u8], number: Int) -> Bool {
+  dash =
+    range.find_where(byte => byte is not '0'..='9' | '-') else return parsed_int(range) == number
+  appears_at(range, "–", dash)
+    and parsed_int(range[..dash]) is some(first)
+    and parsed_int(range[dash + "–".size..]) is some(last)
+    and first <= number <= last
 }
 
 spec fn names_one_piece(path: [Step]) -> Bool {
