@@ -26,6 +26,9 @@ table unit_spelled(spelling: Str) -> (Unit, Int)? {
 }
 
 pub fn read_figure(phrase: Phrase, kind: Kind) -> (Figure, Int) {
+  // A figure outside its range could make a load that's partly known look larger than it is.
+  claim if succeeds { has_figure(kind, result.0) and result.0.allows(result.1) }
+
   (word, quantity) = phrase.first_word()
   offered = Figure.all.filter(figure => has_figure(kind, figure))
   named = offered.filter(figure => word.says(figure.word))

@@ -21,6 +21,7 @@ pub type Design {
   claim every kinds: List<Kind> {
     count_in(@site, kinds) == written_count(@description.site, kinds)
   }
+  // The site itself is the one piece that has no item.
   claim 1 + @folded.sum(item => product(item.card.path)) == count_in(@site, Kind.all)
   claim every item in @folded {
     is_right(item, @description.site, @description.equipment.catalog)
@@ -47,6 +48,10 @@ pub fn Design.items(self, unfolding: Unfolding, limit: Size) -> List<Item>? {
     every item in items {
       is_right(item, @description.site, @description.equipment.catalog)
     }
+  }
+
+  claim if result is some(items) {
+    1 + items.sum(item => product(item.card.path)) == written_count(@description.site, Kind.all)
   }
 
   items_of(@site, @catalog(), unfolding, limit)
