@@ -64,12 +64,12 @@ pub spec fn is_load(amount: Amount, piece: Piece, quantity: Quantity, catalog: C
     and (amount.gap is none) == is_known(piece, quantity, catalog)
 }
 
-pub spec fn source_of(quantity: Quantity) -> Kind {
+spec fn source_of(quantity: Quantity) -> Kind {
   if quantity == :ac_power { :inverter } else { :panel }
 }
 
 // Voltages add along a string, currents add across branches, and power adds everywhere.
-pub spec fn law(quantity: Quantity, holder: Kind) -> Rule {
+spec fn law(quantity: Quantity, holder: Kind) -> Rule {
   match quantity {
     :power | :ac_power => :sum
     :cold_voltage | :open_voltage | :working_voltage => if holder == :string {
@@ -83,6 +83,7 @@ pub spec fn law(quantity: Quantity, holder: Kind) -> Rule {
   }
 }
 
+// A spare branch has nothing in it that gives this quantity.
 pub spec fn is_live(piece: Piece, quantity: Quantity) -> Bool {
   count_in(piece, [source_of(quantity)]) != 0
 }

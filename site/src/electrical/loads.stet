@@ -3,7 +3,9 @@ import ../farm/folding { Piece }
 import ../farm/kinds { Kind }
 import ./amounts { Amount, Gap, Rule, Share, combine, voltage_at, with_margin }
 import ./figures { Catalog, Figure, Model, the_site }
-import ./laws { has_figures, is_known, is_live, is_load, least_load, least_output }
+import ./laws {
+  has_figures, is_known, is_live, is_load, least_load, least_output, spare_has_no_load,
+}
 
 // Each quantity starts from one figure of a datasheet.
 pub table Quantity    | figure: Figure | in_series: Rule | in_parallel: Rule {
@@ -53,7 +55,7 @@ pub fn shares(piece: Piece, quantity: Quantity, catalog: Catalog) -> List<Share>
     is_live(group.piece, quantity)
       or is_load(Amount { at_least: 0 }, group.piece, quantity, catalog)
   } by {
-    laws.spare_has_no_load(group.piece, quantity, catalog)
+    spare_has_no_load(group.piece, quantity, catalog)
   }
 
   piece.groups.filter_map(group => {

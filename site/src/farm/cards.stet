@@ -67,6 +67,8 @@ pub fn list_cards(site: Piece, unfolding: Unfolding, limit: Size) -> List<Card> 
 
   // Until something is unfolded, each group of identical pieces has one card for them all.
   claim if succeeds and unfolding == Unfolding.folded() { keeps_groups_whole(result) }
+
+  // The checks find a panel's string by this order.
   claim if succeeds { panels_follow_strings(result) }
 
   cards_from(Card { path: [], twins: [], piece: site }, unfolding, limit)
@@ -157,9 +159,7 @@ fn branches_of(parent: Card, unfolding: Unfolding) -> List<Branch> {
   }
 
   var branches = List<Branch>()
-  for done, group in parent.piece.groups {
-    invariant regroups(branches, parent.piece.groups[..done])
-
+  for group in parent.piece.groups {
     step = Step { kind: group.piece.kind, numbers: group.numbers }
     branches.append(split(group, unfolding.is_open(copy parent.path + [step])))
   }

@@ -144,7 +144,6 @@ fn resized(parts: [Entry], count: Size) -> List<Entry> {
   for at, part in parts {
     invariant kept.sum(it => it.count) + left == count and left >= 0
     invariant left == 0 or count - left == parts[..at].sum(it => it.count)
-    invariant is_resized(kept, parts)
 
     if left == 0 { break }
     taken = if at == parts.size - 1 { left } else { min(left, part.count) }

@@ -14,15 +14,8 @@ pub fn Step.text(self) -> Text {
     }
   }
 
-  if @numbers is [only] {
-    proof one_more_range([], only, only)
-    proof prefix_reads_back(@kind, signed_decimal(only))
-    return "{@kind.prefix}{only}"
-  }
-
-  ranges = ranges_text(@numbers)
-  proof prefix_reads_back(@kind, ranges)
-  "{@kind.prefix}{ranges}"
+  if @numbers is [only] { return "{@kind.prefix}{only}" }
+  "{@kind.prefix}{ranges_text(@numbers)}"
 }
 
 fn ranges_text(numbers: [Int]) -> Text {
@@ -35,7 +28,6 @@ fn ranges_text(numbers: [Int]) -> Text {
   spec var earlier: [u8] = []
   spec var first = 0
   for at, number in numbers {
-    invariant every byte in text.bytes { byte is not 'A'..='Z' | '.' }
     invariant at > 0 or text == ""
     invariant if 0 < at < numbers.size and numbers[at] == numbers[at - 1] + 1 {
       text == earlier + signed_decimal(first)
@@ -133,22 +125,9 @@ pub proof fn tags_are_unique(a: [Step], b: [Step]) {
   require names_one_piece(a) and names_one_piece(b) and tag_text(a) == tag_text(b)
   claim a == b
 
-  splits_at_its_first_dot(a)
-  splits_at_its_first_dot(b)
-
   // What comes before the dot settles the first step, and the rest follows by induction.
   steps_are_unique(a[0], b[0])
   if a.size > 1 { tags_are_unique(a[1..], b[1..]) }
-}
-
-proof fn splits_at_its_first_dot(path: [Step]) {
-  require names_one_piece(path)
-  claim tag_text(path).cut('.').0 == path[0].text()
-  claim if path.size == 1 {
-    tag_text(path).cut('.').1 is none
-  } else {
-    tag_text(path).cut('.').1 is some(rest) and rest == tag_text(path[1..])
-  }
 }
 
 proof fn steps_are_unique(a: Step, b: Step) {

@@ -52,6 +52,7 @@ pub fn check_cards(cards: [Card], catalog: Catalog) -> List<Item> {
   items
 }
 
+// Whether its checks and its verdict are those of its own model, when `circuit` loads it.
 pub spec fn is_checked_on(item: Item, circuit: Piece, catalog: Catalog) -> Bool {
   piece = item.card.piece
   (if piece.kind == :panel { circuit.kind == :string } else { circuit == piece })

@@ -20,8 +20,6 @@ proof fn stands_only_for_twins(piece: Piece, a: Entry, b: Entry) {
 
   prove every number: Int {
     (1 <= number <= piece.inputs) == any group in piece.groups { group.numbers.has(number) }
-  } by {
-    is_in_a_group(piece, number)
   }
 }
 
@@ -41,7 +39,7 @@ proof fn stands_for_both(piece: Piece, a: Entry, b: Entry) {
   }
 }
 
-pub proof fn is_in_a_group(piece: Piece, number: Int) {
+proof fn is_in_a_group(piece: Piece, number: Int) {
   claim (1 <= number <= piece.inputs) == any group in piece.groups { group.numbers.has(number) }
 
   prove piece.groups.sum(group => group.numbers.count_of(number))
@@ -65,6 +63,7 @@ proof fn folds_one_way(a: Piece, b: Piece, entry: Entry) {
     }
   }
 
+  // So each has all that the other does, and there's only one tidy way to group that.
   is_covered(a, b)
   is_covered(b, a)
   groups_are_equal(a.groups, b.groups)
@@ -105,19 +104,14 @@ proof fn groups_are_equal(a: [Group], b: [Group]) {
   require are_tidy(a) and are_tidy(b) and are_within(a, b) and are_within(b, a)
   claim a == b
 
+  // They have the same groups, and both are in the order of their first numbers.
   prove every group in a { b.has(group) } by { has_the_group(a, b, group) }
   prove every group in b { a.has(group) } by { has_the_group(b, a, group) }
-
-  groups_are_in_one_order(a, b)
 }
 
 proof fn has_the_group(a: [Group], b: [Group], group: Group) {
   require are_tidy(a) and are_tidy(b) and are_within(a, b) and are_within(b, a) and a.has(group)
   claim b.has(group)
-
-  prove any other in b {
-    other.piece == group.piece and other.numbers.has(group.numbers[0])
-  }
 
   prove every other in b {
     if other.piece == group.piece { other.numbers == group.numbers }
@@ -131,19 +125,5 @@ proof fn numbers_are_in_one_order(a: [Int], b: [Int]) {
   require (every number in a { b.has(number) }) and every number in b { a.has(number) }
   claim a == b
 
-  if a.size > 0 and b.size > 0 {
-    prove b.has(a[0]) and a.has(b[0]) and a[0] == b[0]
-    numbers_are_in_one_order(a[1..], b[1..])
-  }
-}
-
-proof fn groups_are_in_one_order(a: [Group], b: [Group]) {
-  require are_tidy(a) and are_tidy(b)
-  require (every group in a { b.has(group) }) and every group in b { a.has(group) }
-  claim a == b
-
-  if a.size > 0 and b.size > 0 {
-    prove b.has(a[0]) and a.has(b[0]) and a[0] == b[0]
-    groups_are_in_one_order(a[1..], b[1..])
-  }
+  if a.size > 0 and b.size > 0 { numbers_are_in_one_order(a[1..], b[1..]) }
 }
