@@ -112,3 +112,19 @@ test "a junction box can have a model, a new count and figures" {
     and design.folded[1].card.piece.model == "JB16"
   expect marked(text) == ["2 x junction box JB16 of 3 strings of 3 panels", "max 20 A"]
 }
+
+// The proofs say nothing about a sum that overflows, so this tries the largest of each.
+test "the largest farms add up exactly, at the largest figures" {
+  figures = """
+    site: cold -90 C, margin 100 %
+    panel: voc 2000 V, voc-temp -1 %/C, isc 1000 A, power 100 kW
+    inverter: ac 100 MVA, max 1 kW
+    """
+  (layout, loads) = each<(Str, List<Int>)>(
+    ("inverter of 1999 strings of 9999 panels", [9999 * 4300, 1999 * 2000, 1999 * 9999 * 100]),
+    ("inverter of 1000 boxes of 9999 strings of panel", [4300, 9_999_000 * 2000, 9_999_000 * 100]),
+    ("transformer of 1999 transformers of 9999 inverters", [1999 * 9999 * 100_000]),
+  )
+  top = Design("{figures}\n{layout}").folded[0]
+  expect top.checks.map(check => check.load.at_least) == loads.map(load => load * 1_000_000)
+}
