@@ -46,20 +46,30 @@ confirmed the first three of these choices, and an engineer should look over the
 
 ## The rules, and what's proved
 
-The proofs start from the outline, which is what the text says once its exceptions are applied.
+The proofs go from the outline, which is the text's pieces and counts, to each symbol's tags, checks
+and verdict. They stop short of what's drawn.
 
 | Rule | Proved | Only tested |
 |-|-|-|
-| Branches fold only when they're identical all the way down. | Every piece that a symbol stands for is, in the outline, just what that symbol shows, down to its last panel. | That identical branches do get folded. |
-| Panel counts are the same folded or unfolded. | At any unfolding that's accepted, the symbols' panels add up to the outline's. So does the count of all the panels. | That an unfolding is refused only when it's too large. |
-| Every tag is unique. | No piece belongs to two symbols, and no two pieces' tags read the same. | How a group's tags are abbreviated, as in `JB1–3,5`. |
-| Equipment with no stated rating is unchecked. | That rule. Also, nothing passes unless each load that it's checked for is fully known and within its rating, and a load that's known to be over always counts as an overload. | That each check is given the right load. |
-| Voltages add along strings, and currents across branches. | Each sum, highest or lowest is exact, and passes on any missing figure. A panel's cold voltage follows the formula, rounded up to a microvolt. | Which of those is used where, and with which figures. |
+| An exception changes the pieces that it names, and no others. | If it's accepted, each piece that it names gets the new model or count, and the rest of the farm is as it was. A count keeps the first pieces, and repeats the last. | Reading it, finding the line that it belongs to, and the order of several. That one which fits is accepted. |
+| Branches fold just when they're identical all the way down. | Every piece that a symbol stands for is, in the outline, just what that symbol shows, down to its last panel. Identical pieces in one parent are always in one group, which has one symbol while nothing is unfolded. | That the page starts folded, and which groups a press unfolds. |
+| Panel counts are the same folded or unfolded. | At any unfolding that's accepted, the symbols' panels add up to the outline's, and so does each other kind. So does the count of all the panels. The overloaded, unchecked and passing totals each count their own pieces, and add up to the whole farm. | That an unfolding is refused only when it's too large. |
+| Every tag is unique. | No piece belongs to two symbols, and no two pieces' tags read the same. A shortened tag, such as `JB1–3,5.S2`, reads as its own pieces and no others. | That each level of a tag is given its piece's kind. The drawing's `JB1 etc.`, for a tag that's too long. |
+| Equipment with no stated rating is unchecked. | That rule. Also, nothing passes unless each load that it's checked for is fully known and within its rating, and a load that's known to be over always counts as an overload. | Reading the ratings. |
+| Each load is held against its own rating. | A piece is checked for each rating that its own model has or needs: cold voltage against volts, design current against amps, and so on. It's loaded by what's beneath it, and a panel by its own string. No text puts a panel anywhere but in a string. | Reading the units. |
+| Voltages add along strings, and currents across branches. | A string has the sum of its panels' cold voltages and the highest of their design currents. Anything above it has the highest voltage and the sum of the currents. Power always adds. The cold voltage and the margin follow their formulas, rounded up to a millionth. The inspector's other loads are proved too. | Reading the figures. Rounding them for show, and the sums that the inspector writes out. |
+| A missing figure is never guessed. | A load counts as fully known just if every figure that it needs is given, where no margin means none. Giving the missing figures, within their ranges, can't lower a load that's checked. | Which missing figure is named. |
+| Overloads are marked in the drawing and in the text. | Nothing. | All of it. |
 
-Reading the text, applying exceptions, marking the text, cautions, downloads and all that's drawn
-are only tested. One test compares generated farms, from text to verdicts, with a plain model that
-lists every piece. Another checks that each line of a generated description changes the farm or its
-figures, or is refused. The page tests run in Chromium.
+The rest of reading the text, cautions, downloads, the printout and all that's drawn are only
+tested. That no sum overflows is checked at run time, and tested on the largest farms and figures.
+
+report/generated.tests compares made-up farms with a plain model that lists every piece. They have
+every nesting, several models, both sorts of exception, missing figures, and ratings at a load or
+just under it. It compares their tags, folding, loads, verdicts, totals, marked lines and refused
+exceptions. Another test checks that each line of a generated description changes the farm or its
+figures, or is refused. The page tests run in Chromium. Those of the printout see what's on it and
+where, but not its colors or where its sheets break.
 
     stet prove --thorough && stet test --thorough --scripts
 
@@ -67,14 +77,17 @@ figures, or is refused. The page tests run in Chromium.
 
 A farm can have 20 million pieces, 12 levels, and 9,999 pieces in one parent. The drawing unfolds
 to 1,500 symbols, and one that large takes seconds to appear. The schedule lists 4,000 rows, or
-100,000 in a file, and past that identical pieces share a row. Only the first mistake in a text is
-reported.
+100,000 in a file, and past that identical pieces share a row. A printed schedule has just the page
+of rows that's on show. Only the first mistake in a text is reported.
 
 ## The code
 
 In site/src, farm/ has folding and tags, electrical/ has the sums and checks, reading/ has the
 language, and report/ puts them together. None of those has a var or a view. drawing/ and views/
 show the state that's in source.stet, workspace.stet and selection.stet.
+
+electrical/laws.stet and report/plain_*.tests say the rules again, for the claims and for the tests.
+They're kept apart from the code on purpose, so a change to a rule is made in all three.
 
 The page uses Stet's look, code field, panes, data table, tabs, menus, dialogs, toasts, tooltips,
 file button, icons and zoom buttons. It leaves two parts that might have fitted:
