@@ -128,3 +128,9 @@ test "the largest farms add up exactly, at the largest figures" {
   top = Design("{figures}\n{layout}").folded[0]
   expect top.checks.map(check => check.load.at_least) == loads.map(load => load * 1_000_000)
 }
+
+test "strings that are seen to be under a box load it, whatever blanks the box is indented by" {
+  indent = each("    ", "\u{a0} \u{a0} ", "  \t")
+  text = "panel: isc 10 A\nbox: max 20 A\ninverter\n{indent}box\n      3 strings of panel"
+  expect marked(text) == ["max 20 A", "box"]
+}
