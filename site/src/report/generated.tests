@@ -144,3 +144,25 @@ test "the made-up farms have every nesting, verdict and kind of overload" {
     expect text.contains(words)
   }
 }
+
+// Blanks that reach a column of the editor, which has a tab stop at every fourth.
+fn blanks_to(column: Int, edit writer: Writer) -> Text {
+  if column == 0 { return "" }
+  if column % 4 == 0 and writer.rng.below(2) == 0 {
+    return blanks_to(column - 1 - writer.rng.below(4), edit writer) + "\t"
+  }
+
+  blanks_to(column - 1, edit writer) + writer.one_of<Text>([" ", "\u{a0}"])
+}
+
+test "two texts whose lines begin in the same columns are the same farm" (seed: u32) {
+  var writer = Writer(seed)
+  _ = writer.write_layout()
+  var retyped = ""
+  for line in copy writer.lines {
+    words = line.trim_start()
+    retyped.add("{blanks_to(line.size - words.size, edit writer)}{words}\n")
+  }
+
+  expect Design(retyped).site == Design(writer.text()).site
+}

@@ -70,3 +70,13 @@ test "a finding about many groups names three, until it's asked for the rest" {
   tab.click("2 more")
   expect tab.texts(css(".findings button"))[3..] == ["JB3", "JB3.JB1–2"]
 }
+
+test "a no-break space takes one column, and a tab goes on to every fourth" {
+  tab = open_with("box: max 0 inputs\n")
+  tab.paste(
+    "Description",
+    "inverter\n    box of box\n{each("\t", "  \t", "\u{a0} \u{a0} ")}box of box",
+  )
+  words = tab.bounding_boxes(css(".is-marked", text: "box of box"))
+  expect words.size == 2 and (words[0].x - words[1].x).abs() < 1.0
+}
