@@ -3,6 +3,8 @@ import ./phrases { Mistake, Phrase }
 
 pub const deepest = 12
 
+const tab_size = 4
+
 // An exception has no children, since `read_blocks` refuses a line that's under one.
 pub data Block { head: Phrase, children: List<Block> }
 
@@ -25,8 +27,17 @@ fn read_line(raw: Str, number: Size) -> Line? {
   phrase = Phrase { text, line: number }.part(0, text.size)
   if phrase.text.is_empty() { return none }
 
-  indent = text.bytes[..phrase.start].sum(byte => if byte == '\t' { 4 } else { 1 })
-  Line { indent, phrase }
+  Line { indent: columns_in(raw[..phrase.start]), phrase }
+}
+
+// How wide some blanks are in the editor.
+fn columns_in(blanks: Str) -> Int {
+  var columns = 0
+  for blank in blanks.chars {
+    columns += if blank == '\t' { tab_size - columns % tab_size } else { 1 }
+  }
+
+  columns
 }
 
 fn blocks_under(parent_indent: Int, depth: Int, edit lines: Deque<Line>) -> List<Block>
