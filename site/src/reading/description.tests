@@ -227,3 +227,14 @@ test "whatever the page calls a kind of equipment is read as that kind" (capital
     }
   }
 }
+
+test "a site's figures aren't taken for its name when the colon is left out" {
+  expect complaint("box\nsite Red Mesa cold -18 C, hot 75 C, margin 25 %")
+    == "2: Put a colon between the site's name and its figures."
+}
+
+test "a site's name can have numbers, commas and a figure's word" {
+  name = each("Hot Springs 2", "Cold Ash, Phase 3", "Upshot 25", "Mesa 250 MW")
+  expect read_description("site {name}").equipment.site_name == name
+  expect read_description("site Hot 100:").equipment.site_name == "Hot 100"
+}
