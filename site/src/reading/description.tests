@@ -1,5 +1,6 @@
 import ../electrical/figures { Catalog, Model, the_site }
 import ../electrical/units { one }
+import ../examples { Example }
 import ../farm/kinds { Kind }
 
 fn sketch(parts: [Entry]) -> Text {
@@ -237,4 +238,17 @@ test "a site's name can have numbers, commas and a figure's word" {
   name = each("Hot Springs 2", "Cold Ash, Phase 3", "Upshot 25", "Mesa 250 MW")
   expect read_description("site {name}").equipment.site_name == name
   expect read_description("site Hot 100:").equipment.site_name == "Hot 100"
+}
+
+test "a colon or a comma that's left out or mistyped is a mistake, or else loses nothing" {
+  for example in Example.all {
+    text = example.source
+    for at, byte in text.bytes {
+      if byte is not ':' | ',' { continue }
+      for slip in ["", ",", ":", ";", ".", " -"] {
+        mistyped = meaning("{text[..at]}{slip}{text[at + 1..]}") else continue
+        expect mistyped == meaning(text)
+      }
+    }
+  }
 }
