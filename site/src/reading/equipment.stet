@@ -1,5 +1,6 @@
 // Reads the lines that give figures, such as "box JB16: max 1500 V, max 315 A".
-import ../electrical/figures { Catalog, Figure, Model, the_site }
+import unicode
+import ../electrical/figures { Catalog, Figure, Model, has_figure, the_site }
 import ../farm/kinds { Kind }
 import ./blocks { Block, is_exception }
 import ./datasheets { figures_in, read_figure }
@@ -45,9 +46,25 @@ pub fn Equipment.read(edit self, block: Block) {
     "Figures go on a line of their own that begins with a kind, as in “box JB16: max 315 A”."
   )
 
+  if kind == :site and figures is none and has_site_figure(name.text) {
+    fail name.mistake("Put a colon between the site's name and its figures.")
+  }
+
   model = @declare(kind, name)
   if figures is some(line) { @add_figures(model, line) }
   @add_indented(model, block.children)
+}
+
+// Whether it has a figure's word and then a number. A site's name can be any other words.
+fn has_site_figure(name: Str) -> Bool {
+  words = unicode.split_where(name, char => not unicode.is_word_char(char))
+    .filter(word => not word.is_empty())
+  for at in 1..words.size {
+    named = Figure.all.first_where(figure => figure.word.equals_no_case_ascii(words[at - 1]))
+    if named is some(figure) and has_figure(:site, figure) and words[at][0].is_digit() { return true }
+  }
+
+  false
 }
 
 fn Equipment.declare(edit self, kind: Kind, name: Phrase) -> Model {
