@@ -252,3 +252,13 @@ test "a colon or a comma that's left out or mistyped is a mistake, or else loses
     }
   }
 }
+
+test "the rest of a count isn't taken for a model's name" {
+  expect complaint("box of {each("4x16", "2O", "1e3", "10k")} strings of 26 panels")
+    == "1: Give one whole count, with a space after it."
+}
+
+test "a count can still touch its sign, its kind or a model that has figures" {
+  line = each("2x A panels", "2A panels", "2A", "2panels A")
+  expect outline("string of {line}\npanel A: voc 1 V") == "1S(2P=A)"
+}
