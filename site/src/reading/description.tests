@@ -262,3 +262,16 @@ test "a count can still touch its sign, its kind or a model that has figures" {
   line = each("2x A panels", "2A panels", "2A", "2panels A")
   expect outline("string of {line}\npanel A: voc 1 V") == "1S(2P=A)"
 }
+
+const count_keys = "0127xX×Oek.,-+*/"
+
+test "a word that's read as a count is that number, with at most a times sign" (keys: [u8; 3]) {
+  var word = "2"
+  for key in keys {
+    word.push_char(count_keys.char_list()[key % count_keys.char_count()])
+    for rest in ["strings", "x string", "A strings", "string A"] {
+      (site, _) = meaning("{word} {rest}") else continue
+      expect ["", "x", "X", "×"].any(sign => word == "{site.parts[0].count}{sign}")
+    }
+  }
+}
