@@ -20,6 +20,12 @@ pub fn read_piece(phrase: Phrase, equipment: Equipment) -> Entry {
     "Give a whole count, and then transformer, inverter, box, string, panel or a known model."
   )
 
+  // Otherwise "4x16 strings" would be four, of a model that's called x16.
+  touches_count = phrase.start < name.start < phrase.first_word().0.place().end
+  if touches_count and not equipment.kinds.has(name.text) {
+    fail phrase.mistake("Give one whole count, with a space after it.")
+  }
+
   Entry { line: phrase.line, count, kind, model: equipment.model_name(name, kind) }
 }
 
