@@ -275,3 +275,8 @@ test "a word that's read as a count is that number, with at most a times sign" (
     }
   }
 }
+
+test "a count of none is a mistake where that kind could never be" {
+  expect complaint("string of 26 panels\nexcept S1.P25-26: 0 panels")
+    == "2: That panel can't hold panels. Give the tag of the piece that they're in."
+}
