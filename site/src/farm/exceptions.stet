@@ -198,6 +198,8 @@ spec fn Exception.alters(self, before: Entry, after: Entry) -> Bool {
   after.kind == before.kind and after.line == @line and match @change {
     :refit(model) => after.model == model and after.parts == before.parts
     :resize(count, kind) => after.model == before.model
+      and can_hold(before.kind, kind)
+      and (every part in before.parts { part.kind == kind })
       and after.parts.sum(part => part.count) == count
       and every number in 1..=count {
         part_or_last(before.parts, number) is some(was)
