@@ -11,6 +11,7 @@ pub type Misfit =
   | no_such_number(kind: Kind, number: Int, inputs: Int)
   | other_kind(named: Kind, number: Int, found: Kind)
   | holds_other_kind(holder: Kind, found: Kind)
+  | cannot_hold(holder: Kind, counted: Kind)
   | nothing_to_copy
   | too_many_variants
 
@@ -120,6 +121,7 @@ fn Exception.alter(self, edit entry: Entry) {
         fail Misfit.holds_other_kind(entry.kind, other.kind)
       }
 
+      if not can_hold(entry.kind, kind) { fail Misfit.cannot_hold(entry.kind, kind) }
       entry.parts = resized(entry.parts, count)
 
       // A panel's load is its string's, so that has been altered too.

@@ -122,6 +122,8 @@ fn explain(misfit: Misfit) -> Text {
       "There's no {named.prefix}{number} there, but there is {found.prefix}{number}."
     :holds_other_kind(holder, found) =>
       "That {holder.name} holds {found.plural}, so this count doesn't fit it."
+    :cannot_hold(holder, counted) =>
+      "That {holder.name} can't hold {counted.plural}. Give the tag of the piece that they're in."
     :nothing_to_copy => "That piece is empty, so it has nothing to repeat."
     :too_many_variants => "The exceptions single out too many branches."
   }
