@@ -11,6 +11,12 @@ test "a string that goes straight to an inverter isn't wired to the box beside i
   expect inverter.x < bus.x < box.x
 }
 
+test "a string at the margin isn't wired to the box above it" {
+  tab = open_with("inverter of box of string\nstring")
+  inverter = tab.bounding_box(css(`[aria-label="INV1, Unchecked"] .symbol`))
+  expect tab.bounding_box(css(".bus")).x < inverter.x
+}
+
 test "tags that are too long to draw still read differently" {
   tab = open_with(
     "40 boxes of string\nexcept JB2,4,6,8,10,12,14,16,18,20,22,24,26,28,30: 2 strings"
