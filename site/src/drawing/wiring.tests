@@ -1,0 +1,94 @@
+// Follows the wires of a downloaded drawing, as a reader would.
+import test_tabs
+import ../farm/tags { tag_text }
+import ../helpers { open_with }
+import ../report/design { Design }
+import ../report/plain_farm { Writer }
+import ./arrangement { arrange }
+
+// How far a symbol's two terminals are from its middle.
+const reach = 17
+const grid_middle = (34, 84)
+
+// A straight piece of wire, or a point.
+data Stretch { left: Int, right: Int, top: Int, bottom: Int }
+
+fn between(a: (Int, Int), b: (Int, Int)) -> Stretch {
+  Stretch { left: min(a.0, b.0), right: max(a.0, b.0), top: min(a.1, b.1), bottom: max(a.1, b.1) }
+}
+
+fn terminal(x: Int, y: Int) -> Stretch { between((x, y), (x, y)) }
+
+fn Stretch.touches(self, other: Stretch) -> Bool {
+  @left <= other.right and other.left <= @right and @top <= other.bottom and other.top <= @bottom
+}
+
+fn number(text: Str) -> Int { text.to_int() else panic("a wire isn't on the grid") }
+
+// Reads a path such as "M34 84H116V172".
+fn stretches_of(path: Str) -> List<Stretch> {
+  moves = path[1..].replace("H", " H").replace("V", " V").split(' ').list()
+  var pen = (number(moves[0]), number(moves[1])), stretches = List<Stretch>()
+  for move in moves[2..] {
+    next = if move[0] == 'H' { (number(move[1..]), pen.1) } else { (pen.0, number(move[1..])) }
+    stretches.push(between(pen, next))
+    pen = next
+  }
+
+  stretches
+}
+
+// A wire is drawn to a symbol's middle, but shows only as far as its terminal.
+fn wires_in(svg: Str, symbols: Map<(Int, Int), Text>) -> List<Stretch> {
+  var wires = List<Stretch>()
+  for element in svg.split('<') {
+    if not element.contains(`class="wire"`) and not element.contains(`class="bus"`) { continue }
+    wires.append(stretches_of(element.split_text(` d="`)[1].cut('"').0))
+  }
+
+  for edit wire in wires {
+    if symbols.has((wire.left, wire.top)) { wire.left += reach }
+    if symbols.has((wire.right, wire.top)) { wire.right -= reach }
+  }
+
+  wires
+}
+
+fn joined_to(start: Stretch, wires: [Stretch]) -> List<Stretch> {
+  var joined: List<Stretch> = [start], followed = 0
+  while followed < joined.size {
+    joined.append(wires.filter(wire => wire.touches(joined[followed]) and not joined.has(wire)))
+    followed += 1
+  }
+
+  joined
+}
+
+test "each symbol is wired to the one that it feeds, and to no other" with test_tabs {
+  set_time_limit(180s)
+  var writer = Writer(u32(each(0..30)))
+  _ = writer.write_layout()
+  design = Design(writer.text())
+  placed = arrange(design, design.folded).placed
+  var symbols = Map.of(placed, it => ((it.spot.x(), it.spot.y()), it.tags))
+  symbols[grid_middle] = ""
+
+  tab = open_with(writer.text())
+  tab.click("Download SVG")
+  wires = wires_in(tab.downloads()[0].text(), symbols)
+  for at, it in placed {
+    // A panel feeds the symbol before it, since they're in series.
+    card = it.item.card
+    fed = if card.piece.kind == :panel {
+      placed[at - 1].tags
+    } else {
+      tag_text(card.path[..card.path.size - 1])
+    }
+
+    joined = joined_to(terminal(it.spot.x() - reach, it.spot.y()), wires)
+    reached = symbols.filter(
+      (middle, _) => joined.any(wire => wire.touches(terminal(middle.0 + reach, middle.1)))
+    )
+    expect (it.tags, reached.values()) == (it.tags, [fed])
+  }
+}
