@@ -4,7 +4,7 @@ import ../report/design { Design }
 import ../report/items { Item }
 import ../report/wording { conditions_text }
 
-pub const column_width = 172
+const column_width = 172
 pub const row_height = 88
 
 const left_margin = 116

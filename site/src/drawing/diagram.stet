@@ -1,6 +1,6 @@
 // The line diagram. Its styles are in site/sheet.css.
 import ../selection
-import ./arrangement { Placed, Sheet, Spot, column_width }
+import ./arrangement { Placed, Sheet, Spot }
 import ./fold_button { FoldButton }
 import ./node { Cell, Node }
 import ./symbols { Symbol }
@@ -55,8 +55,9 @@ view Highlight(sheet: Sheet) {
 view Wire(placed: Placed) {
   (x, y) = (placed.spot.x(), placed.spot.y())
 
-  // The bus is the parent's, even where a string skips a column to reach it.
-  bus_x = (placed.parent.map(parent => parent.x() + column_width) else x) - bus_offset
+  // The bus is the parent's or the grid's, even where a string skips a column to reach it.
+  bus_column = placed.parent.map(parent => parent.column + 1) else 0
+  bus_x = Spot { column: bus_column, row: 0 }.x() - bus_offset
 
   match placed.bus_from.map(row => Spot { column: 0, row }.y()) {
     none => <path class="wire" d="M{placed.parent?.x() else grid_x} {y}H{x}"/>
