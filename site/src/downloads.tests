@@ -21,6 +21,14 @@ test "the drawing downloads as an SVG that carries its styles" {
   expect svg.contains("Hill &amp; Dale, 70 panels") and svg.contains("INV1.JB2, Overloaded")
 }
 
+test "a large drawing that's downloaded straight after an edit has its overloads" {
+  tab = open_with("box: max 1 input\n210 boxes")
+  tab.click("Boxes")
+  tab.paste("Description", " of 2 strings")
+  tab.click("Download SVG")
+  expect tab.downloads()[0].text().contains("JB210, Overloaded")
+}
+
 test "the schedule downloads with a row for each piece" {
   tab = open_with(small_farm)
   tab.click("Schedule")
