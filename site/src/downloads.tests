@@ -1,4 +1,4 @@
-import test_tabs
+import test_tabs { open_tab, wait }
 import ./helpers { open_with, small_farm }
 
 with test_tabs
@@ -27,6 +27,25 @@ test "a large drawing that's downloaded straight after an edit has its overloads
   tab.paste("Description", " of 2 strings")
   tab.click("Download SVG")
   expect tab.downloads()[0].text().contains("JB210, Overloaded")
+}
+
+type Change = typed | slid | unfolded | in_another_tab
+
+test "a drawing downloads the same at once as later, however it was changed" {
+  set_time_limit(180s)
+  tab = open_with("site: cold 0 C\n2 strings\n210 boxes")
+  tab.click("Boxes")
+  match Change.all[each(0..4)] {
+    :typed => tab.paste("Description", " B")
+    :slid => tab.type("Coldest morning", "-9")
+    :unfolded => tab.click("Strings")
+    :in_another_tab => open_tab("/").paste("Description", " B")
+  }
+
+  tab.click("Download SVG")
+  wait(2s)
+  tab.click("Download SVG")
+  expect tab.downloads()[0].text() == tab.downloads()[1].text()
 }
 
 test "the schedule downloads with a row for each piece" {
