@@ -14,7 +14,11 @@ const byte_order_mark = "\u{feff}"
 pub fn description() { download(source.text, "txt") }
 
 // It copies the drawing that's on the page, so it's unfolded just as that is.
-pub fn diagram() {
+pub action diagram() {
+  skip if running
+
+  workspace.redraw()
+  await next_draw()
   sheet = document.get_element_by_id("sheet") else return
   svg = XMLSerializer().serialize_to_string(sheet)
   download(svg.replace("</svg>", "<style>{sheet_styles}</style></svg>"), "svg")

@@ -1,5 +1,6 @@
 // What the page knows about the farm that's being described.
 import widgets/toasts
+import ./drawing/arrangement { Sheet, arrange }
 import ./farm/tags { Step }
 import ./farm/unfolding { Unfolding }
 import ./reading/phrases { Mistake }
@@ -9,6 +10,7 @@ import ./source
 
 // With more symbols than this, the drawing couldn't keep up with typing.
 const most_symbols = 1500
+const many_symbols = 200
 
 type Reading = understood(Design) | mistaken(Mistake)
 
@@ -45,6 +47,19 @@ pub live unfolding: Unfolding = if @unfolded is none {
 }
 
 pub live shown: List<Item> = @unfolded else @design.folded
+
+// What's drawn, which can be a moment behind `shown` unless `redraw` is called.
+pub var sheet: Sheet = arrange(@design, @shown)
+
+pub fn redraw() { @sheet = arrange(@design, @shown) }
+
+// A large drawing waits for a pause, so that redrawing it doesn't hold up each key.
+task follow_edits {
+  restart on @design, @shown
+
+  if min(@sheet.placed.size, @shown.size) > many_symbols { await sleep(300ms) }
+  redraw()
+}
 
 pub fn unfold(wanted: Unfolding) {
   if wanted == Unfolding.folded() or @design.items(wanted, most_symbols) is not none {

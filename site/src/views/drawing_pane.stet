@@ -1,7 +1,6 @@
 // The diagram, in a frame that scrolls and zooms.
 import page
 import extra/zoomable/buttons { Buttons }
-import ../drawing/arrangement { arrange }
 import ../drawing/diagram { Diagram }
 import ../selection
 import ../workspace
@@ -9,19 +8,9 @@ import ./inspector { Inspector }
 
 const least_zoom = 0.25
 const most_zoom = 4.0
-const many_symbols = 200
 
 pub view DrawingPane() {
   var zoom = 1.0
-  var sheet = arrange(workspace.design, workspace.shown)
-
-  // A large drawing waits for a pause, so that redrawing it doesn't hold up each key.
-  task redraw {
-    restart on workspace.design, workspace.shown
-
-    if min(@sheet.placed.size, workspace.shown.size) > many_symbols { await sleep(300ms) }
-    @sheet = arrange(workspace.design, workspace.shown)
-  }
 
   // The buttons ask for a doubling, which is taken in two steps, or for 0, which shows all.
   fn zoom_by(factor: F64) {
@@ -37,12 +26,12 @@ pub view DrawingPane() {
       class="drawing"
       tabindex="0"
       style.--zoom={@zoom}
-      style.--sheet-width="{@sheet.width}px"
+      style.--sheet-width="{workspace.sheet.width}px"
     >
-      if @sheet.placed.is_empty() {
+      if workspace.sheet.placed.is_empty() {
         <p class="empty">"Nothing to draw yet. Try “inverter of 4 strings of 20 panels”."</p>
       } else {
-        <Diagram sheet={@sheet}/>
+        <Diagram sheet={workspace.sheet}/>
       }
     </div>
     <Buttons
