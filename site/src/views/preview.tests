@@ -15,6 +15,14 @@ test "a group unfolds by its count, and folds again from any of its pieces" {
   expect drawn_tags(tab).size == 4
 }
 
+test "the keyboard keeps its place when a group in a large drawing is unfolded" {
+  tab = open_with("110 boxes of 2 strings")
+  tab.click("Boxes")
+  tab.press_in("Unfold JB100.S1–2", "enter")
+  wait(1s)
+  expect tab.is_focused("Fold JB100.S1 into JB100.S1–2")
+}
+
 test "the whole farm unfolds to a level, and folds back whatever was toggled" {
   tab = open_with("2 boxes of 2 strings of 3 panels")
   tab.click("Strings")
