@@ -23,6 +23,19 @@ test "the keyboard keeps its place when a group in a large drawing is unfolded" 
   expect tab.is_focused("Fold JB100.S1 into JB100.S1–2")
 }
 
+test "by the keyboard, a group folds and unfolds over and over, whatever the drawing's size" {
+  set_time_limit(120s)
+  boxes = each(2, 199, 210)
+  tab = open_with("{boxes} boxes\n3 strings")
+  tab.click("Strings")
+  tab.focus("Fold S{boxes + 3} into S{boxes + 1}–{boxes + 3}")
+  for (key, strings) in [("enter", 1), ("space", 3), ("space", 1), ("enter", 3)] {
+    tab.press(key)
+    wait(1s)
+    expect tab.count(css(".node")) == boxes + strings
+  }
+}
+
 test "the whole farm unfolds to a level, and folds back whatever was toggled" {
   tab = open_with("2 boxes of 2 strings of 3 panels")
   tab.click("Strings")
