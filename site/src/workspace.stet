@@ -64,6 +64,7 @@ task follow_edits {
 pub fn unfold(wanted: Unfolding) {
   if wanted == Unfolding.folded() or @design.items(wanted, most_symbols) is not none {
     @wanted_unfolding = wanted
+    redraw()  // At once, so that the focus can go to a symbol that's new.
   } else {
     toasts.show(
       "That would draw more than {most_symbols.with_commas()} symbols. Unfold a smaller part."
