@@ -1,4 +1,4 @@
-import test_tabs { css, open_tab }
+import test_tabs { css, open_blank_tab, open_tab }
 import ./helpers { drawn_tags, open_with, small_farm, totals }
 
 with test_tabs
@@ -64,6 +64,25 @@ test "the text outlasts a reload, and is the same in two tabs" {
   expect drawn_tags(tab) == ["JB1–5"]
   tab.type("Description", "6 boxes")
   expect other.value("Description") == "6 boxes"
+}
+
+// A page test can't kill the browser, which undoes the latest saves to every other area.
+test "the text is kept in the area that outlasts a crash" {
+  tab = open_with("2 boxes")
+  tab.paste("Description", " B")
+  expect tab.stored(:unsent, "description") == `"2 boxes B"`
+}
+
+test "a text that an earlier version kept is opened, until it's been changed" {
+  tab = open_blank_tab()
+  tab.store(:local, "description", `"2 boxes"`)
+  tab.visit("/")
+  expect tab.value("Description") == "2 boxes"
+  for text in ["", "2 boxes", "box"] {
+    tab.type("Description", text)
+    tab.reload()
+    expect tab.value("Description") == text
+  }
 }
 
 test "the page fits a phone" {
