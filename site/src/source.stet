@@ -6,7 +6,11 @@ import ./reading/phrases { Place }
 
 const first_text: Text = Example.larkfield.source
 
-live saved = storage.slot("description", first_text, on.outside_change: take_saved())
+// Earlier versions kept the text in `:local`, where a crash can undo a minute of saves.
+live saved_earlier = storage.slot("description", first_text)
+
+live saved =
+  storage.slot("description", @saved_earlier.value, area: :unsent, on.outside_change: take_saved())
 
 pub var text: Text = @saved.value
 
