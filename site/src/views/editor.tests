@@ -63,6 +63,16 @@ test "the slider rewrites the cold morning, and finds the degree at which the in
   expect tab.value("Description") == Example.barn.source.replace("cold -15 C", "cold -33 C")
 }
 
+test "the slider and the marks find their words after a pasted byte order mark" {
+  tab = open_with("")
+  tab.paste("Description", "\u{feff}{small_farm}")
+  tab.type("Coldest morning", "-20")
+  expect tab.value("Description") == "\u{feff}{small_farm.replace("-15 C", "-20 C")}"
+  tab.type("Description", "")
+  tab.paste("Description", "\u{feff}box: max 20")
+  expect marked(tab) == "max20"
+}
+
 test "a finding about many groups names three, until it's asked for the rest" {
   tab = open_with("box\nbox of box\nbox of 2 boxes")
   expect tab.texts(css(".findings :is(strong, button)"))
