@@ -280,3 +280,16 @@ test "a count of none is a mistake where that kind could never be" {
   expect complaint("string of 26 panels\nexcept S1.P25-26: 0 panels")
     == "2: That panel can't hold panels. Give the tag of the piece that they're in."
 }
+
+test "each place leads back to its own words, whatever comes before them" {
+  (start, ending, blank) =
+    (each("", "\u{feff}", "\u{feff}#é\n"), each("\n", "\r\n"), each(" ", "\u{a0}"))
+  text = "{start}site Pré:{blank}cold -5 C{ending}box{ending}{blank}2 × string"
+  description = read_description(text)
+  found = (description.equipment.places.values() + description.lines.values()).map(place => {
+    (from, to) = place.offsets_in(text)
+    text.bytes[from..to].utf8_lossy()
+  })
+
+  expect found == ["cold -5 C", "site Pré:{blank}cold -5 C", "box", "2 × string"]
+}
