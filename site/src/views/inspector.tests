@@ -71,6 +71,13 @@ test "an added exception changes nothing until its count is edited" {
   expect drawn_tags(tab) == ["S1,3", "S1,3.P1–26", "S2", "S2.P1–24"] and totals(tab)[0] == "76"
 }
 
+test "an exception is added at the text's own margin" {
+  tab = open_with("    3 strings of 26 panels\n")
+  tab.click("S1–3, Unchecked")
+  tab.click("Add an exception")
+  expect tab.value("Description") == "    3 strings of 26 panels\n    except S1–3: 26 panels\n"
+}
+
 test "a group in a folded parent counts the panels in all of its copies" {
   tab = open_with("2 boxes of 3 strings of 5 panels")
   tab.click("JB1–2.S1–3, Unchecked")
