@@ -78,6 +78,24 @@ test "an exception is added at the text's own margin" {
   expect tab.value("Description") == "    3 strings of 26 panels\n    except S1–3: 26 panels\n"
 }
 
+test "an exception can be added to any symbol, and changes nothing, however the text is laid out" {
+  set_time_limit(120s)
+  (before, margin, after) = each(
+    ("  # why\n", "", "\nstring:\n  max 20 A"),
+    ("# why\n\n", "  ", " # why"),
+    ("\u{feff}", "\t\u{a0}", "\n   "),
+  )
+  tab = open_with("{before}{margin}{small_farm.replace("\n", "\n{margin}")}{after}")
+  (figures, tags) = (totals(tab), drawn_tags(tab))
+  expect tags.size == 7
+  for tag in tags.filter(it => not it.contains(".P")) {
+    tab.click(css(`.node[aria-label^="` + tag + `, "]`))
+    tab.click("Add an exception")
+    expect tab.value("Description").contains("except {tag}: ")
+    expect tab.texts(css(".mistake")) == [] and totals(tab) == figures and drawn_tags(tab) == tags
+  }
+}
+
 test "a group in a folded parent counts the panels in all of its copies" {
   tab = open_with("2 boxes of 3 strings of 5 panels")
   tab.click("JB1–2.S1–3, Unchecked")
