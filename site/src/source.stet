@@ -2,6 +2,7 @@
 import storage
 import extra/code_view { CodeField, Mark }
 import ./examples { Example }
+import ./reading/blocks { margin_of }
 import ./reading/phrases { Place }
 
 const first_text: Text = Example.larkfield.source
@@ -32,7 +33,8 @@ pub fn rewrite(place: Place, words: Str) {
 pub fn go_to(place: Place) { put_caret_after(@text[..place.offsets_in(@text).1]) }
 
 // The caret is left just after the count, which is the line's last word but one.
-pub fn add_exception(line: Str) {
+pub fn add_exception(words: Str) {
+  line = "{margin_of(@text)}{words}"
   if not @text.ends_with("\n{line}\n") { @text = "{@text.trim_end()}\n{line}\n" }
   put_caret_after(@text.cut_last(' ').0)
 }

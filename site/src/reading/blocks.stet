@@ -21,6 +21,15 @@ pub fn read_blocks(text: Str) -> List<Block> {
   blocks_under(-1, 0, edit lines)
 }
 
+// The blanks that the outermost lines begin with, since a whole text may be indented.
+pub fn margin_of(text: Str) -> Text {
+  for index, raw in text.lines() {
+    if read_line(raw, index + 1) is some(line) { return raw[..line.phrase.start] }
+  }
+
+  ""
+}
+
 fn read_line(raw: Str, number: Size) -> Line? {
   // Datasheets are full of no-break spaces. One takes two bytes, so two spaces keep each offset.
   text = raw.cut('#').0.replace("\u{a0}", "  ")
