@@ -23,3 +23,7 @@ test "pieces are listed in order, even where an odd one parts a group" {
   rows = schedule_of(Design("3 boxes\nexcept JB2: use Big"), 9).rows()
   expect rows.map(row => row.tag) == ["JB1", "JB2", "JB3"]
 }
+
+test "a farm that has no transformers isn't said to have too many" {
+  expect schedule_of(Design("2 boxes A\n2 boxes B\n2 boxes C"), 2).still_folded == :box
+}
