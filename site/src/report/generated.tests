@@ -6,6 +6,7 @@ import ./design { Design }
 import ./items { Item }
 import ./plain_checks { Load, limits_for, write_figures }
 import ./plain_farm { Writer, spelled_out }
+import ./schedule { schedule_of }
 
 fn unfolded_somehow(design: Design, edit writer: Writer) -> List<Item> {
   var unfolding = Unfolding.down_to(writer.one_of(Kind.all))
@@ -87,6 +88,25 @@ test "each piece has the model's loads, ratings and verdict, however it's unfold
   verdicts = site.listed().map(it => sheets.verdict(it))
   for verdict in Verdict.all {
     expect design.pieces_that_are(verdict) == verdicts.count(it => it == verdict)
+  }
+}
+
+test "a schedule has the model's pieces and verdicts, and says truly what it left folded" (
+  seed: u32,
+  room: u8,
+) {
+  var writer = Writer(seed)
+  site = writer.write_layout()
+  sheets = write_figures(edit writer, site)
+  schedule = schedule_of(Design(writer.text()), room)
+  found = schedule.rows()
+    .flat_map(row => spelled_out(row.tag).map(tag => "{tag} {row.kind} {row.model} {row.verdict}"))
+  expected = site.listed()
+    .map(it => "{it.tag} {it.thing.kind.title} {it.thing.model} {sheets.verdict(it).title}")
+  expect found.sorted() == expected.sorted()
+  match schedule.still_folded {
+    some(kind) => expect site.listed().any(it => it.thing.kind == kind)
+    none => expect schedule.rows().all(row => row.quantity == 1 or row.kind == "Panel")
   }
 }
 
