@@ -19,7 +19,7 @@ pub fn schedule_of(design: Design, most_rows: Size) -> Schedule {
       return Schedule { items, still_folded }
     }
 
-    still_folded = depth
+    if design.site.count(depth) > 0 { still_folded = depth }
   }
 
   Schedule { items: design.folded, still_folded }
