@@ -50,3 +50,8 @@ test "the drawing names its models, and the conditions that its loads are for" {
 test "the box with a short row is drawn with a caution" {
   expect open_tab("/").texts(css(".node:has(.is-caution) .tags")) == ["T1.INV2.JB4"]
 }
+
+test "the heading of a column with several kinds doesn't run into the next" {
+  headings = open_with("transformer of inverter\ninverter\nbox").bounding_boxes(css(".heading"))
+  expect headings.size == 3 and not headings[1].overlaps(headings[2])
+}
