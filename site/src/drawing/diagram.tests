@@ -55,3 +55,20 @@ test "the heading of a column with several kinds doesn't run into the next" {
   headings = open_with("transformer of inverter\ninverter\nbox").bounding_boxes(css(".heading"))
   expect headings.size == 3 and not headings[1].overlaps(headings[2])
 }
+
+test "headings, tags and the title stay apart and on the sheet, however long they are" {
+  set_time_limit(120s)
+  name = each("Plot", "Wide Meadow Community Farm, ".repeat(5))
+  layout = each(
+    "transformer\ninverter\nbox\nstring",
+    "transformer\n  transformer of 900 inverters of 900 boxes\n  inverter\ninverter of box\nbox",
+  )
+  tab = open_with("site {name}\n{layout}")
+  sheet = tab.bounding_box(css("#sheet"))
+  labels = tab.bounding_boxes(css(".heading, .tags, .title-block text"))
+  expect labels.size >= 8
+  for at, label in labels {
+    expect label.x + label.width <= sheet.x + sheet.width
+    expect not labels[..at].any(other => other.overlaps(label))
+  }
+}
