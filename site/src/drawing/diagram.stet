@@ -7,6 +7,7 @@ import ./symbols { Symbol }
 
 const grid_x = 34
 const bus_offset = 36
+const letter_width = 8
 
 pub view Diagram(sheet: Sheet) {
   width = sheet.width
@@ -22,7 +23,13 @@ pub view Diagram(sheet: Sheet) {
     <rect class="paper" width="100%" height="100%"/>
     <text class="heading" x={grid_x - 18} y="24">"grid"</text>
     for column, heading in sheet.headings key column {
-      <text class="heading" x={Spot { column, row: 0 }.x() - 20} y="24">{heading}</text>
+      <Fitted
+        words={heading}
+        room={164}
+        class="heading"
+        x={Spot { column, row: 0 }.x() - 20}
+        y="24"
+      />
     }
     <Highlight sheet={sheet}/>
     for placed in sheet.placed { <Wire placed={placed}/> }
@@ -35,10 +42,17 @@ pub view Diagram(sheet: Sheet) {
     }
     <g class="title-block" transform="translate(16 {sheet.height - 26})">
       <path d="M0 0H{width - 32}"/>
-      <text class="name" y="20">{sheet.title}</text>
+      <Fitted words={sheet.title} room={width - 32} class="name" y="20"/>
       <text y="37">{sheet.conditions}</text>
     </g>
   </svg>
+}
+
+// Words that are squeezed if they'd need more than their room.
+view Fitted(words: Str, room: Int, ...text) {
+  squeezed_to = if words.char_count() * letter_width > room { some(room) } else { none }
+
+  <text textLength={squeezed_to} lengthAdjust="spacingAndGlyphs" ...>{words}</text>
 }
 
 view Highlight(sheet: Sheet) {
