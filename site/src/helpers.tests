@@ -1,8 +1,8 @@
 import json
 import test_tabs { BrowserTab, css, open_blank_tab }
 
-// The text goes in by way of storage, since typing it a key at a time is slow. It's put where earlier
-// versions kept it, since a test can't write to `:unsent` before the page is open.
+// The text goes in by way of storage, since typing it a key at a time is slow. It's put where
+// earlier versions kept it, since a test can't write to `:unsent` before the page is open.
 pub fn open_with(text: Str) -> BrowserTab {
   tab = open_blank_tab()
   tab.store(:local, "description", json.encode<Text>(text))

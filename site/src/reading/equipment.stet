@@ -57,11 +57,14 @@ pub fn Equipment.read(edit self, block: Block) {
 
 // Whether it has a figure's word and then a number. A site's name can be any other words.
 fn has_site_figure(name: Str) -> Bool {
-  words = unicode.split_where(name, char => not unicode.is_word_char(char))
+  words = unicode
+    .split_where(name, char => not unicode.is_word_char(char))
     .filter(word => not word.is_empty())
   for at in 1..words.size {
     named = Figure.all.first_where(figure => figure.word.equals_no_case_ascii(words[at - 1]))
-    if named is some(figure) and has_figure(:site, figure) and words[at][0].is_digit() { return true }
+    if named is some(figure) and has_figure(:site, figure) and words[at][0].is_digit() {
+      return true
+    }
   }
 
   false

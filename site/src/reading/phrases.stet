@@ -7,7 +7,8 @@ pub data Place { line: Size, start: Size, end: Size }
 pub fn Place.offsets_in(self, text: Str) -> (Int, Int) {
   // A byte order mark isn't part of the first line, since `lines` drops it.
   body = text.trim_prefix("\u{feff}")
-  line_start = text.size - body.size + body.split('\n').list()[..@line - 1].sum(line => line.size + 1)
+  line_start =
+    text.size - body.size + body.split('\n').list()[..@line - 1].sum(line => line.size + 1)
   (line_start + @start, line_start + @end)
 }
 
