@@ -234,7 +234,7 @@ spec fn leads_to(path: [Step], address: [Int]) -> Bool {
     and every level in 0..path.size { path[level].numbers.has(address[level]) }
 }
 
-spec fn names(path: [Step], address: [Int]) -> Bool {
+pub spec fn names(path: [Step], address: [Int]) -> Bool {
   path.size == address.size and leads_to(path, address)
 }
 

@@ -2,7 +2,7 @@
 import ../electrical/checks { Verdict }
 import ../electrical/figures { Catalog }
 import ../electrical/loads { model_of }
-import ../farm/cards { circuit_path, count_on, is_true_to, list_cards }
+import ../farm/cards { Card, circuit_path, count_on, is_true_to, list_cards, names }
 import ../farm/folding { Piece, count_in, fold, stands_for }
 import ../farm/kinds { Kind }
 import ../farm/outline { Entry, written_count }
@@ -23,6 +23,7 @@ pub type Design {
   }
   // The site itself is the one piece that has no item.
   claim 1 + @folded.sum(item => product(item.card.path)) == count_in(@site, Kind.all)
+  claim has_each_once(@folded, @site)
   claim every item in @folded {
     is_right(item, @description.site, @description.equipment.catalog)
   }
@@ -54,6 +55,8 @@ pub fn Design.items(self, unfolding: Unfolding, limit: Size) -> List<Item>? {
     1 + items.sum(item => product(item.card.path)) == written_count(@description.site, Kind.all)
   }
 
+  claim if result is some(items) { has_each_once(items, @site) }
+
   items_of(@site, @catalog(), unfolding, limit)
 }
 
@@ -71,9 +74,36 @@ fn items_of(site: Piece, catalog: Catalog, unfolding: Unfolding, limit: Size) ->
     1 + items.sum(item => product(item.card.path)) == count_in(site, Kind.all)
   }
 
+  claim if result is some(items) { has_each_once(items, site) }
+
   cards = list_cards(site, unfolding, limit) catch _ { return none }
   proof sum_same(cards, card => count_on(card, Kind.all), card => product(card.path))
-  check_cards(cards[1..], catalog)
+  items = check_cards(cards[1..], catalog)
+  proof counts_as_its_cards(items, cards[1..])
+  items
+}
+
+proof fn counts_as_its_cards(items: [Item], cards: [Card]) {
+  require items.map(item => item.card) == cards
+  claim every kind: Kind {
+    items.sum(item => count_on(item.card, [kind])) == cards.sum(card => count_on(card, [kind]))
+  }
+
+  claim every address: List<Int> {
+    items.count(item => names(item.card.path, address))
+      == cards.count(card => names(card.path, address))
+  }
+
+  if items.size > 0 {
+    counts_as_its_cards(items[..items.size - 1], cards[..cards.size - 1])
+  }
+}
+
+// The items have as many of each kind of equipment as the site does, and no piece is on two.
+spec fn has_each_once(items: [Item], site: Piece) -> Bool {
+  (every kind: Kind {
+    kind == :site or items.sum(item => count_on(item.card, [kind])) == count_in(site, [kind])
+  }) and every address: List<Int> { items.count(item => names(item.card.path, address)) <= 1 }
 }
 
 // The item shows what's written at each of its tags, and is loaded by what's written there too.
