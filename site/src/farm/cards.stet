@@ -247,9 +247,19 @@ spec fn written_at(site: Entry, address: [Int]) -> Entry? {
 pub spec fn is_true_to(site: Entry, path: [Step], piece: Piece) -> Bool {
   every address: List<Int> {
     if names(path, address) {
-      written_at(site, address) is some(entry) and stands_for(piece, entry)
+      written_at(site, address) is some(entry)
+        and stands_for(piece, entry)
+        and has_written_kinds(site, path, address)
     }
   }
+}
+
+// Each level of the path has the kind of the piece that's written there.
+spec fn has_written_kinds(site: Entry, path: [Step], address: [Int]) -> Bool {
+  step = path.last() else return true
+  address.size > 0
+    and written_at(site, address)?.kind == step.kind
+    and has_written_kinds(site, path[..path.size - 1], address[..address.size - 1])
 }
 
 spec fn times_reached(path: [Step], branches: [Branch], address: [Int]) -> Int {
