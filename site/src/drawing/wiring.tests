@@ -1,5 +1,6 @@
-// Follows the wires of a downloaded drawing, as a reader would.
-import test_tabs
+// Follows the wires of a drawing, as a reader would.
+import json
+import test_tabs { BrowserTab, css }
 import ../farm/tags { tag_text }
 import ../helpers { open_with }
 import ../report/design { Design }
@@ -39,11 +40,12 @@ fn stretches_of(path: Str) -> List<Stretch> {
 }
 
 // A wire is drawn to a symbol's middle, but shows only as far as its terminal.
-fn wires_in(svg: Str, symbols: Map<(Int, Int), Text>) -> List<Stretch> {
+fn wires_in(tab: BrowserTab, symbols: Map<(Int, Int), Text>) -> List<Stretch> {
   var wires = List<Stretch>()
-  for element in svg.split('<') {
-    if not element.contains(`class="wire"`) and not element.contains(`class="bus"`) { continue }
-    wires.append(stretches_of(element.split_text(` d="`)[1].cut('"').0))
+  for nth in 1..=tab.count(css(".wire, .bus")) {
+    path =
+      tab.attribute(css(":nth-child({nth} of .wire, .bus)"), "d") else panic("a wire is a path")
+    wires.append(stretches_of(path))
   }
 
   for edit wire in wires {
@@ -64,18 +66,12 @@ fn joined_to(start: Stretch, wires: [Stretch]) -> List<Stretch> {
   joined
 }
 
-test "each symbol is wired to the one that it feeds, and to no other" with test_tabs {
-  set_time_limit(180s)
-  var writer = Writer(u32(each(0..30)))
-  _ = writer.write_layout()
-  design = Design(writer.text())
+fn check_wires(design: Design, tab: BrowserTab) {
   placed = arrange(design, design.folded).placed
   var symbols = Map.of(placed, it => ((it.spot.x(), it.spot.y()), it.tags))
   symbols[grid_middle] = ""
 
-  tab = open_with(writer.text())
-  tab.click("Download SVG")
-  wires = wires_in(tab.downloads()[0].text(), symbols)
+  wires = wires_in(tab, symbols)
   for at, it in placed {
     // A panel feeds the symbol before it, since they're in series.
     card = it.item.card
@@ -90,5 +86,16 @@ test "each symbol is wired to the one that it feeds, and to no other" with test_
       (middle, _) => joined.any(wire => wire.touches(terminal(middle.0 + reach, middle.1)))
     )
     expect (it.tags, reached.values()) == (it.tags, [fed])
+  }
+}
+
+test "each symbol is wired to the one that it feeds, and to no other" with test_tabs {
+  set_time_limit(180s)
+  tab = open_with("")
+  for seed in 0..30 {
+    var writer = Writer(u32(seed))
+    _ = writer.write_layout()
+    tab.store(:unsent, "description", json.encode<Text>(writer.text()))
+    check_wires(Design(writer.text()), tab)
   }
 }
