@@ -17,6 +17,7 @@ text in the browser. It's written in Stet, whose pages are experimental.
 - **Guide** explains the language, and **Examples** has four farms with made-up equipment.
 - Every line that isn't blank or a comment is taken into account, or reported as a mistake. Nothing
   goes under an exception, so a line that's indented under one is a mistake.
+- Lines nest by the column that they're seen to begin in, with a tab stop at every fourth.
 - "junction box" and "junction boxes" mean just what "box" and "boxes" do, in any capitals.
 - Press a count such as ×16 to unfold it, or a symbol to see its checks and the sums behind them.
 - Overloads are red in the drawing and in the text. Drag **Coldest morning** to see where they begin.
@@ -43,6 +44,11 @@ confirmed the first three of these choices, and an engineer should look over the
 - A line that's overridden counts as taken into account, and isn't a mistake. A later or outer
   exception overrides another, and a later name for the site replaces an earlier one. Spare commas
   among figures say nothing, even on a line of their own.
+- Any word beside a kind is a model's name, capitals and all, and needs no figures. So `string x16`
+  is one unchecked string, and `box jb16` doesn't get the figures of `JB16`. But a word that's run
+  into the count, as in `4x16 strings`, is a mistake unless it has figures.
+- `#` begins a comment anywhere, so `string AWG#10 of 26 panels` is an empty string.
+- An inverter's `min` gives only a caution. One that's under it can still be "Within ratings".
 
 ## The rules, and what's proved
 
@@ -51,10 +57,10 @@ and verdict. They stop short of what's drawn.
 
 | Rule | Proved | Only tested |
 |-|-|-|
-| An exception changes the pieces that it names, and no others. | If it's accepted, each piece that it names gets the new model or count, and the rest of the farm is as it was. A count keeps the first pieces, and repeats the last. | Reading it, finding the line that it belongs to, and the order of several. That one which fits is accepted. |
+| An exception changes the pieces that it names, and no others. | If it's accepted, each piece that it names gets the new model or count, and the rest of the farm is as it was. A count is of the kind that the piece holds. It keeps the first pieces, and repeats the last. | Reading it, finding the line that it belongs to, and the order of several. That one which fits is accepted. |
 | Branches fold just when they're identical all the way down. | Every piece that a symbol stands for is, in the outline, just what that symbol shows, down to its last panel. Identical pieces in one parent are always in one group, which has one symbol while nothing is unfolded. | That the page starts folded, and which groups a press unfolds. |
 | Panel counts are the same folded or unfolded. | At any unfolding that's accepted, the symbols' panels add up to the outline's, and so does each other kind. So does the count of all the panels. The overloaded, unchecked and passing totals each count their own pieces, and add up to the whole farm. | That an unfolding is refused only when it's too large. |
-| Every tag is unique. | No piece belongs to two symbols, and no two pieces' tags read the same. A shortened tag, such as `JB1–3,5.S2`, reads as its own pieces and no others. | That each level of a tag is given its piece's kind. The drawing's `JB1 etc.`, for a tag that's too long. |
+| Every tag is unique. | No piece belongs to two symbols, and no two pieces' tags read the same. A shortened tag, such as `JB1–3,5.S2`, reads as its own pieces and no others. Each level has the letters of its piece's kind. | The drawing's `JB1 etc.`, for a tag that's too long. |
 | Equipment with no stated rating is unchecked. | That rule. Also, nothing passes unless each load that it's checked for is fully known and within its rating, and a load that's known to be over always counts as an overload. | Reading the ratings. |
 | Each load is held against its own rating. | A piece is checked for each rating that its own model has or needs: cold voltage against volts, design current against amps, and so on. It's loaded by what's beneath it, and a panel by its own string. No text puts a panel anywhere but in a string. | Reading the units. |
 | Voltages add along strings, and currents across branches. | A string has the sum of its panels' cold voltages and the highest of their design currents. Anything above it has the highest voltage and the sum of the currents. Power always adds. The cold voltage and the margin follow their formulas, rounded up to a millionth. The inspector's other loads are proved too. | Reading the figures. Rounding them for show, and the sums that the inspector writes out. |
@@ -66,10 +72,11 @@ tested. That no sum overflows is checked at run time, and tested on the largest 
 
 report/generated.tests compares made-up farms with a plain model that lists every piece. They have
 every nesting, several models, both sorts of exception, missing figures, and ratings at a load or
-just under it. It compares their tags, folding, loads, verdicts, totals, marked lines and refused
-exceptions. Another test checks that each line of a generated description changes the farm or its
-figures, or is refused. The page tests run in Chromium. Those of the printout see what's on it and
-where, but not its colors or where its sheets break.
+just under it. It compares their tags, folding, loads, verdicts, totals, schedules, marked lines and
+refused exceptions, and drawing/wiring.tests follows their drawn wires. Another test checks that
+each line of a generated description changes the farm or its figures, or is refused. The page tests
+run in Chromium. Those of the printout see what's on it and where, but not its colors or where its
+sheets break. That the text outlasts a crash of the browser was tried by hand.
 
     stet prove --thorough && stet test --thorough --scripts
 
@@ -77,8 +84,13 @@ where, but not its colors or where its sheets break.
 
 A farm can have 20 million pieces, 12 levels, and 9,999 pieces in one parent. The drawing unfolds
 to 1,500 symbols, and one that large takes seconds to appear. The schedule lists 4,000 rows, or
-100,000 in a file, and past that identical pieces share a row. A printed schedule has just the page
-of rows that's on show. Only the first mistake in a text is reported.
+100,000 in a file, and past that identical pieces share a row. A farm that's over those sizes even
+when it's folded is still shown whole.
+
+A printed schedule has just the page of rows that's on show. A drawing that's taller than a sheet
+of paper begins on the second, and is cut wherever one ends. One mistake is reported at a time:
+those of indenting first, then of figures, then of the layout. Undo in the text doesn't go back past
+a change that the page made, such as by the slider.
 
 ## The code
 
