@@ -106,7 +106,7 @@ proof fn groups_are_equal(a: [Group], b: [Group]) {
 
   // They have the same groups, and both are in the order of their first numbers.
   prove every group in a { b.has(group) } by { has_the_group(a, b, group) }
-  prove every group in b { a.has(group) } by { has_the_group(b, a, group) }
+  prove every group in b { a.has(group) } by { has_the_group(b, a, group) }  // And the other way.
 }
 
 proof fn has_the_group(a: [Group], b: [Group], group: Group) {

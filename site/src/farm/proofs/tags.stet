@@ -24,6 +24,4 @@ proof fn follows_a_comma(earlier: [u8], range: [u8]) {
     ranges_name(earlier + range, number)
       == (ranges_name(earlier, number) or range_names(range, number))
   }
-
-  if earlier.size > 0 { parts_join(earlier[..earlier.size - 1], ',', []) }
 }
