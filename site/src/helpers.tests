@@ -25,3 +25,15 @@ pub const small_farm = """
       3 x string of 10 x A
   except INV1.JB2: 4 strings
   """
+
+// A panel gives 55 V when it's cold, 36 V when it's hot, and 10 A.
+pub fn with_figures(layout: Str) -> Text {
+  """
+    {layout}
+    site: cold -15 C, hot 65 C
+    panel: voc 50 V, voc-temp -0.25 %/C, isc 10 A, max 1500 V
+      vmp 40 V, vmp-temp -0.25 %/C
+    string: max 1500 V, max 25 A
+    box: max 1500 V, max 100 A
+    """
+}

@@ -1,4 +1,5 @@
 import ../examples { Example }
+import ../helpers { with_figures }
 import ./findings { findings_in }
 
 fn findings(text: Str) -> List<Text> {
@@ -133,4 +134,31 @@ test "strings that are seen to be under a box load it, whatever blanks the box i
   indent = each("    ", "\u{a0} \u{a0} ", "  \t")
   text = "panel: isc 10 A\nbox: max 20 A\ninverter\n{indent}box\n      3 strings of panel"
   expect marked(text) == ["max 20 A", "box"]
+}
+
+// What the page says of a layout that has the usual figures: its mistake, or else its totals.
+fn outcome(layout: Str) -> Text {
+  design = Design(with_figures(layout)) catch mistake {
+    return "{mistake.place.line}: {mistake.message}"
+  }
+
+  verdicts = Verdict.all
+    .filter(verdict => design.pieces_that_are(verdict) > 0)
+    .map(verdict => "{design.pieces_that_are(verdict)} {verdict.name}")
+  "{design.site.count(:panel)} panels, {verdicts.join(", ")}"
+}
+
+test "a cable's size doesn't swallow the rest of its line" {
+  advice =
+    "A # can't go straight before a number. Leave it out, or put a space after it for a comment."
+  expect outcome("box\n  16 string {each("#10", "AWG#10")} of 26 panels") == "2: {advice}"
+  expect outcome("site Plot #2: margin 25 %") == "1: {advice}"
+  expect outcome("box\n  16 string of 26 panels") == "416 panels, 1 overloaded, 432 within"
+}
+
+const commented = "#2 x box\nbox # 1\n  4 strings of 26 panels#south, row #4"
+
+test "any other # begins a comment, which may hold anything" {
+  expect outcome(commented) == "104 panels, 109 within"
+  expect findings(with_figures(commented)) == []
 }
