@@ -293,3 +293,29 @@ test "each place leads back to its own words, whatever comes before them" {
 
   expect found == ["cold -5 C", "site Pré:{blank}cold -5 C", "box", "2 × string"]
 }
+
+test "a # hides the rest of its line, unless it's between words and a digit, which is a mistake" {
+  lines: List<Text> = [
+    "site Plot: margin 25 %", "box", "\u{a0}\t16 string AWG of 26 panels", "except JB1: use B",
+    "box B:", "  max 9 A, max 7 V", " ",
+  ]
+  for at, line in lines {
+    var before = ""
+    for letter in "{line} ".chars {
+      has_words = not before.replace("\u{a0}", "").is_blank()
+      for rest in ["", " 1", "\u{a0}1", "#1", "a #1", "-1", "é"]
+          + "0123456789".chars.map(it => "{it}") {
+        var typed = copy lines, cut = copy lines
+        (typed[at], cut[at]) = ("{before}#{rest}{line[min(before.size, line.size)..]}", copy before)
+        next = typed[at].bytes.get(before.size + 1)
+        if has_words and next is some('0'..='9') {
+          expect complaint(typed.join("\n")).starts_with("{at + 1}: A # can't go")
+        } else {
+          expect meaning(typed.join("\n")) == meaning(cut.join("\n"))
+        }
+      }
+
+      before.push_char(letter)
+    }
+  }
+}
