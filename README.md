@@ -17,6 +17,8 @@ text in the browser. It's written in Stet, whose pages are experimental.
 - **Guide** explains the language, and **Examples** has four farms with made-up equipment.
 - Every line that isn't blank or a comment is taken into account, or reported as a mistake. Nothing
   goes under an exception, so a line that's indented under one is a mistake.
+- `#` begins a comment, which may hold anything. But after other words, a `#` that's directly
+  followed by a digit is a mistake, as in `string #10 of 26 panels`.
 - Lines nest by the column that they're seen to begin in, with a tab stop at every fourth.
 - "junction box" and "junction boxes" mean just what "box" and "boxes" do, in any capitals.
 - Press a count such as ×16 to unfold it, or a symbol to see its checks and the sums behind them.
@@ -47,7 +49,6 @@ confirmed the first three of these choices, and an engineer should look over the
 - Any word beside a kind is a model's name, capitals and all, and needs no figures. So `string x16`
   is one unchecked string, and `box jb16` doesn't get the figures of `JB16`. But a word that's run
   into the count, as in `4x16 strings`, is a mistake unless it has figures.
-- `#` begins a comment anywhere, so `string AWG#10 of 26 panels` is an empty string.
 - An inverter's `min` gives only a caution. One that's under it can still be "Within ratings".
 
 ## The rules, and what's proved
@@ -89,8 +90,8 @@ when it's folded is still shown whole.
 
 A printed schedule has just the page of rows that's on show. A drawing that's taller than a sheet
 of paper begins on the second, and is cut wherever one ends. One mistake is reported at a time:
-those of indenting first, then of figures, then of the layout. Undo in the text doesn't go back past
-a change that the page made, such as by the slider.
+those of a `#` first, then of indenting, then of figures, then of the layout. Undo in the text
+doesn't go back past a change that the page made, such as by the slider.
 
 ## The code
 

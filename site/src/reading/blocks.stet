@@ -15,10 +15,22 @@ pub fn is_exception(line: Phrase) -> Bool { line.first_word().0.says("except") }
 pub fn read_blocks(text: Str) -> List<Block> {
   var lines = Deque<Line>()
   for index, raw in text.lines() {
-    if read_line(raw, index + 1) is some(line) { lines.push_back(line) }
+    line = read_line(raw, index + 1) else continue
+    check_comment(Phrase { text: raw, line: index + 1 })
+    lines.push_back(line)
   }
 
   blocks_under(-1, 0, edit lines)
+}
+
+// Cables are sold by sizes such as #10, so after other words that may not be meant for a comment.
+fn check_comment(line: Phrase) {
+  at = line.text.bytes.find('#') else return
+  if line.text.bytes.get(at + 1) is some('0'..='9') {
+    fail line.part(at, at + 2).mistake(
+      "A # can't go straight before a number. Leave it out, or put a space after it for a comment."
+    )
+  }
 }
 
 // The blanks that the outermost lines begin with, since a whole text may be indented.

@@ -8,6 +8,7 @@ table Topic  | title: Str          | sample: Str       | words: Str {
   exceptions | "Make exceptions"   | exceptions_sample | exceptions_words
   figures    | "Give the figures"  | figures_sample    | figures_words
   site       | "Describe the site" | site_sample       | site_words
+  comments   | "Add comments"      | comments_sample   | comments_words
 }
 
 const layout_sample = """
@@ -34,7 +35,6 @@ const exceptions_words = """
   Name pieces by their tags, and give a new count or model. Exceptions apply in order, and a larger
   count repeats the last piece. Indent one under a line, with a shorter tag, to make it in every
   copy of that line. Nothing goes under an exception: a line that's indented under one is a mistake.
-  Comments and blank lines can go anywhere.
   """
 
 const figures_sample = """
@@ -61,6 +61,14 @@ const site_words = """
   plus the margin. A piece is loaded by what's beneath it, and a panel by its whole string. You get
   a caution if the strings in a box differ by over 5%, or if Vmp at the “hot” cell temperature is
   under an inverter's “min”.
+  """
+
+const comments_sample = "# The strings are wired in #10 cable."
+
+const comments_words = """
+  A # begins a comment, which may hold anything. Comments and blank lines can go anywhere. But after
+  other words on a line, a # that's directly followed by a digit is a mistake, as in “string #10”.
+  Leave it out, or put a space after it for a comment.
   """
 
 pub view Guide(on.close) {
