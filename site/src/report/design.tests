@@ -1,4 +1,5 @@
 import ../examples { Example }
+import ../farm/tags { tag_text }
 import ../helpers { with_figures }
 import ./findings { findings_in }
 
@@ -161,4 +162,12 @@ const commented = "#2 x box\nbox # 1\n  4 strings of 26 panels#south, row #4"
 test "any other # begins a comment, which may hold anything" {
   expect outcome(commented) == "104 panels, 109 within"
   expect findings(with_figures(commented)) == []
+}
+
+test "a string with no panels gets a caution, and keeps its verdict" {
+  layout = "{commented}\nexcept JB1: 6 strings\nexcept JB1.S5-6: 0 panels"
+  expect outcome(layout) == "104 panels, 111 within"
+  expect findings(with_figures(layout)) == ["2 strings: There are no panels in this string."]
+  found = findings_in(Design(with_figures(layout)).folded)[0]
+  expect found.topic.concern == :caution and found.paths.map(path => tag_text(path)) == ["JB1.S5–6"]
 }
