@@ -1,8 +1,10 @@
 // Compares made-up farms, from their text onward, with the plain model.
 import ../electrical/checks { Limit, Verdict }
 import ../farm/kinds { Kind, can_hold }
+import ../farm/tags { tag_text }
 import ../farm/unfolding { Unfolding }
 import ./design { Design }
+import ./findings { findings_in }
 import ./items { Item }
 import ./plain_checks { Load, limits_for, write_figures }
 import ./plain_farm { Writer, spelled_out }
@@ -91,6 +93,19 @@ test "each piece has the model's loads, ratings and verdict, however it's unfold
   }
 }
 
+test "just the model's empty strings are said to have no panels, however they came to be" (
+  seed: u32,
+) {
+  var writer = Writer(seed)
+  site = writer.write_layout()
+  _ = write_figures(edit writer, site)
+  found = findings_in(unfolded_somehow(Design(writer.text()), edit writer))
+    .filter(it => it.topic.concern == :caution and it.topic.message.contains("no panels"))
+    .flat_map(it => it.paths.flat_map(path => spelled_out(tag_text(path))))
+  empty = site.listed().filter(it => it.thing.kind == :string and it.thing.parts.is_empty())
+  expect found.sorted() == empty.map(it => it.tag).sorted()
+}
+
 test "a schedule has the model's pieces and verdicts, and says truly what it left folded" (
   seed: u32,
   room: u8,
@@ -160,6 +175,7 @@ test "the made-up farms have every nesting, verdict and kind of overload" {
   expect verdicts.size == 5 * 3 and partly_known.size == 4 and misfits > 0
   for words in [
     "\nexcept T", "  except JB", ": use panel", ": use box", ": 0 strings", ": 5 panels",
+    ": 0 panels",
   ] {
     expect text.contains(words)
   }
