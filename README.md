@@ -22,6 +22,8 @@ text in the browser. It's written in Stet, whose pages are experimental.
 - Lines nest by the column that they're seen to begin in, with a tab stop at every fourth.
 - "junction box" and "junction boxes" mean just what "box" and "boxes" do, in any capitals.
 - Press a count such as ×16 to unfold it, or a symbol to see its checks and the sums behind them.
+- A string with no panels gets a caution, and so does an inverter that's under its `min`. A caution
+  doesn't change a verdict.
 - Overloads are red in the drawing and in the text. Drag **Coldest morning** to see where they begin.
 - **Schedule** lists the pieces by tag. Download it as CSV, or the drawing as SVG, or print the page.
 
@@ -49,7 +51,6 @@ confirmed the first three of these choices, and an engineer should look over the
 - Any word beside a kind is a model's name, capitals and all, and needs no figures. So `string x16`
   is one unchecked string, and `box jb16` doesn't get the figures of `JB16`. But a word that's run
   into the count, as in `4x16 strings`, is a mistake unless it has figures.
-- An inverter's `min` gives only a caution. One that's under it can still be "Within ratings".
 
 ## The rules, and what's proved
 

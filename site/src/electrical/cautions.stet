@@ -1,4 +1,4 @@
-// What a short row does. It overloads nothing, but it can cost power.
+// What a short or empty row does. It overloads nothing, but it can cost power.
 import ../farm/folding { Piece }
 import ./amounts { Gap }
 import ./figures { Catalog }
@@ -7,12 +7,19 @@ import ./loads { load, model_of }
 pub const uneven_percent = 5
 
 pub type Caution =
+  | no_panels
   | uneven_strings(lowest: Int, highest: Int)
   | below_tracking(lowest: Int, minimum: Int)
   | tracking_unknown(Gap)
 
 pub fn cautions_of(piece: Piece, catalog: Catalog) -> List<Caution> {
-  [unevenness(piece, catalog), tracking(piece, catalog)].filter_map(caution => caution)
+  [emptiness(piece), unevenness(piece, catalog), tracking(piece, catalog)].filter_map(
+    caution => caution
+  )
+}
+
+fn emptiness(piece: Piece) -> Caution? {
+  if piece.kind == :string and piece.inputs == 0 { Caution.no_panels } else { none }
 }
 
 // Only a box is asked, since each input of an inverter may have a tracker of its own.

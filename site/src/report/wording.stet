@@ -31,6 +31,7 @@ pub fn explain_check(check: Check) -> Text {
 
 pub fn explain_caution(caution: Caution) -> Text {
   match caution {
+    :no_panels => "There are no panels in this string."
     :uneven_strings(lowest, highest) =>
       "Strings of {volts(lowest)} and {volts(highest)} at 25 °C are in parallel."
     :below_tracking(lowest, minimum) =>

@@ -59,8 +59,8 @@ const site_sample = "site Long Acre: cold -12 C, hot 65 C, margin 25 %"
 const site_words = """
   Voltage ratings are held against Voc at the “cold” temperature, and current ratings against Isc
   plus the margin. A piece is loaded by what's beneath it, and a panel by its whole string. You get
-  a caution if the strings in a box differ by over 5%, or if Vmp at the “hot” cell temperature is
-  under an inverter's “min”.
+  a caution if a string has no panels, if the strings in a box differ by over 5%, or if Vmp at the
+  “hot” cell temperature is under an inverter's “min”.
   """
 
 const comments_sample = "# The strings are wired in #10 cable."
