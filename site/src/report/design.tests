@@ -171,3 +171,18 @@ test "a string with no panels gets a caution, and keeps its verdict" {
   found = findings_in(Design(with_figures(layout)).folded)[0]
   expect found.topic.concern == :caution and found.paths.map(path => tag_text(path)) == ["JB1.S5–6"]
 }
+
+test "a count that's out of place isn't taken for a model's name" {
+  expect outcome("box\n  {each("string x16", "4 x16 strings")} of 26 panels")
+    == "2: The count goes first, as in “16 x string”."
+  expect outcome("string of 10 X22 panels\npanel X22: isc 10 A") == "10 panels, 11 unchecked"
+}
+
+test "a name in the wrong capitals doesn't miss its model's ratings" {
+  rest = "  16 strings of 26 panels\nbox JB16: max 1500 V, max 100 A"
+  advice = "jb16 has no figures, but JB16 does. Use the same capitals."
+  expect outcome("box jb16\n{rest}") == "1: {advice}"
+  expect outcome("box JB16\n{rest}") == "416 panels, 1 overloaded, 432 within"
+  expect outcome("box JB16\n{rest}\nexcept JB1: use jb16") == "4: {advice}"
+  expect outcome("box jb16\n{rest}\nbox jb16: max 1500 V, max 200 A") == "416 panels, 433 within"
+}
