@@ -319,3 +319,52 @@ test "a # hides the rest of its line, unless it's between words and a digit, whi
     }
   }
 }
+
+// Names in one row differ only in capitals. Those in the first two rows look like counts.
+const spellings: List<List<Text>> = [
+  ["x16", "X16"], ["x0"], ["x16a", "X16A"], ["xx1"], ["x-1"], ["JB16", "jb16", "Jb16"],
+  ["Sölar", "SÖLAR"], ["Solar"],
+]
+
+// Each way to give a string a model, with N for its name.
+const namings: List<Text> = [
+  "string N",
+  "4 x N strings",
+  "box of 2 x string N of panel",
+  "string\nexcept S1: use N",
+  "box of string\n  except S1: use N",
+]
+
+fn first_string(entry: Entry) -> Entry {
+  if entry.kind == :string { entry } else { first_string(entry.parts[0]) }
+}
+
+test "a name with no figures is a mistake just if it's like a count or a model of its kind" {
+  names = spellings.flat_map(row => row)
+  for (kind, rated) in names.flat_map(name => [(Kind.string, name), (Kind.box, name)]) {
+    for row, alike in spellings {
+      for name in alike {
+        if name == rated and kind != :string { continue }
+        is_like_count = name != rated and row < 2
+        is_like_model = name != rated and kind == :string and alike.has(rated)
+        for naming in namings {
+          layout = naming.replace("N", name)
+          text = "{layout}\n{kind.name} {rated}: max 9 A"
+          said = complaint(text)
+          expect said.contains("count goes first") == is_like_count
+          expect said.contains("but {rated} does") == is_like_model
+          if is_like_count or is_like_model {
+            expect said.starts_with("{layout.lines().size}: ")
+          } else {
+            expect first_string(read_description(text).site).model == name
+          }
+        }
+      }
+    }
+  }
+}
+
+test "a model's name in the wrong capitals is pointed out, even with no kind beside it" {
+  expect complaint("string of 26 x aurora\npanel Aurora: isc 9 A")
+    == "1: aurora has no figures, but Aurora does. Use the same capitals."
+}
