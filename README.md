@@ -19,6 +19,9 @@ text in the browser. It's written in Stet, whose pages are experimental.
   goes under an exception, so a line that's indented under one is a mistake.
 - `#` begins a comment, which may hold anything. But after other words, a `#` that's directly
   followed by a digit is a mistake, as in `string #10 of 26 panels`.
+- A model's name needs no figures, and figures that nothing uses are fine. But a name with no line
+  of figures is a mistake if it's like a count (`string x16`), is run into one (`4x16 strings`), or
+  differs only in capitals from a model of its kind that has such a line (`box jb16` for `JB16`).
 - Lines nest by the column that they're seen to begin in, with a tab stop at every fourth.
 - "junction box" and "junction boxes" mean just what "box" and "boxes" do, in any capitals.
 - Press a count such as ×16 to unfold it, or a symbol to see its checks and the sums behind them.
@@ -48,9 +51,6 @@ confirmed the first three of these choices, and an engineer should look over the
 - A line that's overridden counts as taken into account, and isn't a mistake. A later or outer
   exception overrides another, and a later name for the site replaces an earlier one. Spare commas
   among figures say nothing, even on a line of their own.
-- Any word beside a kind is a model's name, capitals and all, and needs no figures. So `string x16`
-  is one unchecked string, and `box jb16` doesn't get the figures of `JB16`. But a word that's run
-  into the count, as in `4x16 strings`, is a mistake unless it has figures.
 
 ## The rules, and what's proved
 

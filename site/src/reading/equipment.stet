@@ -82,8 +82,36 @@ fn Equipment.declare(edit self, kind: Kind, name: Phrase) -> Model {
   model
 }
 
-// A name that has no figures is allowed, so that a farm can be drawn before it's rated.
-pub fn Equipment.model_name(self, name: Phrase, kind: Kind) -> Text {
+// A name in the layout needs no figures, so that a farm can be drawn before it's rated. But one
+// that looks like a slip does.
+pub fn Equipment.used_name(self, name: Phrase, kind: Kind) -> Text {
+  model = @model_name(name, kind)
+  if @kinds.has(model) { return model }
+
+  var advice = List<Text>()
+  if @in_any_capitals(model).first_where(it => it.kind == kind) is some(meant) {
+    advice.push("{model} has no figures, but {meant.name} does. Use the same capitals.")
+  }
+
+  if model.size > 1 and model[0] is 'x' | 'X' and model.bytes[1..].all(byte => byte.is_digit()) {
+    advice.push("The count goes first, as in “{model[1..]} x {kind.name}”.")
+  }
+
+  if not advice.is_empty() { fail name.mistake(advice.join(" ")) }
+  model
+}
+
+// The models with a line of figures that have this name, apart from its capitals.
+pub fn Equipment.in_any_capitals(self, name: Str) -> List<Model> {
+  var models = List<Model>()
+  for known, kind in @kinds {
+    if unicode.equals_no_case(known, name) { models.push(Model { kind, name: known }) }
+  }
+
+  models
+}
+
+fn Equipment.model_name(self, name: Phrase, kind: Kind) -> Text {
   if name.text.is_empty() { return "" }
   if not name.first_word().1.text.is_empty() or not name.starts_with_letter() {
     fail name.mistake(

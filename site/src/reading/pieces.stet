@@ -26,7 +26,7 @@ pub fn read_piece(phrase: Phrase, equipment: Equipment) -> Entry {
     fail phrase.mistake("Give one whole count, with a space after it.")
   }
 
-  Entry { line: phrase.line, count, kind, model: equipment.model_name(name, kind) }
+  Entry { line: phrase.line, count, kind, model: equipment.used_name(name, kind) }
 }
 
 // Takes "16", "16x", "16 x" or "16 ×" from the start.
@@ -45,7 +45,10 @@ fn kind_and_name(phrase: Phrase, equipment: Equipment) -> (Kind, Phrase)? {
   if leading_kind(phrase) is some(found) { return found }
   (first, rest) = phrase.first_word()
   if kind_named(rest) is some(kind) and first.starts_with_letter() { return (kind, first) }
-  (try equipment.kinds.get(phrase.text), first)
+  if equipment.kinds.get(phrase.text) is some(kind) { return (kind, first) }
+
+  // This name will be refused, with the model that was meant.
+  (try equipment.in_any_capitals(phrase.text).first()?.kind, first)
 }
 
 // Reads a line such as "except INV2.JB3.S16: 24 panels" or "except JB1-2,5: use JB24".
@@ -91,7 +94,7 @@ fn read_step(text: Str) -> Step? {
 fn read_change(phrase: Phrase, changed: Kind, equipment: Equipment) -> Change {
   (first, name) = phrase.first_word()
   if first.says("use") and not name.text.is_empty() {
-    return :refit(equipment.model_name(name, changed))
+    return :refit(equipment.used_name(name, changed))
   }
 
   (number, rest) = leading_count(phrase)

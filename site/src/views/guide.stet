@@ -5,6 +5,7 @@ import widgets/dialog
 
 table Topic  | title: Str          | sample: Str       | words: Str {
   layout     | "Lay out the farm"  | layout_sample     | layout_words
+  models     | "Name the models"   | models_sample     | models_words
   exceptions | "Make exceptions"   | exceptions_sample | exceptions_words
   figures    | "Give the figures"  | figures_sample    | figures_words
   site       | "Describe the site" | site_sample       | site_words
@@ -23,6 +24,18 @@ const layout_words = """
   one that it feeds, or join the two with “of”. Panels in a string are in series, and all else is
   in parallel. Boxes can feed boxes, and strings can go straight to an inverter. You can write
   “junction box” wherever you'd write “box”.
+  """
+
+const models_sample = """
+  # Write “16 x string”, and not “string x16”.
+  # Write “box JB16”, and not “box jb16”.
+  """
+
+const models_words = """
+  A model's name is one word, and needs no figures. But unless it has a line of figures of its own,
+  it's a mistake if it's x or X and then only digits, since the count goes first. So is one that
+  differs only in capitals from a model of the same kind that has such a line. This holds after
+  “use” too.
   """
 
 const exceptions_sample = """
