@@ -186,3 +186,12 @@ test "a name in the wrong capitals doesn't miss its model's ratings" {
   expect outcome("box JB16\n{rest}\nexcept JB1: use jb16") == "4: {advice}"
   expect outcome("box jb16\n{rest}\nbox jb16: max 1500 V, max 200 A") == "416 panels, 433 within"
 }
+
+test "an exception doesn't change a string outside the box that it's under" {
+  layout = "inverter\n  2 strings of 20 panels\n  box\n    box of 3 strings of 20 panels"
+  expect outcome("{layout}\n    except S1: 28 panels")
+    == "5: The line that this is under holds no strings directly. Give a fuller tag, or move the exception."
+  expect outcome("{layout}\n    except {each("JB1.S1", "INV1.JB3.JB1.S1")}: 28 panels")
+    == "108 panels, 31 overloaded, 1 unchecked, 84 within"
+  expect outcome("3 strings of 20 panels\n  except S3: 18 panels") == "58 panels, 61 within"
+}
