@@ -1,5 +1,6 @@
 // Compares made-up farms, from their text onward, with the plain model.
 import ../electrical/checks { Limit, Verdict }
+import ../farm/folding { Piece }
 import ../farm/kinds { Kind, can_hold }
 import ../farm/tags { tag_text }
 import ../farm/unfolding { Unfolding }
@@ -201,4 +202,67 @@ test "two texts whose lines begin in the same columns are the same farm" (seed: 
   }
 
   expect Design(retyped).site == Design(writer.text()).site
+}
+
+fn indent_of(line: Str) -> Int { line.size - line.trim_start().size }
+
+// The kinds on the lines that are straight under one.
+fn held_by(lines: [Text], at: Int) -> List<Text> {
+  indent = indent_of(lines[at])
+  below = lines[at + 1..]
+  inside = below[..below.find_where(line => indent_of(line) <= indent) else below.size]
+  inside.filter(line => indent_of(line) == indent + 2).map(line => kind_on(line))
+}
+
+fn kind_on(line: Str) -> Text { line.words().list()[2] }
+
+// The line and those that it's inside, from the innermost outward.
+fn trail_of(lines: [Text], at: Int) -> List<Int> {
+  above = lines[..at].find_last_where(line => indent_of(line) < indent_of(lines[at]))
+  [at] + (above.map(it => trail_of(lines, it)) else [])
+}
+
+// Puts an exception under a line. Some lines that hold just one other are joined to it by "of".
+fn with_exception(lines: [Text], under: Int, exception: Str, edit writer: Writer) -> Text {
+  var text = ""
+  for at, line in lines {
+    if at == under {
+      text.add("{line}\n{" ".repeat(indent_of(line) + 2)}{exception}\n")
+    } else if held_by(lines, at).size == 1 and writer.rng.below(2) == 0 {
+      text.add("{line} of ")
+    } else {
+      text.add("{line}\n")
+    }
+  }
+
+  text
+}
+
+fn farm_or_complaint(text: Str) -> (Piece?, Text) {
+  (some(Design(text).site), "") catch mistake { (none, mistake.message) }
+}
+
+test "an indented exception's tag begins with a kind that its line holds, has or is inside" (
+  seed: u32,
+) {
+  var writer = Writer(seed)
+  _ = writer.write_layout()
+  lines = writer.lines.filter(line => not line.contains("except"))
+  at = writer.rng.below(lines.size)
+  trail = trail_of(lines, at)
+  for kind in Kind.all.filter(it => it != :site) {
+    exception = "except {kind.prefix}{1 + writer.rng.below(2)}: use Odd"
+    found = farm_or_complaint(with_exception(lines, at, exception, edit writer))
+    if held_by(lines, at).has(kind.name) or trail.any(it => kind_on(lines[it]) == kind.name) {
+      // It does what it would under the nearest line that holds that kind, or else at the margin.
+      expect not found.1.contains("fuller tag")
+      expect found
+        == farm_or_complaint(match trail.first_where(it => held_by(lines, it).has(kind.name)) {
+          some(holder) => with_exception(lines, holder, exception, edit writer)
+          none => "{lines.join("\n")}\n{exception}"
+        })
+    } else {
+      expect found.1.ends_with("Give a fuller tag, or move the exception.")
+    }
+  }
 }
