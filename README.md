@@ -22,6 +22,8 @@ text in the browser. It's written in Stet, whose pages are experimental.
 - A model's name needs no figures, and figures that nothing uses are fine. But a name with no line
   of figures is a mistake if it's like a count (`string x16`), is run into one (`4x16 strings`), or
   differs only in capitals from a model of its kind that has such a line (`box jb16` for `JB16`).
+- An indented exception's tag begins with a kind that its line holds directly, or that's written on
+  that line or on one that it's inside. Anything else is a mistake.
 - Lines nest by the column that they're seen to begin in, with a tab stop at every fourth.
 - "junction box" and "junction boxes" mean just what "box" and "boxes" do, in any capitals.
 - Press a count such as ×16 to unfold it, or a symbol to see its checks and the sums behind them.
@@ -48,6 +50,8 @@ confirmed the first three of these choices, and an engineer should look over the
   boxes whose short rows have different numbers aren't folded together.
 - A tag is a path, such as `INV2.JB4.S16.P24`. The pieces in a parent share one run of numbers,
   whatever their kinds, so adding a line renumbers those after it.
+- An indented exception's numbers count in the nearest line that holds its tag's first kind, or
+  else in the site. So under the second of two lines of strings, `except S1` is on the first.
 - A line that's overridden counts as taken into account, and isn't a mistake. A later or outer
   exception overrides another, and a later name for the site replaces an earlier one. Spare commas
   among figures say nothing, even on a line of their own.

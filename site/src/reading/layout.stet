@@ -18,7 +18,7 @@ pub fn read_layout(blocks: [Block], equipment: Equipment) -> Entry {
   claim if succeeds { result.kind == :site and is_well_nested(result) }
 
   var site = Entry { line: 0, count: 1, kind: :site, model: "" }, room = most_copied_entries
-  if fill(edit site, blocks, equipment, 0, edit room).first() is some(stray) {
+  if fill(edit site, blocks, equipment, [], edit room).first() is some(stray) {
     start = site.parts.first().map(part => "{part.kind.prefix}1") else "T1"
     fail stray.line.mistake(
       "Begin this tag at the top, as in {start}, or indent the line under what it's in."
@@ -29,12 +29,12 @@ pub fn read_layout(blocks: [Block], equipment: Equipment) -> Entry {
 }
 
 // An exception belongs to the nearest line above it that holds the first kind in its tag. Returns
-// those that have to go further up.
+// those that have to go further up. `inside` has the kinds from the margin down to `parent`.
 fn fill(
   edit parent: Entry,
   blocks: [Block],
   equipment: Equipment,
-  depth: Int,
+  inside: [Kind],
   edit room: Int,
 ) -> List<Waiting> fails Mistake {
   proved require is_well_nested(parent)
@@ -51,19 +51,30 @@ fn fill(
       fail block.head.mistake("Figures go on a line of their own, at the left margin.")
     }
 
-    if depth >= deepest { fail block.head.mistake("This is nested too deeply.") }
+    if inside.size >= deepest { fail block.head.mistake("This is nested too deeply.") }
     nested = without_of(block)
     var part = read_piece(nested.head, equipment)
     if not can_hold(parent.kind, part.kind) {
       fail nested.head.mistake(misplaced(parent.kind, part.kind))
     }
 
-    waiting.append(fill(edit part, nested.children, equipment, depth + 1, edit room))
+    waiting.append(fill(edit part, nested.children, equipment, inside + [part.kind], edit room))
     parent.parts.push(part)
     check_size(parent, nested.head)
   }
 
-  apply_own(edit parent, waiting, edit room)
+  others = apply_own(edit parent, waiting, edit room)
+  for other in others {
+    // Further up, this one could only find a piece that's outside what it's under.
+    kind = other.exception.target[0].kind
+    if parent.kind != :site and not inside.has(kind) {
+      fail other.line.mistake(
+        "The line that this is under holds no {kind.plural} directly. Give a fuller tag, or move the exception."
+      )
+    }
+  }
+
+  others
 }
 
 // "A of B" is short for B indented under A.

@@ -47,7 +47,9 @@ const exceptions_sample = """
 const exceptions_words = """
   Name pieces by their tags, and give a new count or model. Exceptions apply in order, and a larger
   count repeats the last piece. Indent one under a line, with a shorter tag, to make it in every
-  copy of that line. Nothing goes under an exception: a line that's indented under one is a mistake.
+  copy of that line. That tag must begin with a kind that the line holds directly, or with one
+  that's written on that line or on a line that it's inside. Nothing goes under an exception: a line
+  that's indented under one is a mistake.
   """
 
 const figures_sample = """
