@@ -1,6 +1,6 @@
 import test_tabs { css, open_tab }
 import ../examples { Example }
-import ../helpers { open_with, small_farm }
+import ../helpers { open_with, small_farm, totals, with_figures }
 
 with test_tabs
 
@@ -25,4 +25,15 @@ test "a very large farm's schedule says that its strings are folded" {
   tab = open_with(Example.mesa.source)
   tab.click("Schedule")
   expect tab.has_text(css(".schedule"), "too many strings to list one by one")
+}
+
+const under_minimum =
+  "inverter\n  2 strings of 20 panels\ninverter: min 850 V, max 1500 V, max 100 A"
+
+test "an inverter that's under its minimum is within ratings, with a caution" {
+  tab = open_with(with_figures(under_minimum))
+  expect totals(tab)[3..] == ["0", "0", "43"] and tab.has_text(css(".findings"), "falls to 720 V")
+  tab.click("Schedule")
+  expect tab.texts(css("tbody tr > :last-child"))
+    == ["Within ratings Caution"] + List.filled<Text>(4, "Within ratings")
 }
