@@ -1,6 +1,12 @@
+import json
 import test_tabs { css, open_tab }
 import ../examples { Example }
+import ../farm/tags { tag_text }
 import ../helpers { open_with, small_farm, totals, with_figures }
+import ../report/design { Design }
+import ../report/findings { findings_in }
+import ../report/plain_checks { write_figures }
+import ../report/plain_farm { Writer, spelled_out }
 
 with test_tabs
 
@@ -36,4 +42,38 @@ test "an inverter that's under its minimum is within ratings, with a caution" {
   tab.click("Schedule")
   expect tab.texts(css("tbody tr > :last-child"))
     == ["Within ratings Caution"] + List.filled<Text>(4, "Within ratings")
+}
+
+// A made-up farm's text, and what each piece's row should say of it, by its tag.
+fn made_up(seed: Int) -> (Text, Map<Text, Text>) {
+  var writer = Writer(u32(seed))
+  site = writer.write_layout()
+  sheets = write_figures(edit writer, site)
+  var verdicts = Map.of(site.listed(), it => (it.tag, "{sheets.verdict(it).title}"))
+  for finding in findings_in(Design(writer.text()).folded) {
+    if finding.topic.concern != :caution { continue }
+    for tag in finding.paths.flat_map(path => spelled_out(tag_text(path))) {
+      verdicts.get_or_insert(tag, "").add(" Caution")
+    }
+  }
+
+  (writer.text(), verdicts)
+}
+
+test "a row says Caution just if the findings have one for its piece, whatever its verdict" {
+  set_time_limit(180s)
+  tab = open_with("")
+  tab.click("Schedule")
+  var seen = Set<Text>()
+  for seed in 0..20 {
+    (text, verdicts) = made_up(seed)
+    tab.store(:unsent, "description", json.encode<Text>(text))
+    tags = tab.texts(css("tbody tr > :first-child"))
+    for at, said in tab.texts(css("tbody tr > :last-child")) {
+      expect verdicts.get(spelled_out(tags[at])[0]) == said
+      seen.add(said)
+    }
+  }
+
+  expect seen.size == 3 * 2
 }
