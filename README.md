@@ -28,7 +28,7 @@ text in the browser. It's written in Stet, whose pages are experimental.
 - "junction box" and "junction boxes" mean just what "box" and "boxes" do, in any capitals.
 - Press a count such as ×16 to unfold it, or a symbol to see its checks and the sums behind them.
 - A string with no panels gets a caution, and so does an inverter that's under its `min`. A caution
-  doesn't change a verdict.
+  doesn't change a verdict. The Schedule says "Caution" beside it, and its search finds that word.
 - Overloads are red in the drawing and in the text. Drag **Coldest morning** to see where they begin.
 - **Schedule** lists the pieces by tag. Download it as CSV, or the drawing as SVG, or print the page.
 

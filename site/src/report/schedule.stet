@@ -6,7 +6,7 @@ import ../electrical/units { one }
 import ../farm/kinds { Kind }
 import ../farm/unfolding { Unfolding }
 import ./design { Design }
-import ./findings { topics_of }
+import ./findings { Concern, topics_of }
 import ./items { Item }
 
 // `still_folded` is the first kind that there was no room to list one by one.
@@ -25,7 +25,7 @@ pub fn schedule_of(design: Design, most_rows: Size) -> Schedule {
   Schedule { items: design.folded, still_folded }
 }
 
-// A load that isn't fully known is left blank.
+// A load that isn't fully known is left blank, and so is `caution` if the piece has none.
 pub data Row {
   position: Size,
   tag: Text,
@@ -36,6 +36,7 @@ pub data Row {
   volts: F64?,
   amps: F64?,
   verdict: Text,
+  caution: Text,
   notes: Text,
 }
 
@@ -57,6 +58,7 @@ fn row_of(item: Item, position: Size) -> Row {
     volts: known_load(item, :voltage),
     amps: known_load(item, :current),
     verdict: item.verdict.title,
+    caution: if item.cautions.is_empty() { "" } else { Concern.caution.title },
     notes: topics_of(item).map(topic => topic.message).join(" "),
   }
 }

@@ -17,7 +17,7 @@ pub view SchedulePane() {
     column("panels", "Panels", numeric: true, searchable: false),
     column("volts", "Cold V", numeric: true, searchable: false),
     column("amps", "Design A", numeric: true, searchable: false),
-    column("verdict", "Verdict", filter: true),
+    column("verdict", "Verdict", filter: true, also_shows: ["caution"]),
   ]
   live rows = @schedule.rows()
   live table = data_table.table(@rows, row => row.tag, @columns)
@@ -42,6 +42,7 @@ pub view SchedulePane() {
           "verdict" => {
             verdict = @schedule.items.get(row.position)?.verdict else return
             <span class="pill is-{verdict.name}">{verdict.title}</span>
+            if not row.caution.is_empty() { " " <span class="pill is-caution">{row.caution}</span> }
           }
           else => "{@table.cell_text(row, field)}"
         }

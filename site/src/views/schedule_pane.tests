@@ -42,6 +42,8 @@ test "an inverter that's under its minimum is within ratings, with a caution" {
   tab.click("Schedule")
   expect tab.texts(css("tbody tr > :last-child"))
     == ["Within ratings Caution"] + List.filled<Text>(4, "Within ratings")
+  tab.paste(css(".schedule input[type=search]"), "caution")
+  expect tab.texts(css("tbody tr > :first-child")) == ["INV1"]
 }
 
 // A made-up farm's text, and what each piece's row should say of it, by its tag.
