@@ -1,5 +1,5 @@
 import json
-import test_tabs { css, open_tab }
+import test_tabs { BrowserTab, css, open_tab, role }
 import ../examples { Example }
 import ../farm/tags { tag_text }
 import ../helpers { open_with, small_farm, totals, with_figures }
@@ -42,6 +42,10 @@ test "an inverter that's under its minimum is within ratings, with a caution" {
   tab.click("Schedule")
   expect tab.texts(css("tbody tr > :last-child"))
     == ["Within ratings Caution"] + List.filled<Text>(4, "Within ratings")
+  tab.set_printing(true)
+  expect tab.texts(css("tbody tr > :last-child"))
+    == ["Within ratings Caution"] + List.filled<Text>(4, "Within ratings")
+  tab.set_printing(false)
   tab.paste(css(".schedule input[type=search]"), "caution")
   expect tab.texts(css("tbody tr > :first-child")) == ["INV1"]
 }
@@ -78,4 +82,95 @@ test "a row says Caution just if the findings have one for its piece, whatever i
   }
 
   expect seen.size == 3 * 2
+}
+
+// It has 1 + 3 + 36 + 35 rows, with every verdict and a caution beside each.
+const mixed_farm = """
+  inverter
+    3 boxes of 12 strings of 20 panels
+  except INV1.JB2.S4: 28 panels
+  except INV1.JB3.S12: 0 panels
+  inverter: min 850 V
+  """
+
+fn cells_in(tab: BrowserTab) -> List<Text> { tab.texts(css("tbody tr > *")) }
+
+// Reads the rows as a person would, a page at a time, and stays on the last.
+fn cells_on_all_pages(tab: BrowserTab) -> List<Text> {
+  var cells = cells_in(tab)
+  while tab.is_visible("Next page") and not tab.is_disabled("Next page") {
+    tab.click("Next page")
+    cells.append(cells_in(tab))
+  }
+
+  cells
+}
+
+fn tick(tab: BrowserTab, menu: Str, choice: Str) {
+  tab.click(menu)
+  tab.click(role(:checkbox, choice))
+  tab.press("escape")
+}
+
+test "a printout has the rows of all the pages, in their order, however they were chosen" {
+  set_time_limit(180s)
+  (search, kind, sort, rows) = each(
+    ("", "", "", 75),
+    ("", "", "Verdict", 75),
+    ("inv1", "", "Cold V", 75),
+    ("", "String", "Panels", 36),
+    ("JB2", "Panel", "Tag", 12),
+    ("caution", "", "Kind", 3),
+  )
+  tab = open_with(with_figures(mixed_farm))
+  tab.click("Schedule")
+  tab.type(css(".schedule input[type=search]"), search)
+  if kind != "" { tick(tab, "Filter by Kind", kind) }
+  if sort != "" { tab.click(css("thead button", text: sort)) }
+  on_screen = cells_on_all_pages(tab)
+  expect on_screen.size == rows * 7
+  (screen, elements) = (tab.screen(), tab.count(css("*")))
+
+  tab.set_printing(true)
+  expect cells_in(tab) == on_screen
+  expect tab.has_text(css(".schedule"), "This has {rows} of 75 rows.") == (rows < 75)
+
+  tab.set_printing(false)
+  expect tab.screen() == screen and tab.count(css("*")) == elements
+}
+
+test "each printout is of the schedule as it is then, even if it has no rows" {
+  tab = open_with("2 boxes")
+  tab.click("Schedule")
+  for (text, search, rows, words) in [
+    ("30 boxes", "", 30, "JB30"),
+    ("40 boxes", "none", 0, "This has 0 of 40 rows."),
+    ("", "", 0, "There's no equipment yet."),
+    ("30 boxes of 200 strings", "", 60, "too many strings to list one by one"),
+  ] {
+    tab.type(css(".schedule input[type=search]"), search)
+    tab.store(:unsent, "description", json.encode<Text>(text))
+    tab.set_printing(true)
+    expect tab.count(css("tbody tr")) == rows and tab.has_text(css(".schedule"), words)
+    tab.set_printing(false)
+  }
+}
+
+test "a printout has the verdicts even if their column is hidden, but no other that is" {
+  tab = open_with("string")
+  tab.click("Schedule")
+  for column in ["Kind", "Verdict"] { tick(tab, "Columns", column) }
+  expect cells_in(tab) == ["S1", "", "0", "0.0", "0.0"]
+  tab.set_printing(true)
+  expect cells_in(tab) == ["S1", "", "0", "0.0", "0.0", "Unchecked Caution"]
+}
+
+test "the verdicts stay on the paper, however long the tags and names are" {
+  tab = open_with("{"box of ".repeat(10)}string {"W".repeat(90)}")
+  tab.resize(each(390, 720), 1000)
+  tab.click("Schedule")
+  tab.set_printing(true)
+  paper = tab.bounding_box(css("html"))
+  pills = tab.bounding_boxes(css("tbody .pill"))
+  expect pills.size == 12 and pills.all(pill => pill.x + pill.width <= paper.x + paper.width)
 }
