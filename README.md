@@ -31,6 +31,8 @@ text in the browser. It's written in Stet, whose pages are experimental.
   doesn't change a verdict. The Schedule says "Caution" beside it, and its search finds that word.
 - Overloads are red in the drawing and in the text. Drag **Coldest morning** to see where they begin.
 - **Schedule** lists the pieces by tag. Download it as CSV, or the drawing as SVG, or print the page.
+- A printed Schedule has every row that its search and filters let through, in the order on screen,
+  and says so if they hold any back. It leaves out hidden columns, but never the verdicts.
 
 To run it, use `stet run --watch`. `stet release` writes the site to site/dist.
 
@@ -82,7 +84,8 @@ just under it. It compares their tags, folding, loads, verdicts, totals, schedul
 refused exceptions, and drawing/wiring.tests follows their drawn wires. Another test checks that
 each line of a generated description changes the farm or its figures, or is refused. The page tests
 run in Chromium. Those of the printout see what's on it and where, but not its colors or where its
-sheets break. That the text outlasts a crash of the browser was tried by hand.
+sheets break. That a real PDF has every row of the Schedule, and that the text outlasts a crash of
+the browser, were tried by hand.
 
     stet prove --thorough && stet test --thorough --scripts
 
@@ -93,10 +96,9 @@ to 1,500 symbols, and one that large takes seconds to appear. The schedule lists
 100,000 in a file, and past that identical pieces share a row. A farm that's over those sizes even
 when it's folded is still shown whole.
 
-A printed schedule has just the page of rows that's on show. A drawing that's taller than a sheet
-of paper begins on the second, and is cut wherever one ends. One mistake is reported at a time:
-those of a `#` first, then of indenting, then of figures, then of the layout. Undo in the text
-doesn't go back past a change that the page made, such as by the slider.
+A drawing that's taller than a sheet of paper begins on the second, and is cut wherever one ends.
+One mistake is reported at a time: those of a `#` first, then of indenting, then of figures, then of
+the layout. Undo in the text doesn't go back past a change that the page made, such as by the slider.
 
 ## The code
 
@@ -108,8 +110,10 @@ electrical/laws.stet and report/plain_*.tests say the rules again, for the claim
 They're kept apart from the code on purpose, so a change to a rule is made in all three.
 
 The page uses Stet's look, code field, panes, data table, tabs, menus, dialogs, toasts, tooltips,
-file button, icons and zoom buttons. It leaves two parts that might have fitted:
+file button, icons and zoom buttons. It leaves three parts that might have fitted:
 
 - `Zoomable` scales by the whole picture, so unfolding a group would shrink everything and move
   what was just pressed. The diagram scrolls instead.
 - `tree_view` draws rows of text, and the tree here is the diagram itself.
+- The data table's own markup isn't used on paper, where a wide one loses its last columns. The
+  printout is a plain table of the rows that the data table has chosen and sorted.

@@ -42,7 +42,8 @@
 .toolbar .muted { font-size: 12px }
 .output { display: flex; flex-direction: column; flex: 1; min-height: 0; margin: 0; padding: 0; gap: 0 }
 .schedule { flex: 1; min-height: 0; overflow: auto; padding: 12px 16px }
-.schedule > p { margin: 0 0 12px }
+.schedule > p, .printout > p { margin: 0 0 12px }
+.printout { display: none }
 
 /* The drawing. The zoom buttons have a margin of their own, so that they cover none of it. */
 .drawing-pane { display: flex; flex-direction: row-reverse; flex: 1; min-height: 0; background: var(--paper) }
@@ -99,6 +100,14 @@
   .drawing { contain: none }
   .drawing, .diagram * { outline: none }
   .diagram { width: 100%; margin: 0 }
+
+  .pages.replaced { display: none }
+  .printout { display: block }
+  .printout table { width: 100%; font-size: 12px }
+  .printout tr { break-inside: avoid }
+  .printout :is(th, td) { padding: 3px 6px }
+  .printout .numeric { text-align: right }
+  .printout .name { overflow-wrap: anywhere }
 
   /* Printers leave out backgrounds, so this is in ink. */
   .stale-notice { position: static; translate: none; background: none; color: var(--ink); font-weight: 700 }

@@ -151,9 +151,17 @@ test "each printout is of the schedule as it is then, even if it has no rows" {
     tab.type(css(".schedule input[type=search]"), search)
     tab.store(:unsent, "description", json.encode<Text>(text))
     tab.set_printing(true)
-    expect tab.count(css("tbody tr")) == rows and tab.has_text(css(".schedule"), words)
+    expect cells_in(tab).size == rows * 7 and tab.has_text(css(".schedule"), words)
     tab.set_printing(false)
   }
+}
+
+test "a printout follows an edit that another tab makes while it's open" {
+  tab = open_with("30 boxes")
+  tab.click("Schedule")
+  tab.set_printing(true)
+  tab.store(:unsent, "description", `"2 boxes"`)
+  expect tab.texts(css("tbody tr > :first-child")) == ["JB1", "JB2"]
 }
 
 test "a printout has the verdicts even if their column is hidden, but no other that is" {
