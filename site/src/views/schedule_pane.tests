@@ -50,6 +50,15 @@ test "an inverter that's under its minimum is within ratings, with a caution" {
   expect tab.texts(css("tbody tr > :first-child")) == ["INV1"]
 }
 
+test "a Caution can be seen on a laptop without scrolling sideways" {
+  tab = open_tab("/")
+  tab.resize(1280, 800)
+  tab.click("Schedule")
+  tab.paste(css(".schedule input[type=search]"), "T1.INV2.JB4")
+  (caution, frame) = (tab.bounding_box(css("tbody .is-caution")), tab.bounding_box(css(".pages")))
+  expect caution.x + caution.width <= frame.x + frame.width
+}
+
 // A made-up farm's text, and what each piece's row should say of it, by its tag.
 fn made_up(seed: Int) -> (Text, Map<Text, Text>) {
   var writer = Writer(u32(seed))
