@@ -72,3 +72,16 @@ test "headings, tags and the title stay apart and on the sheet, however long the
     expect not labels[..at].any(other => other.overlaps(label))
   }
 }
+
+test "two models whose names end differently are drawn differently, in the SVG too" {
+  tab = open_with("""
+    inverter SUN2000-330KTL-H1-EU
+      box
+        2 x string of 10 x panel JKM580N-72HL4-V
+        2 x string of 10 x panel JKM580N-72HL4-BDV
+    """)
+  names: List<Text> = ["SUN2000-330KTL-H1-EU", "JKM580N-72HL4-V", "JKM580N-72HL4-BDV"]
+  expect tab.texts(css(".model")).filter(name => name != "") == names
+  tab.click("Download SVG")
+  expect names.all(name => tab.downloads()[0].text().contains(">{name}</text>"))
+}
