@@ -85,3 +85,20 @@ test "two models whose names end differently are drawn differently, in the SVG t
   tab.click("Download SVG")
   expect names.all(name => tab.downloads()[0].text().contains(">{name}</text>"))
 }
+
+test "a name of 20 characters is drawn whole and in its own cell, whatever they are" {
+  set_time_limit(120s)
+  ascii = List.filled_by(94, at => "{Char(u8(33 + at))}").filter(it => it is not "#" | ":")
+  names = (ascii + ["é", "e\u{301}", "Œ", "Щ", "—", "東", "🌞"]).map(it => "N{it.repeat(19)}")
+  tab = open_with(names.map(name => "box {name}\n").join(""))
+  expect tab.texts(css(".model")) == names and tab.count(css(".model[textLength]")) == 0
+  (cells, readings) = (tab.bounding_boxes(css(".target")), tab.bounding_boxes(css(".reading")))
+  for at, drawn in tab.bounding_boxes(css(".model")) {
+    expect (names[at], drawn.x + drawn.width < cells[at].x + cells[at].width) == (names[at], true)
+    expect drawn.height > readings[0].height - 0.5
+  }
+}
+
+test "a name of over 20 characters is cut, and shows that it is" {
+  expect open_with("box SUN2000-330KTL-H1-EU2").texts(css(".model")) == ["SUN2000-330KTL-H1-E…"]
+}

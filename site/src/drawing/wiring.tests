@@ -1,11 +1,12 @@
 // Follows the wires of a drawing, as a reader would.
 import json
 import test_tabs { BrowserTab, css }
+import ../farm/kinds { Kind }
 import ../farm/tags { tag_text }
 import ../helpers { open_with }
 import ../report/design { Design }
 import ../report/plain_farm { Writer }
-import ./arrangement { arrange }
+import ./arrangement { Sheet, arrange }
 
 // How far a symbol's two terminals are from its middle.
 const reach = 17
@@ -98,4 +99,54 @@ test "each symbol is wired to the one that it feeds, and to no other" with test_
     tab.store(:unsent, "description", json.encode<Text>(writer.text()))
     check_wires(Design(writer.text()), tab)
   }
+}
+
+// Where some things are, in the drawing's own units.
+fn areas_of(selector: Str, tab: BrowserTab, sheet: Sheet) -> List<Stretch> {
+  paper = tab.bounding_box(css("#sheet"))
+  scale = F64(sheet.width) / paper.width
+  tab.bounding_boxes(css(selector)).filter(box => box.width > 0.0).map(box => Stretch {
+    left: whole((box.x - paper.x) * scale),
+    right: whole((box.x + box.width - paper.x) * scale),
+    top: whole((box.y - paper.y) * scale),
+    bottom: whole((box.y + box.height - paper.y) * scale),
+  })
+}
+
+fn whole(length: F64) -> Int { length.round().to_int() else panic("a length is a number") }
+
+test "long names are whole, and clear of the wires and all else, on every kind of piece"
+    with test_tabs {
+  set_time_limit(180s)
+  tab = open_with("")
+  var named = Set<Kind>()
+  for seed in 0..15 {
+    var writer = Writer(u32(seed))
+    _ = writer.write_layout()
+    var text = writer.text()
+    for kind in Kind.all {
+      text = text.replace("{kind.name}A", "{kind.prefix}-".pad_end(20, fill: 'W'))
+    }
+
+    tab.store(:unsent, "description", json.encode<Text>(text))
+    design = Design(text)
+    sheet = arrange(design, design.folded)
+    pieces = design.folded.map(item => item.card.piece).filter(piece => piece.model != "")
+    for piece in pieces.filter(it => it.model.size == 20) { named.add(piece.kind) }
+    expect tab.texts(css(".model")).filter(it => it != "") == pieces.map(piece => piece.model)
+
+    // A bus is drawn up to 2 either side of its path.
+    wires = wires_in(tab, Map()).map(it => Stretch { ..it, left: it.left - 2, right: it.right + 2 })
+    others = wires + areas_of(".symbol, .fold, .reading, text:not(.model)", tab, sheet)
+    names = areas_of(".model", tab, sheet)
+    expect names.size == pieces.size
+    for at, name in names {
+      expect name.right < sheet.width
+      expect (others + names[..at]).filter(other => other.touches(name)) == []
+    }
+
+    check_wires(design, tab)
+  }
+
+  expect named.size == 5
 }
