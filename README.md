@@ -96,6 +96,9 @@ to 1,500 symbols, and one that large takes seconds to appear. The schedule lists
 100,000 in a file, and past that identical pieces share a row. A farm that's over those sizes even
 when it's folded is still shown whole.
 
+The drawing has a model's name whole up to 20 characters, and widens its column to fit. A longer
+name is cut to 19 and an ellipsis.
+
 A drawing that's taller than a sheet of paper begins on the second, and is cut wherever one ends.
 One mistake is reported at a time: those of a `#` first, then of indenting, then of figures, then of
 the layout. Undo in the text doesn't go back past a change that the page made, such as by the slider.

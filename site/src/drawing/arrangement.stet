@@ -3,6 +3,7 @@
 import ../report/design { Design }
 import ../report/items { Item }
 import ../report/wording { conditions_text }
+import ./names { extra_width }
 
 const column_width = 172
 pub const row_height = 88
@@ -12,10 +13,13 @@ const top_margin = 84
 const last_column_width = 176
 const least_width = 700
 
+// A column is wider than usual by as much as its longest name needs.
+pub data Column { heading: Text, x: Int, extra_width: Int }
+
 pub data Spot { column: Int, row: Int }
 
 // The middle of the symbol.
-pub fn Spot.x(self) -> Int { left_margin + @column * column_width }
+pub fn Spot.x(self, columns: [Column]) -> Int { columns[@column].x }
 
 pub fn Spot.y(self) -> Int { top_margin + @row * row_height }
 
@@ -26,7 +30,7 @@ pub data Sheet {
   title: Text,
   conditions: Text,
   placed: List<Placed>,
-  headings: List<Text>,
+  columns: List<Column>,
   width: Int,
   height: Int,
 }
@@ -38,12 +42,14 @@ pub fn arrange(design: Design, items: [Item]) -> Sheet {
     row: placed.last()?.spot.row else 0,
   }
 
+  columns = columns_for(placed, corner.column + 1)
+  last = columns[corner.column]
   Sheet {
     title: "{design.title()}, {design.site.count(:panel).with_noun("panel", "panels")}",
     conditions: conditions_text(design.catalog()),
-    headings: List.filled_by(corner.column + 1, column => heading(placed, column)),
+    columns,
     placed,
-    width: max(corner.x() + last_column_width, least_width),
+    width: max(last.x + last_column_width + last.extra_width, least_width),
     height: corner.y() + row_height,
   }
 }
@@ -81,6 +87,20 @@ fn place(items: [Item]) -> List<Placed> {
   }
 
   placed
+}
+
+fn columns_for(placed: [Placed], count: Int) -> List<Column> {
+  var columns = List<Column>(), x = left_margin
+  for column in 0..count {
+    extra = placed
+        .map(it => if it.spot.column == column { extra_width(it.item.card.piece.model) } else { 0 })
+        .max()
+      else 0
+    columns.push(Column { heading: heading(placed, column), x, extra_width: extra })
+    x += column_width + extra
+  }
+
+  columns
 }
 
 fn heading(placed: [Placed], column: Int) -> Text {

@@ -14,5 +14,5 @@ test "branches get rows of their own, and strings line up" {
     "INV1.S2.P1 3,2",
   ]
   expect sheet.placed[6].parent == Spot { column: 0, row: 0 } and sheet.placed[6].bus_from == 0
-  expect sheet.headings == ["inverters", "boxes", "strings", "panels"]
+  expect sheet.columns.map(it => it.heading) == ["inverters", "boxes", "strings", "panels"]
 }

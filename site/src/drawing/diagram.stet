@@ -1,6 +1,6 @@
 // The line diagram. Its styles are in site/sheet.css.
 import ../selection
-import ./arrangement { Placed, Sheet, Spot }
+import ./arrangement { Column, Placed, Sheet, Spot }
 import ./fold_button { FoldButton }
 import ./node { Cell, Node }
 import ./symbols { Symbol }
@@ -22,20 +22,14 @@ pub view Diagram(sheet: Sheet) {
   >
     <rect class="paper" width="100%" height="100%"/>
     <text class="heading" x={grid_x - 18} y="24">"grid"</text>
-    for column, heading in sheet.headings key column {
-      <Fitted
-        words={heading}
-        room={164}
-        class="heading"
-        x={Spot { column, row: 0 }.x() - 20}
-        y="24"
-      />
+    for at, column in sheet.columns key at {
+      <Fitted words={column.heading} room={164} class="heading" x={column.x - 20} y="24"/>
     }
     <Highlight sheet={sheet}/>
-    for placed in sheet.placed { <Wire placed={placed}/> }
+    for placed in sheet.placed { <Wire placed={placed} columns={sheet.columns}/> }
     <g class="symbol" transform="translate({grid_x} {first.y()})"><Symbol kind={:site}/></g>
     for placed in sheet.placed {
-      <g transform="translate({placed.spot.x()} {placed.spot.y()})">
+      <g transform="translate({placed.spot.x(sheet.columns)} {placed.spot.y()})">
         <Node item={placed.item} on.select={selection.select(placed.item.card.path)}/>
         <FoldButton card={placed.item.card}/>
       </g>
@@ -61,20 +55,20 @@ view Highlight(sheet: Sheet) {
   <Cell
     id="selected"
     fill="none"
-    kind={placed.item.card.piece.kind}
-    transform="translate({placed.spot.x()} {placed.spot.y()})"
+    piece={placed.item.card.piece}
+    transform="translate({placed.spot.x(sheet.columns)} {placed.spot.y()})"
   />
 }
 
-view Wire(placed: Placed) {
-  (x, y) = (placed.spot.x(), placed.spot.y())
+view Wire(placed: Placed, columns: [Column]) {
+  (x, y) = (placed.spot.x(columns), placed.spot.y())
 
   // The bus is the parent's or the grid's, even where a string skips a column to reach it.
   bus_column = placed.parent.map(parent => parent.column + 1) else 0
-  bus_x = Spot { column: bus_column, row: 0 }.x() - bus_offset
+  bus_x = columns[bus_column].x - bus_offset
 
   match placed.bus_from.map(row => Spot { column: 0, row }.y()) {
-    none => <path class="wire" d="M{placed.parent?.x() else grid_x} {y}H{x}"/>
+    none => <path class="wire" d="M{placed.parent?.x(columns) else grid_x} {y}H{x}"/>
     // Panels are in series, so the wire snakes back from the far end of those in the row above.
     some(above) if placed.item.card.piece.kind == :panel => <path
       class="wire"

@@ -1,10 +1,11 @@
 // One item in the drawing: its symbol, its tags, its loads and its verdict.
 import ../electrical/checks { Check, Verdict }
 import ../farm/cards { Card }
-import ../farm/kinds { Kind }
+import ../farm/folding { Piece }
 import ../farm/tags { first_piece, tag_text }
 import ../report/items { Item }
 import ../report/wording { amount_text }
+import ./names { drawn_name, extra_width }
 import ./symbols { Silhouette, Symbol }
 
 const gauge_width = 30
@@ -23,13 +24,13 @@ pub view Node(item: Item, on.select) {
     aria-label="{card.tags()}, {item.verdict.title}"
   >
     <title>"{card.piece.kind.title} {card.tags()} {card.piece.model}"</title>
-    <Cell kind={card.piece.kind} class="target" fill="none"/>
+    <Cell piece={card.piece} class="target" fill="none"/>
     <Tags card={card}/>
     <g class="symbol">
       if is_chain { <Chain count={card.side_by_side()}/> } else { <Stack card={card}/> }
     </g>
     <g transform="translate({if is_chain { 74 } else { 31 }} 0)">
-      <text class="model" y="-6">{shortened(card.piece.model, 13)}</text>
+      <text class="model" y="-6">{drawn_name(card.piece.model)}</text>
       for row, check in telling_checks(item) key row {
         <Reading check={check} y={14 + row * 13} has_gauge={not is_chain}/>
       }
@@ -39,8 +40,10 @@ pub view Node(item: Item, on.select) {
 }
 
 // The room that a node takes up.
-pub view Cell(kind: Kind, ...rect) {
-  <rect x="-27" y="-43" width={if kind == :panel { 198 } else { 159 }} height="88" rx="8" .../>
+pub view Cell(piece: Piece, ...rect) {
+  usual_width = if piece.kind == :panel { 198 } else { 159 }
+
+  <rect x="-27" y="-43" width={usual_width + extra_width(piece.model)} height="88" rx="8" .../>
 }
 
 // Tags that were cut short could read the same. So long ones are squeezed, and of a very long list
@@ -106,15 +109,3 @@ fn telling_checks(item: Item) -> List<Check> {
   checks.truncate(2)
   checks.sorted_by(check => Int(check.limit))
 }
-
-fn shortened(text: Str, most: Int) -> Text {
-  if text.char_count() <= most { return text }
-  var short = ""
-  for char in text.chars {
-    if short.char_count() < most - 1 { short.push_char(char) }
-  }
-
-  "{short}…"
-}
-
-expect shortened("Aurora", 6) == "Aurora" and shortened("Aurora", 5) == "Auro…"

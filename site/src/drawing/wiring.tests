@@ -68,8 +68,8 @@ fn joined_to(start: Stretch, wires: [Stretch]) -> List<Stretch> {
 }
 
 fn check_wires(design: Design, tab: BrowserTab) {
-  placed = arrange(design, design.folded).placed
-  var symbols = Map.of(placed, it => ((it.spot.x(), it.spot.y()), it.tags))
+  Sheet { placed, columns, .. } = arrange(design, design.folded)
+  var symbols = Map.of(placed, it => ((it.spot.x(columns), it.spot.y()), it.tags))
   symbols[grid_middle] = ""
 
   wires = wires_in(tab, symbols)
@@ -82,7 +82,7 @@ fn check_wires(design: Design, tab: BrowserTab) {
       tag_text(card.path[..card.path.size - 1])
     }
 
-    joined = joined_to(terminal(it.spot.x() - reach, it.spot.y()), wires)
+    joined = joined_to(terminal(it.spot.x(columns) - reach, it.spot.y()), wires)
     reached = symbols.filter(
       (middle, _) => joined.any(wire => wire.touches(terminal(middle.0 + reach, middle.1)))
     )
