@@ -39,7 +39,8 @@ To run it, use `stet run --watch`. `stet release` writes the site to site/dist.
 ## What the brief left open
 
 The page checks your figures against each other, and not against any electrical code. The owner has
-confirmed the first three of these choices, and an engineer should look over the rest.
+confirmed the first three of these choices, and those on the site's name and spare commas. An
+engineer should look over the rest.
 
 - Voltage ratings are held against Voc on the cold morning, and current ratings against Isc plus
   the site's margin. No temperature, coefficient or margin is assumed, and Isc isn't corrected for
@@ -80,12 +81,14 @@ tested. That no sum overflows is checked at run time, and tested on the largest 
 
 report/generated.tests compares made-up farms with a plain model that lists every piece. They have
 every nesting, several models, both sorts of exception, missing figures, and ratings at a load or
-just under it. It compares their tags, folding, loads, verdicts, totals, schedules, marked lines and
-refused exceptions, and drawing/wiring.tests follows their drawn wires. Another test checks that
-each line of a generated description changes the farm or its figures, or is refused. The page tests
-run in Chromium. Those of the printout see what's on it and where, but not its colors or where its
-sheets break. That a real PDF has every row of the Schedule, and that the text outlasts a crash of
-the browser, were tried by hand.
+just under it. It compares their tags, folding, loads, verdicts, totals, schedules, empty strings,
+marked lines and refused exceptions. drawing/wiring.tests follows their drawn wires, and checks that
+long names touch nothing. Another test checks that each line of a generated description changes the
+farm or its figures, or is refused.
+
+The page tests run in Chromium. Those of the printout see what's on it and where, but not its colors
+or where its sheets break. That a real PDF has every row of the Schedule, and that the text outlasts
+a crash of the browser, were tried by hand.
 
     stet prove --thorough && stet test --thorough --scripts
 
@@ -94,7 +97,7 @@ the browser, were tried by hand.
 A farm can have 20 million pieces, 12 levels, and 9,999 pieces in one parent. The drawing unfolds
 to 1,500 symbols, and one that large takes seconds to appear. The schedule lists 4,000 rows, or
 100,000 in a file, and past that identical pieces share a row. A farm that's over those sizes even
-when it's folded is still shown whole.
+when it's folded is still shown whole. A schedule of 4,000 rows takes seconds to lay out for print.
 
 The drawing has a model's name whole up to 20 characters, and widens its column to fit. A longer
 name is cut to 19 and an ellipsis.

@@ -43,8 +43,10 @@
 .output { display: flex; flex-direction: column; flex: 1; min-height: 0; margin: 0; padding: 0; gap: 0 }
 .schedule { flex: 1; min-height: 0; overflow: auto; padding: 12px 16px }
 .schedule > p, .printout > p { margin: 0 0 12px }
-.pages .pill + .pill { display: block; width: fit-content; margin-top: 2px }
 .printout { display: none }
+
+/* Beside its verdict, a Caution would be past the table's edge on a laptop. */
+.pages .pill + .pill { display: block; width: fit-content; margin-top: 2px }
 
 /* The drawing. The zoom buttons have a margin of their own, so that they cover none of it. */
 .drawing-pane { display: flex; flex-direction: row-reverse; flex: 1; min-height: 0; background: var(--paper) }

@@ -12,7 +12,13 @@ test "the guide opens and closes" with test_tabs {
   tab = open_tab("/")
   tab.click("Guide")
   expect tab.is_visible("Close the guide")
-  expect tab.has_text(css(".guide"), "Nothing goes under an exception")
+  for rule in [
+    "Nothing goes under an exception", "directly followed by a digit", "the count goes first",
+    "differs only in capitals", "holds directly", "a string has no panels",
+  ] {
+    expect tab.has_text(css(".guide"), rule)
+  }
+
   tab.press("escape")
   expect not tab.is_visible("Close the guide")
 }
