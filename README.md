@@ -28,7 +28,8 @@ text in the browser. It's written in Stet, whose pages are experimental.
 - "junction box" and "junction boxes" mean just what "box" and "boxes" do, in any capitals.
 - Press a count such as ×16 to unfold it, or a symbol to see its checks and the sums behind them.
 - A string with no panels gets a caution, and so does an inverter that's under its `min`. A caution
-  doesn't change a verdict. The Schedule says "Caution" beside it, and its search finds that word.
+  doesn't change a verdict. The drawing and the Schedule say "Caution" beside any verdict, and the
+  Schedule's search finds that word.
 - Overloads are red in the drawing and in the text. Drag **Coldest morning** to see where they begin.
 - **Schedule** lists the pieces by tag. Download it as CSV, or the drawing as SVG, or print the page.
 - A printed Schedule has every row that its search and filters let through, in the order on screen,
@@ -36,11 +37,44 @@ text in the browser. It's written in Stet, whose pages are experimental.
 
 To run it, use `stet run --watch`. `stet release` writes the site to site/dist.
 
+## String inverters
+
+    2 x inverter
+      11 x mppt of 2 strings of 26 panels
+      mppt
+    except INV2.MPPT5.S1: 25 panels
+
+    mppt: max 1500 V, max 40 A, min 500 V, top 1300 V, clip 30 A
+    inverter: max 1500 V, max 400 A, max 24 inputs, max 12 mppts
+
+- An `mppt` goes only directly in an inverter, and holds strings, boxes or both. An inverter that has
+  one holds only MPPTs. Neither `mppt` nor `mppts`, in any capitals, can be a model's name.
+- It's loaded as a box is, takes `max` in V, A, kW and inputs, and borrows no figure from its
+  inverter. It gets a caution if the strings beneath it differ by over 5%.
+- An inverter's inputs are the strings and boxes that are plugged into it or into its MPPTs. It's
+  overloaded if it has more MPPTs than its `max 12 mppts`. If it states that but holds strings or
+  boxes directly, it gets a caution.
+- An MPPT that holds nothing is drawn as "Spare". It counts as an MPPT, needs its ratings, and gets
+  no caution.
+- An MPPT or an inverter gets a caution if a string's hot Vmp is under its `min`, if a string's cold
+  Vmp is over its `top`, or if its working current is over its `clip`. That current is the sum of
+  each string's lowest Imp, with no margin. If a figure is missing, the caution names that instead.
+- MPPTs have a column to themselves in the drawing, and a choice in **Unfold down to**. A farm with
+  none has neither.
+
+Three rules must always hold:
+
+- Sharing an inverter's strings and boxes among MPPTs, in any way, never changes its panels,
+  voltages, currents, power or input count.
+- `min`, `top` and `clip` never change a verdict.
+- A description from before there were MPPTs keeps its pieces, tags, folding, loads, verdicts and
+  cautions, unless it has a model called `mppt` or `mppts`.
+
 ## What the brief left open
 
 The page checks your figures against each other, and not against any electrical code. The owner has
-confirmed the first three of these choices, and those on the site's name and spare commas. An
-engineer should look over the rest.
+confirmed the first three of these choices, and those on an indented exception's numbers, the site's
+name and spare commas. An engineer should look over the rest.
 
 - Voltage ratings are held against Voc on the cold morning, and current ratings against Isc plus
   the site's margin. No temperature, coefficient or margin is assumed, and Isc isn't corrected for
@@ -48,7 +82,7 @@ engineer should look over the rest.
 - A piece is loaded by what's beneath it, and a panel by its whole string. Voltage or current that
   a neighbor could feed back into it isn't modeled. A box gets a caution if its strings differ by
   over 5%. An inverter doesn't, since its inputs may have their own trackers.
-- A string, a box or an inverter needs both a voltage and a current rating to pass.
+- A string, a box, an MPPT or an inverter needs both a voltage and a current rating to pass.
 - "Identical" means the same kind and model name, with identical pieces at the same numbers. So two
   boxes whose short rows have different numbers aren't folded together.
 - A tag is a path, such as `INV2.JB4.S16.P24`. The pieces in a parent share one run of numbers,
