@@ -13,7 +13,7 @@ const top_margin = 84
 const last_column_width = 176
 const least_width = 700
 
-// A column is wider than usual by as much as its longest name needs.
+// A column is wider than usual by as much as its longest name or line of stamps needs.
 pub data Column { heading: Text, x: Int, extra_width: Int }
 
 pub data Spot { column: Int, row: Int }
@@ -92,10 +92,8 @@ fn place(items: [Item]) -> List<Placed> {
 fn columns_for(placed: [Placed], count: Int) -> List<Column> {
   var columns = List<Column>(), x = left_margin
   for column in 0..count {
-    extra = placed
-        .map(it => if it.spot.column == column { extra_width(it.item.card.piece.model) } else { 0 })
-        .max()
-      else 0
+    extra =
+      placed.map(it => if it.spot.column == column { extra_width(it.item) } else { 0 }).max() else 0
     columns.push(Column { heading: heading(placed, column), x, extra_width: extra })
     x += column_width + extra
   }

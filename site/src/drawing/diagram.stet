@@ -55,7 +55,7 @@ view Highlight(sheet: Sheet) {
   <Cell
     id="selected"
     fill="none"
-    piece={placed.item.card.piece}
+    item={placed.item}
     transform="translate({placed.spot.x(sheet.columns)} {placed.spot.y()})"
   />
 }
@@ -72,7 +72,7 @@ view Wire(placed: Placed, columns: [Column]) {
     // Panels are in series, so the wire snakes back from the far end of those in the row above.
     some(above) if placed.item.card.piece.kind == :panel => <path
       class="wire"
-      d="M{x + 17} {above}H{x + 164}V{y - 45}H{bus_x}V{y}H{x}"
+      d="M{x + 17} {above}H{x + 164}V{y - 42}H{bus_x}V{y}H{x}"
     />
     some(above) => {
       <path class="bus" d="M{bus_x} {above}V{y}"/>

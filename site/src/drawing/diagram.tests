@@ -47,8 +47,12 @@ test "the drawing names its models, and the conditions that its loads are for" {
   ]
 }
 
-test "the box with a short row is drawn with a caution" {
-  expect open_tab("/").texts(css(".node:has(.is-caution) .tags")) == ["T1.INV2.JB4"]
+test "each box with an odd row is drawn with a caution, even the one that's overloaded" {
+  tab = open_tab("/")
+  expect tab.texts(css(".node:has(.is-caution) .tags")) == ["T1.INV2.JB1", "T1.INV2.JB4"]
+  expect tab.texts(css(`[aria-label="T1.INV2.JB1, Overloaded"] .stamp`))
+    == ["Overloaded", "Caution"]
+  expect tab.texts(css(`[aria-label="T1.INV2.JB4, Within ratings"] .stamp`)) == ["Caution"]
 }
 
 test "the heading of a column with several kinds doesn't run into the next" {

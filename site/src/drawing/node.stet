@@ -1,11 +1,11 @@
 // One item in the drawing: its symbol, its tags, its loads and its verdict.
 import ../electrical/checks { Check, Verdict }
 import ../farm/cards { Card }
-import ../farm/folding { Piece }
 import ../farm/tags { first_piece, tag_text }
 import ../report/items { Item }
 import ../report/wording { amount_text }
 import ./names { drawn_name, extra_width }
+import ./stamps { stamps_of, width_of }
 import ./symbols { Silhouette, Symbol }
 
 const gauge_width = 30
@@ -24,7 +24,7 @@ pub view Node(item: Item, on.select) {
     aria-label="{card.tags()}, {item.verdict.title}"
   >
     <title>"{card.piece.kind.title} {card.tags()} {card.piece.model}"</title>
-    <Cell piece={card.piece} class="target" fill="none"/>
+    <Cell item={item} class="target" fill="none"/>
     <Tags card={card}/>
     <g class="symbol">
       if is_chain { <Chain count={card.side_by_side()}/> } else { <Stack card={card}/> }
@@ -34,16 +34,16 @@ pub view Node(item: Item, on.select) {
       for row, check in telling_checks(item) key row {
         <Reading check={check} y={14 + row * 13} has_gauge={not is_chain}/>
       }
-      <Stamp item={item} y={14 + telling_checks(item).size * 13}/>
+      <Stamps item={item} y={15 + telling_checks(item).size * 13}/>
     </g>
   </g>
 }
 
 // The room that a node takes up.
-pub view Cell(piece: Piece, ...rect) {
-  usual_width = if piece.kind == :panel { 198 } else { 159 }
+pub view Cell(item: Item, ...rect) {
+  usual_width = if item.card.piece.kind == :panel { 198 } else { 159 }
 
-  <rect x="-27" y="-43" width={usual_width + extra_width(piece.model)} height="88" rx="8" .../>
+  <rect x="-27" y="-43" width={usual_width + extra_width(item)} height="88" rx="8" .../>
 }
 
 // Tags that were cut short could read the same. So long ones are squeezed, and of a very long list
@@ -94,12 +94,13 @@ view Reading(check: Check, y: Int, has_gauge: Bool) {
   </g>
 }
 
-// Trouble is put in words as well as color, so that it survives a black-and-white printer.
-view Stamp(item: Item, y: Int) {
-  if item.verdict != :within {
-    <text class="stamp" y={y}>{item.verdict.title}</text>
-  } else if not item.cautions.is_empty() {
-    <text class="stamp is-caution" y={y}>"Caution"</text>
+view Stamps(item: Item, y: Int) {
+  stamps = stamps_of(item)
+
+  for at, stamp in stamps key stamp {
+    <text class="stamp" class.is-caution={stamp == :caution} x={width_of(stamps[..at])} y={y}>
+      {stamp.title}
+    </text>
   }
 }
 

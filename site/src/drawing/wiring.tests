@@ -1,10 +1,12 @@
 // Follows the wires of a drawing, as a reader would.
 import json
 import test_tabs { BrowserTab, css }
+import ../examples { Example }
 import ../farm/kinds { Kind }
 import ../farm/tags { tag_text }
 import ../helpers { open_with }
 import ../report/design { Design }
+import ../report/plain_checks { write_figures }
 import ../report/plain_farm { Writer }
 import ./arrangement { Sheet, arrange }
 
@@ -149,4 +151,48 @@ test "long names are whole, and clear of the wires and all else, on every kind o
   }
 
   expect named.size == 5
+}
+
+fn rated_farm(seed: Int) -> Text {
+  var writer = Writer(u32(seed))
+  site = writer.write_layout()
+  _ = write_figures(edit writer, site)
+  writer.text()
+}
+
+test "a piece is stamped with its verdict and any caution, clear of the wires and all else"
+    with test_tabs {
+  set_time_limit(180s)
+  tab = open_with("")
+  var seen = Set<Text>()
+  for text in Example.all.map(it => "{it.source}") + List.filled_by(15, seed => rated_farm(seed)) {
+    tab.store(:unsent, "description", json.encode<Text>(text))
+    design = Design(text)
+    words = design.folded.map(item => {
+      var said = List<Text>()
+      if item.verdict != :within { said.push(item.verdict.title) }
+      if not item.cautions.is_empty() { said.push("Caution") }
+      said
+    })
+
+    for said in words { seen.add(said.join(" ")) }
+    expect tab.texts(css(".stamp")) == words.flat_map(said => said)
+    if tab.count(css(".stamp")) == 0 { continue }
+
+    // A reading is the line just above, so it's nearer than `areas_of` can tell.
+    readings = tab.bounding_boxes(css(".reading"))
+    expect not tab.bounding_boxes(css(".stamp"))
+      .any(it => readings.any(other => other.overlaps(it)))
+
+    sheet = arrange(design, design.folded)
+    wires = wires_in(tab, Map()).map(it => Stretch { ..it, left: it.left - 2, right: it.right + 2 })
+    others = wires + areas_of(".symbol, .fold, text:not(.stamp, .reading *)", tab, sheet)
+    stamps = areas_of(".stamp", tab, sheet)
+    for at, stamp in stamps {
+      expect stamp.right < sheet.width
+      expect (others + stamps[..at]).filter(other => other.touches(stamp)) == []
+    }
+  }
+
+  expect seen.size == 3 * 2
 }
