@@ -28,7 +28,7 @@ pub fn schedule() {
   listed = schedule_of(workspace.design, most_csv_rows)
   download("{byte_order_mark}{listed.csv()}", "csv")
   if listed.still_folded is some(kind) {
-    toasts.show("There are too many {kind.plural} for one file, so identical ones share a row.")
+    toasts.show("There are too many {kind.several()} for one file, so identical ones share a row.")
   }
 }
 

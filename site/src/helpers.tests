@@ -37,3 +37,28 @@ pub fn with_figures(layout: Str) -> Text {
     box: max 1500 V, max 100 A
     """
 }
+
+// A panel's Voc is 55 V when it's cold, and its Vmp is 44 V when it's cold and 36 V when it's hot.
+// Its design current is 15 A, and its working current is 10 A.
+pub fn with_mppt_figures(layout: Str) -> Text {
+  """
+    {layout}
+    site: cold -15 C, hot 65 C, margin 25 %
+    panel: power 400 W, max 1500 V
+      voc 50 V, voc-temp -0.25 %/C, isc 12 A
+      vmp 40 V, vmp-temp -0.25 %/C, imp 10 A
+    string: max 1500 V, max 25 A
+    box: max 1500 V, max 100 A
+    mppt: max 1500 V, max 40 A
+    inverter: max 1500 V, max 400 A
+    """
+}
+
+pub const two_inverters = "2 x inverter\n  12 x mppt of 2 strings of 26 panels"
+
+pub const with_spares = """
+  inverter
+    8 x mppt of 2 strings of 26 panels
+    mppt of box of 2 strings of 26 panels
+    3 x MPPT
+  """

@@ -16,6 +16,12 @@ pub view Symbol(kind: Kind) {
       <path d="M-17 17L17 -17M-13 -8q3 -6 6 0t6 0M2 7h11"/>
       <path d="M2 11h11" stroke-dasharray="2.3 2"/>
     }
+    // An MPPT has a curve of power against voltage, with a dot at the peak that it tracks.
+    :mppt => {
+      <Silhouette kind={kind}/>
+      <path d="M-12 11L0 -5Q5 -11 8 -5T12 11"/>
+      <circle class="heavy" cx="4.5" cy="-8" r="1.4"/>
+    }
     :box => {
       <Silhouette kind={kind}/>
       <path d="M-17 0H17M-4 -9H17M-4 9H17"/>

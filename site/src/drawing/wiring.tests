@@ -150,7 +150,7 @@ test "long names are whole, and clear of the wires and all else, on every kind o
     check_wires(design, tab)
   }
 
-  expect named.size == 5
+  expect named.size == 6
 }
 
 fn rated_farm(seed: Int) -> Text {

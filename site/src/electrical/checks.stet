@@ -3,7 +3,7 @@ import ../farm/folding { Piece }
 import ../farm/kinds { Kind }
 import ./amounts { Amount }
 import ./figures { Catalog, Figure, Model }
-import ./laws { are_checks_of, is_load_for }
+import ./laws { are_checks_of, is_load_for, plugged_into }
 import ./loads { load, model_of }
 import ./units { one }
 
@@ -25,10 +25,10 @@ pub data Check { limit: Limit, load: Amount, rating: Int? }
 
 // A piece is unchecked without these ratings. Others are checked if they're stated.
 table is_needed(kind: Kind, limit: Limit) -> Bool {
-  :panel                       | :voltage             => true
-  :string or :box or :inverter | :voltage or :current => true
-  :transformer                 | :ac_power            => true
-  _                            | _                    => false
+  :panel                                | :voltage             => true
+  :string or :box or :mppt or :inverter | :voltage or :current => true
+  :transformer                          | :ac_power            => true
+  _                                     | _                    => false
 }
 
 pub spec fn is_rated(model: Model, catalog: Catalog) -> Bool {
@@ -44,7 +44,7 @@ pub fn checks_of(model: Model, circuit: Piece, catalog: Catalog) -> List<Check> 
   claim if not is_rated(model, catalog) { verdict_of(result) == :unchecked }
 
   // A rating for its voltage doesn't vouch for its current, nor the other way round.
-  claim if verdict_of(result) == :within and model.kind is :string | :box | :inverter {
+  claim if verdict_of(result) == :within and model.kind is :string | :box | :mppt | :inverter {
     catalog.get(model, :max_voltage) is not none and catalog.get(model, :max_current) is not none
   }
 
@@ -72,8 +72,18 @@ fn load_against(limit: Limit, circuit: Piece, catalog: Catalog) -> Amount {
     :current => load(circuit, :design_current, catalog)
     :dc_power => load(circuit, :power, catalog)
     :ac_power => load(circuit, :ac_power, catalog)
-    :inputs => Amount { at_least: circuit.inputs * one }
+    :inputs => Amount { at_least: inputs_of(circuit) * one }
   }
+}
+
+// An MPPT isn't itself an input, but what's plugged into it is one of its inverter's.
+fn inputs_of(piece: Piece) -> Int {
+  claim result == plugged_into(piece).size
+
+  piece.groups.sum(
+    group => group.numbers.size
+      * (if group.piece.kind == :mppt { inputs_of(group.piece) } else { 1 })
+  )
 }
 
 pub fn Check.verdict(self) -> Verdict {

@@ -27,14 +27,15 @@ pub table Figure | word: Str  | unit: Unit          | least: Int | most: Int {
 pub fn Figure.allows(self, value: Int) -> Bool { @least * one <= value <= @most * one }
 
 pub table has_figure(kind: Kind, figure: Figure) -> Bool {
-  :site             | :cold or :hot or :margin               => true
-  :panel            | :power or :voc or :vmp or :isc or :imp => true
-  :panel            | :voc_temp or :vmp_temp                 => true
-  :panel or :string | :max_voltage or :max_current           => true
-  :box or :inverter | :max_voltage or :max_current or :max_inputs => true
-  :inverter         | :ac or :max_power or :min_voltage      => true
-  :transformer      | :max_ac or :max_inputs                 => true
-  _                 | _                                      => false
+  :site                      | :cold or :hot or :margin               => true
+  :panel                     | :power or :voc or :vmp or :isc or :imp => true
+  :panel                     | :voc_temp or :vmp_temp                 => true
+  :panel or :string          | :max_voltage or :max_current           => true
+  :box or :mppt or :inverter | :max_voltage or :max_current or :max_inputs => true
+  :mppt or :inverter         | :max_power                             => true
+  :inverter                  | :ac or :min_voltage                    => true
+  :transformer               | :max_ac or :max_inputs                 => true
+  _                          | _                                      => false
 }
 
 pub data Model { kind: Kind, name: Text }

@@ -22,8 +22,8 @@ pub spec fn are_checks_of(checks: [Check], model: Model, circuit: Piece, catalog
 
 spec fn needs(kind: Kind, limit: Limit) -> Bool {
   match limit {
-    :voltage => kind is :panel | :string | :box | :inverter
-    :current => kind is :string | :box | :inverter
+    :voltage => kind is :panel | :string | :box | :mppt | :inverter
+    :current => kind is :string | :box | :mppt | :inverter
     :ac_power => kind == :transformer
     :dc_power | :inputs => false
   }
@@ -54,8 +54,15 @@ pub spec fn is_load_for(limit: Limit, load: Amount, circuit: Piece, catalog: Cat
     :current => is_load(load, circuit, :design_current, catalog)
     :dc_power => is_load(load, circuit, :power, catalog)
     :ac_power => is_load(load, circuit, :ac_power, catalog)
-    :inputs => load.at_least == circuit.inputs * 1_000_000 and load.gap is none
+    :inputs => load.at_least == plugged_into(circuit).size * 1_000_000 and load.gap is none
   }
+}
+
+// A piece's inputs, one by one: whatever is plugged straight into it, or into its MPPTs.
+pub spec fn plugged_into(piece: Piece) -> [Piece] {
+  piece.groups.flat_map(group => group.numbers.flat_map(_ => {
+    if group.piece.kind == :mppt { plugged_into(group.piece) } else { [group.piece] }
+  }))
 }
 
 // A load has a gap just if a figure that it depends on is missing.

@@ -88,6 +88,51 @@ test "a mistake is reported on its line" {
     == "2: That piece is empty, so it has nothing to repeat."
 }
 
+test "an MPPT is written as any other kind is" {
+  line = each("2 x mppt T", "2 T MPPTs", "2 Mppts T", "2 x T")
+  expect outline("inverter of {line}\n  box\n  string\nmppt T:") == "1INV(2MPPT=T(1JB 1S))"
+  expect outline("inverter\n  3 mppts\n  except mppt2: use T") == "1INV(1MPPT 1MPPT=T 1MPPT)"
+}
+
+test "an MPPT goes only directly in an inverter, and holds only strings and boxes" {
+  for above in [
+    "",
+    "transformer of ",
+    "inverter of box of ",
+    "inverter of mppt of ",
+    "string of ",
+  ] {
+    expect complaint("{above}mppt of 2 strings")
+      == "1: MPPTs go directly in an inverter, as in “inverter of 12 mppts”."
+  }
+
+  expect complaint("inverter of mppt of 26 panels")
+    == "1: Panels go in a string, as in “string of 26 panels”."
+  expect complaint("inverter of mppt of inverter")
+    == "1: The mppt that this is under can't hold inverters."
+}
+
+test "an inverter that has an MPPT holds only MPPTs" {
+  advice =
+    "An inverter that has an MPPT holds only MPPTs. Put each of its strings and boxes under one."
+  (mppt, other) = ("mppt of 2 strings of 26 panels", each("string of 26 panels", "box"))
+  expect complaint("inverter\n  {mppt}\n  {other}") == "3: {advice}"
+  expect complaint("inverter\n  {other}\n  {mppt}") == "3: {advice}"
+  expect complaint("2 x inverter\n  12 x {mppt}\nexcept INV1: 20 strings")
+    == "3: That inverter holds mppts, so this count doesn't fit it."
+  expect complaint("inverter of {other}\nexcept INV1: 2 mppts")
+    .starts_with("2: That inverter holds")
+}
+
+test "“mppt” can't be a model's name, though a longer word or a site's name can have it" {
+  name = each("MPPT", "mppt", "Mppts")
+  for text in ["box {name}", "box {name}: max 1 A", "except JB1: use {name}\nbox"] {
+    expect complaint(text) == "1: “{name}” can't be a model's name."
+  }
+
+  expect outline("site {name}\nbox {name}2") == "1JB={name}2"
+}
+
 const nothing_under = "Nothing goes under an exception. Line this up with the exception, or move it under the line that it belongs to."
 
 test "a line under an exception is a mistake" {
@@ -138,6 +183,8 @@ const words: List<Text> = [
   " of ",
   "3 ",
   "9999 x ",
+  "inverter ",
+  "mppt ",
   "box ",
   "string ",
   "panel ",
@@ -163,6 +210,7 @@ test "no jumble of the language's words makes it panic" (picks: List<u8>) {
 // Each sort of line. With its own number in place of N, each says something that no other does.
 table Sort    | words: Str {
   inverter    | "2 x inverter"
+  mppt        | "2 x mppt"
   box         | "2 x box"
   full_box    | "box of 2 strings of 2 panels"
   string      | "2 x string"

@@ -58,6 +58,12 @@ fn fill(
       fail nested.head.mistake(misplaced(parent.kind, part.kind))
     }
 
+    if parent.parts.first() is some(first) and (first.kind == :mppt) != (part.kind == :mppt) {
+      fail nested.head.mistake(
+        "An inverter that has an MPPT holds only MPPTs. Put each of its strings and boxes under one."
+      )
+    }
+
     waiting.append(fill(edit part, nested.children, equipment, inside + [part.kind], edit room))
     parent.parts.push(part)
     check_size(parent, nested.head)
@@ -122,6 +128,10 @@ fn pieces_in(entry: Entry) -> Int { 1 + entry.parts.sum(part => part.count * pie
 
 fn misplaced(parent: Kind, child: Kind) -> Text {
   if child == :panel { return "Panels go in a string, as in “string of 26 panels”." }
+  if child == :mppt {
+    return "MPPTs go directly in an inverter, as in “inverter of 12 mppts”."
+  }
+
   "The {parent.name} that this is under can't hold {child.plural}."
 }
 

@@ -17,7 +17,7 @@ pub fn read_piece(phrase: Phrase, equipment: Equipment) -> Entry {
   count = Count.of(number else 1)
     else fail phrase.mistake("A count goes from 1 to {max_count.with_commas()}.")
   (kind, name) = kind_and_name(rest, equipment) else fail phrase.mistake(
-    "Give a whole count, and then transformer, inverter, box, string, panel or a known model."
+    "Give a whole count, and then transformer, inverter, mppt, box, string, panel or a known model."
   )
 
   // Otherwise "4x16 strings" would be four, of a model that's called x16.

@@ -173,10 +173,10 @@ test "the made-up farms have every nesting, verdict and kind of overload" {
 
   expect nestings.size == Kind.all.sum(parent => Kind.all.count(child => can_hold(parent, child)))
   expect overloads.size == Kind.all.sum(kind => limits_for(kind).0.size + limits_for(kind).1.size)
-  expect verdicts.size == 5 * 3 and partly_known.size == 4 and misfits > 0
+  expect verdicts.size == 6 * 3 and partly_known.size == 4 and misfits > 0
   for words in [
     "\nexcept T", "  except JB", ": use panel", ": use box", ": 0 strings", ": 5 panels",
-    ": 0 panels",
+    ": 0 panels", "except MPPT", ": use mppt", " mppts\n",
   ] {
     expect text.contains(words)
   }

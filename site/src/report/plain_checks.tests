@@ -42,6 +42,7 @@ pub table limits_for(kind: Kind) -> (List<Limit>, List<Limit>) {
   :site        => ([], [])
   :transformer => ([:ac_power], [:inputs])
   :inverter    => ([:voltage, :current], [:dc_power, :inputs])
+  :mppt        => ([:voltage, :current], [:dc_power, :inputs])
   :box         => ([:voltage, :current], [:inputs])
   :string      => ([:voltage, :current], [])
   :panel       => ([:voltage], [:current])
@@ -107,8 +108,13 @@ fn Datasheets.load(self, piece: Listed, limit: Limit) -> Load {
     :current => added(strings.map(string => highest(string.parts.map(panel => @amps(panel)))))
     :dc_power => added(all_of(:panel, top).map(panel => @as_stated(panel, :power)))
     :ac_power => added(all_of(:inverter, top).map(inverter => @as_stated(inverter, :ac)))
-    :inputs => Load { least: top.parts.size * 1_000_000, is_known: true }
+    :inputs => Load { least: inputs_on(top).size * 1_000_000, is_known: true }
   }
+}
+
+fn inputs_on(top: Thing) -> List<Thing> {
+  top.parts.filter(part => part.kind != :mppt)
+    + top.parts.filter(part => part.kind == :mppt).flat_map(mppt => mppt.parts)
 }
 
 fn Datasheets.as_stated(self, thing: Thing, given: Given) -> Load {

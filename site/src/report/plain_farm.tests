@@ -10,7 +10,7 @@ pub data Thing { kind: Kind, model: Text, line: Int, parts: List<Thing> }
 pub data Writer { rng: Rng, lines: List<Text> = [], misfits: List<Text> = [] }
 
 // These keep a farm small enough to list.
-const deepest = 6
+const deepest = 7
 const most_on_a_line = 40
 
 pub fn Writer.new(seed: u32) -> Writer { Writer { rng: random.new(seed) } }
@@ -21,11 +21,12 @@ pub fn Writer.one_of<T: Copy>(edit self, choices: [T]) -> T { choices[@rng.below
 
 pub fn models_of(kind: Kind) -> List<Text> { ["", "{kind.name}A", "{kind.name}B"] }
 
-// A kind is repeated to make it likelier.
+// A kind is repeated to make it likelier. An inverter may hold MPPTs in place of all these.
 table kinds_under(kind: Kind) -> List<Kind> {
   :site        => [:transformer, :transformer, :inverter, :box, :string]
   :transformer => [:transformer, :inverter, :inverter, :inverter]
   :inverter    => [:box, :box, :string]
+  :mppt        => [:box, :string, :string]
   :box         => [:box, :string, :string]
   :string      => [:panel]
   :panel       => []
@@ -40,8 +41,9 @@ pub fn Writer.write_layout(edit self) -> Thing {
 fn Writer.fill(edit self, edit parent: Thing, depth: Size) {
   if parent.kind == :panel or depth == deepest { return }
   indent = "  ".repeat(depth)
+  has_mppts = parent.kind == :inverter and @rng.below(2) == 0
   for _ in 0..@one_of([if depth == 0 { 3 } else { 0 }, 1, 1, 1, 1, 2, 2, 3]) {
-    kind = @one_of(kinds_under(parent.kind))
+    kind = if has_mppts { Kind.mppt } else { @one_of(kinds_under(parent.kind)) }
     @lines.push("")
     var part = Thing { kind, model: @one_of(models_of(kind)), line: @lines.size, parts: [] }
     @lines[part.line - 1] = "{indent}{kind.name} {part.model}"

@@ -14,12 +14,13 @@ pub data Schedule { items: List<Item>, still_folded: Kind? = none }
 
 pub fn schedule_of(design: Design, most_rows: Size) -> Schedule {
   var still_folded: Kind? = none
-  for depth in [Kind.string, Kind.box, Kind.inverter, Kind.transformer] {
+  for depth in [Kind.string, Kind.box, Kind.mppt, Kind.inverter, Kind.transformer] {
+    if design.site.count(depth) == 0 { continue }
     if design.items(Unfolding.down_to(depth), most_rows) is some(items) {
       return Schedule { items, still_folded }
     }
 
-    if design.site.count(depth) > 0 { still_folded = depth }
+    still_folded = depth
   }
 
   Schedule { items: design.folded, still_folded }

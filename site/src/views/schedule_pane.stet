@@ -43,7 +43,7 @@ pub view SchedulePane() {
   <div class="schedule">
     if @schedule.still_folded is some(kind) {
       <p class="muted">
-        "There are too many {kind.plural} to list one by one here, so identical ones share a row."
+        "There are too many {kind.several()} to list one by one here, so identical ones share a row."
       </p>
     }
     <div class="pages" class.replaced={@is_printing}>

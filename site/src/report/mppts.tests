@@ -1,0 +1,81 @@
+// Farms of string inverters, with answers that were worked out by hand.
+import ../electrical/checks { Verdict }
+import ../electrical/units { one }
+import ../farm/kinds { Kind }
+import ../farm/tags { tag_text }
+import ../helpers { two_inverters, with_mppt_figures, with_spares }
+import ./design { Design }
+import ./findings { findings_in }
+import ./schedule { schedule_of }
+
+fn farm(layout: Str) -> Design { Design(with_mppt_figures(layout)) }
+
+fn totals(design: Design) -> Text {
+  verdicts = Verdict.all
+    .filter(verdict => design.pieces_that_are(verdict) > 0)
+    .map(verdict => "{design.pieces_that_are(verdict)} {verdict.name}")
+  "{design.site.count(:panel)} panels, {verdicts.join(", ")}"
+}
+
+fn findings(design: Design) -> List<Text> {
+  findings_in(design.folded).map(
+    it => "{it.topic.concern.title} {it.paths.map(path => tag_text(path)).join(" ")}: {it.topic.message}"
+  )
+}
+
+// Each symbol of a kind, with the loads that it's checked for, in whole units.
+fn loads(design: Design, kind: Kind) -> List<Text> {
+  design.folded
+    .filter(item => item.card.piece.kind == kind)
+    .map(item => "{item.card.tags()} {item.checks.map(it => "{it.load.at_least / one}").join(" ")}")
+}
+
+fn marked(layout: Str) -> List<Text> {
+  lines = with_mppt_figures(layout).lines().map(line => "{line}")
+  farm(layout).overloaded_places().map(place => "{lines[place.line - 1][place.start..place.end]}")
+}
+
+test "identical MPPTs share a symbol, and each has a row of the schedule" {
+  design = farm(two_inverters)
+  expect totals(design) == "1248 panels, 1322 within" and findings(design) == []
+  expect loads(design, :mppt) == ["INV1–2.MPPT1–12 1430 30"]
+  expect loads(design, :inverter) == ["INV1–2 1430 360"]
+  rows = schedule_of(design, 4000).rows()
+  expect rows.size == 122 and rows.count(row => row.kind == "MPPT") == 24
+}
+
+test "a schedule that has no room for the strings still lists each MPPT, if it can" {
+  design = farm(two_inverters)
+  (room, size, still_folded) = each((100, 2 + 24 * 3, Kind.string), (50, 2 * 4, Kind.mppt))
+  schedule = schedule_of(design, room)
+  expect schedule.items.size == size and schedule.still_folded == still_folded
+}
+
+test "a third string overloads its MPPT, and not the inverter" {
+  layout = "{two_inverters}\nexcept INV2.MPPT5: 3 strings"
+  design = farm(layout)
+  expect totals(design) == "1274 panels, 1 overloaded, 1348 within"
+  expect findings(design)
+    == ["Overloaded INV2.MPPT5: Design current is 45 A, which is 5 A over the rating of 40 A."]
+  expect marked(layout) == ["except INV2.MPPT5: 3 strings", "max 40 A"]
+  expect loads(design, :inverter) == ["INV1 1430 360", "INV2 1430 375"]
+  expect loads(design, :mppt)
+    == ["INV1.MPPT1–12 1430 30", "INV2.MPPT1–4,6–12 1430 30", "INV2.MPPT5 1430 45"]
+  expect farm("{two_inverters}\nexcept INV1: 10 mppts").site.count(:panel) == 1144
+}
+
+test "an MPPT borrows no rating from its inverter, and needs both V and A" {
+  ratings = each("", "mppt: max 1500 V", "mppt: max 40 A", "mppt: max 90 kW, max 2 inputs")
+  text = with_mppt_figures(two_inverters).replace("mppt: max 1500 V, max 40 A", ratings)
+  design = Design(text)
+  expect totals(design) == "1248 panels, 24 unchecked, 1298 within"
+  expect design.folded.filter(item => item.verdict == :unchecked).map(item => item.card.tags())
+    == ["INV1–2.MPPT1–12"]
+}
+
+test "an inverter's inputs are the strings and boxes on its MPPTs" {
+  design = farm("{with_spares}\ninverter: max 17 inputs")
+  expect totals(design) == "468 panels, 500 within" and findings(design) == []
+  expect findings(farm("{with_spares}\ninverter: max 16 inputs"))
+    == ["Overloaded INV1: Input count is 17 inputs, which is 1 input over the rating of 16 inputs."]
+}
