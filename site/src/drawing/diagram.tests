@@ -1,5 +1,7 @@
-import test_tabs { css, open_tab }
-import ../helpers { drawn_tags, open_with, small_farm }
+import test_tabs { BrowserTab, css, open_tab }
+import ../helpers {
+  drawn_tags, open_with, small_farm, two_inverters, with_mppt_figures, with_spares,
+}
 
 with test_tabs
 
@@ -105,4 +107,21 @@ test "a name of 20 characters is drawn whole and in its own cell, whatever they 
 
 test "a name of over 20 characters is cut, and shows that it is" {
   expect open_with("box SUN2000-330KTL-H1-EU2").texts(css(".model")) == ["SUN2000-330KTL-H1-E…"]
+}
+
+fn stamps_at(tab: BrowserTab, tags: Str) -> List<Text> {
+  tab.texts(css(`.node[aria-label^="` + tags + `, "] .stamp`))
+}
+
+test "an MPPT that holds nothing is drawn as a spare, and still needs its ratings" {
+  tab = open_with(with_mppt_figures("{with_spares}\n  mppt Other\n  mppt of string"))
+  expect tab.texts(css(".stamp")).count(word => word == "Spare") == 2
+  expect stamps_at(tab, "INV1.MPPT10–12") == ["Spare"]
+  expect stamps_at(tab, "INV1.MPPT13") == ["Unchecked", "Spare"]
+}
+
+test "an MPPT with no ratings and a short row is drawn with both words" {
+  text = with_mppt_figures("{two_inverters}\nexcept INV1.MPPT1.S2: 24 panels")
+  tab = open_with(text.replace("mppt: max 1500 V, max 40 A", ""))
+  expect stamps_at(tab, "INV1.MPPT1") == ["Unchecked", "Caution"] and stamps_at(tab, "INV1") == []
 }

@@ -7,6 +7,7 @@ pub table Stamp | title: Str   | width: Int {
   overloaded    | "Overloaded" | 78
   unchecked     | "Unchecked"  | 74
   caution       | "Caution"    | 50
+  spare         | "Spare"      | 38
 }
 
 // They're drawn side by side, in this order.
@@ -15,6 +16,7 @@ pub fn stamps_of(item: Item) -> List<Stamp> {
     :overloaded => item.verdict == :overloaded
     :unchecked => item.verdict == :unchecked
     :caution => not item.cautions.is_empty()
+    :spare => item.card.piece.kind == :mppt and item.card.piece.groups.is_empty()
   })
 }
 

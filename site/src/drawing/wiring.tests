@@ -4,7 +4,7 @@ import test_tabs { BrowserTab, css }
 import ../examples { Example }
 import ../farm/kinds { Kind }
 import ../farm/tags { tag_text }
-import ../helpers { open_with }
+import ../helpers { open_with, with_mppt_figures, with_spares }
 import ../report/design { Design }
 import ../report/plain_checks { write_figures }
 import ../report/plain_farm { Writer }
@@ -160,18 +160,21 @@ fn rated_farm(seed: Int) -> Text {
   writer.text()
 }
 
-test "a piece is stamped with its verdict and any caution, clear of the wires and all else"
+test "a piece is stamped with its verdict and Caution or Spare, clear of the wires and all else"
     with test_tabs {
   set_time_limit(180s)
   tab = open_with("")
   var seen = Set<Text>()
-  for text in Example.all.map(it => "{it.source}") + List.filled_by(15, seed => rated_farm(seed)) {
+  var texts = Example.all.map(it => "{it.source}") + List.filled_by(15, seed => rated_farm(seed))
+  texts.push(with_mppt_figures("{with_spares}\n  mppt Other"))
+  for text in texts {
     tab.store(:unsent, "description", json.encode<Text>(text))
     design = Design(text)
     words = design.folded.map(item => {
       var said = List<Text>()
       if item.verdict != :within { said.push(item.verdict.title) }
       if not item.cautions.is_empty() { said.push("Caution") }
+      if item.card.piece.kind == :mppt and item.card.piece.inputs == 0 { said.push("Spare") }
       said
     })
 
@@ -194,5 +197,5 @@ test "a piece is stamped with its verdict and any caution, clear of the wires an
     }
   }
 
-  expect seen.size == 3 * 2
+  expect seen.size == 3 * 2 + 2  // Nothing can overload a spare.
 }

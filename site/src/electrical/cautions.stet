@@ -8,23 +8,33 @@ pub const uneven_percent = 5
 
 pub type Caution =
   | no_panels
+  | no_mppts
   | uneven_strings(lowest: Int, highest: Int)
   | below_tracking(lowest: Int, minimum: Int)
   | tracking_unknown(Gap)
 
 pub fn cautions_of(piece: Piece, catalog: Catalog) -> List<Caution> {
-  [emptiness(piece), unevenness(piece, catalog), tracking(piece, catalog)].filter_map(
-    caution => caution
-  )
+  cautions = [
+    emptiness(piece),
+    missing_mppts(piece, catalog),
+    unevenness(piece, catalog),
+    tracking(piece, catalog),
+  ]
+  cautions.filter_map(caution => caution)
 }
 
 fn emptiness(piece: Piece) -> Caution? {
   if piece.kind == :string and piece.inputs == 0 { Caution.no_panels } else { none }
 }
 
-// Only a box is asked, since each input of an inverter may have a tracker of its own.
+fn missing_mppts(piece: Piece, catalog: Catalog) -> Caution? {
+  if catalog.get(model_of(piece), :max_mppts) is none { return none }
+  if piece.groups.any(group => group.piece.kind != :mppt) { Caution.no_mppts } else { none }
+}
+
+// An inverter isn't asked, since each of its inputs may have a tracker of its own.
 fn unevenness(piece: Piece, catalog: Catalog) -> Caution? {
-  if piece.kind != :box { return none }
+  if piece.kind is not :box | :mppt { return none }
   lowest = load(piece, :lowest_open_voltage, catalog)
   highest = load(piece, :open_voltage, catalog).at_least
   if lowest.gap is not none or (highest - lowest.at_least) * 100 <= highest * uneven_percent {

@@ -19,6 +19,7 @@ pub table Limit | rating: Figure | title: Str {
   dc_power      | :max_power     | "DC power"
   ac_power      | :max_ac        | "AC power"
   inputs        | :max_inputs    | "Input count"
+  mppts         | :max_mppts     | "MPPT count"
 }
 
 pub data Check { limit: Limit, load: Amount, rating: Int? }
@@ -73,6 +74,7 @@ fn load_against(limit: Limit, circuit: Piece, catalog: Catalog) -> Amount {
     :dc_power => load(circuit, :power, catalog)
     :ac_power => load(circuit, :ac_power, catalog)
     :inputs => Amount { at_least: inputs_of(circuit) * one }
+    :mppts => Amount { at_least: circuit.count(:mppt) * one }
   }
 }
 

@@ -21,6 +21,7 @@ pub table Figure | word: Str  | unit: Unit          | least: Int | most: Int {
   max_power      | "max"      | :kilowatts          | 0          | 10_000_000
   max_ac         | "max"      | :kilovolt_amps      | 0          | 10_000_000
   max_inputs     | "max"      | :inputs             | 0          | 10_000
+  max_mppts      | "max"      | :mppts              | 0          | 10_000
   min_voltage    | "min"      | :volts              | 0          | 1_000_000
 }
 
@@ -33,7 +34,7 @@ pub table has_figure(kind: Kind, figure: Figure) -> Bool {
   :panel or :string          | :max_voltage or :max_current           => true
   :box or :mppt or :inverter | :max_voltage or :max_current or :max_inputs => true
   :mppt or :inverter         | :max_power                             => true
-  :inverter                  | :ac or :min_voltage                    => true
+  :inverter                  | :ac or :max_mppts or :min_voltage      => true
   :transformer               | :max_ac or :max_inputs                 => true
   _                          | _                                      => false
 }

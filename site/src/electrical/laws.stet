@@ -25,7 +25,7 @@ spec fn needs(kind: Kind, limit: Limit) -> Bool {
     :voltage => kind is :panel | :string | :box | :mppt | :inverter
     :current => kind is :string | :box | :mppt | :inverter
     :ac_power => kind == :transformer
-    :dc_power | :inputs => false
+    :dc_power | :inputs | :mppts => false
   }
 }
 
@@ -37,6 +37,7 @@ spec fn rating_for(limit: Limit) -> Figure {
     :dc_power => :kilowatts
     :ac_power => :kilovolt_amps
     :inputs => :inputs
+    :mppts => :mppts
   }
 
   match limit {
@@ -45,6 +46,7 @@ spec fn rating_for(limit: Limit) -> Figure {
     :dc_power => :max_power
     :ac_power => :max_ac
     :inputs => :max_inputs
+    :mppts => :max_mppts
   }
 }
 
@@ -55,6 +57,7 @@ pub spec fn is_load_for(limit: Limit, load: Amount, circuit: Piece, catalog: Cat
     :dc_power => is_load(load, circuit, :power, catalog)
     :ac_power => is_load(load, circuit, :ac_power, catalog)
     :inputs => load.at_least == plugged_into(circuit).size * 1_000_000 and load.gap is none
+    :mppts => load.at_least == count_in(circuit, [:mppt]) * 1_000_000 and load.gap is none
   }
 }
 

@@ -9,6 +9,7 @@ pub table Unit       | symbol: Str {
   kilowatts          | "kW"
   kilovolt_amps      | "kVA"
   inputs             | "inputs"
+  mppts              | "MPPTs"
   degrees            | "°C"
   percent            | "%"
   percent_per_degree | "%/°C"
@@ -34,6 +35,7 @@ fn Unit.scale_for(self, value: Int) -> (Int, Str) {
     :kilowatts if value >= 1000 * one => (1000 * one, "MW")
     :kilovolt_amps if value >= 1000 * one => (1000 * one, "MVA")
     :inputs if value == one => (one, "input")
+    :mppts if value == one => (one, "MPPT")
     else => (one, @symbol)
   }
 }

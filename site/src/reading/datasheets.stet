@@ -19,6 +19,7 @@ table unit_spelled(spelling: Str) -> (Unit, Int)? {
   "kva"                    => (:kilovolt_amps, 1000)
   "mva"                    => (:kilovolt_amps, 1_000_000)
   "input" or "inputs"      => (:inputs, 1000)
+  "mppt" or "mppts"        => (:mppts, 1000)
   "c" or "°c"              => (:degrees, 1000)
   "%"                      => (:percent, 1000)
   "%/c" or "%/°c" or "%/k" => (:percent_per_degree, 1000)

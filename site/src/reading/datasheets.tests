@@ -14,12 +14,15 @@ test "a figure is known by its word and its unit" {
   expect figure_in("max 1.5 kV", :inverter) == (:max_voltage, 1500 * one)
   expect figure_in("max 1.2MW", :inverter) == (:max_power, 1200 * one)
   expect figure_in("max 16 inputs", :box) == (:max_inputs, 16 * one)
+  expect figure_in("max 12 MPPTs", :inverter) == (:max_mppts, 12 * one)
+  expect figure_in("max 1 mppt", :inverter) == (:max_mppts, one)
 }
 
 test "a figure that can't be right is refused, with the reason" {
   expect complaint("voc-temp 0.27 %/C", :panel) == "“voc-temp” goes from −1 %/°C to 0 %/°C."
   expect complaint("cold 10 F", :site) == "Give this figure's unit as °C."
   expect complaint("max 1500", :box) == "Give this figure's unit as V, A or inputs."
+  expect complaint("max 2 mppts", :mppt) == "Give this figure's unit as V, A, kW or inputs."
   expect complaint("voc 50 V", :inverter) == "Inverter figures begin with ac, max or min."
   expect complaint("isc lots", :panel) == "Put a number after “isc”, with up to six decimals."
   expect complaint("max 9000000000000 MW", :inverter) == "“max” goes from 0 W to 10,000 MW."

@@ -73,9 +73,29 @@ test "an MPPT borrows no rating from its inverter, and needs both V and A" {
     == ["INV1–2.MPPT1–12"]
 }
 
-test "an inverter's inputs are the strings and boxes on its MPPTs" {
-  design = farm("{with_spares}\ninverter: max 17 inputs")
+test "an inverter's inputs are the strings and boxes on its MPPTs, and a spare is one of those MPPTs" {
+  design = farm("{with_spares}\ninverter: max 17 inputs, max 12 mppts")
   expect totals(design) == "468 panels, 500 within" and findings(design) == []
-  expect findings(farm("{with_spares}\ninverter: max 16 inputs"))
+  expect findings(farm("{with_spares}\ninverter: max 16 inputs, max 12 mppts"))
     == ["Overloaded INV1: Input count is 17 inputs, which is 1 input over the rating of 16 inputs."]
+  too_many = "{with_spares}\ninverter: max 17 inputs, max 11 mppts"
+  expect findings(farm(too_many))
+    == ["Overloaded INV1: MPPT count is 12 MPPTs, which is 1 MPPT over the rating of 11 MPPTs."]
+  expect marked(too_many) == ["inverter", "max 11 mppts"]
+}
+
+test "an inverter that states its MPPTs gets a caution if its strings or boxes aren't on any" {
+  design =
+    farm("inverter of {each("3 strings", "box of 3 strings")} of 26 panels\ninverter: max 2 mppts")
+  expect findings(design) == [
+    "Caution INV1: Strings or boxes are plugged straight into this inverter, so their MPPTs aren't given.",
+  ]
+  expect findings(farm("inverter\ninverter: max 2 mppts")) == []
+}
+
+test "strings on one MPPT may differ by a twentieth, and those on different ones freely" {
+  expect findings(farm("{two_inverters}\nexcept INV1.MPPT1.S2: 24 panels"))
+    == ["Caution INV1.MPPT1: Strings of 1,200 V and 1,300 V at 25 °C are in parallel."]
+  expect findings(farm("{two_inverters}\nexcept INV1.MPPT1.S2: 25 panels")) == []
+  expect findings(farm("{two_inverters}\nexcept INV1.MPPT1.S1-2: 24 panels")) == []
 }

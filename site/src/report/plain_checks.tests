@@ -35,13 +35,14 @@ table rating_form(limit: Limit) -> Str {
   :dc_power => "max N kW"
   :ac_power => "max N kVA"
   :inputs   => "max N inputs"
+  :mppts    => "max N mppts"
 }
 
 // The ratings that a kind needs in order to pass, and those that it may have besides.
 pub table limits_for(kind: Kind) -> (List<Limit>, List<Limit>) {
   :site        => ([], [])
   :transformer => ([:ac_power], [:inputs])
-  :inverter    => ([:voltage, :current], [:dc_power, :inputs])
+  :inverter    => ([:voltage, :current], [:dc_power, :inputs, :mppts])
   :mppt        => ([:voltage, :current], [:dc_power, :inputs])
   :box         => ([:voltage, :current], [:inputs])
   :string      => ([:voltage, :current], [])
@@ -109,6 +110,7 @@ fn Datasheets.load(self, piece: Listed, limit: Limit) -> Load {
     :dc_power => added(all_of(:panel, top).map(panel => @as_stated(panel, :power)))
     :ac_power => added(all_of(:inverter, top).map(inverter => @as_stated(inverter, :ac)))
     :inputs => Load { least: inputs_on(top).size * 1_000_000, is_known: true }
+    :mppts => Load { least: all_of(:mppt, top).size * 1_000_000, is_known: true }
   }
 }
 

@@ -32,6 +32,8 @@ pub fn explain_check(check: Check) -> Text {
 pub fn explain_caution(caution: Caution) -> Text {
   match caution {
     :no_panels => "There are no panels in this string."
+    :no_mppts =>
+      "Strings or boxes are plugged straight into this inverter, so their MPPTs aren't given."
     :uneven_strings(lowest, highest) =>
       "Strings of {volts(lowest)} and {volts(highest)} at 25 °C are in parallel."
     :below_tracking(lowest, minimum) =>
