@@ -1,4 +1,4 @@
-// What a short or empty row does. It overloads nothing, but it can cost power.
+// What overloads nothing, but can cost power.
 import ../farm/folding { Piece }
 import ./amounts { Gap }
 import ./figures { Catalog }
@@ -12,6 +12,10 @@ pub type Caution =
   | uneven_strings(lowest: Int, highest: Int)
   | below_tracking(lowest: Int, minimum: Int)
   | tracking_unknown(Gap)
+  | above_top(highest: Int, top: Int)
+  | top_unknown(Gap)
+  | clipped(current: Int, clip: Int)
+  | clip_unknown(Gap)
 
 pub fn cautions_of(piece: Piece, catalog: Catalog) -> List<Caution> {
   cautions = [
@@ -19,6 +23,8 @@ pub fn cautions_of(piece: Piece, catalog: Catalog) -> List<Caution> {
     missing_mppts(piece, catalog),
     unevenness(piece, catalog),
     tracking(piece, catalog),
+    topping(piece, catalog),
+    clipping(piece, catalog),
   ]
   cautions.filter_map(caution => caution)
 }
@@ -50,4 +56,18 @@ fn tracking(piece: Piece, catalog: Catalog) -> Caution? {
   if lowest.gap is some(gap) { return Caution.tracking_unknown(gap) }
   if piece.count(:panel) == 0 or lowest.at_least >= minimum { return none }
   Caution.below_tracking(lowest.at_least, minimum)
+}
+
+fn topping(piece: Piece, catalog: Catalog) -> Caution? {
+  top = try catalog.get(model_of(piece), :top_voltage)
+  highest = load(piece, :highest_cold_vmp, catalog)
+  if highest.gap is some(gap) { return Caution.top_unknown(gap) }
+  if highest.at_least > top { Caution.above_top(highest.at_least, top) } else { none }
+}
+
+fn clipping(piece: Piece, catalog: Catalog) -> Caution? {
+  clip = try catalog.get(model_of(piece), :clip_current)
+  current = load(piece, :working_current, catalog)
+  if current.gap is some(gap) { return Caution.clip_unknown(gap) }
+  if current.at_least > clip { Caution.clipped(current.at_least, clip) } else { none }
 }

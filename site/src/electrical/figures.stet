@@ -23,6 +23,8 @@ pub table Figure | word: Str  | unit: Unit          | least: Int | most: Int {
   max_inputs     | "max"      | :inputs             | 0          | 10_000
   max_mppts      | "max"      | :mppts              | 0          | 10_000
   min_voltage    | "min"      | :volts              | 0          | 1_000_000
+  top_voltage    | "top"      | :volts              | 0          | 1_000_000
+  clip_current   | "clip"     | :amps               | 0          | 1_000_000
 }
 
 pub fn Figure.allows(self, value: Int) -> Bool { @least * one <= value <= @most * one }
@@ -34,7 +36,8 @@ pub table has_figure(kind: Kind, figure: Figure) -> Bool {
   :panel or :string          | :max_voltage or :max_current           => true
   :box or :mppt or :inverter | :max_voltage or :max_current or :max_inputs => true
   :mppt or :inverter         | :max_power                             => true
-  :inverter                  | :ac or :max_mppts or :min_voltage      => true
+  :inverter                  | :ac or :max_mppts                      => true
+  :mppt or :inverter         | :min_voltage or :top_voltage or :clip_current => true
   :transformer               | :max_ac or :max_inputs                 => true
   _                          | _                                      => false
 }

@@ -82,7 +82,7 @@ spec fn source_of(quantity: Quantity) -> Kind {
 spec fn law(quantity: Quantity, holder: Kind) -> Rule {
   match quantity {
     :power | :ac_power => :sum
-    :cold_voltage | :open_voltage | :working_voltage => if holder == :string {
+    :cold_voltage | :open_voltage | :working_voltage | :highest_cold_vmp => if holder == :string {
       :sum
     } else {
       :highest
@@ -151,7 +151,7 @@ spec fn of_site(figure: Figure, catalog: Catalog) -> Int? {
   catalog.figures.get((Model { kind: :site, name: "" }, figure))
 }
 
-// What one panel or inverter gives. Without a figure, a cold panel gives at least its Voc.
+// What one panel or inverter gives. Without a figure, a cold panel gives at least what's stated.
 pub spec fn least_output(model: Model, quantity: Quantity, catalog: Catalog) -> Int {
   stated = on_datasheet(model, quantity, catalog) else return 0
   match quantity {
@@ -159,6 +159,8 @@ pub spec fn least_output(model: Model, quantity: Quantity, catalog: Catalog) -> 
       drifted(stated, catalog.figures.get((model, :voc_temp)), of_site(:cold, catalog)) else stated
     :lowest_hot_voltage =>
       drifted(stated, catalog.figures.get((model, :vmp_temp)), of_site(:hot, catalog)) else 0
+    :highest_cold_vmp =>
+      drifted(stated, catalog.figures.get((model, :vmp_temp)), of_site(:cold, catalog)) else stated
     :design_current =>
       (stated * (100_000_000 + (of_site(:margin, catalog) else 0))).ceil_div(100_000_000)
     else => stated
@@ -170,6 +172,8 @@ pub spec fn has_figures(model: Model, quantity: Quantity, catalog: Catalog) -> B
     :cold_voltage => catalog.figures.has((model, :voc_temp)) and of_site(:cold, catalog) is not none
     :lowest_hot_voltage =>
       catalog.figures.has((model, :vmp_temp)) and of_site(:hot, catalog) is not none
+    :highest_cold_vmp =>
+      catalog.figures.has((model, :vmp_temp)) and of_site(:cold, catalog) is not none
     else => true
   }
 }
@@ -179,7 +183,7 @@ spec fn on_datasheet(model: Model, quantity: Quantity, catalog: Catalog) -> Int?
     :power => :power
     :ac_power => :ac
     :cold_voltage | :open_voltage | :lowest_open_voltage => :voc
-    :working_voltage | :lowest_hot_voltage => :vmp
+    :working_voltage | :lowest_hot_voltage | :highest_cold_vmp => :vmp
     :design_current | :short_current => :isc
     :working_current => :imp
   }

@@ -16,6 +16,7 @@ pub table Quantity    | figure: Figure | in_series: Rule | in_parallel: Rule {
   lowest_open_voltage | :voc           | :sum            | :lowest
   working_voltage     | :vmp           | :sum            | :highest
   lowest_hot_voltage  | :vmp           | :sum            | :lowest
+  highest_cold_vmp    | :vmp           | :sum            | :highest
   // Bypass diodes let a string's strongest panel drive a short circuit, though its weakest sets
   // the working current.
   design_current      | :isc           | :highest        | :sum
@@ -80,6 +81,11 @@ fn own_load(model: Model, quantity: Quantity, catalog: Catalog) -> Amount {
       drift = catalog.get(model, :vmp_temp) else return lacking(model, :vmp_temp, 0)
       hot = catalog.get(the_site, :hot) else return lacking(the_site, :hot, 0)
       Amount { at_least: voltage_at(stated, drift, hot) }
+    }
+    :highest_cold_vmp => {
+      drift = catalog.get(model, :vmp_temp) else return lacking(model, :vmp_temp, stated)
+      cold = catalog.get(the_site, :cold) else return lacking(the_site, :cold, stated)
+      Amount { at_least: voltage_at(stated, drift, cold) }
     }
     :design_current => Amount {
       at_least: with_margin(stated, catalog.get(the_site, :margin) else 0),

@@ -23,7 +23,10 @@ test "a figure that can't be right is refused, with the reason" {
   expect complaint("cold 10 F", :site) == "Give this figure's unit as °C."
   expect complaint("max 1500", :box) == "Give this figure's unit as V, A or inputs."
   expect complaint("max 2 mppts", :mppt) == "Give this figure's unit as V, A, kW or inputs."
-  expect complaint("voc 50 V", :inverter) == "Inverter figures begin with ac, max or min."
+  expect complaint("voc 50 V", :inverter)
+    == "Inverter figures begin with ac, max, min, top or clip."
+  expect complaint("clip 20 A", :box) == "Junction box figures begin with max."
+  expect complaint("clip 20 V", :mppt) == "Give this figure's unit as A."
   expect complaint("isc lots", :panel) == "Put a number after “isc”, with up to six decimals."
   expect complaint("max 9000000000000 MW", :inverter) == "“max” goes from 0 W to 10,000 MW."
   expect figures_in(Phrase { text: "max 1,500 V", line: 1 }) fails Mistake { .. }

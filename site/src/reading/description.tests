@@ -283,7 +283,7 @@ test "a site's figures aren't taken for its name when the colon is left out" {
 }
 
 test "a site's name can have numbers, commas and a figure's word" {
-  name = each("Hot Springs 2", "Cold Ash, Phase 3", "Upshot 25", "Mesa 250 MW")
+  name = each("Hot Springs 2", "Cold Ash, Phase 3", "Upshot 25", "Mesa 250 MW", "Top 40", "Clip 2")
   expect read_description("site {name}").equipment.site_name == name
   expect read_description("site Hot 100:").equipment.site_name == "Hot 100"
 }

@@ -99,3 +99,55 @@ test "strings on one MPPT may differ by a twentieth, and those on different ones
   expect findings(farm("{two_inverters}\nexcept INV1.MPPT1.S2: 25 panels")) == []
   expect findings(farm("{two_inverters}\nexcept INV1.MPPT1.S1-2: 24 panels")) == []
 }
+
+const three_mppts = """
+  inverter
+    mppt of 2 strings of 26 panels
+    mppt of string of 20 panels
+    mppt
+  """
+
+test "strings outside an MPPT's working range get cautions, and change no verdict" {
+  design = farm("{three_mppts}\nmppt: min 750 V, top 1100 V, clip 15 A")
+  expect totals(design) == "72 panels, 79 within"
+  expect findings(design) == [
+    "Caution INV1.MPPT1: A string works at 1,144 V when it's cold, above the top of 1,100 V. The working current is 20 A, and is clipped at 15 A.",
+    "Caution INV1.MPPT2: A string falls to 720 V when it's hot, below the minimum of 750 V.",
+  ]
+}
+
+test "a load may equal its working range, and a figure that's missing is named" {
+  text = with_mppt_figures("{three_mppts}\nmppt: min 720 V, top 1144 V, clip 20 A")
+  expect findings(Design(text)) == []
+
+  without_imp = Design(text.replace(", imp 10 A", ""))
+  expect totals(without_imp) == "72 panels, 79 within"
+  expect findings(without_imp) == [
+    "Caution INV1.MPPT1 INV1.MPPT2: Clipping is unchecked, since that needs “imp” for the panel.",
+  ]
+  expect findings(Design(text.replace("cold -15 C, ", "")))[0]
+    == "Caution INV1.MPPT1 INV1.MPPT2: The top voltage is unchecked, since that needs “cold” for the site."
+}
+
+test "a load that's only just outside the working range is seen to be" {
+  expect findings(farm("{three_mppts}\nmppt: top 1143.99 V, clip 19.999999 A")) == [
+    "Caution INV1.MPPT1: A string works at 1,144 V when it's cold, above the top of 1,143.99 V. The working current is 20 A, and is clipped at 19.999999 A.",
+  ]
+  text = with_mppt_figures("{three_mppts}\nmppt: clip 20 A").replace("imp 10 A", "imp 10.001 A")
+  expect findings(Design(text))
+    == ["Caution INV1.MPPT1: The working current is 20.002 A, and is clipped at 20 A."]
+}
+
+test "an inverter has a working range too, which its MPPTs don't borrow" {
+  design = farm("inverter\n  3 strings of 26 panels\ninverter: max 2 mppts, clip 25 A")
+  expect totals(design) == "78 panels, 82 within"
+  expect design.folded[0].cautions == [:no_mppts, :clipped(30 * one, 25 * one)]
+
+  shared = farm("{three_mppts}\ninverter: min 750 V, top 1100 V, clip 15 A")
+  expect shared.folded.flat_map(item => item.cautions) == shared.folded[0].cautions
+  expect shared.folded[0].cautions == [
+    :below_tracking(720 * one, 750 * one),
+    :above_top(1144 * one, 1100 * one),
+    :clipped(30 * one, 15 * one),
+  ]
+}

@@ -39,7 +39,16 @@ pub fn explain_caution(caution: Caution) -> Text {
     :below_tracking(lowest, minimum) =>
       "A string falls to {volts(lowest)} when it's hot, below the minimum of {volts(minimum)}."
     :tracking_unknown(gap) => "The minimum voltage is unchecked, since that needs {gap_text(gap)}."
+    :above_top(highest, top) => "A string works at {load_over(top, highest, :volts)} when it's cold, above the top of {Unit.volts.exact(top)}."
+    :top_unknown(gap) => "The top voltage is unchecked, since that needs {gap_text(gap)}."
+    :clipped(current, clip) => "The working current is {load_over(clip, current, :amps)}, and is clipped at {Unit.amps.exact(clip)}."
+    :clip_unknown(gap) => "Clipping is unchecked, since that needs {gap_text(gap)}."
   }
+}
+
+// A load that's only just over a figure has all its digits, so that it's seen to be over.
+fn load_over(figure: Int, load: Int, unit: Unit) -> Text {
+  if unit.rounded(load) == unit.rounded(figure) { unit.exact(load) } else { unit.rounded(load) }
 }
 
 pub fn conditions_text(catalog: Catalog) -> Text {

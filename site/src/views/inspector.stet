@@ -92,5 +92,9 @@ view Working(piece: Piece, catalog: Catalog) {
       "{load_text(piece, :working_voltage, catalog)}, {load_text(piece, :working_current, catalog)}"
     </dd>
     <dt>"Lowest hot Vmp"</dt><dd>{load_text(piece, :lowest_hot_voltage, catalog)}</dd>
+    if piece.kind is :inverter | :mppt {
+      <dt>"Highest cold Vmp"</dt><dd>{working_text(piece, :highest_cold_vmp, catalog)}</dd>
+      <dt>"Working current"</dt><dd>{working_text(piece, :working_current, catalog)}</dd>
+    }
   </dl>
 }

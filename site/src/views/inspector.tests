@@ -1,5 +1,5 @@
 import test_tabs { css, open_tab }
-import ../helpers { drawn_tags, open_with, small_farm, totals }
+import ../helpers { drawn_tags, open_with, small_farm, totals, with_mppt_figures }
 
 with test_tabs
 
@@ -100,4 +100,40 @@ test "a group in a folded parent counts the panels in all of its copies" {
   tab = open_with("2 boxes of 3 strings of 5 panels")
   tab.click("JB1–2.S1–3, Unchecked")
   expect tab.is_visible("6 strings, with 5 panels each and 30 in all")
+}
+
+test "an MPPT shows its checks, its cautions and the sums behind them" {
+  layout = """
+    inverter of mppt of 3 strings of 26 panels
+    except INV1.MPPT1.S3: 24 panels
+    mppt: max 2 inputs, top 1100 V, clip 25 A
+    """
+  tab = open_with(with_mppt_figures(layout))
+  tab.click("INV1.MPPT1, Overloaded")
+  expect tab.is_visible("1 MPPT, with 76 panels")
+  expect tab.texts(css(".checks strong"))
+    == ["1,430 V of 1,500 V", "45 A of 40 A", "3 inputs of 2 inputs"]
+  expect tab.texts(css(".checks .is-caution")) == [
+    "Strings of 1,200 V and 1,300 V at 25 °C are in parallel.",
+    "A string works at 1,144 V when it's cold, above the top of 1,100 V.",
+    "The working current is 30 A, and is clipped at 25 A.",
+  ]
+  expect tab.texts(css(".working dd")) == [
+    "highest of 1,430 V and 1,320 V = 1,430 V",
+    "3 × 15 A = 45 A",
+    "2 × 10.4 kW + 1 × 9.6 kW = 30.4 kW",
+    "1,300 V, 36 A",
+    "1,040 V, 30 A",
+    "864 V",
+    "highest of 1,144 V and 1,056 V = 1,144 V",
+    "3 × 10 A = 30 A",
+  ]
+}
+
+test "an exception that's added to an inverter counts its MPPTs, and not its inputs" {
+  tab = open_with("inverter of 3 mppts of 2 strings")
+  tab.click("INV1, Unchecked")
+  tab.click("Add an exception")
+  expect tab.value("Description").ends_with("\nexcept INV1: 3 mppts\n")
+  expect drawn_tags(tab) == ["INV1", "INV1.MPPT1–3", "INV1.MPPT1–3.S1–2"]
 }
