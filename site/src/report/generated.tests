@@ -1,4 +1,5 @@
 // Compares made-up farms, from their text onward, with the plain model.
+import ../electrical/cautions { Caution }
 import ../electrical/checks { Limit, Verdict }
 import ../farm/folding { Piece }
 import ../farm/kinds { Kind, can_hold }
@@ -94,6 +95,32 @@ test "each piece has the model's loads, ratings and verdict, however it's unfold
   }
 }
 
+fn as_the_model_says(caution: Caution) -> Text {
+  match caution {
+    :no_panels => "empty"
+    :no_mppts => "direct"
+    :uneven_strings(lowest, highest) => "uneven {lowest} {highest}"
+    :below_tracking(load, figure) => "min {load} {figure}"
+    :above_top(load, figure) => "top {load} {figure}"
+    :clipped(load, figure) => "clip {load} {figure}"
+    :tracking_unknown(_) => "min?"
+    :top_unknown(_) => "top?"
+    :clip_unknown(_) => "clip?"
+  }
+}
+
+test "each piece has the model's cautions, however it's unfolded" (seed: u32) {
+  var writer = Writer(seed)
+  site = writer.write_layout()
+  sheets = write_figures(edit writer, site)
+  items = unfolded_somehow(Design(writer.text()), edit writer)
+  positions = positions_by_tag(items)
+  for listed in site.listed() {
+    expect items[positions[listed.tag]].cautions.map(as_the_model_says)
+      == sheets.cautions(listed.thing)
+  }
+}
+
 test "just the model's empty strings are said to have no panels, however they came to be" (
   seed: u32,
 ) {
@@ -152,9 +179,10 @@ test "just the lines and ratings of the model's overloads are marked" (seed: u32
 }
 
 // Otherwise a change to how the farms are made up could leave the tests above with little to do.
-test "the made-up farms have every nesting, verdict and kind of overload" {
+test "the made-up farms have every nesting, verdict, kind of overload and caution" {
   var nestings = Set<(Kind, Kind)>(), verdicts = Set<(Kind, Verdict)>()
   var overloads = Set<(Kind, Limit)>(), partly_known = Set<Limit>(), text = "", misfits = 0
+  var cautions = Set<(Kind, Text)>()
   for seed in 0..200 {
     var writer = Writer(u32(seed))
     site = writer.write_layout()
@@ -164,6 +192,10 @@ test "the made-up farms have every nesting, verdict and kind of overload" {
     for listed in site.listed() {
       nestings.add((listed.parent.kind, listed.thing.kind))
       verdicts.add((listed.thing.kind, sheets.verdict(listed)))
+      for caution in sheets.cautions(listed.thing) {
+        cautions.add((listed.thing.kind, "{caution.cut(' ').0}"))
+      }
+
       for judged in sheets.judge(listed).filter(it => it.is_over()) {
         overloads.add((listed.thing.kind, judged.limit))
         if not judged.load.is_known { partly_known.add(judged.limit) }
@@ -174,6 +206,9 @@ test "the made-up farms have every nesting, verdict and kind of overload" {
   expect nestings.size == Kind.all.sum(parent => Kind.all.count(child => can_hold(parent, child)))
   expect overloads.size == Kind.all.sum(kind => limits_for(kind).0.size + limits_for(kind).1.size)
   expect verdicts.size == 6 * 3 and partly_known.size == 4 and misfits > 0
+
+  // An inverter and an MPPT have seven each, and a box and a string have one.
+  expect cautions.size == 16
   for words in [
     "\nexcept T", "  except JB", ": use panel", ": use box", ": 0 strings", ": 5 panels",
     ": 0 panels", "except MPPT", ": use mppt", " mppts\n",

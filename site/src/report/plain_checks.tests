@@ -26,6 +26,7 @@ table Given | kind: Kind | form: Str        | least: Int  | most: Int {
   // No check should use these.
   hot       | :site      | "hot N C"        | 25_000_000  | 90_000_000
   vmp       | :panel     | "vmp N V"        | 30_000_000  | 60_000_000
+  vmp_drift | :panel     | "vmp-temp N %/C" | -500_000    | 0
   imp       | :panel     | "imp N A"        | 5_000_000   | 20_000_000
 }
 
@@ -47,6 +48,13 @@ pub table limits_for(kind: Kind) -> (List<Limit>, List<Limit>) {
   :box         => ([:voltage, :current], [:inputs])
   :string      => ([:voltage, :current], [])
   :panel       => ([:voltage], [:current])
+}
+
+// The figures of a working range. No check should use these either.
+table Edge | form: Str {
+  min      | "min N V"
+  top      | "top N V"
+  clip     | "clip N A"
 }
 
 pub fn write_figures(edit writer: Writer, site: Thing) -> Datasheets {
@@ -72,6 +80,12 @@ pub fn write_figures(edit writer: Writer, site: Thing) -> Datasheets {
       value = sheets.load(piece, limit).least + writer.one_of([-1, 0, 0, 900_000_000])
       sheets.write(edit writer, (kind, model, rating_form(limit)), max(value, 0))
     }
+
+    for edge in Edge.all {
+      if kind is not :inverter | :mppt or writer.rng.below(3) == 0 { continue }
+      value = sheets.working_load(piece.thing, edge).least + writer.one_of([-1, 0, 1])
+      sheets.write(edit writer, (kind, model, edge.form), max(value, 0))
+    }
   }
 
   sheets
@@ -95,6 +109,10 @@ fn added(loads: [Load]) -> Load {
 
 fn highest(loads: [Load]) -> Load {
   Load { least: loads.map(it => it.least).max() else 0, is_known: loads.all(it => it.is_known) }
+}
+
+fn lowest(loads: [Load]) -> Load {
+  Load { least: loads.map(it => it.least).min() else 0, is_known: loads.all(it => it.is_known) }
 }
 
 fn all_of(kind: Kind, top: Thing) -> List<Thing> {
@@ -124,12 +142,14 @@ fn Datasheets.as_stated(self, thing: Thing, given: Given) -> Load {
   Load { least: stated?.value else 0, is_known: stated is not none }
 }
 
-fn Datasheets.volts(self, panel: Thing) -> Load {
-  voc = @as_stated(panel, :voc)
-  (some(drift), some(cold)) = (@get(panel, Given.drift.form)?.value, @of_site(Given.cold.form))
-    else return Load { ..voc, is_known: false }
-  fall = (i128(voc.least) * drift * (25_000_000 - cold)).floor_div(100_000_000_000_000)
-  Load { ..voc, least: voc.least - Int(fall) }
+fn Datasheets.volts(self, panel: Thing) -> Load { @volts_at(panel, :voc, :drift, :cold) }
+
+fn Datasheets.volts_at(self, panel: Thing, voltage: Given, coefficient: Given, day: Given) -> Load {
+  stated = @as_stated(panel, voltage)
+  (some(drift), some(degrees)) = (@get(panel, coefficient.form)?.value, @of_site(day.form))
+    else return Load { ..stated, is_known: false }
+  fall = (i128(stated.least) * drift * (25_000_000 - degrees)).floor_div(100_000_000_000_000)
+  Load { ..stated, least: stated.least - Int(fall) }
 }
 
 fn Datasheets.amps(self, panel: Thing) -> Load {
@@ -157,4 +177,51 @@ pub fn Datasheets.verdict(self, piece: Listed) -> Verdict {
   judged = @judge(piece)
   if judged.any(it => it.is_over()) { return :overloaded }
   if judged.all(it => it.load.is_known and it.rating is not none) { :within } else { :unchecked }
+}
+
+fn strings_with_panels(top: Thing) -> List<Thing> {
+  all_of(:string, top).filter(string => not string.parts.is_empty())
+}
+
+fn Datasheets.working_load(self, top: Thing, edge: Edge) -> Load {
+  strings = strings_with_panels(top)
+  match edge {
+    :min => lowest(
+      strings.map(it => added(it.parts.map(panel => @volts_at(panel, :vmp, :vmp_drift, :hot))))
+    )
+    :top => highest(
+      strings.map(it => added(it.parts.map(panel => @volts_at(panel, :vmp, :vmp_drift, :cold))))
+    )
+    :clip => added(strings.map(it => lowest(it.parts.map(panel => @as_stated(panel, :imp)))))
+  }
+}
+
+// Each is a word, and then any load and figure that it's about.
+pub fn Datasheets.cautions(self, thing: Thing) -> List<Text> {
+  var cautions = List<Text>()
+  if thing.kind == :string and thing.parts.is_empty() { cautions.push("empty") }
+  if @get(thing, "max N mppts") is not none and thing.parts.any(it => it.kind is :box | :string) {
+    cautions.push("direct")
+  }
+
+  strings = strings_with_panels(thing)
+  if strings.is_empty() { return cautions }
+
+  vocs = strings.map(it => added(it.parts.map(panel => @as_stated(panel, :voc))))
+  (low, high) = (lowest(vocs), highest(vocs))
+  if thing.kind is :box | :mppt and low.is_known and low.least * 20 < high.least * 19 {
+    cautions.push("uneven {low.least} {high.least}")
+  }
+
+  for edge in Edge.all {
+    figure = @get(thing, edge.form)?.value else continue
+    load = @working_load(thing, edge)
+    if not load.is_known {
+      cautions.push("{edge.name}?")
+    } else if (if edge == :min { load.least < figure } else { load.least > figure }) {
+      cautions.push("{edge.name} {load.least} {figure}")
+    }
+  }
+
+  cautions
 }
