@@ -87,6 +87,12 @@
   .toolbar [role=tablist] { width: 60% }
 }
 
+/* With MPPTs there are six levels to unfold to, which share the width of a phone. */
+@container preview (max-width: 440px) {
+  .toolbar .levels { width: 100% }
+  .toolbar .levels button { flex: auto; padding-inline: 0 }
+}
+
 /* On a phone the preview comes first, and the page scrolls on to the text. */
 @media screen and (max-width: 860px) {
   .app { height: auto }

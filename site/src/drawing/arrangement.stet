@@ -1,5 +1,6 @@
 // Places the items on a grid, with the utility at the left and the panels at the right. A parent
 // shares a row with its first child, so unfolding a group moves nothing that's above it.
+import ../farm/cards { Card }
 import ../report/design { Design }
 import ../report/items { Item }
 import ../report/wording { conditions_text }
@@ -55,10 +56,12 @@ pub fn arrange(design: Design, items: [Item]) -> Sheet {
 }
 
 fn place(items: [Item]) -> List<Placed> {
+  mppt_column = column_for_mppts(items)
+
   // Strings line up, even where some have fewer boxes above them than others.
   string_column = items
       .filter(item => item.card.piece.kind == :string)
-      .map(item => item.card.path.size - 1)
+      .map(item => first_free_column(item.card, mppt_column))
       .max()
     else 0
 
@@ -70,7 +73,7 @@ fn place(items: [Item]) -> List<Placed> {
     column = match item.card.piece.kind {
       :string => string_column
       :panel => string_column + 1
-      else => depth
+      else => first_free_column(item.card, mppt_column)
     }
 
     spot = Spot { column, row }
@@ -87,6 +90,21 @@ fn place(items: [Item]) -> List<Placed> {
   }
 
   placed
+}
+
+// MPPTs have a column to themselves, if there are any, after all the inverters and transformers.
+fn column_for_mppts(items: [Item]) -> Int? {
+  if not items.any(item => item.card.piece.kind == :mppt) { return none }
+  items.map(item => item.card.path.count(step => step.kind is :transformer | :inverter)).max()
+}
+
+// Boxes and strings come after that column, even those that aren't on an MPPT.
+fn first_free_column(card: Card, mppt_column: Int?) -> Int {
+  if card.piece.kind is not :transformer | :inverter and mppt_column is some(column) {
+    return column + card.path.count(step => step.kind is :box | :string)
+  }
+
+  card.path.size - 1
 }
 
 fn columns_for(placed: [Placed], count: Int) -> List<Column> {

@@ -63,7 +63,7 @@ view Highlight(sheet: Sheet) {
 view Wire(placed: Placed, columns: [Column]) {
   (x, y) = (placed.spot.x(columns), placed.spot.y())
 
-  // The bus is the parent's or the grid's, even where a string skips a column to reach it.
+  // The bus is the parent's or the grid's, even where a piece skips a column to reach it.
   bus_column = placed.parent.map(parent => parent.column + 1) else 0
   bus_x = columns[bus_column].x - bus_offset
 

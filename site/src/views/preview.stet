@@ -81,6 +81,7 @@ fn site_load(design: Design, quantity: Quantity) -> Text {
 table Level | depth: Kind | label: Str {
   folded    | :site       | "Folded"
   inverters | :inverter   | "Inverters"
+  mppts     | :mppt       | "MPPTs"
   boxes     | :box        | "Boxes"
   strings   | :string     | "Strings"
   panels    | :panel      | "Panels"

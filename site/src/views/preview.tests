@@ -1,5 +1,5 @@
 import test_tabs { BrowserTab, css, open_tab, wait }
-import ../helpers { drawn_tags, open_with, totals }
+import ../helpers { drawn_tags, open_with, totals, two_inverters, with_spares }
 
 with test_tabs
 
@@ -45,6 +45,31 @@ test "the whole farm unfolds to a level, and folds back whatever was toggled" {
   expect drawn_tags(tab).size == 12 and tab.count(css(".levels [aria-pressed=true]")) == 0
   tab.click("Folded")
   expect drawn_tags(tab).size == 3
+}
+
+test "a farm unfolds down to its MPPTs, and one with none has no such choice or column" {
+  tab = open_tab("/")
+  expect tab.texts(css(".levels button")) == ["Folded", "Inverters", "Boxes", "Strings", "Panels"]
+  expect not tab.texts(css(".heading")).any(it => it.equals_no_case_ascii("mppts"))
+  tab.type("Description", two_inverters)
+  expect drawn_tags(tab)[1] == "INV1–2.MPPT1–12"
+  tab.click("MPPTs")
+  expect drawn_tags(tab).size == 2 + 24 * 3
+  expect drawn_tags(tab)[..3] == ["INV1", "INV1.MPPT1", "INV1.MPPT1.S1–2"]
+}
+
+test "all six choices of unfolding fit on a phone" {
+  tab = open_with(with_spares)
+  expect tab.texts(css(".levels button"))
+    == ["Folded", "Inverters", "MPPTs", "Boxes", "Strings", "Panels"]
+  for width in [320, 360, 390] {
+    tab.resize(width, 800)
+    expect not tab.overflows_horizontally(css("html"))
+    expect not tab.overflows_horizontally(css(".levels"))
+    for button in tab.bounding_boxes(css(".levels button")) {
+      expect 0.0 <= button.x < button.x + button.width <= F64(width)
+    }
+  }
 }
 
 test "an unfolding that's too large to draw is refused" {
