@@ -1,4 +1,5 @@
 import test_tabs { open_tab, wait }
+import ./examples { Example }
 import ./helpers { open_with, small_farm }
 
 with test_tabs
@@ -60,4 +61,28 @@ test "the schedule downloads with a row for each piece" {
   expect lines[9].starts_with(
     `INV1.JB2,Junction box,B,1,40,550.00,50.00,Overloaded,"Design current is 50 A`
   )
+}
+
+test "both downloads have the MPPTs, with their cautions" {
+  tab = open_with(Example.orchard.source)
+  tab.click("Download SVG")
+  svg = tab.downloads()[0].text()
+  for words in [
+    "INV4.MPPT11, Within ratings",
+    ">mppts</text>",
+    ">Caution</text>",
+    ">Spare</text>",
+  ] {
+    expect svg.contains(words)
+  }
+
+  tab.click("Schedule")
+  tab.click("Download CSV")
+  text = tab.downloads()[1].text()
+  rows = text.lines().filter(line => line.contains(",MPPT,"))
+  expect rows.size == 48
+  expect rows[46..] == [
+    `INV4.MPPT11,MPPT,Track40,1,50,1418.43,35.00,Within ratings,"Strings of 1,190.4 V and 1,289.6 V at 25 °C are in parallel."`,
+    "INV4.MPPT12,MPPT,Track40,1,0,0.00,0.00,Within ratings,",
+  ]
 }

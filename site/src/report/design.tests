@@ -15,7 +15,13 @@ fn marked(text: Str) -> List<Text> {
 
 test "each example has the panels that its lines multiply out to" {
   counts = Example.all.map(example => Design(example.source).site.count(:panel))
-  expect counts == [2 * 4 * 4 * 16 * 26, 18 + 18 + 15, (48 * 18 * 18 + 4 * 4) * 27, 2 * 4 * 12 * 20]
+  expect counts == [
+    2 * 4 * 4 * 16 * 26,
+    18 + 18 + 15,
+    4 * 11 * 2 * 26 - 2,
+    (48 * 18 * 18 + 4 * 4) * 27,
+    2 * 4 * 12 * 20,
+  ]
 }
 
 // One panel gives 49.6 V × (1 + 0.0027 × 37) = 54.55504 V when it's cold, so 28 give 1,527.54 V.

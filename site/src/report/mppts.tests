@@ -1,6 +1,7 @@
 // Farms of string inverters, with answers that were worked out by hand.
 import ../electrical/checks { Verdict }
 import ../electrical/units { one }
+import ../examples { Example }
 import ../farm/kinds { Kind }
 import ../farm/tags { tag_text }
 import ../helpers { two_inverters, with_mppt_figures, with_spares }
@@ -150,4 +151,12 @@ test "an inverter has a working range too, which its MPPTs don't borrow" {
     :above_top(1144 * one, 1100 * one),
     :clipped(30 * one, 15 * one),
   ]
+}
+
+test "the example of string inverters has a spare, and a caution for its short row" {
+  design = Design(Example.orchard.source)
+  expect totals(design) == "2286 panels, 2426 within"
+  expect findings(design)
+    == ["Caution INV4.MPPT11: Strings of 1,190.4 V and 1,289.6 V at 25 °C are in parallel."]
+  expect loads(design, :mppt).has("INV1–3.MPPT12 0 0 0")
 }

@@ -3,13 +3,16 @@ import icons { Icon }
 import extra/code_view
 import widgets/dialog
 
-table Topic  | title: Str          | sample: Str       | words: Str {
-  layout     | "Lay out the farm"  | layout_sample     | layout_words
-  models     | "Name the models"   | models_sample     | models_words
-  exceptions | "Make exceptions"   | exceptions_sample | exceptions_words
-  figures    | "Give the figures"  | figures_sample    | figures_words
-  site       | "Describe the site" | site_sample       | site_words
-  comments   | "Add comments"      | comments_sample   | comments_words
+table Topic  | title: Str                 | sample: Str       | words: Str {
+  layout     | "Lay out the farm"         | layout_sample     | layout_words
+  models     | "Name the models"          | models_sample     | models_words
+  exceptions | "Make exceptions"          | exceptions_sample | exceptions_words
+  figures    | "Give the figures"         | figures_sample    | figures_words
+  site       | "Describe the site"        | site_sample       | site_words
+  mppts      | "Check each MPPT"          | mppts_sample      | mppts_words
+  datasheet  | "Copy an MPPT's datasheet" | datasheet_sample  | datasheet_words
+  range      | "Give the working range"   | range_sample      | range_words
+  comments   | "Add comments"             | comments_sample   | comments_words
 }
 
 const layout_sample = """
@@ -75,7 +78,46 @@ const site_words = """
   Voltage ratings are held against Voc at the “cold” temperature, and current ratings against Isc
   plus the margin. A piece is loaded by what's beneath it, and a panel by its whole string. You get
   a caution if a string has no panels, if the strings in a box differ by over 5%, or if Vmp at the
-  “hot” cell temperature is under an inverter's “min”.
+  “hot” cell temperature is under an inverter's “min”. A caution never changes a verdict.
+  """
+
+const mppts_sample = """
+  inverter Vine
+    11 x mppt Track of 2 x PV6 of 26 x Aurora
+    mppt Track  # A spare
+    except MPPT5.S1: 25 panels
+  """
+
+const mppts_words = """
+  An “mppt” goes only directly in an inverter, and holds strings, boxes or both. An inverter that has
+  one holds only MPPTs. You get a caution if the strings on one MPPT differ by over 5%, but those on
+  different MPPTs may differ freely. One that holds nothing is drawn as a spare. It counts as an MPPT
+  and needs its ratings, but gets no caution. No model can be called “mppt” or “mppts”.
+  """
+
+const datasheet_sample = """
+  mppt Track: max 1500 V, max 30 kW, max 2 inputs
+    max 40 A   # Max. short-circuit current per MPPT
+    clip 30 A  # Max. input current per MPPT
+  inverter Vine: max 1500 V, max 480 A
+    max 24 inputs, max 12 mppts
+  """
+
+const datasheet_words = """
+  A datasheet gives two currents for each MPPT. Its maximum short-circuit current is “max” in A, past
+  which it can be harmed. Its maximum input or operating current is “clip”, past which power is only
+  lost. An MPPT is loaded as a box is, and borrows no figure from its inverter. An inverter's inputs
+  are the strings and boxes that are plugged into it or into its MPPTs. It's overloaded if it has more
+  MPPTs than its “max”, and gets a caution if it states that but holds strings or boxes directly.
+  """
+
+const range_sample = "mppt Track: min 500 V, top 1300 V  # MPPT voltage range"
+
+const range_words = """
+  An MPPT or an inverter may state “min”, “top” and “clip”. It gets a caution if any string beneath it
+  has a Vmp that's under “min” when it's hot, or over “top” when it's cold, by “vmp-temp”. It gets one
+  too if its working current is over “clip”. That's the sum of each string's lowest Imp, with no
+  margin. A load that equals its figure is fine. If a figure is missing, the caution names it.
   """
 
 const comments_sample = "# The strings are wired in #10 cable."

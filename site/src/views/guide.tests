@@ -4,7 +4,7 @@ import ../report/findings { findings_in }
 
 test "the guide's samples make a farm with nothing wrong" {
   design = Design(Topic.all.map(topic => "{topic.sample}\n").join(""))
-  expect design.site.count(:panel) == (5 * 16 + 3 * 18) * 26 - 1
+  expect design.site.count(:panel) == (5 * 16 + 3 * 18 + 11 * 2) * 26 - 2
   expect findings_in(design.folded) == []
 }
 
@@ -13,8 +13,17 @@ test "the guide opens and closes" with test_tabs {
   tab.click("Guide")
   expect tab.is_visible("Close the guide")
   for rule in [
-    "Nothing goes under an exception", "directly followed by a digit", "the count goes first",
-    "differs only in capitals", "holds directly", "a string has no panels",
+    "Nothing goes under an exception",
+    "directly followed by a digit",
+    "the count goes first",
+    "differs only in capitals",
+    "holds directly",
+    "a string has no panels",
+    "holds only MPPTs",
+    "drawn as a spare",
+    "short-circuit current is “max” in A",
+    "operating current is “clip”",
+    "over “top” when it's cold",
   ] {
     expect tab.has_text(css(".guide"), rule)
   }

@@ -2,7 +2,7 @@ import json
 import test_tabs { BrowserTab, css, open_tab, role }
 import ../examples { Example }
 import ../farm/tags { tag_text }
-import ../helpers { open_with, small_farm, totals, with_figures }
+import ../helpers { open_with, small_farm, totals, two_inverters, with_figures, with_mppt_figures }
 import ../report/design { Design }
 import ../report/findings { findings_in }
 import ../report/plain_checks { write_figures }
@@ -190,4 +190,14 @@ test "the verdicts stay on the paper, however long the tags and names are" {
   paper = tab.bounding_box(css("html"))
   pills = tab.bounding_boxes(css("tbody .pill"))
   expect pills.size == 12 and pills.all(pill => pill.x + pill.width <= paper.x + paper.width)
+}
+
+test "the MPPTs can be picked out by their kind, on screen and on paper" {
+  tab = open_with(with_mppt_figures(two_inverters))
+  tab.click("Schedule")
+  tick(tab, "Filter by Kind", "MPPT")
+  on_screen = cells_on_all_pages(tab)
+  expect on_screen[..7] == ["INV1.MPPT1", "MPPT", "", "52", "1430.0", "30.0", "Within ratings"]
+  tab.set_printing(true)
+  expect cells_in(tab) == on_screen and tab.has_text(css(".schedule"), "This has 24 of 122 rows.")
 }
