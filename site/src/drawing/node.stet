@@ -53,7 +53,10 @@ view Tags(card: Card) {
   path = if is_too_long { first_piece(card.path) } else { card.path }
   own = tag_text(path[path.size - 1..]) + (if is_too_long { " etc." } else { "" })
   above = tag_text(path[..path.size - 1])
-  squeezed_to = if above.char_count() + own.char_count() > 27 { some(164) } else { none }
+
+  // Its own part is in larger letters, so a long list of MPPTs runs out of room sooner.
+  (small, large) = (above.char_count(), own.char_count())
+  squeezed_to = if small + large > 27 or 5 * small + 8 * large > 164 { some(164) } else { none }
 
   <text class="tags" x="-20" y="-28" textLength={squeezed_to} lengthAdjust="spacingAndGlyphs">
     if not above.is_empty() { <tspan>"{above}."</tspan> }
