@@ -3,7 +3,7 @@ import ../farm/folding { Piece }
 import ../farm/kinds { Kind }
 import ./amounts { Amount }
 import ./figures { Catalog, Figure, Model }
-import ./laws { are_checks_of, is_load_for, plugged_into }
+import ./laws { are_checks_of, inputs_by_groups, is_load_for, plugged_into }
 import ./loads { load, model_of }
 import ./units { one }
 
@@ -82,10 +82,11 @@ fn load_against(limit: Limit, circuit: Piece, catalog: Catalog) -> Amount {
 fn inputs_of(piece: Piece) -> Int {
   claim result == plugged_into(piece).size
 
-  piece.groups.sum(
-    group => group.numbers.size
-      * (if group.piece.kind == :mppt { inputs_of(group.piece) } else { 1 })
-  )
+  proof inputs_by_groups(piece)
+  piece.groups.sum(group => {
+    group.numbers.size
+      * (if group.piece.kind == :mppt { group.piece.groups.sum(it => it.numbers.size) } else { 1 })
+  })
 }
 
 pub fn Check.verdict(self) -> Verdict {

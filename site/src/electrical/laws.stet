@@ -1,12 +1,14 @@
 // What each check and each load has to be. This file is only for the claims. It says the rules
 // again without the tables or the helpers that the code uses, so that a slip in those can't be in
 // both.
-import ../farm/folding { Piece, count_in }
+import ../farm/folding { Group, Piece, count_in }
 import ../farm/kinds { Kind }
 import ./amounts { Amount, Rule }
 import ./checks { Check, Limit }
 import ./figures { Catalog, Figure, Model }
 import ./loads { Quantity }
+
+part proofs/laws
 
 // A piece is checked against each rating that it has or needs, and each check has the right load.
 pub spec fn are_checks_of(checks: [Check], model: Model, circuit: Piece, catalog: Catalog) -> Bool {
@@ -63,9 +65,16 @@ pub spec fn is_load_for(limit: Limit, load: Amount, circuit: Piece, catalog: Cat
 
 // A piece's inputs, one by one: whatever is plugged straight into it, or into its MPPTs.
 pub spec fn plugged_into(piece: Piece) -> [Piece] {
-  piece.groups.flat_map(group => group.numbers.flat_map(_ => {
-    if group.piece.kind == :mppt { plugged_into(group.piece) } else { [group.piece] }
-  }))
+  one_by_one(piece.groups).flat_map(part => inputs_from(part))
+}
+
+spec fn inputs_from(part: Piece) -> [Piece] {
+  if part.kind == :mppt { one_by_one(part.groups) } else { [part] }
+}
+
+spec fn one_by_one(groups: [Group]) -> [Piece] {
+  last = groups.last() else return []
+  one_by_one(groups[..groups.size - 1]) + last.numbers.map(_ => last.piece)
 }
 
 // A load has a gap just if a figure that it depends on is missing.
