@@ -4,7 +4,7 @@
 import ../farm/folding { Group, Piece, count_in }
 import ../farm/kinds { Kind }
 import ./amounts { Amount, Rule }
-import ./checks { Check, Limit }
+import ./checks { Check, Limit, verdict_of }
 import ./figures { Catalog, Figure, Model }
 import ./loads { Quantity }
 
@@ -256,4 +256,61 @@ proof fn output_only_grows(model: Model, quantity: Quantity, earlier: Catalog, l
   prove (later.figures.get((model, :voc)) else 0) >= 0
   prove (later.figures.get((model, :voc_temp)) else 0) <= 0
   prove (of_site(:cold, later) else 0) <= 25_000_000
+}
+
+// Two inverters that have the same strings and boxes have the same panels, loads and input count,
+// however those are shared among MPPTs, and whether or not there are any.
+pub proof fn sharing_changes_nothing(a: Piece, b: Piece, quantity: Quantity, catalog: Catalog) {
+  require a.kind == :inverter and b.kind == :inverter and a.model == b.model
+  require is_permutation(plugged_into(a), plugged_into(b))
+  claim count_in(a, [:panel]) == count_in(b, [:panel])
+  claim least_load(a, quantity, catalog) == least_load(b, quantity, catalog)
+  claim is_known(a, quantity, catalog) == is_known(b, quantity, catalog)
+  claim plugged_into(a).size == plugged_into(b).size
+
+  panels_on_inputs(a)
+  panels_on_inputs(b)
+  permutation_sum(plugged_into(a), plugged_into(b), it => count_in(it, [:panel]))
+  if quantity != :ac_power {
+    loaded_by_inputs(a, quantity, catalog)
+    loaded_by_inputs(b, quantity, catalog)
+    loaded_in_any_order(a, plugged_into(a), b, plugged_into(b), quantity, catalog)
+  }
+}
+
+// Whether two catalogs differ only in "min", "top" and "clip".
+spec fn differ_in_working_range(a: Catalog, b: Catalog) -> Bool {
+  every model: Model {
+    every figure: Figure {
+      figure is :min_voltage | :top_voltage | :clip_current
+        or a.figures.get((model, figure)) == b.figures.get((model, figure))
+    }
+  }
+}
+
+// Adding, changing or removing any of those never changes a piece's verdict.
+pub proof fn working_range_keeps_verdicts(
+  model: Model,
+  circuit: Piece,
+  before: Catalog,
+  after: Catalog,
+  checks_before: [Check],
+  checks_after: [Check],
+) {
+  require differ_in_working_range(before, after)
+  require are_checks_of(checks_before, model, circuit, before)
+  require are_checks_of(checks_after, model, circuit, after)
+  claim verdict_of(checks_before) == verdict_of(checks_after)
+
+  working_range_keeps_loads(circuit, :cold_voltage, before, after)
+  working_range_keeps_loads(circuit, :design_current, before, after)
+  working_range_keeps_loads(circuit, :power, before, after)
+  working_range_keeps_loads(circuit, :ac_power, before, after)
+  prove every check in checks_before {
+    any other in checks_after { are_alike(check, other) }
+  }
+
+  prove every check in checks_after {
+    any other in checks_before { are_alike(check, other) }
+  }
 }

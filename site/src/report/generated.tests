@@ -1,6 +1,7 @@
 // Compares made-up farms, from their text onward, with the plain model.
 import ../electrical/cautions { Caution }
 import ../electrical/checks { Limit, Verdict }
+import ../electrical/loads { Quantity, load }
 import ../farm/folding { Piece }
 import ../farm/kinds { Kind, can_hold }
 import ../farm/tags { tag_text }
@@ -9,7 +10,7 @@ import ./design { Design }
 import ./findings { findings_in }
 import ./items { Item }
 import ./plain_checks { Load, limits_for, write_figures }
-import ./plain_farm { Writer, spelled_out }
+import ./plain_farm { Thing, Writer, spelled_out }
 import ./schedule { schedule_of }
 
 fn unfolded_somehow(design: Design, edit writer: Writer) -> List<Item> {
@@ -100,9 +101,9 @@ fn as_the_model_says(caution: Caution) -> Text {
     :no_panels => "empty"
     :no_mppts => "direct"
     :uneven_strings(lowest, highest) => "uneven {lowest} {highest}"
-    :below_tracking(load, figure) => "min {load} {figure}"
-    :above_top(load, figure) => "top {load} {figure}"
-    :clipped(load, figure) => "clip {load} {figure}"
+    :below_tracking(lowest, figure) => "min {lowest} {figure}"
+    :above_top(highest, figure) => "top {highest} {figure}"
+    :clipped(current, figure) => "clip {current} {figure}"
     :tracking_unknown(_) => "min?"
     :top_unknown(_) => "top?"
     :clip_unknown(_) => "clip?"
@@ -176,6 +177,42 @@ test "just the lines and ratings of the model's overloads are marked" (seed: u32
   expect found == marks.map(mark => mark).sorted()
   expect design.worst_by_line().map((line, item) => (line, item.verdict)).sorted_by(it => it.0)
     == flags.map((line, verdict) => (line, verdict)).sorted_by(it => it.0)
+}
+
+fn written_out(thing: Thing, indent: Str) -> Text {
+  "{indent}{thing.kind.name} {thing.model}\n"
+    + thing.parts.map(part => written_out(part, "{indent}  ")).join("")
+}
+
+// What's known of the inverter that a text begins with.
+fn sums_of(text: Str) -> List<(Int, Bool)> {
+  design = Design(text)
+  inverter = design.folded[0]
+  amounts = Quantity.all.map(it => load(inverter.card.piece, it, design.catalog()))
+    + inverter.checks.map(check => check.load)
+  amounts.map(it => (it.at_least, it.gap is none)) + [(inverter.card.piece.count(:panel), true)]
+}
+
+test "an inverter's panels, loads and inputs are the same however they're shared among MPPTs" (
+  seed: u32,
+) {
+  var writer = Writer(seed)
+  site = writer.write_layout()
+  layout_size = writer.lines.size
+  _ = write_figures(edit writer, site)
+  figures = "inverter Whole: max 1 kW, max 1 input\n{writer.lines[layout_size..].join("\n")}"
+
+  var inputs = site.listed().filter(it => it.thing.kind is :box | :string).map(it => copy it.thing)
+  writer.rng.shuffle(edit inputs)
+  inputs.truncate(8)
+  var mppts = List.filled<Text>(1 + writer.rng.below(5), "  mppt\n")
+  for input in inputs {
+    at = writer.rng.below(mppts.size)
+    mppts[at].add(written_out(input, "    "))
+  }
+
+  expect sums_of("inverter Whole\n{mppts.join("")}{figures}")
+    == sums_of("inverter Whole\n{inputs.map(it => written_out(it, "  ")).join("")}{figures}")
 }
 
 // Otherwise a change to how the farms are made up could leave the tests above with little to do.
