@@ -268,6 +268,7 @@ pub proof fn sharing_changes_nothing(a: Piece, b: Piece, quantity: Quantity, cat
   claim is_known(a, quantity, catalog) == is_known(b, quantity, catalog)
   claim plugged_into(a).size == plugged_into(b).size
 
+  // Each has just what its inputs would give in parallel, and their order doesn't matter.
   panels_on_inputs(a)
   panels_on_inputs(b)
   permutation_sum(plugged_into(a), plugged_into(b), it => count_in(it, [:panel]))

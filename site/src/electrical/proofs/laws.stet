@@ -5,16 +5,7 @@ proof fn sum_one_by_one(groups: [Group], amount: fn(Piece) -> Int) {
   claim one_by_one(groups).sum(amount)
     == groups.sum(group => group.numbers.size * amount(group.piece))
 
-  if groups.last() is some(last) {
-    sum_one_by_one(groups[..groups.size - 1], amount)
-    sum_of_copies(last.numbers, last.piece, amount)
-  }
-}
-
-proof fn sum_of_copies(numbers: [Int], piece: Piece, amount: fn(Piece) -> Int) {
-  claim numbers.map(_ => piece).sum(amount) == numbers.size * amount(piece)
-
-  if numbers.size > 0 { sum_of_copies(numbers[..numbers.size - 1], piece, amount) }
+  if groups.last() is some(last) { sum_one_by_one(groups[..groups.size - 1], amount) }
 }
 
 proof fn size_one_by_one(groups: [Group]) {
@@ -186,10 +177,6 @@ proof fn loaded_in_any_order(
   require is_loaded_by(a, on_a, quantity, catalog) and is_loaded_by(b, on_b, quantity, catalog)
   claim least_load(a, quantity, catalog) == least_load(b, quantity, catalog)
   claim is_known(a, quantity, catalog) == is_known(b, quantity, catalog)
-
-  permutation_sum(on_a, on_b, part => least_load(part, quantity, catalog))
-  prove every part in on_a { on_b.has(part) }
-  prove every part in on_b { on_a.has(part) }
 }
 
 // Whether two checks differ at most in which missing figure they name.
@@ -209,12 +196,6 @@ proof fn working_range_keeps_loads(
   claim least_load(piece, quantity, before) == least_load(piece, quantity, after)
   claim is_known(piece, quantity, before) == is_known(piece, quantity, after)
 
-  working_range_keeps_outputs(
-    Model { kind: piece.kind, name: piece.model },
-    quantity,
-    before,
-    after,
-  )
   prove every group in piece.groups {
     least_load(group.piece, quantity, before) == least_load(group.piece, quantity, after)
       and is_known(group.piece, quantity, before) == is_known(group.piece, quantity, after)
@@ -236,20 +217,4 @@ proof fn working_range_keeps_loads(
       []
     },
   )
-  sum_same(
-    piece.groups,
-    group => group.numbers.size * least_load(group.piece, quantity, before),
-    group => group.numbers.size * least_load(group.piece, quantity, after),
-  )
-}
-
-proof fn working_range_keeps_outputs(
-  model: Model,
-  quantity: Quantity,
-  before: Catalog,
-  after: Catalog,
-) {
-  require differ_in_working_range(before, after)
-  claim least_output(model, quantity, before) == least_output(model, quantity, after)
-  claim has_figures(model, quantity, before) == has_figures(model, quantity, after)
 }
