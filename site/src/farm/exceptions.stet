@@ -48,6 +48,10 @@ fn Exception.apply_from(self, level: Size, edit entry: Entry, edit room: Int) fa
       every part in parts { can_hold(entry.kind, part.kind) and is_well_nested(part) }
     }
 
+    invariant every part in parts {
+      any was in entry.parts { was.kind == part.kind }
+    }
+
     invariant every number in 1..=parts.sum(part => part.count) {
       @turns_part(entry.parts, parts, number, level)
     }

@@ -13,7 +13,13 @@ pub data Entry { line: Size, count: Count, kind: Kind, model: Text, parts: List<
 pub fn Entry.inputs(self) -> Int { @parts.sum(part => part.count) }
 
 pub spec fn is_well_nested(entry: Entry) -> Bool {
-  every part in entry.parts { can_hold(entry.kind, part.kind) and is_well_nested(part) }
+  (every part in entry.parts { can_hold(entry.kind, part.kind) and is_well_nested(part) })
+    and has_mppts_alone(entry.parts)
+}
+
+// An inverter that has an MPPT holds only MPPTs.
+spec fn has_mppts_alone(parts: [Entry]) -> Bool {
+  (every part in parts { part.kind == :mppt }) or every part in parts { part.kind != :mppt }
 }
 
 // The pieces in a parent are numbered from 1, in the order that they were written.

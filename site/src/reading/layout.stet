@@ -14,7 +14,8 @@ const most_copied_entries = 50_000
 data Waiting { exception: Exception, line: Phrase }
 
 pub fn read_layout(blocks: [Block], equipment: Equipment) -> Entry {
-  // Panels are only ever in strings, which the checks rely on to find a panel's string.
+  // Panels are only ever in strings, which the checks rely on to find a panel's string. MPPTs are
+  // only ever in inverters, with nothing else beside them.
   claim if succeeds { result.kind == :site and is_well_nested(result) }
 
   var site = Entry { line: 0, count: 1, kind: :site, model: "" }, room = most_copied_entries
