@@ -14,7 +14,7 @@ text in the browser. It's written in Stet, whose pages are experimental.
     panel Aurora: voc 49.6 V, voc-temp -0.27 %/C, isc 14 A, max 1500 V
     inverter Central: max 1500 V, max 1250 A
 
-- **Guide** explains the language, and **Examples** has four farms with made-up equipment.
+- **Guide** explains the language, and **Examples** has five farms with made-up equipment.
 - Every line that isn't blank or a comment is taken into account, or reported as a mistake. Nothing
   goes under an exception, so a line that's indented under one is a mistake.
 - `#` begins a comment, which may hold anything. But after other words, a `#` that's directly
@@ -92,6 +92,10 @@ name and spare commas. An engineer should look over the rest.
 - A line that's overridden counts as taken into account, and isn't a mistake. A later or outer
   exception overrides another, and a later name for the site replaces an earlier one. Spare commas
   among figures say nothing, even on a line of their own.
+- An MPPT that holds only an empty string or box isn't a spare. Strings with no panels are left out
+  of `min`, `top`, `clip` and the 5%. An MPPT and a box beneath it can each get the caution for 5%.
+- An inverter that holds strings or boxes directly counts as having no MPPTs, and one that holds
+  nothing gets no caution for that.
 
 ## The rules, and what's proved
 
@@ -108,6 +112,9 @@ and verdict. They stop short of what's drawn.
 | Each load is held against its own rating. | A piece is checked for each rating that its own model has or needs: cold voltage against volts, design current against amps, and so on. It's loaded by what's beneath it, and a panel by its own string. No text puts a panel anywhere but in a string. | Reading the units. |
 | Voltages add along strings, and currents across branches. | A string has the sum of its panels' cold voltages and the highest of their design currents. Anything above it has the highest voltage and the sum of the currents. Power always adds. The cold voltage and the margin follow their formulas, rounded up to a millionth. The inspector's other loads are proved too. | Reading the figures. Rounding them for show, and the sums that the inspector writes out. |
 | A missing figure is never guessed. | A load counts as fully known just if every figure that it needs is given, where no margin means none. Giving the missing figures, within their ranges, can't lower a load that's checked. | Which missing figure is named. |
+| An MPPT goes only in an inverter, which then holds only MPPTs. | No text that's accepted breaks that, or puts anything but strings and boxes in an MPPT. | That a text which keeps to it is accepted, and what each mistake says. |
+| Sharing strings and boxes among MPPTs doesn't change their inverter. | An inverter's input count is that of the strings and boxes on it or on its MPPTs. Two inverters of one model with the same ones, in any order and on any MPPTs or none, have the same panels, voltages, currents and power, and each is fully known in both or in neither. | Reading the two texts. |
+| `min`, `top` and `clip` never change a verdict. | Two sets of figures that differ only in those give each piece the same verdict. | Reading them, and the cautions that they give. |
 | Overloads are marked in the drawing and in the text. | Nothing. | All of it. |
 
 The rest of reading the text, cautions, downloads, the printout and all that's drawn are only
@@ -115,10 +122,13 @@ tested. That no sum overflows is checked at run time, and tested on the largest 
 
 report/generated.tests compares made-up farms with a plain model that lists every piece. They have
 every nesting, several models, both sorts of exception, missing figures, and ratings at a load or
-just under it. It compares their tags, folding, loads, verdicts, totals, schedules, empty strings,
-marked lines and refused exceptions. drawing/wiring.tests follows their drawn wires, and checks that
-long names touch nothing. Another test checks that each line of a generated description changes the
-farm or its figures, or is refused.
+just under it. It compares their tags, folding, loads, verdicts, cautions, totals, schedules, marked
+lines and refused exceptions. drawing/wiring.tests follows their drawn wires, and checks that long
+names and words such as "Caution" touch nothing. Another test checks that each line of a generated
+description changes the farm or its figures, or is refused.
+
+That a description from before MPPTs means what it did is only tested: the earlier tests keep their
+answers, and 3,000 made-up farms were once put through the old code and the new by hand.
 
 The page tests run in Chromium. Those of the printout see what's on it and where, but not its colors
 or where its sheets break. That a real PDF has every row of the Schedule, and that the text outlasts
@@ -132,9 +142,11 @@ A farm can have 20 million pieces, 12 levels, and 9,999 pieces in one parent. Th
 to 1,500 symbols, and one that large takes seconds to appear. The schedule lists 4,000 rows, or
 100,000 in a file, and past that identical pieces share a row. A farm that's over those sizes even
 when it's folded is still shown whole. A schedule of 4,000 rows takes seconds to lay out for print.
+A CSV can take minutes if hundreds of boxes or MPPTs each hold thousands of strings.
 
 The drawing has a model's name whole up to 20 characters, and widens its column to fit. A longer
-name is cut to 19 and an ellipsis.
+name is cut to 19 and an ellipsis. A column widens too where a piece has two words under it, such as
+"Overloaded" and "Caution".
 
 A drawing that's taller than a sheet of paper begins on the second, and is cut wherever one ends.
 One mistake is reported at a time: those of a `#` first, then of indenting, then of figures, then of

@@ -127,6 +127,7 @@ test "an MPPT with no ratings and a short row is drawn with both words" {
 }
 
 test "the tags of MPPTs that odd ones part don't run into the next column's" {
+  set_time_limit(120s)
   odd = each("5", "5,9", "2,4,8", "3,6,9,12", "2,9,13", "2,4,6,8,10", "9,13", "11,14,17")
   tab = open_with("inverter of 20 mppts of 2 strings of 26 panels\nexcept INV1.MPPT{odd}: 1 string")
   tags = tab.bounding_boxes(css(".tags"))

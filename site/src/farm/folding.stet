@@ -9,7 +9,7 @@ part proofs/folding
 pub type Piece {
   pub readonly kind: Kind,
   pub readonly model: Text,
-  pub readonly inputs: Int,
+  pub readonly inputs: Int,  // What it holds directly. An inverter's rated inputs are `inputs_of`.
   pub readonly groups: List<Group>,
 }
   // Each number from 1 to `inputs` belongs to just one piece.
