@@ -70,11 +70,43 @@ Three rules must always hold:
 - A description from before there were MPPTs keeps its pieces, tags, folding, loads, verdicts and
   cautions, unless it has a model called `mppt` or `mppts`.
 
+## Short tags
+
+    site Fen Road: cold -10 C, short tags
+
+With `short tags` among the site's figures, a piece that's alone in its parent is left out of the
+tags of everything beneath it. So with one transformer, and one box in the inverter,
+`T1.INV2.JB1.S3` becomes `INV2.S3`.
+
+- "Alone" means that its parent holds nothing else of any kind, once all exceptions are made. The
+  site counts as a parent, and a spare or an empty piece counts like any other.
+- A tag still ends with the piece's own letters and number, as in `T1` and `INV2.JB1`. Nothing is
+  renumbered.
+- The drawing, the findings, the flags beside the text, the Schedule and its search, the printout and
+  both downloads have the short tags. Pressing a piece shows its full tag too, if that differs.
+- Exceptions are written with full tags, and **Add an exception** and mistakes give full tags.
+- It can be in any capitals, and said twice. Among the figures of anything else, it's a mistake.
+  Before the site's colon, or with none, those words are part of the site's name.
+
+Three rules must always hold:
+
+- `short tags` never changes the farm's pieces, folding, counts, loads, verdicts, cautions or marked
+  lines.
+- Without it, every tag is a full one.
+- Every tag is still unique.
+
+**For the owner to confirm:** that last rule needs one departure from the ticket. If a lone box's
+first piece is a box too, both would be `JB1`. So there the outer box stays in front of the boxes
+that it holds, in each tag that has one of them. `box of 2 boxes of 3 strings` has `JB1`, `JB1.JB1–2`
+and `JB1.JB1–2.S1–3`, and `box of box of 3 strings` has `JB1`, `JB1.JB1` and `S1–3`. The same goes
+for a lone transformer whose first piece is a transformer.
+
 ## What the brief left open
 
 The page checks your figures against each other, and not against any electrical code. The owner has
 confirmed the first three of these choices, and those on an indented exception's numbers, the site's
-name and spare commas. An engineer should look over the rest.
+name, spare commas, spare MPPTs, an MPPT's caution for 5% and an empty inverter. An engineer should
+look over the rest.
 
 - Voltage ratings are held against Voc on the cold morning, and current ratings against Isc plus
   the site's margin. No temperature, coefficient or margin is assumed, and Isc isn't corrected for
