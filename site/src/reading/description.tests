@@ -416,3 +416,35 @@ test "a model's name in the wrong capitals is pointed out, even with no kind bes
   expect complaint("string of 26 x aurora\npanel Aurora: isc 9 A")
     == "1: aurora has no figures, but Aurora does. Use the same capitals."
 }
+
+test "“short tags” can be anywhere among the site's figures, in any capitals, and said twice" {
+  typed = each("short tags", "Short Tags", "SHORT \t tags", "short\u{a0}tags")
+  text = each(
+    "site Fen Road: cold -10 C, W",
+    "site Fen Road: W, cold -10 C, W",
+    "site Fen Road\n  cold -10 C\n  W",
+    "site: W\nbox\nsite Fen Road: cold -10 C, W",
+  )
+  equipment = read_description(text.replace("W", typed)).equipment
+  expect equipment.has_short_tags and equipment.site_name == "Fen Road"
+  expect equipment.catalog == read_description("site: cold -10 C").equipment.catalog
+}
+
+test "“short tags” is a mistake among the figures of anything but the site" {
+  for kind in Kind.all.filter(it => it != :site) {
+    for figures in [": short tags", " Big: Short Tags", ":\n  short tags"] {
+      text = "site: short tags\n{kind.name}{figures}"
+      expect complaint(text) == "{text.lines().size}: “short tags” goes among the site's figures."
+    }
+  }
+}
+
+test "nothing else asks for short tags" {
+  for typed in ["short", "tags", "short tag", "shorttags", "short tags 5", "short tags cold 1 C"] {
+    expect complaint("site: {typed}").starts_with("1: Site figures begin with")
+  }
+
+  for text in ["site: cold 1 C", "site: # short tags", "site Short Tags", "site Short Tags:"] {
+    expect not read_description(text).equipment.has_short_tags
+  }
+}

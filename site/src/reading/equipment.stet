@@ -8,6 +8,7 @@ import ./phrases { Mistake, Phrase, Place }
 
 pub data Equipment {
   site_name: Text = "",
+  has_short_tags: Bool = false,
   catalog: Catalog = Catalog {},
   kinds: Map<Text, Kind> = Map(),
   places: Map<(Model, Figure), Place> = Map(),
@@ -139,6 +140,12 @@ fn Equipment.add_indented(edit self, model: Model, blocks: [Block]) fails Mistak
 
 fn Equipment.add_figures(edit self, model: Model, line: Phrase) {
   for phrase in figures_in(line) {
+    if asks_for_short_tags(phrase) {
+      if model.kind != :site { fail phrase.mistake("“short tags” goes among the site's figures.") }
+      @has_short_tags = true
+      continue
+    }
+
     (figure, value) = read_figure(phrase, model.kind)
     key = (copy model, figure)
     if @places.get(key) is some(earlier) {
@@ -148,4 +155,9 @@ fn Equipment.add_figures(edit self, model: Model, line: Phrase) {
     @places[key] = phrase.place()
     @catalog.figures[key] = value
   }
+}
+
+fn asks_for_short_tags(phrase: Phrase) -> Bool {
+  (first, rest) = phrase.first_word()
+  first.says("short") and rest.says("tags")
 }
