@@ -62,3 +62,23 @@ pub const with_spares = """
     mppt of box of 2 strings of 26 panels
     3 x MPPT
   """
+
+// A string's design current is 15 A.
+pub fn with_short_tags(layout: Str) -> Text {
+  """
+    {layout}
+    site: cold -15 C, margin 25 %, short tags
+    panel: voc 50 V, voc-temp -0.25 %/C, isc 12 A, max 1500 V
+    string: max 1500 V, max 25 A
+    box: max 1500 V, max 100 A
+    mppt: max 1500 V, max 40 A
+    inverter: ac 100 kVA, max 1500 V, max 400 A
+    transformer: max 1 MVA
+    """
+}
+
+pub const one_transformer = """
+  transformer
+    2 x inverter
+      3 x box of 4 strings of 26 panels
+  """

@@ -6,7 +6,8 @@ import ../farm/cards { Card, circuit_path, count_on, is_true_to, list_cards, nam
 import ../farm/folding { Piece, count_in, fold, stands_for }
 import ../farm/kinds { Kind }
 import ../farm/outline { Entry, written_count }
-import ../farm/tags { Step, product }
+import ../farm/short_tags { shortened }
+import ../farm/tags { Step, product, tag_text }
 import ../farm/unfolding { Unfolding }
 import ../reading/description { Description, read_description }
 import ../reading/phrases { Place }
@@ -42,6 +43,13 @@ pub fn Design.title(self) -> Text {
   name = @description.equipment.site_name
   if name.is_empty() { "Solar farm" } else { name }
 }
+
+// The steps of a path that are in its tag, as that's shown.
+pub fn Design.tag_steps(self, path: [Step]) -> List<Step> {
+  if @description.equipment.has_short_tags { shortened(@site, path) } else { path }
+}
+
+pub fn Design.tags(self, path: [Step]) -> Text { tag_text(@tag_steps(path)) }
 
 // The equipment, without the site itself, or none if there would be more than `limit` items.
 pub fn Design.items(self, unfolding: Unfolding, limit: Size) -> List<Item>? {
