@@ -63,6 +63,70 @@ test "pieces in one parent are folded together just if they're identical" (seed:
   }
 }
 
+// Each piece's tag as it's shown, by its full one.
+fn shown_tags(design: Design, items: [Item]) -> Map<Text, Text> {
+  var tags = Map<Text, Text>()
+  for item in items {
+    (full, shown) = (spelled_out(item.card.tags()), spelled_out(design.tags(item.card.path)))
+    expect shown.size == full.size
+    for at, tag in full { tags[tag] = shown[at] }
+  }
+
+  tags
+}
+
+fn are_unique(tags: Map<Text, Text>) -> Bool { Set.of(tags.values()).size == tags.size }
+
+// A made-up site has several pieces more often than not, so this takes one of them by itself too.
+fn with_each_piece_alone(site: Thing) -> List<Thing> {
+  [copy site] + site.listed()
+    .filter(it => can_hold(:site, it.thing.kind))
+    .map(it => Thing { ..site, parts: [copy it.thing] })
+}
+
+test "short tags are the model's, and unique, however the farm is unfolded" (seed: u32) {
+  var writer = Writer(seed)
+  site = writer.write_layout()
+  design = Design("{writer.text()}\nsite: short tags")
+  tags = shown_tags(design, unfolded_somehow(design, edit writer))
+  expect tags == site.short_tags(false) and are_unique(tags)
+}
+
+test "a lone piece is left out of every tag beneath it, unless two tags would be the same" {
+  var clashes = 0, shortened = 0
+  for seed in 0..30 {
+    var writer = Writer(u32(seed))
+    for site in with_each_piece_alone(writer.write_layout()) {
+      design = Design("site: short tags\n{site.parts.map(it => written_out(it, "")).join("")}")
+      (tags, asked) = (shown_tags(design, design.folded), site.short_tags(true))
+      expect are_unique(tags) and (tags == asked) == are_unique(asked)
+      if tags != asked {
+        clashes += 1
+      } else if tags.any((full, it) => it != full) {
+        shortened += 1
+      }
+    }
+  }
+
+  expect clashes > 20 and shortened > 20
+}
+
+test "“short tags” changes nothing but tags, and without it they're full" (seed: u32) {
+  var writer = Writer(seed)
+  site = writer.write_layout()
+  _ = write_figures(edit writer, site)
+  (full, short) = (Design(writer.text()), Design("{writer.text()}\nsite: short tags"))
+  expect short.site == full.site and short.folded == full.folded
+  expect short.catalog() == full.catalog()
+  expect short.overloaded_places() == full.overloaded_places()
+  expect short.worst_by_line() == full.worst_by_line()
+
+  var same_choices = copy writer
+  items = unfolded_somehow(full, edit writer)
+  expect unfolded_somehow(short, edit same_choices) == items
+  expect shown_tags(full, items) == Map.of(site.listed(), it => (it.tag, it.tag))
+}
+
 fn mistaken_line(text: Str) -> Int? {
   _ = Design(text) catch mistake { return mistake.place.line }
   none

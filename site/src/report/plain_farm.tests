@@ -137,6 +137,32 @@ pub fn Thing.listed(self, above: Str = "") -> List<Listed> {
   listed
 }
 
+// Each piece's short tag, by its full one. If `may_clash`, every lone piece is left out of the tags
+// beneath it, even where that gives two pieces the same one.
+pub fn Thing.short_tags(self, may_clash: Bool) -> Map<Text, Text> {
+  var tags = Map<Text, Text>()
+  for listed in @listed() {
+    steps = listed.tag.split_text(".")
+    var trail: List<Thing> = [copy self]
+    for step in steps {
+      number = step.bytes.filter(byte => byte.is_digit()).utf8_lossy().to_int() else panic("a step has no number")
+      trail.push(copy trail[trail.size - 1].parts[number - 1])
+    }
+
+    var tag: Text = steps[steps.size - 1], is_next_shown = true
+    for level in reverse 0..steps.size - 1 {
+      (parent, thing, next) = (trail[level], trail[level + 1], trail[level + 2])
+      is_needed = is_next_shown and next.kind == thing.kind and thing.parts[0].kind == thing.kind
+      is_next_shown = parent.parts.size > 1 or (is_needed and not may_clash)
+      if is_next_shown { tag = "{steps[level]}.{tag}" }
+    }
+
+    tags[listed.tag] = tag
+  }
+
+  tags
+}
+
 // Two pieces are identical all the way down just if these are the same.
 pub fn Thing.shape(self) -> Text {
   "{@kind.name} {@model}({@parts.map(part => part.shape()).join(", ")})"
