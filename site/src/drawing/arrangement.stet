@@ -1,6 +1,7 @@
 // Places the items on a grid, with the utility at the left and the panels at the right. A parent
 // shares a row with its first child, so unfolding a group moves nothing that's above it.
 import ../farm/cards { Card }
+import ../farm/tags { Step }
 import ../report/design { Design }
 import ../report/items { Item }
 import ../report/wording { conditions_text }
@@ -24,8 +25,16 @@ pub fn Spot.x(self, columns: [Column]) -> Int { columns[@column].x }
 
 pub fn Spot.y(self) -> Int { top_margin + @row * row_height }
 
-// `parent` is none at the top level. `bus_from` is the row of the sibling above, if there is one.
-pub data Placed { key tags: Text, item: Item, spot: Spot, parent: Spot?, bus_from: Int? }
+// `tags` are in full, and `tag_steps` are what's drawn of them. `parent` is none at the top level.
+// `bus_from` is the row of the sibling above, if there is one.
+pub data Placed {
+  key tags: Text,
+  tag_steps: List<Step>,
+  item: Item,
+  spot: Spot,
+  parent: Spot?,
+  bus_from: Int?,
+}
 
 pub data Sheet {
   title: Text,
@@ -37,7 +46,7 @@ pub data Sheet {
 }
 
 pub fn arrange(design: Design, items: [Item]) -> Sheet {
-  placed = place(items)
+  placed = place(design, items)
   corner = Spot {
     column: placed.map(it => it.spot.column).max() else 0,
     row: placed.last()?.spot.row else 0,
@@ -55,7 +64,7 @@ pub fn arrange(design: Design, items: [Item]) -> Sheet {
   }
 }
 
-fn place(items: [Item]) -> List<Placed> {
+fn place(design: Design, items: [Item]) -> List<Placed> {
   mppt_column = column_for_mppts(items)
 
   // Strings line up, even where some have fewer boxes above them than others.
@@ -80,6 +89,7 @@ fn place(items: [Item]) -> List<Placed> {
     trail.truncate(depth)
     placed.push(Placed {
       tags: item.card.tags(),
+      tag_steps: design.tag_steps(item.card.path),
       item: copy item,
       spot,
       parent: trail.last(),

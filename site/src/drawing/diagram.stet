@@ -30,8 +30,12 @@ pub view Diagram(sheet: Sheet) {
     <g class="symbol" transform="translate({grid_x} {first.y()})"><Symbol kind={:site}/></g>
     for placed in sheet.placed {
       <g transform="translate({placed.spot.x(sheet.columns)} {placed.spot.y()})">
-        <Node item={placed.item} on.select={selection.select(placed.item.card.path)}/>
-        <FoldButton card={placed.item.card}/>
+        <Node
+          item={placed.item}
+          tag_steps={placed.tag_steps}
+          on.select={selection.select(placed.item.card.path)}
+        />
+        <FoldButton card={placed.item.card} tag_steps={placed.tag_steps}/>
       </g>
     }
     <g class="title-block" transform="translate(16 {sheet.height - 26})">

@@ -1,6 +1,7 @@
 import test_tabs { BrowserTab, css, open_tab }
 import ../helpers {
-  drawn_tags, open_with, small_farm, two_inverters, with_mppt_figures, with_spares,
+  drawn_tags, one_transformer, open_with, small_farm, two_inverters, with_mppt_figures,
+  with_short_tags, with_spares,
 }
 
 with test_tabs
@@ -21,7 +22,7 @@ test "a string at the margin isn't wired to the box above it" {
 
 test "tags that are too long to draw still read differently" {
   tab = open_with(
-    "40 boxes of string\nexcept JB2,4,6,8,10,12,14,16,18,20,22,24,26,28,30: 2 strings"
+    "40 boxes of string\nexcept JB2,4,6,8,10,12,14,16,18,20,22,22,24,26,28,30: 2 strings"
   )
   expect drawn_tags(tab) == ["JB1 etc.", "JB1.S1 etc.", "JB2 etc.", "JB2.S1 etc."]
 }
@@ -133,4 +134,28 @@ test "the tags of MPPTs that odd ones part don't run into the next column's" {
   tags = tab.bounding_boxes(css(".tags"))
   expect tags.size == 7
   for at, tag in tags { expect not tags[..at].any(other => other.overlaps(tag)) }
+}
+
+test "short tags are drawn and announced, folded or not, and follow an edit" {
+  tab = open_with(with_short_tags(one_transformer))
+  expect drawn_tags(tab)
+    == ["T1", "INV1–2", "INV1–2.JB1–3", "INV1–2.JB1–3.S1–4", "INV1–2.JB1–3.S1–4.P1–26"]
+  tab.click("Unfold INV1–2")
+  tab.click("Unfold INV2.JB1–3")
+  expect drawn_tags(tab).last() == "INV2.JB3.S1–4.P1–26"
+  expect tab.is_visible("INV2.JB3, Within ratings")
+  tab.click("Fold INV2.JB3 into INV2.JB1–3")
+  expect drawn_tags(tab)[5..7] == ["INV2", "INV2.JB1–3"]
+
+  // What's unfolded stays so, though its tags change.
+  tab.paste("Description", "\ntransformer")
+  expect drawn_tags(tab)[5..7] == ["T1.INV2", "T1.INV2.JB1–3"]
+}
+
+test "a tag that's too long to draw in full is drawn whole if it's short enough" {
+  layout = "transformer of inverter of mppt of 24 strings\nexcept T1.INV1.MPPT1.S2,4,6,8,10,12,14,16,18,20,22: use Odd"
+  tab = open_with(layout)
+  expect drawn_tags(tab).last() == "T1.INV1.MPPT1.S2 etc."
+  tab.paste("Description", "\nsite: short tags")
+  expect drawn_tags(tab).last() == "S2,4,6,8,10,12,14,16,18,20,22"
 }

@@ -3,7 +3,7 @@ import ../farm/cards { Card }
 import ../farm/tags { Step, first_address, tag_text }
 import ../workspace
 
-pub view FoldButton(card: Card) {
+pub view FoldButton(card: Card, tag_steps: [Step]) {
   fn toggle() {
     workspace.toggle(card.group())
     Window.focus(fold_button_id(card.group()))
@@ -12,6 +12,7 @@ pub view FoldButton(card: Card) {
   if card.twins.size < 2 { return }
 
   is_folded = card.side_by_side() > 1
+  group_steps = tag_steps[..tag_steps.size - 1] + [Step { ..card.own_step(), numbers: card.twins }]
 
   <g
     id={fold_button_id(card.path)}
@@ -22,9 +23,9 @@ pub view FoldButton(card: Card) {
     tabindex="0"
     aria-label={
       if is_folded {
-        "Unfold {card.tags()}"
+        "Unfold {tag_text(tag_steps)}"
       } else {
-        "Fold {card.tags()} into {tag_text(card.group())}"
+        "Fold {tag_text(tag_steps)} into {tag_text(group_steps)}"
       }
     }
     on.click={toggle()}

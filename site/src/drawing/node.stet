@@ -1,7 +1,7 @@
 // One item in the drawing: its symbol, its tags, its loads and its verdict.
 import ../electrical/checks { Check, Verdict }
 import ../farm/cards { Card }
-import ../farm/tags { first_piece, tag_text }
+import ../farm/tags { Step, copies, first_piece, tag_text }
 import ../report/items { Item }
 import ../report/wording { amount_text }
 import ./names { drawn_name, extra_width }
@@ -10,8 +10,8 @@ import ./symbols { Silhouette, Symbol }
 
 const gauge_width = 30
 
-pub view Node(item: Item, on.select) {
-  card = item.card
+pub view Node(item: Item, tag_steps: [Step], on.select) {
+  (card, tags) = (item.card, tag_text(tag_steps))
   is_chain = card.piece.kind == :panel and card.side_by_side() > 1
 
   <g
@@ -21,11 +21,11 @@ pub view Node(item: Item, on.select) {
     on.click={on.select()}
     on.keydown.enter={on.select()}
     on.keydown.space.prevent={on.select()}
-    aria-label="{card.tags()}, {item.verdict.title}"
+    aria-label="{tags}, {item.verdict.title}"
   >
-    <title>"{card.piece.kind.title} {card.tags()} {card.piece.model}"</title>
+    <title>"{card.piece.kind.title} {tags} {card.piece.model}"</title>
     <Cell item={item} class="target" fill="none"/>
-    <Tags card={card}/>
+    <Tags steps={tag_steps}/>
     <g class="symbol">
       if is_chain { <Chain count={card.side_by_side()}/> } else { <Stack card={card}/> }
     </g>
@@ -48,9 +48,9 @@ pub view Cell(item: Item, ...rect) {
 
 // Tags that were cut short could read the same. So long ones are squeezed, and of a very long list
 // only the first is shown.
-view Tags(card: Card) {
-  is_too_long = card.copies() > 1 and card.tags().char_count() > 40
-  path = if is_too_long { first_piece(card.path) } else { card.path }
+view Tags(steps: [Step]) {
+  is_too_long = copies(steps) > 1 and tag_text(steps).char_count() > 40
+  path = if is_too_long { first_piece(steps) } else { steps }
   own = tag_text(path[path.size - 1..]) + (if is_too_long { " etc." } else { "" })
   above = tag_text(path[..path.size - 1])
 

@@ -11,6 +11,7 @@ pub data Card { path: List<Step>, twins: List<Int>, piece: Piece }
 
 pub data TooManyCards {}
 
+// In full, as an exception has them. `Design.tags` gives them as they're shown.
 pub fn Card.tags(self) -> Text { tag_text(@path) }
 
 pub fn Card.copies(self) -> Int { copies(@path) }

@@ -1,6 +1,6 @@
 import test_tabs { BrowserTab, css }
 import ../examples { Example }
-import ../helpers { open_with, small_farm, totals }
+import ../helpers { drawn_tags, one_transformer, open_with, small_farm, totals, with_short_tags }
 
 with test_tabs
 
@@ -89,4 +89,22 @@ test "a no-break space takes one column, and a tab goes on to every fourth" {
   )
   words = tab.bounding_boxes(css(".is-marked", text: "box of box"))
   expect words.size == 2 and (words[0].x - words[1].x).abs() < 1.0
+}
+
+test "a finding and a flag have short tags, and lead to their piece" {
+  tab = open_with(with_short_tags("{one_transformer}\nexcept T1.INV2.JB3: 7 strings"))
+  expect tab.texts(css(".findings :is(button, p)"))
+    == ["INV2.JB3", "Design current is 105 A, which is 5 A over the rating of 100 A."]
+  expect tab.attribute("Line 4: Overloaded", "data-tip") == "Overloaded: INV2.JB3"
+  tab.click(each("INV2.JB3", "Line 4: Overloaded"))
+  expect tab.texts(css(".inspector h2")) == ["INV2.JB3"]
+}
+
+test "the slider leaves short tags as they are" {
+  text = with_short_tags(one_transformer)
+  tab = open_with(text)
+  tags = drawn_tags(tab)
+  tab.type("Coldest morning", "-5")
+  expect tab.value("Description") == text.replace("cold -15 C", "cold -5 C")
+  expect drawn_tags(tab) == tags and tags[1] == "INV1–2"
 }

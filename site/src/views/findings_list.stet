@@ -1,5 +1,4 @@
 // What needs attention, with a way to each piece that it's about.
-import ../farm/tags { tag_text }
 import ../report/findings { Finding, findings_in }
 import ../selection
 import ../workspace
@@ -27,7 +26,7 @@ view FindingRow(finding: Finding) {
     <span class="pill">{topic.concern.title}</span>
     <strong>"{topic.model.kind.counted(finding.pieces)} {topic.model.name}"</strong>
     for at, path in finding.paths[..shown] key at {
-      <button class="link" on.click={selection.select(path)}>{tag_text(path)}</button>
+      <button class="link" on.click={selection.select(path)}>{workspace.design.tags(path)}</button>
     }
     if shown < finding.paths.size {
       <button class="link" on.click={@shows_all = true}>"{finding.paths.size - shown} more"</button>

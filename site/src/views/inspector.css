@@ -5,6 +5,7 @@
 }
 header { grid-column: 1 / -1; display: flex; flex-wrap: wrap; align-items: center; gap: 4px 10px }
 h2 { margin: 0; font-size: 16px; overflow-wrap: anywhere }
+.full-tag { overflow-wrap: anywhere }
 header p { margin: 0 auto 0 0 }
 
 .checks { display: grid; align-content: start; gap: 6px; margin: 0; padding: 0; list-style: none }

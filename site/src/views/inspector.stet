@@ -12,11 +12,14 @@ import ../source
 import ../workspace
 
 pub view Inspector(item: Item) {
-  piece = item.card.piece
+  (piece, tags) = (item.card.piece, workspace.design.tags(item.card.path))
 
   <aside class="inspector" aria-label="Selected equipment">
     <header>
-      <h2>{item.card.tags()}</h2>
+      <h2>{tags}</h2>
+      if tags != item.card.tags() {
+        <span class="full-tag muted">"Full tag: {item.card.tags()}"</span>
+      }
       <span class="pill is-{item.verdict.name}">{item.verdict.title}</span>
       <p class="muted">{summary(item.card)}</p>
       <Links card={item.card}/>

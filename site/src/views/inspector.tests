@@ -1,5 +1,7 @@
 import test_tabs { css, open_tab }
-import ../helpers { drawn_tags, open_with, small_farm, totals, with_mppt_figures }
+import ../helpers {
+  drawn_tags, one_transformer, open_with, small_farm, totals, with_mppt_figures, with_short_tags,
+}
 
 with test_tabs
 
@@ -136,4 +138,15 @@ test "an exception that's added to an inverter counts its MPPTs, and not its inp
   tab.click("Add an exception")
   expect tab.value("Description").ends_with("\nexcept INV1: 3 mppts\n")
   expect drawn_tags(tab) == ["INV1", "INV1.MPPT1–3", "INV1.MPPT1–3.S1–2"]
+}
+
+test "a piece shows its full tag beside a short one, and its exception has the full one" {
+  tab = open_with(with_short_tags("{one_transformer}\nexcept T1.INV2.JB3: 7 strings"))
+  tab.click("INV2.JB3, Overloaded")
+  expect tab.texts(css(".inspector :is(h2, .full-tag)")) == ["INV2.JB3", "Full tag: T1.INV2.JB3"]
+  tab.click("Add an exception")
+  expect tab.value("Description").ends_with("1 MVA\nexcept T1.INV2.JB3: 7 strings\n")
+  expect totals(tab)[0] == "702" and tab.count(css(".mistake")) == 0
+  tab.click("T1, Within ratings")
+  expect tab.texts(css(".inspector :is(h2, .full-tag)")) == ["T1"]
 }
