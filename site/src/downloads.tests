@@ -1,6 +1,6 @@
 import test_tabs { open_tab, wait }
 import ./examples { Example }
-import ./helpers { open_with, small_farm }
+import ./helpers { one_transformer, open_with, small_farm, with_short_tags }
 
 with test_tabs
 
@@ -85,4 +85,16 @@ test "both downloads have the MPPTs, with their cautions" {
     `INV4.MPPT11,MPPT,Track40,1,50,1418.43,35.00,Within ratings,"Strings of 1,190.4 V and 1,289.6 V at 25 °C are in parallel."`,
     "INV4.MPPT12,MPPT,Track40,1,0,0.00,0.00,Within ratings,",
   ]
+}
+
+test "both downloads have short tags, and no full ones" {
+  tab = open_with(with_short_tags(one_transformer))
+  tab.click("Download SVG")
+  tab.click("Schedule")
+  tab.click("Download CSV")
+  (svg, csv) = (tab.downloads()[0].text(), tab.downloads()[1].text())
+  expect svg.contains("INV1–2.JB1–3, Within ratings") and not svg.contains("T1.")
+  tags = csv.lines()[1..].map(line => "{line.cut(',').0}")
+  expect tags.size == 57 and tags[0] == "T1" and tags[56] == "INV2.JB3.S4.P1–26"
+  expect not csv.contains("T1.")
 }

@@ -9,21 +9,27 @@ import ./design { Design }
 import ./findings { Concern, topics_of }
 import ./items { Item }
 
-// `still_folded` is the first kind that there was no room to list one by one.
-pub data Schedule { items: List<Item>, still_folded: Kind? = none }
+// `tags` has each item's, as they're shown. `still_folded` is the first kind that there was no room
+// to list one by one.
+pub data Schedule { items: List<Item>, tags: List<Text>, still_folded: Kind? }
+
+fn Schedule.new(design: Design, take items: List<Item>, still_folded: Kind?) -> Schedule {
+  tags = items.map(item => design.tags(item.card.path))
+  Schedule { items, tags, still_folded }
+}
 
 pub fn schedule_of(design: Design, most_rows: Size) -> Schedule {
   var still_folded: Kind? = none
   for depth in [Kind.string, Kind.box, Kind.mppt, Kind.inverter, Kind.transformer] {
     if design.site.count(depth) == 0 { continue }
     if design.items(Unfolding.down_to(depth), most_rows) is some(items) {
-      return Schedule { items, still_folded }
+      return Schedule(design, items, still_folded)
     }
 
     still_folded = depth
   }
 
-  Schedule { items: design.folded, still_folded }
+  Schedule(design, design.folded, still_folded)
 }
 
 // A load that isn't fully known is left blank, and so is `caution` if the piece has none.
@@ -44,14 +50,14 @@ pub data Row {
 pub Row is fields.Fields
 
 pub fn Schedule.rows(self) -> List<Row> {
-  List.filled_by(@items.size, position => row_of(@items[position], position))
+  List.filled_by(@items.size, position => row_of(@items[position], @tags[position], position))
 }
 
-fn row_of(item: Item, position: Size) -> Row {
+fn row_of(item: Item, tag: Str, position: Size) -> Row {
   (card, piece) = (item.card, item.card.piece)
   Row {
     position,
-    tag: card.tags(),
+    tag,
     kind: piece.kind.title,
     model: piece.model,
     quantity: card.copies(),

@@ -2,7 +2,10 @@ import json
 import test_tabs { BrowserTab, css, open_tab, role }
 import ../examples { Example }
 import ../farm/tags { tag_text }
-import ../helpers { open_with, small_farm, totals, two_inverters, with_figures, with_mppt_figures }
+import ../helpers {
+  one_transformer, open_with, small_farm, totals, two_inverters, with_figures, with_mppt_figures,
+  with_short_tags,
+}
 import ../report/design { Design }
 import ../report/findings { findings_in }
 import ../report/plain_checks { write_figures }
@@ -200,4 +203,24 @@ test "the MPPTs can be picked out by their kind, on screen and on paper" {
   expect on_screen[..7] == ["INV1.MPPT1", "MPPT", "", "52", "1430.0", "30.0", "Within ratings"]
   tab.set_printing(true)
   expect cells_in(tab) == on_screen and tab.has_text(css(".schedule"), "This has 24 of 122 rows.")
+}
+
+test "the schedule lists, prints and is searched by short tags" {
+  tab = open_with(with_short_tags(one_transformer))
+  tab.click("Schedule")
+  on_screen = cells_on_all_pages(tab)
+  tags = on_screen.chunks(7).map(row => copy row[0])
+  expect tags.size == 57 and tags[0] == "T1" and tags[56] == "INV2.JB3.S4.P1–26"
+  expect tags[1..].all(tag => tag.starts_with("INV"))
+  tab.set_printing(true)
+  expect cells_in(tab) == on_screen
+  tab.set_printing(false)
+
+  tab.type(css(".schedule input[type=search]"), "T1")
+  expect tab.texts(css("tbody tr > :first-child")) == ["T1"]
+  tab.type(css(".schedule input[type=search]"), "INV2.JB3.S4")
+  expect tab.texts(css("tbody tr > :first-child")) == ["INV2.JB3.S4", "INV2.JB3.S4.P1–26"]
+  tab.click("INV2.JB3.S4")
+  expect tab.texts(css(".inspector :is(h2, .full-tag)"))
+    == ["INV2.JB3.S4", "Full tag: T1.INV2.JB3.S4"]
 }
