@@ -9,6 +9,7 @@ table Topic  | title: Str                 | sample: Str       | words: Str {
   exceptions | "Make exceptions"          | exceptions_sample | exceptions_words
   figures    | "Give the figures"         | figures_sample    | figures_words
   site       | "Describe the site"        | site_sample       | site_words
+  tags       | "Shorten the tags"         | tags_sample       | tags_words
   mppts      | "Check each MPPT"          | mppts_sample      | mppts_words
   datasheet  | "Copy an MPPT's datasheet" | datasheet_sample  | datasheet_words
   range      | "Give the working range"   | range_sample      | range_words
@@ -48,9 +49,9 @@ const exceptions_sample = """
   """
 
 const exceptions_words = """
-  Name pieces by their tags, and give a new count or model. Exceptions apply in order, and a larger
-  count repeats the last piece. Indent one under a line, with a shorter tag, to make it in every
-  copy of that line. That tag must begin with a kind that the line holds directly, or with one
+  Name pieces by their full tags, and give a new count or model. Exceptions apply in order, and a
+  larger count repeats the last piece. Indent one under a line, with a shorter tag, to make it in
+  every copy of that line. That tag must begin with a kind that the line holds directly, or with one
   that's written on that line or on a line that it's inside. Nothing goes under an exception: a line
   that's indented under one is a mistake.
   """
@@ -79,6 +80,17 @@ const site_words = """
   plus the margin. A piece is loaded by what's beneath it, and a panel by its whole string. You get
   a caution if a string has no panels, if the strings in a box differ by over 5%, or if Vmp at the
   “hot” cell temperature is under an inverter's “min”. A caution never changes a verdict.
+  """
+
+const tags_sample = "site: short tags  # T1.INV2.JB1.S3 can become INV2.S3"
+
+const tags_words = """
+  With “short tags” among the site's figures, a piece that's alone in its parent is left out of the
+  tags of everything beneath it. It's alone if its parent, which may be the site, holds nothing else
+  once all exceptions are made, not even a spare. A tag still ends with the piece's own letters and
+  number, and nothing is renumbered. No two pieces share a tag: if a lone box's first piece is a box,
+  it stays in front of its boxes, as in JB1.JB1, and so does a transformer in front of transformers.
+  Exceptions and mistakes still use full tags. Press a piece to see its full tag.
   """
 
 const mppts_sample = """

@@ -19,6 +19,8 @@ test "the guide opens and closes" with test_tabs {
     "differs only in capitals",
     "holds directly",
     "a string has no panels",
+    "alone in its parent is left out",
+    "still use full tags",
     "holds only MPPTs",
     "drawn as a spare",
     "short-circuit current is “max” in A",
