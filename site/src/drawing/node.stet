@@ -50,7 +50,7 @@ pub view Cell(item: Item, ...rect) {
 // only the first is shown.
 view Tags(steps: [Step]) {
   is_too_long = copies(steps) > 1 and tag_text(steps).char_count() > 40
-  path = if is_too_long { first_piece(steps) } else { steps }
+  path = if is_too_long { first_piece(steps) } else { copy steps }
   own = tag_text(path[path.size - 1..]) + (if is_too_long { " etc." } else { "" })
   above = tag_text(path[..path.size - 1])
 

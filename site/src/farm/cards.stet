@@ -3,6 +3,7 @@
 import ./folding { Group, Piece, count_in, stands_for }
 import ./kinds { Kind }
 import ./outline { Entry, part_numbered }
+import ./short_tags { is_path_in }
 import ./tags { Step, copies, product, tag_text }
 import ./unfolding { Unfolding }
 
@@ -69,6 +70,11 @@ pub fn list_cards(site: Piece, unfolding: Unfolding, limit: Size) -> List<Card> 
   // Until something is unfolded, each group of identical pieces has one card for them all.
   claim if succeeds and unfolding == Unfolding.folded() { keeps_groups_whole(result) }
 
+  // Short tags are unique only for paths such as these.
+  claim if succeeds {
+    every card in result { is_path_in(site, card.path) }
+  }
+
   // The checks find a panel's string by this order.
   claim if succeeds { panels_follow_strings(result) }
 
@@ -79,6 +85,10 @@ fn cards_from(top: Card, unfolding: Unfolding, limit: Size) -> List<Card> fails 
   claim if succeeds { result.first() == top and panels_follow_strings(result) }
   claim if succeeds and unfolding == Unfolding.folded() { keeps_groups_whole(result) }
   claim if succeeds and top.piece.kind == :panel { result.size == 1 }
+  claim if succeeds {
+    every card in result { is_within(top, card.path) }
+  }
+
   claim if succeeds {
     every kinds: List<Kind> {
       result.sum(card => count_on(card, kinds)) == product(top.path) * count_in(top.piece, kinds)
@@ -109,6 +119,7 @@ fn cards_from(top: Card, unfolding: Unfolding, limit: Size) -> List<Card> fails 
     }
 
     invariant cards.first() == top and panels_follow_strings(cards)
+    invariant every card in cards { is_within(top, card.path) }
     invariant if top.piece.kind == :string {
       cards.last() is some(last)
         and last.piece.kind is :string | :panel
@@ -170,6 +181,7 @@ fn branches_of(parent: Card, unfolding: Unfolding) -> List<Branch> {
 }
 
 fn split(group: Group, is_open: Bool) -> List<Branch> {
+  proved require group.numbers.size > 0
   claim every kinds: List<Kind> {
     result.sum(it => count_under(it, kinds)) == group.numbers.size * count_in(group.piece, kinds)
   }
@@ -211,6 +223,12 @@ pub spec fn panels_follow_strings(cards: [Card]) -> Bool {
         and circuit_path(cards[at - 1]) == circuit_path(cards[at])
     }
   }
+}
+
+spec fn is_within(top: Card, path: [Step]) -> Bool {
+  path.size >= top.path.size
+    and path[..top.path.size] == top.path
+    and is_path_in(top.piece, path[top.path.size..])
 }
 
 spec fn keeps_groups_whole(cards: [Card]) -> Bool {
@@ -270,7 +288,9 @@ spec fn times_reached(path: [Step], branches: [Branch], address: [Int]) -> Int {
 }
 
 spec fn is_part_of(branch: Branch, group: Group) -> Bool {
-  branch.piece == group.piece and every number in branch.numbers { group.numbers.has(number) }
+  branch.piece == group.piece
+    and branch.numbers.size > 0
+    and every number in branch.numbers { group.numbers.has(number) }
 }
 
 spec fn regroups(branches: [Branch], groups: [Group]) -> Bool {

@@ -56,7 +56,7 @@ fn ranges_text(numbers: [Int]) -> Text {
 }
 
 pub fn tag_text(path: [Step]) -> Text {
-  // A shortened tag, such as JB1–3,5.S2, names each of its own pieces and no other.
+  // A folded tag, such as JB1–3,5.S2, names each of its own pieces and no other.
   claim path.is_empty() or every piece: List<(Kind, Int)> {
     tag_names(result, piece)
       == (piece.size == path.size and every level, step in path {
@@ -116,7 +116,7 @@ spec fn range_names(range: [u8], number: Int) -> Bool {
     and first <= number <= last
 }
 
-spec fn names_one_piece(path: [Step]) -> Bool {
+pub spec fn names_one_piece(path: [Step]) -> Bool {
   path.size > 0 and every step in path { step.numbers.size == 1 }
 }
 

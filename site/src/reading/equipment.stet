@@ -141,7 +141,10 @@ fn Equipment.add_indented(edit self, model: Model, blocks: [Block]) fails Mistak
 fn Equipment.add_figures(edit self, model: Model, line: Phrase) {
   for phrase in figures_in(line) {
     if asks_for_short_tags(phrase) {
-      if model.kind != :site { fail phrase.mistake("“short tags” goes among the site's figures.") }
+      if model.kind != :site {
+        fail phrase.mistake("“short tags” goes among the site's figures.")
+      }
+
       @has_short_tags = true
       continue
     }

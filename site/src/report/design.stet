@@ -6,8 +6,8 @@ import ../farm/cards { Card, circuit_path, count_on, is_true_to, list_cards, nam
 import ../farm/folding { Piece, count_in, fold, stands_for }
 import ../farm/kinds { Kind }
 import ../farm/outline { Entry, written_count }
-import ../farm/short_tags { shortened }
-import ../farm/tags { Step, product, tag_text }
+import ../farm/short_tags { is_path_in, short_tags_are_unique, shortened }
+import ../farm/tags { Step, names_one_piece, product, tag_text, tags_are_unique }
 import ../farm/unfolding { Unfolding }
 import ../reading/description { Description, read_description }
 import ../reading/phrases { Place }
@@ -25,6 +25,7 @@ pub type Design {
   // The site itself is the one piece that has no item.
   claim 1 + @folded.sum(item => product(item.card.path)) == count_in(@site, Kind.all)
   claim has_each_once(@folded, @site)
+  claim every item in @folded { is_path_in(@site, item.card.path) }
   claim every item in @folded {
     is_right(item, @description.site, @description.equipment.catalog)
   }
@@ -49,7 +50,25 @@ pub fn Design.tag_steps(self, path: [Step]) -> List<Step> {
   if @description.equipment.has_short_tags { shortened(@site, path) } else { path }
 }
 
-pub fn Design.tags(self, path: [Step]) -> Text { tag_text(@tag_steps(path)) }
+pub fn Design.tags(self, path: [Step]) -> Text {
+  claim @description.equipment.has_short_tags or result == tag_text(path)
+
+  tag_text(@tag_steps(path))
+}
+
+// Whether they're short or full, no two pieces are shown with the same tag.
+pub proof fn shown_tags_are_unique(design: Design, a: [Step], b: [Step]) {
+  require is_path_in(design.site, a) and names_one_piece(a)
+  require is_path_in(design.site, b) and names_one_piece(b)
+  require design.tags(a) == design.tags(b)
+  claim a == b
+
+  if design.description.equipment.has_short_tags {
+    short_tags_are_unique(design.site, a, b)
+  } else {
+    tags_are_unique(a, b)
+  }
+}
 
 // The equipment, without the site itself, or none if there would be more than `limit` items.
 pub fn Design.items(self, unfolding: Unfolding, limit: Size) -> List<Item>? {
@@ -64,6 +83,9 @@ pub fn Design.items(self, unfolding: Unfolding, limit: Size) -> List<Item>? {
   }
 
   claim if result is some(items) { has_each_once(items, @site) }
+  claim if result is some(items) {
+    every item in items { is_path_in(@site, item.card.path) }
+  }
 
   items_of(@site, @catalog(), unfolding, limit)
 }
@@ -83,6 +105,9 @@ fn items_of(site: Piece, catalog: Catalog, unfolding: Unfolding, limit: Size) ->
   }
 
   claim if result is some(items) { has_each_once(items, site) }
+  claim if result is some(items) {
+    every item in items { is_path_in(site, item.card.path) }
+  }
 
   cards = list_cards(site, unfolding, limit) catch _ { return none }
   proof sum_same(cards, card => count_on(card, Kind.all), card => product(card.path))

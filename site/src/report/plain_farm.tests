@@ -145,7 +145,8 @@ pub fn Thing.short_tags(self, may_clash: Bool) -> Map<Text, Text> {
     steps = listed.tag.split_text(".")
     var trail: List<Thing> = [copy self]
     for step in steps {
-      number = step.bytes.filter(byte => byte.is_digit()).utf8_lossy().to_int() else panic("a step has no number")
+      number = step.bytes.filter(byte => byte.is_digit()).utf8_lossy().to_int()
+        else panic("a step has no number")
       trail.push(copy trail[trail.size - 1].parts[number - 1])
     }
 

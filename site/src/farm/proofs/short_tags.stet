@@ -1,0 +1,77 @@
+// The lemmas that show why no two short tags are the same.
+part of short_tags
+
+proof fn finds_its_group(parent: Piece, path: [Step]) {
+  require path.size > 0 and is_path_in(parent, path)
+  claim first_on(parent, path) is some(piece)
+    and piece.kind == path[0].kind
+    and can_hold(parent.kind, piece.kind)
+    and is_path_in(piece, path[1..])
+  claim every number in path[0].numbers { 1 <= number <= parent.inputs }
+  claim every group in parent.groups {
+    every number in path[0].numbers {
+      if group.numbers.has(number) { first_on(parent, path) == group.piece }
+    }
+  }
+
+  prove every number: Int { has_one_group(parent, number) } by { is_in_one_group(parent, number) }
+}
+
+spec fn has_one_group(parent: Piece, number: Int) -> Bool {
+  (1 <= number <= parent.inputs) == (any group in parent.groups { group.numbers.has(number) })
+    and agree_on(parent.groups, number)
+}
+
+spec fn agree_on(groups: [Group], number: Int) -> Bool {
+  every a in groups {
+    every b in groups {
+      if a.numbers.has(number) and b.numbers.has(number) { a == b }
+    }
+  }
+}
+
+proof fn is_in_one_group(parent: Piece, number: Int) {
+  claim has_one_group(parent, number)
+
+  prove parent.groups.sum(group => group.numbers.count_of(number))
+    == (if 1 <= number <= parent.inputs { 1 } else { 0 })
+
+  agree_if_counted_once(parent.groups, number)
+}
+
+proof fn agree_if_counted_once(groups: [Group], number: Int) {
+  require groups.sum(group => group.numbers.count_of(number)) <= 1
+  claim agree_on(groups, number)
+
+  if groups.size > 0 { agree_if_counted_once(groups[..groups.size - 1], number) }
+}
+
+proof fn first_group_has_one(parent: Piece) {
+  require parent.inputs > 0
+  claim parent.groups.first() is some(group) and group.numbers.has(1)
+
+  is_in_one_group(parent, 1)
+  is_in_one_group(parent, parent.groups[0].numbers[0])
+}
+
+// Where a lone piece is left out, the tag doesn't begin as that piece's would.
+proof fn is_not_mistaken_for_it(parent: Piece, path: [Step]) {
+  require is_path_in(parent, path) and not keeps_first_step(parent, path)
+  claim shortened(parent, path).first() is some(top)
+    and (Int(top.kind) > Int(path[0].kind) or (top.kind == path[0].kind and not top.numbers.has(1)))
+
+  finds_its_group(parent, path)
+  if first_on(parent, path) is some(lone) {
+    finds_its_group(lone, path[1..])
+    first_group_has_one(lone)
+    if not keeps_first_step(lone, path[1..]) { is_not_mistaken_for_it(lone, path[1..]) }
+  }
+}
+
+proof fn overlap_if_equal(a: [Step], b: [Step]) {
+  require (every step in a { step.numbers.size == 1 })
+    and every step in b { step.numbers.size == 1 }
+  claim overlap(a, b) == (a == b)
+
+  if a.size > 0 and b.size > 0 { overlap_if_equal(a[1..], b[1..]) }
+}
