@@ -70,8 +70,9 @@ pub proof fn short_tags_name_the_same_pieces(parent: Piece, a: [Step], b: [Step]
       short_tags_name_the_same_pieces(piece, a[1..], b[1..])
     }
 
+    // One that leaves out the first step can't overlap one that keeps it.
     if not keeps_first_step(parent, a) { is_not_mistaken_for_it(parent, a) }
-    if not keeps_first_step(parent, b) { is_not_mistaken_for_it(parent, b) }
+    if not keeps_first_step(parent, b) { is_not_mistaken_for_it(parent, b) }  // And the other way.
   }
 }
 
@@ -83,6 +84,5 @@ pub proof fn short_tags_are_unique(site: Piece, a: [Step], b: [Step]) {
 
   tags_are_unique(shortened(site, a), shortened(site, b))
   short_tags_name_the_same_pieces(site, a, b)
-  overlap_if_equal(shortened(site, a), shortened(site, b))
   overlap_if_equal(a, b)
 }

@@ -14,7 +14,7 @@ proof fn finds_its_group(parent: Piece, path: [Step]) {
     }
   }
 
-  prove every number: Int { has_one_group(parent, number) } by { is_in_one_group(parent, number) }
+  prove every number: Int { has_one_group(parent, number) }
 }
 
 spec fn has_one_group(parent: Piece, number: Int) -> Bool {
@@ -35,15 +35,6 @@ proof fn is_in_one_group(parent: Piece, number: Int) {
 
   prove parent.groups.sum(group => group.numbers.count_of(number))
     == (if 1 <= number <= parent.inputs { 1 } else { 0 })
-
-  agree_if_counted_once(parent.groups, number)
-}
-
-proof fn agree_if_counted_once(groups: [Group], number: Int) {
-  require groups.sum(group => group.numbers.count_of(number)) <= 1
-  claim agree_on(groups, number)
-
-  if groups.size > 0 { agree_if_counted_once(groups[..groups.size - 1], number) }
 }
 
 proof fn first_group_has_one(parent: Piece) {
