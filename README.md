@@ -139,7 +139,8 @@ and verdict. They stop short of what's drawn.
 | An exception changes the pieces that it names, and no others. | If it's accepted, each piece that it names gets the new model or count, and the rest of the farm is as it was. A count is of the kind that the piece holds. It keeps the first pieces, and repeats the last. | Reading it, finding the line that it belongs to, and the order of several. That one which fits is accepted. |
 | Branches fold just when they're identical all the way down. | Every piece that a symbol stands for is, in the outline, just what that symbol shows, down to its last panel. Identical pieces in one parent are always in one group, which has one symbol while nothing is unfolded. | That the page starts folded, and which groups a press unfolds. |
 | Panel counts are the same folded or unfolded. | At any unfolding that's accepted, the symbols' panels add up to the outline's, and so does each other kind. So does the count of all the panels. The overloaded, unchecked and passing totals each count their own pieces, and add up to the whole farm. | That an unfolding is refused only when it's too large. |
-| Every tag is unique. | No piece belongs to two symbols, and no two pieces' tags read the same. A shortened tag, such as `JB1–3,5.S2`, reads as its own pieces and no others. Each level has the letters of its piece's kind. | The drawing's `JB1 etc.`, for a tag that's too long. |
+| Every tag is unique. | No piece belongs to two symbols, and no two pieces' tags read the same, whether they're full or short. A folded tag, such as `JB1–3,5.S2`, reads as its own pieces and no others, and so does its short form. Each level has the letters of its piece's kind. | The drawing's `JB1 etc.`, for a tag that's too long. |
+| `short tags` leaves lone pieces out of tags, and changes nothing else. | A short tag ends as its full one does, and has no level that the full one lacks. Without `short tags`, a tag is its full one. The other proofs here hold with it or without. | Reading it, which levels are left out, and where short tags appear. That a text has the same pieces, folding, counts, loads, verdicts, cautions and marked lines with it as without. |
 | Equipment with no stated rating is unchecked. | That rule. Also, nothing passes unless each load that it's checked for is fully known and within its rating, and a load that's known to be over always counts as an overload. | Reading the ratings. |
 | Each load is held against its own rating. | A piece is checked for each rating that its own model has or needs: cold voltage against volts, design current against amps, and so on. It's loaded by what's beneath it, and a panel by its own string. No text puts a panel anywhere but in a string. | Reading the units. |
 | Voltages add along strings, and currents across branches. | A string has the sum of its panels' cold voltages and the highest of their design currents. Anything above it has the highest voltage and the sum of the currents. Power always adds. The cold voltage and the margin follow their formulas, rounded up to a millionth. The inspector's other loads are proved too. | Reading the figures. Rounding them for show, and the sums that the inspector writes out. |
@@ -155,7 +156,8 @@ tested. That no sum overflows is checked at run time, and tested on the largest 
 report/generated.tests compares made-up farms with a plain model that lists every piece. They have
 every nesting, several models, both sorts of exception, missing figures, and ratings at a load or
 just under it. It compares their tags, folding, loads, verdicts, cautions, totals, schedules, marked
-lines and refused exceptions. drawing/wiring.tests follows their drawn wires, and checks that long
+lines and refused exceptions. It also checks that their short tags leave out every lone piece, unless
+two tags would then be the same. drawing/wiring.tests follows their drawn wires, and checks that long
 names and words such as "Caution" touch nothing. Another test checks that each line of a generated
 description changes the farm or its figures, or is refused.
 
