@@ -131,27 +131,32 @@ look over the rest.
 
 ## The rules, and what's proved
 
-The proofs go from the outline, which is the text's pieces and counts, to each symbol's tags, checks
-and verdict. They stop short of what's drawn.
+The page reads your text into an *outline* of pieces and counts, and a set of figures. The proofs go
+from those to each symbol's tags, loads and verdict. Two jobs are only tested, for every rule below:
 
-| Rule | Proved | Only tested |
+- **Reading the text,** with its counts, names, figures, units and exceptions. The one part that's
+  proved is where panels and MPPTs can go.
+- **Showing the answers,** in the drawing, the findings, a piece's details, the Schedule, the
+  printout and the downloads. That includes rounding them, and the sums that are written out.
+
+| Rule | Proved | Also only tested |
 |-|-|-|
-| An exception changes the pieces that it names, and no others. | If it's accepted, each piece that it names gets the new model or count, and the rest of the farm is as it was. A count is of the kind that the piece holds. It keeps the first pieces, and repeats the last. | Reading it, finding the line that it belongs to, and the order of several. That one which fits is accepted. |
+| An exception changes the pieces that it names, and no others. | Making one exception gives each piece that it names the new model or count, and leaves the rest as they were. The count must be of the kind that the piece holds. A smaller count keeps the first pieces, and a larger one repeats the last. | That every exception in the text is made, under the right line and in the right order. That none is refused without reason. |
 | Branches fold just when they're identical all the way down. | Every piece that a symbol stands for is, in the outline, just what that symbol shows, down to its last panel. Identical pieces in one parent are always in one group, which has one symbol while nothing is unfolded. | That the page starts folded, and which groups a press unfolds. |
-| Panel counts are the same folded or unfolded. | At any unfolding that's accepted, the symbols' panels add up to the outline's, and so does each other kind. So does the count of all the panels. The overloaded, unchecked and passing totals each count their own pieces, and add up to the whole farm. | That an unfolding is refused only when it's too large. |
+| Panel counts are the same folded or unfolded. | However the farm is unfolded, its symbols add up to the outline's number of panels, and of each other kind. The total of panels is that number too. The overloaded, unchecked and passing totals each count their own pieces, and add up to the whole farm. | That an unfolding is refused only when it's too large. |
 | Every tag is unique. | No piece belongs to two symbols, and no two pieces' tags read the same, whether they're full or short. A folded tag, such as `JB1–3,5.S2`, reads as its own pieces and no others, and so does its short form. Each level has the letters of its piece's kind. | The drawing's `JB1 etc.`, for a tag that's too long. |
-| `short tags` leaves lone pieces out of tags, and changes nothing else. | A short tag ends as its full one does, and has no level that the full one lacks. Without `short tags`, a tag is its full one. The other proofs here hold with it or without. | Reading it, which levels are left out, and where short tags appear. That a text has the same pieces, folding, counts, loads, verdicts, cautions and marked lines with it as without. |
-| Equipment with no stated rating is unchecked. | That rule. Also, nothing passes unless each load that it's checked for is fully known and within its rating, and a load that's known to be over always counts as an overload. | Reading the ratings. |
-| Each load is held against its own rating. | A piece is checked for each rating that its own model has or needs: cold voltage against volts, design current against amps, and so on. It's loaded by what's beneath it, and a panel by its own string. No text puts a panel anywhere but in a string. | Reading the units. |
-| Voltages add along strings, and currents across branches. | A string has the sum of its panels' cold voltages and the highest of their design currents. Anything above it has the highest voltage and the sum of the currents. Power always adds. The cold voltage and the margin follow their formulas, rounded up to a millionth. The inspector's other loads are proved too. | Reading the figures. Rounding them for show, and the sums that the inspector writes out. |
-| A missing figure is never guessed. | A load counts as fully known just if every figure that it needs is given, where no margin means none. Giving the missing figures, within their ranges, can't lower a load that's checked. | Which missing figure is named. |
+| `short tags` leaves lone pieces out of tags, and changes nothing else. | A short tag ends as its full one does, and has no level that the full one lacks. Without `short tags`, every tag is full. The other proofs here hold with it or without. | That lone pieces are left out, and no others. That a text has the same pieces, folding, counts, loads, verdicts, cautions and marked lines with it as without. |
+| Equipment with no stated rating is unchecked. | A piece with no rating is unchecked. A piece passes just if it has the ratings that it needs, and each load that's checked is fully known and within its rating. A load that's known to be over is always an overload. | |
+| Each load is held against its own rating. | A piece is checked for each rating that its own model has or needs: cold voltage against volts, design current against amps, and so on. It's loaded by what's beneath it, and a panel by its own string. No text puts a panel anywhere but in a string. | |
+| Voltages add along strings, and currents across branches. | A string has the sum of its panels' cold voltages and the highest of their design currents. Anything above it has the highest voltage and the sum of the currents. Power always adds. A panel's cold voltage is its Voc, corrected by `voc-temp` from 25 °C to `cold`, and its design current is its Isc plus the margin. Both are rounded up to a millionth. The sums of Voc, Isc, Vmp and Imp in a piece's details are proved too. | |
+| A missing figure is never guessed. | A load is fully known just if every figure that it needs is given, except that a missing margin counts as 0%. Giving the missing figures can't lower a load that's checked. | Which missing figure is named. |
 | An MPPT goes only in an inverter, which then holds only MPPTs. | No text that's accepted breaks that, or puts anything but strings and boxes in an MPPT. | That a text which keeps to it is accepted, and what each mistake says. |
-| Sharing strings and boxes among MPPTs doesn't change their inverter. | An inverter's input count is that of the strings and boxes on it or on its MPPTs. Two inverters of one model with the same ones, in any order and on any MPPTs or none, have the same panels, voltages, currents and power, and each is fully known in both or in neither. | Reading the two texts. |
-| `min`, `top` and `clip` never change a verdict. | Two sets of figures that differ only in those give each piece the same verdict. | Reading them, and the cautions that they give. |
+| Sharing strings and boxes among MPPTs doesn't change their inverter. | An inverter's input count is that of the strings and boxes on it or on its MPPTs. However those are ordered or shared among MPPTs, or with no MPPTs, it has the same panels, voltages, currents and power. Sharing never changes whether a load is fully known. | |
+| `min`, `top` and `clip` never change a verdict. | Two sets of figures that differ only in those give each piece the same verdict. | |
 | Overloads are marked in the drawing and in the text. | Nothing. | All of it. |
 
-The rest of reading the text, cautions, downloads, the printout and all that's drawn are only
-tested. That no sum overflows is checked at run time, and tested on the largest farms and figures.
+Cautions are only tested. That no sum overflows is checked at run time, and tested on the largest
+farms and figures.
 
 report/generated.tests compares made-up farms with a plain model that lists every piece. They have
 every nesting, several models, both sorts of exception, missing figures, and ratings at a load or
