@@ -26,6 +26,17 @@ pub const small_farm = """
   except INV1.JB2: 4 strings
   """
 
+// Its box carries 96 A with no margin, and 120 A with one of 25 %.
+pub fn box_farm(site_line: Str) -> Text {
+  """
+    {site_line}
+    box of 8 strings of 26 panels
+    panel: voc 50 V, voc-temp -0.25 %/C, isc 12 A, max 1500 V
+    string: max 1500 V, max 25 A
+    box: max 1500 V, max 100 A
+    """
+}
+
 // A panel gives 55 V when it's cold, 36 V when it's hot, and 10 A.
 pub fn with_figures(layout: Str) -> Text {
   """

@@ -1,6 +1,6 @@
 import ../examples { Example }
 import ../farm/tags { tag_text }
-import ../helpers { with_figures }
+import ../helpers { box_farm, with_figures }
 import ./findings { findings_in }
 
 fn findings(text: Str) -> List<Text> {
@@ -143,12 +143,11 @@ test "strings that are seen to be under a box load it, whatever blanks the box i
   expect marked(text) == ["max 20 A", "box"]
 }
 
-// What the page says of a layout that has the usual figures: its mistake, or else its totals.
-fn outcome(layout: Str) -> Text {
-  design = Design(with_figures(layout)) catch mistake {
-    return "{mistake.place.line}: {mistake.message}"
-  }
+// What the page says of a layout that has the usual figures.
+fn outcome(layout: Str) -> Text { mistake_or_totals(with_figures(layout)) }
 
+fn mistake_or_totals(text: Str) -> Text {
+  design = Design(text) catch mistake { return "{mistake.place.line}: {mistake.message}" }
   verdicts = Verdict.all
     .filter(verdict => design.pieces_that_are(verdict) > 0)
     .map(verdict => "{design.pieces_that_are(verdict)} {verdict.name}")
@@ -200,4 +199,19 @@ test "an exception doesn't change a string outside the box that it's under" {
   expect outcome("{layout}\n    except {each("JB1.S1", "INV1.JB3.JB1.S1")}: 28 panels")
     == "108 panels, 31 overloaded, 1 unchecked, 84 within"
   expect outcome("3 strings of 20 panels\n  except S3: 18 panels") == "58 panels, 61 within"
+}
+
+test "a margin doesn't vanish into the site's name" {
+  site = each(
+    "site Fen, margin 25 %: cold -15 C",
+    "site Fen, Margin 25: cold -15 C",
+    "site Fen 25 % margin\n  cold -15 C",
+  )
+  expect mistake_or_totals(box_farm(site)).starts_with("1: Figures go after the colon")
+}
+
+test "a margin after the colon counts, whatever the site is called" {
+  name = each("Fen", "Margin Lane 2", "Hot 100", "Fen 50 MW")
+  expect findings(box_farm("site {name}: cold -15 C, margin 25 %"))
+    == ["1 box: Design current is 120 A, which is 20 A over the rating of 100 A."]
 }
