@@ -288,6 +288,48 @@ test "a site's name can have numbers, commas and a figure's word" {
   expect read_description("site Hot 100:").equipment.site_name == "Hot 100"
 }
 
+// What a site's name can be made of, and what can come between two of those.
+const name_parts: List<Text> = [
+  "margin", "Margin", "MARGIN", "25", "12.5", "0", "%", "Fen", "Marginal", "Submargin", "Émargin",
+]
+
+const name_gaps: List<Text> = [" ", ", ", "\t", "\u{a0}", " = ", " -", " (", " ."]
+
+test "a site's name is a mistake just if it has a %, or “margin” and then a number" (
+  gaps: [u8; 2],
+) {
+  (first_gap, second_gap) =
+    (name_gaps[gaps[0] % name_gaps.size], name_gaps[gaps[1] % name_gaps.size])
+  for first in name_parts {
+    for second in name_parts {
+      for third in name_parts {
+        name = "{first}{first_gap}{second}{second_gap}{third}"
+        has_margin = name.has('%')
+          or [(first, second), (second, third)].any(
+            ((word, next)) => word.lower_ascii() == "margin" and next.to_float() is not none
+          )
+        for ending in ["", ":", ": cold -15 C", "\n  cold -15 C", ":\nsite Fen"] {
+          said = complaint("box\nsite {name}{ending}")
+          expect if has_margin {
+            said.starts_with("2: Figures go after the colon")
+          } else {
+            said == ""
+          }
+        }
+      }
+    }
+  }
+}
+
+test "wherever the site's colon is put, its margin is counted or else the line is a mistake" {
+  margin = each("margin 25 %", "Margin 25%", "margin 25", "margin25", "25 % margin", "+25%")
+  line = each("site Fen, M, cold -15 C", "site Fen cold -15 C, M", "site M").replace("M", margin)
+  for at in 0..=line.size {
+    (_, catalog) = meaning("{line[..at]}:{line[at..]}") else continue
+    expect catalog.get(the_site, :margin) == 25 * one
+  }
+}
+
 test "a colon or a comma that's left out or mistyped is a mistake, or else loses nothing" {
   for example in Example.all {
     text = example.source
