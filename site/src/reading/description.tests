@@ -278,8 +278,10 @@ test "whatever the page calls a kind of equipment is read as that kind" (capital
 }
 
 test "a site's figures aren't taken for its name when the colon is left out" {
-  expect complaint("box\nsite Red Mesa cold -18 C, hot 75 C, margin 25 %")
+  expect complaint("box\nsite Red Mesa cold -18 C, hot 75 C")
     == "2: Put a colon between the site's name and its figures."
+  expect complaint("box\nsite Red Mesa cold -18 C, hot 75 C, margin 25 %")
+    == "2: Figures go after the colon, as in “site Fen: margin 25 %”. A site's name can't have a %, or “margin” and then a number."
 }
 
 test "a site's name can have numbers, commas and a figure's word" {

@@ -47,6 +47,12 @@ pub fn Equipment.read(edit self, block: Block) {
     "Figures go on a line of their own that begins with a kind, as in “box JB16: max 315 A”."
   )
 
+  if kind == :site and has_margin(name.text) {
+    fail name.mistake(
+      "Figures go after the colon, as in “site Fen: margin 25 %”. A site's name can't have a %, or “margin” and then a number."
+    )
+  }
+
   if kind == :site and figures is none and has_site_figure(name.text) {
     fail name.mistake("Put a colon between the site's name and its figures.")
   }
@@ -56,11 +62,29 @@ pub fn Equipment.read(edit self, block: Block) {
   @add_indented(model, block.children)
 }
 
-// Whether it has a figure's word and then a number. A site's name can be any other words.
-fn has_site_figure(name: Str) -> Bool {
-  words = unicode
+fn words_in(name: Str) -> List<Str> {
+  unicode
     .split_where(name, char => not unicode.is_word_char(char))
     .filter(word => not word.is_empty())
+}
+
+// A missing margin counts as 0%, so one that was taken for part of a name could hide an overload.
+fn has_margin(name: Str) -> Bool {
+  if name.has('%') { return true }
+  words = words_in(name)
+  for at, word in words {
+    lower = word.lower_ascii()
+    rest = lower.strip_prefix(Figure.margin.word) else continue
+    next = if rest.is_empty() { words.get(at + 1) else "" } else { rest }
+    if next.bytes.first() is some('0'..='9') { return true }
+  }
+
+  false
+}
+
+// Whether it has a figure's word and then a number, as a name with no colon after it mustn't.
+fn has_site_figure(name: Str) -> Bool {
+  words = words_in(name)
   for at in 1..words.size {
     named = Figure.all.first_where(figure => figure.word.equals_no_case_ascii(words[at - 1]))
     if named is some(figure) and has_figure(:site, figure) and words[at][0].is_digit() {
