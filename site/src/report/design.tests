@@ -215,3 +215,44 @@ test "a margin after the colon counts, whatever the site is called" {
   expect findings(box_farm("site {name}: cold -15 C, margin 25 %"))
     == ["1 box: Design current is 120 A, which is 20 A over the rating of 100 A."]
 }
+
+const long_string = """
+  site: cold -15 C, margin 25 %
+  string of 28 panels
+  panel: voc 50 V, voc-temp -0.25 %/C, isc 12 A, max 1500 V
+  string: max 1500 V, max 25 A
+  """
+
+fn peak_voltage(text: Str) -> Int { Design(text).folded[0].checks[0].load.at_least }
+
+test "a coefficient that no panel has doesn't let a string pass" {
+  expect mistake_or_totals(long_string) == "28 panels, 29 overloaded"
+  expect peak_voltage(long_string) == 1_540_000_000
+  expect mistake_or_totals(long_string.replace("-0.25", each("-0.0025", "-0.049", "0")))
+    == "3: “voc-temp” goes from −1 %/°C to −0.05 %/°C."
+  expect mistake_or_totals(long_string.replace("isc", "vmp-temp -0.003 %/C, isc"))
+    == "3: “vmp-temp” goes from −1 %/°C to −0.05 %/°C."
+
+  mildest = long_string.replace("-0.25", "-0.05")
+  expect mistake_or_totals(mildest) == "28 panels, 29 within"
+  expect peak_voltage(mildest) == 1_428_000_000
+}
+
+test "a Vmp over its Voc, or an Imp over its Isc, is a mistake at the later of the two" {
+  (line, words, message) = each(
+    ("panel: vmp 50.1 V", "vmp 50.1 V", "“vmp” of 50.1 V is over its “voc” of 50 V"),
+    ("panel: imp 12.5 A", "imp 12.5 A", "“imp” of 12.5 A is over its “isc” of 12 A"),
+    ("panel B: vmp 50 V, voc 42 V", "voc 42 V", "“vmp” of 50 V is over its “voc” of 42 V"),
+  )
+  text = "{long_string}\n{line}"
+  expect mistake_or_totals(text) == "5: This panel's {message}, which no panel's can be."
+  _ = Design(text) catch mistake {
+    expect line[mistake.place.start..mistake.place.end] == words
+    return
+  }
+}
+
+test "equal figures are fine, and so is one without the other" {
+  line = each("panel: vmp 50 V, imp 12 A", "panel B: vmp 60 V")
+  expect mistake_or_totals("{long_string}\n{line}") == "28 panels, 29 overloaded"
+}
