@@ -10,7 +10,7 @@ pub data Description { equipment: Equipment, site: Entry, lines: Map<Int, Place>
 
 pub fn read_description(text: Str) -> Description fails Mistake {
   blocks = read_blocks(text)
-  var equipment = Equipment {}
+  var equipment = Equipment()
   for block in blocks {
     if gives_figures(block) { equipment.read(block) }
   }

@@ -277,6 +277,67 @@ test "whatever the page calls a kind of equipment is read as that kind" (capital
   }
 }
 
+test "a coefficient is accepted from −1 to −0.05 %/°C, and anything else is told that range" {
+  word = each("voc-temp", "vmp-temp")
+  for number in ["-1", "-0.999999", "-0.25", "-0.050001", "-0.05"] {
+    expect complaint("panel: {word} {number} %/C") == ""
+  }
+
+  for number in ["-25", "-1.000001", "-0.049999", "-0.0025", "-0", "0", "0.05", "0.25"] {
+    expect complaint("panel: {word} {number} %/C") == "1: “{word}” goes from −1 %/°C to −0.05 %/°C."
+  }
+}
+
+table Reading | form: Str {
+  voc         | "voc N V"
+  vmp         | "vmp N V"
+  isc         | "isc N A"
+  imp         | "imp N A"
+  max         | "max N V"
+}
+
+table Level | number: Str {
+  under     | "39.999999"
+  level     | "40"
+  over      | "40.000001"
+}
+
+// What a figure can come after, with M for its model.
+table Lead | words: Str {
+  heading  | "\npanel M: "
+  indent   | "\n  "
+  comma    | ", "
+}
+
+// A figure that's refused is left out, so that the text goes on growing.
+test "a figure is refused just if it puts its own model's Vmp over Voc, or Imp over Isc" (
+  figures: [(Bool, Lead, Reading, Level); 16],
+) {
+  var text = "panel: power 1 W", model = "", given = Map<(Text, Reading), Level>()
+  for (is_named, lead, reading, level) in figures {
+    owner = if lead != :heading { copy model } else if is_named { "B" } else { "" }
+    if given.has((owner, reading)) { continue }
+    var after = copy given
+    after[(owner, reading)] = level
+    before = "{text}{lead.words.replace("M", owner)}"
+    longer = "{before}{reading.form.replace("N", level.number)}"
+    clash = [(Reading.vmp, Reading.voc), (Reading.imp, Reading.isc)].first_where(((low, high)) => {
+      after.get((owner, low)) is some(a) and after.get((owner, high)) is some(b) and Int(a) > Int(b)
+    })
+
+    _ = read_description(longer) catch mistake {
+      expect clash is some((low, high))
+        and mistake.message.contains("“{low.name}”")
+        and mistake.message.contains("“{high.name}”")
+      expect mistake.place.offsets_in(longer) == (before.size, longer.size)
+      continue
+    }
+
+    expect clash is none
+    (text, model, given) = (longer, owner, after)
+  }
+}
+
 test "a site's figures aren't taken for its name when the colon is left out" {
   expect complaint("box\nsite Red Mesa cold -18 C, hot 75 C")
     == "2: Put a colon between the site's name and its figures."

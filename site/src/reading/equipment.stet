@@ -6,13 +6,24 @@ import ./blocks { Block, is_exception }
 import ./datasheets { figures_in, read_figure }
 import ./phrases { Mistake, Phrase, Place }
 
-pub data Equipment {
-  site_name: Text = "",
-  has_short_tags: Bool = false,
-  catalog: Catalog = Catalog {},
-  kinds: Map<Text, Kind> = Map(),
-  places: Map<(Model, Figure), Place> = Map(),
+pub type Equipment {
+  pub readonly site_name: Text = "",
+  pub readonly has_short_tags: Bool = false,
+  pub readonly catalog: Catalog = Catalog {},
+  pub readonly kinds: Map<Text, Kind> = Map(),
+  pub readonly places: Map<(Model, Figure), Place> = Map(),
 }
+  // A figure that no panel could have is a slip, which can make a string's loads look too low.
+  claim every model: Model { could_be_real(model, @catalog) }
+
+spec fn could_be_real(model: Model, catalog: Catalog) -> Bool {
+  (if catalog.get(model, :voc_temp) is some(drift) { -1_000_000 <= drift <= -50_000 })
+    and (if catalog.get(model, :vmp_temp) is some(drift) { -1_000_000 <= drift <= -50_000 })
+    and (if catalog.get(model, :vmp) is some(vmp) and catalog.get(model, :voc) is some(voc) { vmp <= voc })
+    and (if catalog.get(model, :imp) is some(imp) and catalog.get(model, :isc) is some(isc) { imp <= isc })
+}
+
+pub fn Equipment.new() -> Equipment { Equipment {} }
 
 // Returns the kind that a phrase begins with, and what's after it.
 pub fn leading_kind(phrase: Phrase) -> (Kind, Phrase)? {
