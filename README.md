@@ -22,6 +22,9 @@ text in the browser. It's written in Stet, whose pages are experimental.
 - The site's figures go after its colon. A site's name that has a `%`, or the word `margin` in any
   capitals and then a number, is a mistake, with a colon or without. Blanks and punctuation between
   the two don't matter, so `margin = 25` and `margin25` are mistakes, and `Margin Lane 2` is a name.
+- `voc-temp` and `vmp-temp` go from −1 to −0.05 %/°C, with both ends included. A panel model's `vmp`
+  over its `voc`, or its `imp` over its `isc`, is a mistake at whichever is written later, even if
+  nothing uses the model. Equal figures are fine, and so is giving only one.
 - A model's name needs no figures, and figures that nothing uses are fine. But a name with no line
   of figures is a mistake if it's like a count (`string x16`), is run into one (`4x16 strings`), or
   differs only in capitals from a model of its kind that has such a line (`box jb16` for `JB16`).

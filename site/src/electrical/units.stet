@@ -3,6 +3,8 @@
 
 pub const one = 1_000_000
 
+pub type Millionths = Decimal(6)
+
 pub table Unit       | symbol: Str {
   volts              | "V"
   amps               | "A"

@@ -1,10 +1,8 @@
 // Reads a figure such as "voc 49.6 V" or "max 1.2MW".
 import ../electrical/figures { Figure, has_figure }
-import ../electrical/units { Unit, one }
+import ../electrical/units { Millionths, Unit }
 import ../farm/kinds { Kind }
 import ./phrases { Phrase }
-
-type Millionths = Decimal(6)
 
 // Each spelling, in lower case, with its size in thousandths of the unit.
 table unit_spelled(spelling: Str) -> (Unit, Int)? {
@@ -52,7 +50,7 @@ pub fn read_figure(phrase: Phrase, kind: Kind) -> (Figure, Int) {
   }
 
   fail phrase.mistake(
-    "“{figure.word}” goes from {unit.exact(figure.least * one)} to {unit.exact(figure.most * one)}."
+    "“{figure.word}” goes from {unit.exact(figure.least.units)} to {unit.exact(figure.most.units)}."
   )
 }
 

@@ -1,3 +1,4 @@
+import ../electrical/units { one }
 import ./phrases { Mistake }
 
 fn figure_in(text: Str, kind: Kind) -> (Figure, Int) { read_figure(Phrase { text, line: 1 }, kind) }
@@ -19,7 +20,7 @@ test "a figure is known by its word and its unit" {
 }
 
 test "a figure that can't be right is refused, with the reason" {
-  expect complaint("voc-temp 0.27 %/C", :panel) == "“voc-temp” goes from −1 %/°C to 0 %/°C."
+  expect complaint("voc-temp 0.27 %/C", :panel) == "“voc-temp” goes from −1 %/°C to −0.05 %/°C."
   expect complaint("cold 10 F", :site) == "Give this figure's unit as °C."
   expect complaint("max 1500", :box) == "Give this figure's unit as V, A or inputs."
   expect complaint("max 2 mppts", :mppt) == "Give this figure's unit as V, A, kW or inputs."

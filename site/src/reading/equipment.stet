@@ -1,6 +1,6 @@
 // Reads the lines that give figures, such as "box JB16: max 1500 V, max 315 A".
 import unicode
-import ../electrical/figures { Catalog, Figure, Model, has_figure, the_site }
+import ../electrical/figures { Catalog, Figure, Model, has_figure, ordered_pairs, the_site }
 import ../farm/kinds { Kind }
 import ./blocks { Block, is_exception }
 import ./datasheets { figures_in, read_figure }
@@ -19,8 +19,12 @@ pub type Equipment {
 spec fn could_be_real(model: Model, catalog: Catalog) -> Bool {
   (if catalog.get(model, :voc_temp) is some(drift) { -1_000_000 <= drift <= -50_000 })
     and (if catalog.get(model, :vmp_temp) is some(drift) { -1_000_000 <= drift <= -50_000 })
-    and (if catalog.get(model, :vmp) is some(vmp) and catalog.get(model, :voc) is some(voc) { vmp <= voc })
-    and (if catalog.get(model, :imp) is some(imp) and catalog.get(model, :isc) is some(isc) { imp <= isc })
+    and (if catalog.get(model, :vmp) is some(vmp) and catalog.get(model, :voc) is some(voc) {
+      vmp <= voc
+    })
+    and (if catalog.get(model, :imp) is some(imp) and catalog.get(model, :isc) is some(isc) {
+      imp <= isc
+    })
 }
 
 pub fn Equipment.new() -> Equipment { Equipment {} }
@@ -190,8 +194,21 @@ fn Equipment.add_figures(edit self, model: Model, line: Phrase) {
       fail phrase.mistake("This figure was already given, on line {earlier.line}.")
     }
 
+    @check_order(phrase, model, figure, value)
     @places[key] = phrase.place()
     @catalog.figures[key] = value
+  }
+}
+
+fn Equipment.check_order(self, phrase: Phrase, model: Model, figure: Figure, value: Int) {
+  for (lesser, greater) in ordered_pairs {
+    low = if figure == lesser { value } else { @catalog.get(model, lesser) else continue }
+    high = if figure == greater { value } else { @catalog.get(model, greater) else continue }
+    if low > high {
+      fail phrase.mistake(
+        "This panel's “{lesser.word}” of {lesser.unit.exact(low)} is over its “{greater.word}” of {greater.unit.exact(high)}, which no panel's can be."
+      )
+    }
   }
 }
 

@@ -19,14 +19,14 @@ table Given | kind: Kind | form: Str        | least: Int  | most: Int {
   cold      | :site      | "cold N C"       | -40_000_000 | 25_000_000
   margin    | :site      | "margin N %"     | 0           | 60_000_000
   voc       | :panel     | "voc N V"        | 30_000_000  | 60_000_000
-  drift     | :panel     | "voc-temp N %/C" | -500_000    | 0
+  drift     | :panel     | "voc-temp N %/C" | -500_000    | -50_000
   isc       | :panel     | "isc N A"        | 5_000_000   | 20_000_000
   power     | :panel     | "power N kW"     | 200_000     | 700_000
   ac        | :inverter  | "ac N kVA"       | 1_000_000   | 90_000_000
   // No check should use these.
   hot       | :site      | "hot N C"        | 25_000_000  | 90_000_000
   vmp       | :panel     | "vmp N V"        | 30_000_000  | 60_000_000
-  vmp_drift | :panel     | "vmp-temp N %/C" | -500_000    | 0
+  vmp_drift | :panel     | "vmp-temp N %/C" | -500_000    | -50_000
   imp       | :panel     | "imp N A"        | 5_000_000   | 20_000_000
 }
 
@@ -64,7 +64,11 @@ pub fn write_figures(edit writer: Writer, site: Thing) -> Datasheets {
     for model in models_of(given.kind) {
       if writer.rng.below(10) < missing_in_ten or (given.kind == :site and model != "") { continue }
       value = given.least + writer.rng.below(given.most - given.least)
-      sheets.write(edit writer, (given.kind, model, given.form), value)
+      sheets.write(
+        edit writer,
+        (given.kind, model, given.form),
+        min(value, sheets.ceiling(given, model)),
+      )
     }
   }
 
@@ -89,6 +93,17 @@ pub fn write_figures(edit writer: Writer, site: Thing) -> Datasheets {
   }
 
   sheets
+}
+
+// A Vmp over its panel's Voc is a mistake, and so is an Imp over its Isc.
+fn Datasheets.ceiling(self, given: Given, model: Str) -> Int {
+  above = match given {
+    :vmp => Given.voc
+    :imp => Given.isc
+    else => return given.most
+  }
+
+  @stated.get((:panel, model, above.form))?.value else given.most
 }
 
 fn Datasheets.write(edit self, edit writer: Writer, key: (Kind, Text, Text), value: Int) {

@@ -71,11 +71,14 @@ const figures_sample = """
 const figures_words = """
   “max” states a rating. To pass, a panel needs one in V, a transformer one in kVA, and the rest in
   both V and A. Anything that lacks a rating, or a figure that its load depends on, is unchecked.
+  “voc-temp” and “vmp-temp” go from −1 to −0.05 %/°C. It's a mistake if a panel's “vmp” is over its
+  “voc”, or its “imp” is over its “isc”.
   """
 
 const site_sample = "site Long Acre: cold -12 C, hot 65 C, margin 25 %"
 
 const site_words = """
+  Figures go after the colon, so the site's name can't have a %, or “margin” and then a number.
   Voltage ratings are held against Voc at the “cold” temperature, and current ratings against Isc
   plus the margin. A piece is loaded by what's beneath it, and a panel by its whole string. You get
   a caution if a string has no panels, if the strings in a box differ by over 5%, or if Vmp at the

@@ -18,6 +18,9 @@ test "the guide opens and closes" with test_tabs {
     "the count goes first",
     "differs only in capitals",
     "holds directly",
+    "from −1 to −0.05 %/°C",
+    "“vmp” is over its “voc”, or its “imp” is over its “isc”",
+    "Figures go after the colon",
     "a string has no panels",
     "alone in its parent is left out",
     "still use full tags",
