@@ -2,6 +2,7 @@ import ../examples { Example }
 import ../farm/tags { tag_text }
 import ../helpers { box_farm, with_figures }
 import ./findings { findings_in }
+import ./schedule { schedule_of }
 
 fn findings(text: Str) -> List<Text> {
   findings_in(Design(text).folded)
@@ -255,4 +256,29 @@ test "a Vmp over its Voc, or an Imp over its Isc, is a mistake at the later of t
 test "equal figures are fine, and so is one without the other" {
   line = each("panel: vmp 50 V, imp 12 A", "panel B: vmp 60 V")
   expect mistake_or_totals("{long_string}\n{line}") == "28 panels, 29 overloaded"
+}
+
+test "an overload reads as more than its rating" {
+  transformer = "transformer of 3 inverters\ninverter: ac 1048 kVA\ntransformer: max 3142 kVA"
+  said = "AC power is 3.144 MVA, which is 2 kVA over the rating of 3.142 MVA."
+  expect findings(transformer)[0] == "1 transformer: {said}"
+  expect schedule_of(Design(transformer), 9).csv().contains(`Overloaded,"` + said + `"`)
+
+  inverter = "inverter of 77 strings of 26 panels\npanel: power 550 W\ninverter: max"
+  expect findings("{inverter} 1101 kW")[0]
+    == "1 inverter: DC power is 1.1011 MW, which is 100 W over the rating of 1.101 MW."
+  expect findings("{inverter} 1000 kW")[0]
+    == "1 inverter: DC power is 1.1 MW, which is 101.1 kW over the rating of 1 MW."
+}
+
+test "a string that's under its minimum reads as less" {
+  (panels, vmp, minimum, load) = each((20, "40", "720.04", "720"), (26, "36.324", "850", "849.98"))
+  text = """
+    inverter of string of {panels} panels
+    site: hot 65 C
+    panel: vmp {vmp} V, vmp-temp -0.25 %/C
+    inverter: min {minimum} V
+    """
+  expect findings(text)[0]
+    == "1 inverter: A string falls to {load} V when it's hot, below the minimum of {minimum} V."
 }

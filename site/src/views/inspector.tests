@@ -150,3 +150,9 @@ test "a piece shows its full tag beside a short one, and its exception has the f
   tab.click("T1, Within ratings")
   expect tab.texts(css(".inspector :is(h2, .full-tag)")) == ["T1"]
 }
+
+test "a load that equals its rating doesn't read as more" {
+  tab = open_with("transformer of inverter\ninverter: ac 3125 kVA\ntransformer: max 3125 kVA")
+  tab.click("T1, Within ratings")
+  expect tab.texts(css(".checks strong")) == ["3.125 MVA of 3.125 MVA"]
+}
