@@ -1,6 +1,8 @@
+import json
 import test_tabs { css, open_tab }
 import ../helpers {
-  drawn_tags, one_transformer, open_with, small_farm, totals, with_mppt_figures, with_short_tags,
+  amounts_in, drawn_tags, one_transformer, open_with, small_farm, totals, with_mppt_figures,
+  with_short_tags,
 }
 
 with test_tabs
@@ -155,4 +157,36 @@ test "a load that equals its rating doesn't read as more" {
   tab = open_with("transformer of inverter\ninverter: ac 3125 kVA\ntransformer: max 3125 kVA")
   tab.click("T1, Within ratings")
   expect tab.texts(css(".checks strong")) == ["3.125 MVA of 3.125 MVA"]
+}
+
+fn typed(millionths: Int) -> Text {
+  "{millionths / 1_000_000}.{(millionths % 1_000_000).zero_pad(6)}"
+}
+
+// Every load is the same number of its own unit, and so is every rating.
+fn evenly_loaded(load: Int, rating: Int) -> Text {
+  """
+    transformer of inverter of string of 20 panels
+    site: cold 25 C
+    panel: voc {typed(load / 20)} V, voc-temp -0.25 %/C, isc {typed(load)} A, power {typed(load / 20)} kW
+    inverter: ac {typed(load)} kVA, max {typed(rating)} V, max {typed(rating)} A, max {typed(rating)} kW
+    transformer: max {typed(rating)} kVA
+    """
+}
+
+test "each load in a piece's details reads on its true side, whichever way it would be rounded" {
+  set_time_limit(120s)
+  (tag, checks) = each(("T1", 1), ("T1.INV1", 3))
+  tab = open_with(evenly_loaded(0, 0))
+  tab.click("{tag}, Within ratings")
+  for load in [12_344_440, 12_345_560, 765_444_440, 999_999_980] {
+    for rating in [load - 1, load, load + 1] {
+      tab.store(:unsent, "description", json.encode<Text>(evenly_loaded(load, rating)))
+      pairs = tab.texts(css(".checks strong")).map(amounts_in)
+      expect pairs.size == checks
+      for pair in pairs {
+        expect pair[1] == rating and (pair[0] > rating) == (load > rating)
+      }
+    }
+  }
 }
