@@ -36,6 +36,9 @@ text in the browser. It's written in Stet, whose pages are experimental.
 - A string with no panels gets a caution, and so does an inverter that's under its `min`. A caution
   doesn't change a verdict. The drawing and the Schedule say "Caution" beside any verdict, and the
   Schedule's search finds that word.
+- Where a load is written beside a rating, `min`, `top` or `clip`, that figure has all its digits.
+  The load has as many more than usual as it needs to read on its true side: over as over, under
+  `min` as under, and passing as no more than the rating.
 - Overloads are red in the drawing and in the text. Drag **Coldest morning** to see where they begin.
 - **Schedule** lists the pieces by tag. Download it as CSV, or the drawing as SVG, or print the page.
 - A printed Schedule has every row that its search and filters let through, in the order on screen,

@@ -16,11 +16,11 @@ pub fn drawn_tags(tab: BrowserTab) -> List<Text> { tab.texts(css(".node .tags"))
 
 // How many millionths of a V, an A, a kW or a kVA each is.
 table millionths_in(symbol: Str) -> Int? {
-  "W"                                    => 1000
-  "V" or "A" or "kW" or "kVA"            => 1_000_000
+  "W"                                      => 1000
+  "V" or "A" or "kW" or "kVA"              => 1_000_000
   "input" or "inputs" or "MPPT" or "MPPTs" => 1_000_000
-  "MW" or "MVA"                          => 1_000_000_000
-  else                                   => none
+  "MW" or "MVA"                            => 1_000_000_000
+  else                                     => none
 }
 
 // Each number that has a unit after it, as a reader would take it.

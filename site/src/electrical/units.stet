@@ -17,18 +17,36 @@ pub table Unit       | symbol: Str {
   percent_per_degree | "%/°C"
 }
 
-// Writes a value as it was given, with all of its digits.
-pub fn Unit.exact(self, value: Int) -> Text { @written(value, places: 9) }
+// A figure that a load shouldn't be over, or one that it shouldn't be under.
+pub type Bound = most(Int) | least(Int)
 
-// Writes a value that was worked out, with as many digits as are worth reading.
-pub fn Unit.rounded(self, value: Int) -> Text {
-  (size, _) = @scale_for(value)
-  @written(value, places: if value < 100 * size { 2 } else { 1 })
+fn Bound.is_broken_by(self, load: Int) -> Bool {
+  match self {
+    :most(figure) => load > figure
+    :least(figure) => load < figure
+  }
 }
 
-fn Unit.written(self, value: Int, places: Size = 0) -> Text {
+// Writes a value as it was given, with all of its digits.
+pub fn Unit.exact(self, value: Int) -> Text { @written(value, 1) }
+
+// Writes a value that was worked out, with as many digits as are worth reading. If it's to stand
+// beside a bound, it has as many more as it needs to read on its true side of that.
+pub fn Unit.rounded(self, value: Int, beside: Bound? = none) -> Text {
+  (size, _) = @scale_for(value)
+  var step = if value < 100 * size { size / 100 } else { size / 10 }
+  if beside is some(bound) {
+    while bound.is_broken_by(nearest(value, step)) != bound.is_broken_by(value) { step /= 10 }
+  }
+
+  @written(value, step)
+}
+
+fn nearest(value: Int, step: Int) -> Int { (value + step / 2).floor_div(step) * step }
+
+fn Unit.written(self, value: Int, step: Int) -> Text {
   (size, symbol) = @scale_for(value)
-  "{decimal_text(value, size, places)} {symbol}"
+  "{decimal_text(nearest(value, step), size)} {symbol}"
 }
 
 fn Unit.scale_for(self, value: Int) -> (Int, Str) {
@@ -43,11 +61,9 @@ fn Unit.scale_for(self, value: Int) -> (Int, Str) {
 }
 
 // Writes `value / size`, where `size` is a power of ten, with no zeros at the end.
-fn decimal_text(value: Int, size: Int, places: Size) -> Text {
-  step = max(1, size / Int(10).pow(places))
-  rounded = (value.abs() + step / 2) / step * step
-  var fraction = rounded % size, digits = "{size}".size - 1
-  whole = "{if value < 0 { "−" } else { "" }}{(rounded / size).with_commas()}"
+fn decimal_text(value: Int, size: Int) -> Text {
+  var fraction = value.abs() % size, digits = "{size}".size - 1
+  whole = "{if value < 0 { "−" } else { "" }}{(value.abs() / size).with_commas()}"
   if fraction == 0 { return whole }
 
   while fraction % 10 == 0 {
@@ -65,3 +81,5 @@ expect Unit.kilowatts.rounded(550_000) == "550 W"
 expect Unit.kilowatts.rounded(8_235_700_000) == "8.24 MW"
 expect Unit.percent_per_degree.exact(-275_000) == "−0.275 %/°C"
 expect Unit.inputs.exact(one) == "1 input"
+expect Unit.volts.rounded(1_499_960_000, beside: :most(1500 * one)) == "1,500 V"
+expect Unit.volts.rounded(1_499_960_000, beside: :least(1500 * one)) == "1,499.96 V"

@@ -3,11 +3,13 @@ import ../electrical/amounts { Amount, Gap }
 import ../electrical/cautions { Caution }
 import ../electrical/checks { Check }
 import ../electrical/figures { Catalog, the_site }
-import ../electrical/units { Unit }
+import ../electrical/units { Bound, Unit }
 
-pub fn amount_text(amount: Amount, unit: Unit) -> Text {
-  if amount.gap is none { return unit.rounded(amount.at_least) }
-  if amount.at_least == 0 { "? {unit.symbol}" } else { "≥ {unit.rounded(amount.at_least)}" }
+// `rating` is the one that it's to be written beside, if any.
+pub fn amount_text(amount: Amount, unit: Unit, rating: Int? = none) -> Text {
+  known = unit.rounded(amount.at_least, beside: rating.map(it => Bound.most(it)))
+  if amount.gap is none { return known }
+  if amount.at_least == 0 { "? {unit.symbol}" } else { "≥ {known}" }
 }
 
 pub fn explain_check(check: Check) -> Text {
@@ -22,7 +24,7 @@ pub fn explain_check(check: Check) -> Text {
       unit.rounded(-spare)
     }
 
-    return "{check.limit.title} is {amount_text(check.load, unit)}, which is {excess} over the rating of {unit.exact(rating)}."
+    return "{check.limit.title} is {amount_text(check.load, unit, rating: rating)}, which is {excess} over the rating of {unit.exact(rating)}."
   }
 
   if check.load.gap is some(gap) { return "{check.limit.title} needs {gap_text(gap)}." }
@@ -36,19 +38,13 @@ pub fn explain_caution(caution: Caution) -> Text {
       "Strings or boxes are plugged straight into this inverter, so their MPPTs aren't given."
     :uneven_strings(lowest, highest) =>
       "Strings of {volts(lowest)} and {volts(highest)} at 25 °C are in parallel."
-    :below_tracking(lowest, minimum) =>
-      "A string falls to {volts(lowest)} when it's hot, below the minimum of {volts(minimum)}."
+    :below_tracking(lowest, minimum) => "A string falls to {Unit.volts.rounded(lowest, beside: :least(minimum))} when it's hot, below the minimum of {Unit.volts.exact(minimum)}."
     :tracking_unknown(gap) => "The minimum voltage is unchecked, since that needs {gap_text(gap)}."
-    :above_top(highest, top) => "A string works at {load_over(top, highest, :volts)} when it's cold, above the top of {Unit.volts.exact(top)}."
+    :above_top(highest, top) => "A string works at {Unit.volts.rounded(highest, beside: :most(top))} when it's cold, above the top of {Unit.volts.exact(top)}."
     :top_unknown(gap) => "The top voltage is unchecked, since that needs {gap_text(gap)}."
-    :clipped(current, clip) => "The working current is {load_over(clip, current, :amps)}, and is clipped at {Unit.amps.exact(clip)}."
+    :clipped(current, clip) => "The working current is {Unit.amps.rounded(current, beside: :most(clip))}, and is clipped at {Unit.amps.exact(clip)}."
     :clip_unknown(gap) => "Clipping is unchecked, since that needs {gap_text(gap)}."
   }
-}
-
-// A load that's only just over a figure has all its digits, so that it's seen to be over.
-fn load_over(figure: Int, load: Int, unit: Unit) -> Text {
-  if unit.rounded(load) == unit.rounded(figure) { unit.exact(load) } else { unit.rounded(load) }
 }
 
 pub fn conditions_text(catalog: Catalog) -> Text {

@@ -74,7 +74,8 @@ view CheckRow(check: Check) {
   <li class="is-{check.verdict().name}">
     <span>{check.limit.title}</span>
     <strong>
-      {amount_text(check.load, unit)} if check.rating is some(rating) { " of {unit.exact(rating)}" }
+      {amount_text(check.load, unit, rating: check.rating)}
+      if check.rating is some(rating) { " of {unit.exact(rating)}" }
     </strong>
     <div class="meter"><div style.width="{min(check.percent_used() else 0, 100)}%"></div></div>
     <small class="toned">{explain_check(check)}</small>
