@@ -1,6 +1,6 @@
 import test_tabs { open_tab, wait }
 import ./examples { Example }
-import ./helpers { one_transformer, open_with, small_farm, with_short_tags }
+import ./helpers { box_farm, one_transformer, open_with, small_farm, with_short_tags }
 
 with test_tabs
 
@@ -97,4 +97,21 @@ test "both downloads have short tags, and no full ones" {
   tags = csv.lines()[1..].map(line => "{line.cut(',').0}")
   expect tags.size == 57 and tags[0] == "T1" and tags[56] == "INV2.JB3.S4.P1–26"
   expect not csv.contains("T1.")
+}
+
+test "the CSV gives the cold morning and the margin on every row" {
+  tab = open_with(box_farm("site Fen Road: cold -15 C"))
+  tab.click("Schedule")
+  tab.click("Download CSV")
+  tab.type("Coldest morning", "-20")
+  tab.click("Download CSV")
+  tab.type("Description", box_farm("site Fen Road: margin 12.5 %"))
+  tab.click("Download CSV")
+
+  files = tab.downloads().map(file => file.text())
+  (first, colder, with_margin) = (files[0].lines(), files[1].lines(), files[2].lines())
+  expect first[0].ends_with("Verdict,Notes,Cold °C,Margin %")
+  expect first[1] == "JB1,Junction box,,1,208,1430.00,96.00,Within ratings,,-15,0"
+  expect colder[1] == "JB1,Junction box,,1,208,1446.25,96.00,Within ratings,,-20,0"
+  expect with_margin.count(row => row.ends_with(",,12.5")) == 17 and with_margin.size == 18
 }

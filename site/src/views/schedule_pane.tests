@@ -3,8 +3,8 @@ import test_tabs { BrowserTab, css, open_tab, role }
 import ../examples { Example }
 import ../farm/tags { tag_text }
 import ../helpers {
-  one_transformer, open_with, small_farm, totals, two_inverters, with_figures, with_mppt_figures,
-  with_short_tags,
+  box_farm, one_transformer, open_with, small_farm, totals, two_inverters, with_figures,
+  with_mppt_figures, with_short_tags,
 }
 import ../report/design { Design }
 import ../report/findings { findings_in }
@@ -223,4 +223,33 @@ test "the schedule lists, prints and is searched by short tags" {
   tab.click("INV2.JB3.S4")
   expect tab.texts(css(".inspector :is(h2, .full-tag)"))
     == ["INV2.JB3.S4", "Full tag: T1.INV2.JB3.S4"]
+}
+
+// The words that show above the table.
+fn preamble(tab: BrowserTab) -> List<Text> {
+  top = tab.bounding_box(css("thead")).y
+  words = css(".schedule :is(h2, p)")
+  if not tab.is_visible(words) { return [] }
+  expect tab.bounding_boxes(words).all(it => it.y + it.height <= top)
+  tab.texts(words)
+}
+
+test "a printout names the site, the cold morning and the margin" {
+  tab = open_with(box_farm("site Fen Road: cold -15 C"))
+  tab.click("Schedule")
+  said =
+    "Voltages are open-circuit, on a morning of −15 °C. Currents are short-circuit, with no margin."
+  tab.set_printing(true)
+  expect preamble(tab) == ["Fen Road", said]
+  tab.set_printing(false)
+  expect not tab.has_text(css(".schedule"), "Fen Road")
+
+  tab.type("Coldest morning", "-20")
+  tab.type(css(".schedule input[type=search]"), "S8")
+  tab.set_printing(true)
+  expect preamble(tab) == [
+    "Fen Road",
+    said.replace("−15", "−20"),
+    "This has 2 of 17 rows. The search and filters hold back the rest.",
+  ]
 }
