@@ -253,3 +253,26 @@ test "a printout names the site, the cold morning and the margin" {
     "This has 2 of 17 rows. The search and filters hold back the rest.",
   ]
 }
+
+test "a printout says what the drawing does of its farm, whatever else it has to say" {
+  set_time_limit(120s)
+  tab = open_with("box")
+  for (text, name) in [
+    ("box", "Solar farm"),
+    ("site Fen & Co: margin 12.5 %\nbox", "Fen & Co"),
+    ("site Big: cold -7.25 C, margin 0 %\n30 boxes of 200 strings", "Big"),
+    // With a mistake, the rows are still those of the farm before.
+    ("site Next: cold 5 C, margin 50 %\nbx", "Big"),
+    ("site {"W".repeat(200)}: cold 0 C\nbox", "W".repeat(200)),
+  ] {
+    tab.click("Diagram")
+    tab.store(:unsent, "description", json.encode<Text>(text))
+    drawn = tab.texts(css(".title-block text"))
+    tab.click("Schedule")
+    tab.set_printing(true)
+    expect preamble(tab).get(0) == name and drawn[0].starts_with("{name}, ")
+    expect preamble(tab).get(1) == drawn[1]
+    expect not tab.overflows_horizontally(css("html"))
+    tab.set_printing(false)
+  }
+}
