@@ -42,7 +42,10 @@ text in the browser. It's written in Stet, whose pages are experimental.
 - Overloads are red in the drawing and in the text. Drag **Coldest morning** to see where they begin.
 - **Schedule** lists the pieces by tag. Download it as CSV, or the drawing as SVG, or print the page.
 - A printed Schedule has every row that its search and filters let through, in the order on screen,
-  and says so if they hold any back. It leaves out hidden columns, but never the verdicts.
+  and says so if they hold any back. It leaves out hidden columns, but never the verdicts. Above its
+  table are the site's name, and the drawing's sentences on the cold morning and the margin.
+- Every row of the CSV ends with `Cold °C` and `Margin %`, as plain numbers. With no cold morning the
+  first is blank, and with no margin the second is 0.
 
 To run it, use `stet run --watch`. `stet release` writes the site to site/dist.
 

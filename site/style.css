@@ -42,8 +42,8 @@
 .toolbar .muted { font-size: 12px }
 .output { display: flex; flex-direction: column; flex: 1; min-height: 0; margin: 0; padding: 0; gap: 0 }
 .schedule { flex: 1; min-height: 0; overflow: auto; padding: 12px 16px }
-.schedule > p, .printout > p { margin: 0 0 12px }
-.printout { display: none }
+.schedule > p, .letterhead > p, .printout > p { margin: 0 0 12px }
+.letterhead, .printout { display: none }
 
 /* Beside its verdict, a Caution would be past the table's edge on a laptop. */
 .pages .pill + .pill { display: block; width: fit-content; margin-top: 2px }
@@ -111,7 +111,8 @@
   .diagram { width: 100%; margin: 0 }
 
   .pages.replaced { display: none }
-  .printout { display: block }
+  .letterhead, .printout { display: block }
+  .letterhead h2 { margin: 0 0 4px; font-size: 18px; overflow-wrap: anywhere }
   .printout table { width: 100%; font-size: 12px }
   .printout tr { break-inside: avoid }
   .printout :is(th, td) { padding: 3px 6px }

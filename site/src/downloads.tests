@@ -56,8 +56,10 @@ test "the schedule downloads with a row for each piece" {
   text = tab.downloads()[0].text()
   lines = text.lines()
   expect lines.size == 18
-    and lines[0].ends_with("Tag,Kind,Model,Quantity,Panels,Cold-morning V,Design A,Verdict,Notes")
-  expect lines[4] == "INV1.JB1.S1.P1–10,Panel,A,10,10,550.00,,Within ratings,"
+    and lines[0].ends_with(
+      "Tag,Kind,Model,Quantity,Panels,Cold-morning V,Design A,Verdict,Notes,Cold °C,Margin %"
+    )
+  expect lines[4] == "INV1.JB1.S1.P1–10,Panel,A,10,10,550.00,,Within ratings,,-15,25"
   expect lines[9].starts_with(
     `INV1.JB2,Junction box,B,1,40,550.00,50.00,Overloaded,"Design current is 50 A`
   )
@@ -82,8 +84,8 @@ test "both downloads have the MPPTs, with their cautions" {
   rows = text.lines().filter(line => line.contains(",MPPT,"))
   expect rows.size == 48
   expect rows[46..] == [
-    `INV4.MPPT11,MPPT,Track40,1,50,1418.43,35.00,Within ratings,"Strings of 1,190.4 V and 1,289.6 V at 25 °C are in parallel."`,
-    "INV4.MPPT12,MPPT,Track40,1,0,0.00,0.00,Within ratings,",
+    `INV4.MPPT11,MPPT,Track40,1,50,1418.43,35.00,Within ratings,"Strings of 1,190.4 V and 1,289.6 V at 25 °C are in parallel.",-12,25`,
+    "INV4.MPPT12,MPPT,Track40,1,0,0.00,0.00,Within ratings,,-12,25",
   ]
 }
 

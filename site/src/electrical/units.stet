@@ -42,6 +42,11 @@ pub fn Unit.rounded(self, value: Int, beside: Bound? = none) -> Text {
   @written(value, step)
 }
 
+// Writes a value for a spreadsheet to read, with all of its digits and no unit.
+pub fn plain_number(value: Int) -> Text {
+  decimal_text(value, one).replace("−", "-").replace(",", "")
+}
+
 fn nearest(value: Int, step: Int) -> Int { (value + step / 2).floor_div(step) * step }
 
 fn Unit.written(self, value: Int, step: Int) -> Text {

@@ -2,7 +2,8 @@
 import csv
 import fields
 import ../electrical/checks { Limit }
-import ../electrical/units { one }
+import ../electrical/figures { Catalog, the_site }
+import ../electrical/units { one, plain_number }
 import ../farm/kinds { Kind }
 import ../farm/unfolding { Unfolding }
 import ./design { Design }
@@ -10,12 +11,18 @@ import ./findings { Concern, topics_of }
 import ./items { Item }
 
 // `tags` has each item's, as they're shown. `still_folded` is the first kind that there was no room
-// to list one by one.
-pub data Schedule { items: List<Item>, tags: List<Text>, still_folded: Kind? }
+// to list one by one. `catalog` has the figures that the items were worked out for.
+pub data Schedule {
+  title: Text,
+  catalog: Catalog,
+  items: List<Item>,
+  tags: List<Text>,
+  still_folded: Kind?,
+}
 
 fn Schedule.new(design: Design, take items: List<Item>, still_folded: Kind?) -> Schedule {
   tags = items.map(item => design.tags(item.card.path))
-  Schedule { items, tags, still_folded }
+  Schedule { title: design.title(), catalog: design.catalog(), items, tags, still_folded }
 }
 
 pub fn schedule_of(design: Design, most_rows: Size) -> Schedule {
@@ -77,11 +84,15 @@ fn known_load(item: Item, limit: Limit) -> F64? {
 
 const headings: List<Text> = [
   "Tag", "Kind", "Model", "Quantity", "Panels", "Cold-morning V", "Design A", "Verdict", "Notes",
+  "Cold °C", "Margin %",
 ]
 
 pub fn Schedule.csv(self) -> Text {
+  cold = @catalog.get(the_site, :cold).map(it => plain_number(it)) else ""
+  margin = plain_number(@catalog.get(the_site, :margin) else 0)
   var out = csv.Writer.for_people(',')
   out.write_row(headings)
+  var text = out.take_text()
   for row in @rows() {
     out.write_row([
       row.tag,
@@ -94,9 +105,12 @@ pub fn Schedule.csv(self) -> Text {
       row.verdict,
       row.notes,
     ])
+
+    // These go round the writer, which would put the whole row in quotes for a minus sign.
+    text.add("{out.take_text().trim_suffix("\r\n")},{cold},{margin}\r\n")
   }
 
-  out.take_text()
+  text
 }
 
 fn cell(value: F64?) -> Text { value.map(it => it.to_fixed(2)) else "" }

@@ -3,6 +3,7 @@ import browser
 import extra/data_table { DataTable, column }
 import ../electrical/checks { Verdict }
 import ../report/schedule { Row, Schedule, schedule_of }
+import ../report/wording { conditions_text }
 import ../selection
 import ../workspace
 import ./inspector { Inspector }
@@ -41,6 +42,10 @@ pub view SchedulePane() {
   }
 
   <div class="schedule">
+    <header class="letterhead">
+      <h2>{@schedule.title}</h2>
+      <p>{conditions_text(@schedule.catalog)}</p>
+    </header>
     if @schedule.still_folded is some(kind) {
       <p class="muted">
         "There are too many {kind.several()} to list one by one here, so identical ones share a row."
