@@ -1,4 +1,4 @@
-import test_tabs { BrowserTab, css }
+import test_tabs { BrowserTab, css, open_tab }
 import ../examples { Example }
 import ../helpers { drawn_tags, one_transformer, open_with, small_farm, totals, with_short_tags }
 
@@ -107,4 +107,42 @@ test "the slider leaves short tags as they are" {
   tab.type("Coldest morning", "-5")
   expect tab.value("Description") == text.replace("cold -15 C", "cold -5 C")
   expect drawn_tags(tab) == tags and tags[1] == "INV1–2"
+}
+
+// Whether the whole height of a line is inside both the text's frame and the window.
+fn is_in_view(tab: BrowserTab, line: Int, window_height: Int) -> Bool {
+  (row, frame) = (tab.bounding_box(css(row_of(line))), tab.bounding_box(css(".text")))
+  max(frame.y, 0.0) - 1.0 <= row.y
+    and row.y + row.height <= min(frame.y + frame.height, F64(window_height)) + 1.0
+}
+
+fn row_of(line: Int) -> Text { ".code-layers > :first-child > :nth-child({line})" }
+
+// It finds the caret by typing there.
+fn line_with_caret(tab: BrowserTab) -> Int? {
+  tab.press("@")
+  text = tab.value("Description")
+  tab.press("backspace")
+  text.lines().find_where(line => line.has('@')).map(it => it + 1)
+}
+
+test "one press of a piece's Line button shows that line, with the caret on it" {
+  set_time_limit(120s)
+  (width, height) = each((1366, 650), (1440, 900), (390, 800))
+  tab = open_tab("/")
+  tab.resize(width, height)
+  tab.click("T1, Unchecked")
+  tab.click("Line 4")
+  expect is_in_view(tab, 4, height) and line_with_caret(tab) == 4
+}
+
+test "so does one press of the button beside a mistake" {
+  set_time_limit(120s)
+  (width, height) = each((1440, 900), (390, 800))
+  tab = open_tab("/")
+  tab.resize(width, height)
+  tab.add_file("farm.txt", "text/plain", "{"box\n".repeat(40)}bx\n{"box\n".repeat(40)}")
+  tab.type(css("input[type=file]"), "farm.txt")
+  tab.click("Line 41")
+  expect is_in_view(tab, 41, height) and line_with_caret(tab) == 41
 }
