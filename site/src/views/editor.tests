@@ -146,3 +146,39 @@ test "so does one press of the button beside a mistake" {
   tab.click("Line 41")
   expect is_in_view(tab, 41, height) and line_with_caret(tab) == 41
 }
+
+// Whether the end of a line's marked words is between the sides of the field.
+fn ends_in_view(tab: BrowserTab, line: Int) -> Bool {
+  marks = tab.bounding_boxes(css("{row_of(line)} .is-marked"))
+  (last, field) = (marks[marks.size - 1], tab.bounding_box(css(".code-field")))
+  field.x <= last.x and last.x + last.width <= field.x + field.width + 1.0
+}
+
+// Each button that moves the caret, with what's on line 41 and the line that the button leads to.
+table Jump   | label: Str         | words: Str         | line: Int {
+  piece      | "Line 41"          | "box of 2 strings" | 41
+  wide_piece | "Line 41"          | "box of 2 strings Longer-than-the-field-is-wide-on-a-laptop-or-a-phone" | 41
+  mistake    | "Line 41"          | "bx"               | 41
+  exception  | "Add an exception" | "box of 2 strings" | 83
+}
+
+test "a button that moves the caret shows it, wherever the caret and the text were left" {
+  set_time_limit(240s)
+  (width, height) = each((1366, 650), (390, 800))
+  jump = Jump.all[each(0..4)]
+  comments = "# {"wide ".repeat(40)}\n".repeat(40)
+  tab = open_with("{comments}{jump.words}\n{comments}box: max 1 input")
+  tab.resize(width, height)
+  if jump != :mistake { tab.click("JB1, Overloaded") }
+
+  // With no keys, the caret is still where the last press put it.
+  for (keys, scroll) in [("ctrl+home end", 0.0), ("ctrl+end up up up end", 0.0), ("", -3000.0)] {
+    tab.focus("Description")
+    for key in keys.words() { tab.press(key) }
+    tab.scroll_by(css(".text"), 0.0, scroll)
+    tab.click(jump.label)
+    expect is_in_view(tab, jump.line, height)
+    expect jump == :exception or ends_in_view(tab, jump.line)
+    expect line_with_caret(tab) == jump.line
+  }
+}
