@@ -33,6 +33,8 @@ text in the browser. It's written in Stet, whose pages are experimental.
 - Lines nest by the column that they're seen to begin in, with a tab stop at every fourth.
 - "junction box" and "junction boxes" mean just what "box" and "boxes" do, in any capitals.
 - Press a count such as ×16 to unfold it, or a symbol to see its checks and the sums behind them.
+- A **Line** button, in those details or beside a mistake, scrolls to that line and puts the caret on
+  it. So does **Add an exception**, for the line that it adds.
 - A string with no panels gets a caution, and so does an inverter that's under its `min`. A caution
   doesn't change a verdict. The drawing and the Schedule say "Caution" beside any verdict, and the
   Schedule's search finds that word.

@@ -1,4 +1,5 @@
 // The description's text, which is kept in the browser.
+import browser
 import storage
 import extra/code_view { CodeField, Mark }
 import ./examples { Example }
@@ -39,9 +40,19 @@ pub fn add_exception(words: Str) {
   put_caret_after(@text.cut_last(' ').0)
 }
 
-fn put_caret_after(text_before: Str) {
-  Window.place_caret("description", text_before)
-  Window.focus("description")
+// The browser scrolls to the caret as the field takes the focus, and not when the caret is moved.
+// So the field only takes it once the caret is in place.
+action put_caret_after(text_before: Text) {
+  restart if running
+
+  await next_draw()
+  field = document.get_element_by_id("description")?.as<HTMLTextAreaElement>() else return
+  field.set_selection_range(text_before.utf16_size(), text_before.utf16_size())
+
+  // It scrolls no further than it must, which could leave most of the line off to the left.
+  if field.closest(".code-field") is some(frame) { frame.scroll_left = 0.0 }
+  field.blur()
+  field.focus()
 }
 
 // This view is here because only a var's own file can tie a field to it. Python's colors suit the

@@ -116,7 +116,7 @@ fn is_in_view(tab: BrowserTab, line: Int, window_height: Int) -> Bool {
     and row.y + row.height <= min(frame.y + frame.height, F64(window_height)) + 1.0
 }
 
-fn row_of(line: Int) -> Text { ".code-layers > :first-child > :nth-child({line})" }
+fn row_of(line: Int) -> Text { ".text :nth-child({line} of .code-line)" }
 
 // It finds the caret by typing there.
 fn line_with_caret(tab: BrowserTab) -> Int? {
@@ -147,6 +147,10 @@ test "so does one press of the button beside a mistake" {
   expect is_in_view(tab, 41, height) and line_with_caret(tab) == 41
 }
 
+fn starts_in_view(tab: BrowserTab, line: Int) -> Bool {
+  tab.bounding_box(css(row_of(line))).x >= tab.bounding_box(css(".code-field")).x
+}
+
 // Whether the end of a line's marked words is between the sides of the field.
 fn ends_in_view(tab: BrowserTab, line: Int) -> Bool {
   marks = tab.bounding_boxes(css("{row_of(line)} .is-marked"))
@@ -172,13 +176,19 @@ test "a button that moves the caret shows it, wherever the caret and the text we
   if jump != :mistake { tab.click("JB1, Overloaded") }
 
   // With no keys, the caret is still where the last press put it.
-  for (keys, scroll) in [("ctrl+home end", 0.0), ("ctrl+end up up up end", 0.0), ("", -3000.0)] {
+  for (keys, right, down) in [
+    ("ctrl+home end", 0.0, 0.0),
+    ("ctrl+end up up up end", 0.0, 0.0),
+    ("", 100.0, -3000.0),
+  ] {
     tab.focus("Description")
     for key in keys.words() { tab.press(key) }
-    tab.scroll_by(css(".text"), 0.0, scroll)
+    tab.scroll_by(css(".code-field"), right, 0.0)
+    tab.scroll_by(css(".text"), 0.0, down)
     tab.click(jump.label)
     expect is_in_view(tab, jump.line, height)
     expect jump == :exception or ends_in_view(tab, jump.line)
+    expect jump == :wide_piece or starts_in_view(tab, jump.line)
     expect line_with_caret(tab) == jump.line
   }
 }
