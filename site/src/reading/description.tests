@@ -358,11 +358,8 @@ const name_parts: List<Text> = [
 
 const name_gaps: List<Text> = [" ", ", ", "\t", "\u{a0}", " = ", " -", " (", " ."]
 
-test "a site's name is a mistake just if it has a %, or “margin” and then a number" (
-  gaps: [u8; 2],
-) {
-  (first_gap, second_gap) =
-    (name_gaps[gaps[0] % name_gaps.size], name_gaps[gaps[1] % name_gaps.size])
+test "a site's name is a mistake just if it has a %, or “margin” and then a number" {
+  (first_gap, second_gap) = (name_gaps[each(0..8)], name_gaps[each(0..8)])
   for first in name_parts {
     for second in name_parts {
       for third in name_parts {
