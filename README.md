@@ -49,6 +49,11 @@ text in the browser. It's written in Stet, whose pages are experimental.
 - Every row of the CSV ends with `Cold °C` and `Margin %`, as plain numbers. With no cold morning the
   first is blank, and with no margin the second is 0.
 
+Two rules must always hold:
+
+- A load never reads on the wrong side of the figure that's written beside it.
+- Every printed Schedule and CSV gives the cold morning and margin that its rows were worked out for.
+
 To run it, use `stet run --watch`. `stet release` writes the site to site/dist.
 
 ## String inverters
@@ -82,7 +87,8 @@ Three rules must always hold:
   voltages, currents, power or input count.
 - `min`, `top` and `clip` never change a verdict.
 - A description from before there were MPPTs keeps its pieces, tags, folding, loads, verdicts and
-  cautions, unless it has a model called `mppt` or `mppts`.
+  cautions, so long as it's still accepted. It isn't if it has a model called `mppt` or `mppts`, a
+  margin in the site's name, or a panel's figures that are outside the limits above.
 
 ## Short tags
 
@@ -96,6 +102,10 @@ tags of everything beneath it. So with one transformer, and one box in the inver
   site counts as a parent, and a spare or an empty piece counts like any other.
 - A tag still ends with the piece's own letters and number, as in `T1` and `INV2.JB1`. Nothing is
   renumbered.
+- If a lone box's first piece is a box too, both would be `JB1`. So there the outer box stays in front
+  of the boxes that it holds, in each tag that has one of them. `box of 2 boxes of 3 strings` has
+  `JB1`, `JB1.JB1–2` and `JB1.JB1–2.S1–3`, and `box of box of 3 strings` has `JB1`, `JB1.JB1` and
+  `S1–3`. The same goes for a lone transformer whose first piece is a transformer.
 - The drawing, the findings, the flags beside the text, the Schedule and its search, the printout and
   both downloads have the short tags. Pressing a piece shows its full tag too, if that differs.
 - Exceptions are written with full tags, and **Add an exception** and mistakes give full tags.
@@ -108,12 +118,6 @@ Three rules must always hold:
   lines.
 - Without it, every tag is a full one.
 - Every tag is still unique.
-
-**For the owner to confirm:** that last rule needs one departure from the ticket. If a lone box's
-first piece is a box too, both would be `JB1`. So there the outer box stays in front of the boxes
-that it holds, in each tag that has one of them. `box of 2 boxes of 3 strings` has `JB1`, `JB1.JB1–2`
-and `JB1.JB1–2.S1–3`, and `box of box of 3 strings` has `JB1`, `JB1.JB1` and `S1–3`. The same goes
-for a lone transformer whose first piece is a transformer.
 
 ## What the brief left open
 
@@ -148,8 +152,8 @@ look over the rest.
 The page reads your text into an *outline* of pieces and counts, and a set of figures. The proofs go
 from those to each symbol's tags, loads and verdict. Two jobs are only tested, for every rule below:
 
-- **Reading the text,** with its counts, names, figures, units and exceptions. The one part that's
-  proved is where panels and MPPTs can go.
+- **Reading the text,** with its counts, names, figures, units and exceptions. The parts that are
+  proved are where panels and MPPTs can go, and the limits on a panel's figures.
 - **Showing the answers,** in the drawing, the findings, a piece's details, the Schedule, the
   printout and the downloads. That includes rounding them, and the sums that are written out.
 
@@ -164,13 +168,15 @@ from those to each symbol's tags, loads and verdict. Two jobs are only tested, f
 | Each load is held against its own rating. | A piece is checked for each rating that its own model has or needs: cold voltage against volts, design current against amps, and so on. It's loaded by what's beneath it, and a panel by its own string. No text puts a panel anywhere but in a string. | |
 | Voltages add along strings, and currents across branches. | A string has the sum of its panels' cold voltages and the highest of their design currents. Anything above it has the highest voltage and the sum of the currents. Power always adds. A panel's cold voltage is its Voc, corrected by `voc-temp` from 25 °C to `cold`, and its design current is its Isc plus the margin. Both are rounded up to a millionth. The sums of Voc, Isc, Vmp and Imp in a piece's details are proved too. | |
 | A missing figure is never guessed. | A load is fully known just if every figure that it needs is given, except that a missing margin counts as 0%. Giving the missing figures can't lower a load that's checked. | Which missing figure is named. |
+| Figures that no panel could have are mistakes. | No text that's accepted gives a model a `voc-temp` or `vmp-temp` outside −1 to −0.05 %/°C, a `vmp` over its `voc`, or an `imp` over its `isc`. | That figures within those limits are accepted, and where each mistake is marked. |
 | An MPPT goes only in an inverter, which then holds only MPPTs. | No text that's accepted breaks that, or puts anything but strings and boxes in an MPPT. | That a text which keeps to it is accepted, and what each mistake says. |
 | Sharing strings and boxes among MPPTs doesn't change their inverter. | An inverter's input count is that of the strings and boxes on it or on its MPPTs. However those are ordered or shared among MPPTs, or with no MPPTs, it has the same panels, voltages, currents and power. Sharing never changes whether a load is fully known. | |
 | `min`, `top` and `clip` never change a verdict. | Two sets of figures that differ only in those give each piece the same verdict. | |
 | Overloads are marked in the drawing and in the text. | Nothing. | All of it. |
 
-Cautions are only tested. That no sum overflows is checked at run time, and tested on the largest
-farms and figures.
+Cautions are only tested. So are the rule on the site's name, the digits of a load beside its figure,
+and the cold morning and margin on a printed Schedule and in the CSV. That no sum overflows is
+checked at run time, and tested on the largest farms and figures.
 
 report/generated.tests compares made-up farms with a plain model that lists every piece. They have
 every nesting, several models, both sorts of exception, missing figures, and ratings at a load or

@@ -181,3 +181,8 @@ The cases use these figures.
       box of 4 strings of 26 panels
       except JB1.S4: 24 panels
       except JB1: 6 strings
+
+## Since then
+
+Bugs 3, 5 and 6 are mended, and the owner has settled I, J and the margin in A. README.md has those
+rules. The rest of A, and all the other bugs and questions, stay as they are.
