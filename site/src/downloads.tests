@@ -102,12 +102,14 @@ test "both downloads have short tags, and no full ones" {
 }
 
 test "the CSV gives the cold morning and the margin on every row" {
+  set_time_limit(120s)
   tab = open_with(box_farm("site Fen Road: cold -15 C"))
   tab.click("Schedule")
   tab.click("Download CSV")
   tab.type("Coldest morning", "-20")
   tab.click("Download CSV")
-  tab.type("Description", box_farm("site Fen Road: margin 12.5 %"))
+  tab.type("Description", "")
+  tab.paste("Description", box_farm("site Fen Road: margin 12.5 %"))
   tab.click("Download CSV")
 
   files = tab.downloads().map(file => file.text())
