@@ -1,4 +1,4 @@
-import test_tabs { open_tab, wait }
+import test_tabs { css, open_tab, wait }
 import ./examples { Example }
 import ./helpers { box_farm, one_transformer, open_with, small_farm, with_short_tags }
 
@@ -118,4 +118,47 @@ test "the CSV gives the cold morning and the margin on every row" {
   expect first[1] == "JB1,Junction box,,1,208,1430.00,96.00,Within ratings,,-15,0"
   expect colder[1] == "JB1,Junction box,,1,208,1446.25,96.00,Within ratings,,-20,0"
   expect with_margin.count(row => row.ends_with(",,12.5")) == 17 and with_margin.size == 18
+}
+
+test "the drawing and each download have the site's latest name, or else “Solar farm”" {
+  (text, name, voltages) = each(
+    (
+      "site Old Name: cold -15 C\nsite Hot 100:\nbox",
+      "Hot 100",
+      "Voltages are open-circuit, on a morning of −15 °C.",
+    ),
+    ("box", "Solar farm", "No cold morning is stated, so voltages are open-circuit at 25 °C."),
+  )
+  tab = open_with(text)
+  expect tab.texts(css(".title-block text"))
+    == ["{name}, 0 panels", "{voltages} Currents are short-circuit, with no margin."]
+  for button in ["Save", "Download SVG", "Schedule", "Download CSV"] { tab.click(button) }
+  expect tab.downloads().map(file => file.name) == ["{name}.txt", "{name}.svg", "{name}.csv"]
+}
+
+test "a CSV lists the MPPTs and strings that there's no room for on screen" {
+  set_time_limit(120s)
+  tab = open_with("400 x inverter of 12 mppts of 2 strings of 26 panels")
+  tab.click("Schedule")
+  expect tab.is_visible(
+    "There are too many MPPTs to list one by one here, so identical ones share a row."
+  )
+  expect tab.texts(css("tbody tr > :first-child"))[..3]
+    == ["INV1", "INV1.MPPT1–12", "INV1.MPPT1–12.S1–2"]
+  tab.click("Download CSV")
+  expect tab.downloads()[0].text().lines().size == 1 + 24_400
+  expect not tab.has_text(css("body"), "for one file")
+}
+
+test "a CSV that has no room for each string folds them, and comes with a notice" {
+  set_time_limit(120s)
+  tab = open_with("200 boxes of 300 strings of 2 panels")
+  tab.click("Schedule")
+  tab.click("Download CSV")
+  expect tab.is_visible("There are too many strings for one file, so identical ones share a row.")
+  text = tab.downloads()[0].text()
+  rows = text.lines()[1..]
+  expect rows.size == 600
+  expect rows[1]
+    == "JB1.S1–300,String,,300,600,,,Unchecked,No rating is stated in V. No rating is stated in A.,,0"
 }

@@ -550,3 +550,36 @@ test "nothing else asks for short tags" {
     expect not read_description(text).equipment.has_short_tags
   }
 }
+
+test "mistakes of a # are reported first, then of indenting, then of figures, then of the layout" {
+  lines: List<Text> = ["bx", "box B: max 5", "box", "    box", "  box", "string #10"]
+  expect complaint(lines.join("\n")).starts_with("6: A # can't go straight before a number.")
+  expect complaint(lines[..5].join("\n")) == "5: This line doesn't line up with any above it."
+  expect complaint(lines[..2].join("\n")) == "2: Give this figure's unit as V, A or inputs."
+  expect complaint(lines[0]).starts_with("1: Give a whole count")
+}
+
+test "an exception that's badly written is told which part to mend" {
+  farm = "3 boxes of 2 strings"
+  expect complaint("{farm}\nexcept JB1 4 strings")
+    == "2: An exception has a tag, a colon and a change, as in “except JB3.S16: 24 panels”."
+  expect complaint("{farm}\nexcept JB3-1: 4 strings")
+    == "2: A tag looks like INV2.JB3.S16, or JB1-2,5 for several."
+  expect complaint("{farm}\nexcept JB1: 4")
+    == "2: After the colon, give a new count such as “24 panels”, or a model such as “use JB24”."
+}
+
+test "a line of figures is at the left margin, and begins with a kind" {
+  farm = "3 boxes of 2 strings"
+  expect complaint("{farm}\n  box: max 100 A")
+    == "2: Figures go on a line of their own, at the left margin."
+  expect complaint("{farm}\nJB16: max 100 A")
+    == "2: Figures go on a line of their own that begins with a kind, as in “box JB16: max 315 A”."
+}
+
+test "a site's name that reads as a temperature needs its colon, unless it's one word" {
+  expect complaint("site Old Name: cold -15 C\nsite Hot 100\nbox")
+    == "2: Put a colon between the site's name and its figures."
+  name = each("Hot100", "cold5 Farm")
+  expect read_description("site {name}").equipment.site_name == name
+}

@@ -3,6 +3,7 @@ import ../farm/tags { tag_text }
 import ../helpers { box_farm, with_figures }
 import ./findings { findings_in }
 import ./schedule { schedule_of }
+import ./working { load_text }
 
 fn findings(text: Str) -> List<Text> {
   findings_in(Design(text).folded)
@@ -281,4 +282,22 @@ test "a string that's under its minimum reads as less" {
     """
   expect findings(text)[0]
     == "1 inverter: A string falls to {load} V when it's hot, below the minimum of {minimum} V."
+}
+
+test "a figure counts the same in any of its units" {
+  text = """
+    transformer of inverter of 4 strings of 26 panels
+    site: cold -15 °C, margin 25 %
+    panel: power 0.55 kWp, voc 50 Vdc, voc-temp -0.25 %/K, isc 12 A, max 1.5 kV
+    string: max 1.5 kV, max 0.025 kA
+    inverter: ac 50000 VA, max 1.5 kV, max 0.05 kA, max 0.06 MWp
+    transformer: max 0.05 MVA
+    """
+  design = Design(text)
+  expect mistake_or_totals(text) == "104 panels, 1 overloaded, 109 within"
+  expect load_text(design.site, :power, design.catalog()) == "57.2 kW"
+  expect load_text(design.site, :cold_voltage, design.catalog()) == "1,430 V"
+  expect findings(text)
+    == ["1 inverter: Design current is 60 A, which is 10 A over the rating of 50 A."]
+  expect findings_in(design.folded)[0].paths.map(path => tag_text(path)) == ["T1.INV1"]
 }

@@ -160,3 +160,15 @@ test "the example of string inverters has a spare, and a caution for its short r
     == ["Caution INV4.MPPT11: Strings of 1,190.4 V and 1,289.6 V at 25 °C are in parallel."]
   expect loads(design, :mppt).has("INV1–3.MPPT12 0 0 0")
 }
+
+test "each figure of a working range names the first figure that it lacks" {
+  text = """
+    inverter of mppt of 2 strings of 26 x A
+    panel A: vmp 40 V
+    mppt: min 500 V, top 1300 V, clip 30 A
+    """
+  expect findings(Design(text))[0]
+    == "Caution INV1.MPPT1: The minimum voltage is unchecked, since that needs “vmp-temp” for A. The top voltage is unchecked, since that needs “vmp-temp” for A. Clipping is unchecked, since that needs “imp” for A."
+  expect findings(Design("{text}\npanel A: vmp-temp -0.25 %/C, imp 16 A\nsite: cold -15 C"))[0]
+    == "Caution INV1.MPPT1: The minimum voltage is unchecked, since that needs “hot” for the site. The working current is 32 A, and is clipped at 30 A."
+}

@@ -190,3 +190,18 @@ test "each load in a piece's details reads on its true side, whichever way it wo
     }
   }
 }
+
+test "details offer an exception if their piece holds one kind, and no button beside a mistake" {
+  tab = open_with("inverter\n  box of string of 2 panels\n  string of 2 panels\n  box")
+  buttons = css(".inspector button:not([aria-label=Close])")
+  for (tag, line) in [("INV1", 1), ("INV1.JB3", 4), ("INV1.S2.P1–2", 3)] {
+    tab.click("{tag}, Unchecked")
+    expect tab.texts(buttons) == ["Line {line}"]
+  }
+
+  expect tab.is_visible("2 panels, checked at the whole string's voltage")
+  tab.click("INV1.JB1, Unchecked")
+  expect tab.texts(buttons) == ["Line 2", "Add an exception"]
+  tab.paste("Description", "\nbx")
+  expect tab.texts(css(".inspector h2")) == ["INV1.JB1"] and tab.count(buttons) == 0
+}
