@@ -15,7 +15,7 @@ pub fn read_description(text: Str) -> Description fails Mistake {
     if gives_figures(block) { equipment.read(block) }
   }
 
-  site = read_layout(blocks.filter(block => not gives_figures(block)), equipment)
+  site = read_layout(blocks.filter(block => not gives_figures(block)), equipment.names)
   Description {
     equipment,
     site,

@@ -4,13 +4,15 @@ import ../electrical/figures { Catalog, Figure, Model, has_figure, ordered_pairs
 import ../farm/kinds { Kind }
 import ./blocks { Block, is_exception }
 import ./datasheets { figures_in, read_figure }
+import ./kind_words { leading_kind }
+import ./model_names { ModelNames }
 import ./phrases { Mistake, Phrase, Place }
 
 pub type Equipment {
   pub readonly site_name: Text = "",
   pub readonly has_short_tags: Bool = false,
   pub readonly catalog: Catalog = Catalog {},
-  pub readonly kinds: Map<Text, Kind> = Map(),
+  pub readonly names: ModelNames = ModelNames(),
   pub readonly places: Map<(Model, Figure), Place> = Map(),
 }
   // A figure that no panel could have is a slip, which can make a string's loads look too low.
@@ -28,24 +30,6 @@ spec fn could_be_real(model: Model, catalog: Catalog) -> Bool {
 }
 
 pub fn Equipment.new() -> Equipment { Equipment {} }
-
-// Returns the kind that a phrase begins with, and what's after it.
-pub fn leading_kind(phrase: Phrase) -> (Kind, Phrase)? {
-  (first, rest) = phrase.first_word()
-  if first.says("junction") {
-    (second, after) = rest.first_word()
-    if is_word_for(second, :box) { return (:box, after) }
-  }
-
-  (try Kind.all.first_where(kind => is_word_for(first, kind)), rest)
-}
-
-fn is_word_for(word: Phrase, kind: Kind) -> Bool { word.says(kind.name) or word.says(kind.plural) }
-
-pub fn kind_named(phrase: Phrase) -> Kind? {
-  (kind, rest) = try leading_kind(phrase)
-  if rest.text.is_empty() { kind } else { none }
-}
 
 pub fn gives_figures(block: Block) -> Bool {
   (first, _) = block.head.first_word()
@@ -111,63 +95,9 @@ fn has_site_figure(name: Str) -> Bool {
 }
 
 fn Equipment.declare(edit self, kind: Kind, name: Phrase) -> Model {
-  if name.text.is_empty() { return Model { kind, name: "" } }
-  if kind == :site {
-    @site_name = name.text
-    return the_site
-  }
-
-  model = Model { kind, name: @model_name(name, kind) }
-  @kinds[model.name] = kind
-  model
-}
-
-// A name in the layout needs no figures, so that a farm can be drawn before it's rated. But one
-// that looks like a slip does.
-pub fn Equipment.used_name(self, name: Phrase, kind: Kind) -> Text {
-  model = @model_name(name, kind)
-  if @kinds.has(model) { return model }
-
-  var advice = List<Text>()
-  if @in_any_capitals(model).first_where(it => it.kind == kind) is some(meant) {
-    advice.push("{model} has no figures, but {meant.name} does. Use the same capitals.")
-  }
-
-  if model.size > 1 and model[0] is 'x' | 'X' and model.bytes[1..].all(byte => byte.is_digit()) {
-    advice.push("The count goes first, as in “{model[1..]} x {kind.name}”.")
-  }
-
-  if not advice.is_empty() { fail name.mistake(advice.join(" ")) }
-  model
-}
-
-// The models with a line of figures that have this name, apart from its capitals.
-pub fn Equipment.in_any_capitals(self, name: Str) -> List<Model> {
-  var models = List<Model>()
-  for known, kind in @kinds {
-    if unicode.equals_no_case(known, name) { models.push(Model { kind, name: known }) }
-  }
-
-  models
-}
-
-fn Equipment.model_name(self, name: Phrase, kind: Kind) -> Text {
-  if name.text.is_empty() { return "" }
-  if not name.first_word().1.text.is_empty() or not name.starts_with_letter() {
-    fail name.mistake(
-      "A model's name is one word that begins with a letter. Figures follow a colon."
-    )
-  }
-
-  if kind_named(name) is not none or ["x", "of", "except"].any(word => name.says(word)) {
-    fail name.mistake("“{name.text}” can't be a model's name.")
-  }
-
-  if @kinds.get(name.text) is some(declared) and declared != kind {
-    fail name.mistake("{name.text} is a model of {declared.name}, and not of {kind.name}.")
-  }
-
-  name.text
+  if kind != :site { return @names.declare(name, kind) }
+  if not name.text.is_empty() { @site_name = name.text }
+  the_site
 }
 
 fn Equipment.add_indented(edit self, model: Model, blocks: [Block]) fails Mistake {

@@ -3,7 +3,8 @@ import ../farm/exceptions { Exception, Misfit }
 import ../farm/kinds { Kind, can_hold }
 import ../farm/outline { Entry, is_well_nested, max_count }
 import ./blocks { Block, deepest, is_exception }
-import ./equipment { Equipment, gives_figures }
+import ./equipment { gives_figures }
+import ./model_names { ModelNames }
 import ./phrases { Mistake, Phrase }
 import ./pieces { cut_at_of, read_exception, read_piece }
 
@@ -13,13 +14,13 @@ const most_copied_entries = 50_000
 
 data Waiting { exception: Exception, line: Phrase }
 
-pub fn read_layout(blocks: [Block], equipment: Equipment) -> Entry {
+pub fn read_layout(blocks: [Block], names: ModelNames) -> Entry {
   // Panels are only ever in strings, which the checks rely on to find a panel's string. MPPTs are
   // only ever in inverters, with nothing else beside them.
   claim if succeeds { result.kind == :site and is_well_nested(result) }
 
   var site = Entry { line: 0, count: 1, kind: :site, model: "" }, room = most_copied_entries
-  if fill(edit site, blocks, equipment, [], edit room).first() is some(stray) {
+  if fill(edit site, blocks, names, [], edit room).first() is some(stray) {
     start = site.parts.first().map(part => "{part.kind.prefix}1") else "T1"
     fail stray.line.mistake(
       "Begin this tag at the top, as in {start}, or indent the line under what it's in."
@@ -34,7 +35,7 @@ pub fn read_layout(blocks: [Block], equipment: Equipment) -> Entry {
 fn fill(
   edit parent: Entry,
   blocks: [Block],
-  equipment: Equipment,
+  names: ModelNames,
   inside: [Kind],
   edit room: Int,
 ) -> List<Waiting> fails Mistake {
@@ -44,7 +45,7 @@ fn fill(
   var waiting = List<Waiting>()
   for block in blocks {
     if is_exception(block.head) {
-      waiting.push(Waiting { exception: read_exception(block.head, equipment), line: block.head })
+      waiting.push(Waiting { exception: read_exception(block.head, names), line: block.head })
       continue
     }
 
@@ -54,7 +55,7 @@ fn fill(
 
     if inside.size >= deepest { fail block.head.mistake("This is nested too deeply.") }
     nested = without_of(block)
-    var part = read_piece(nested.head, equipment)
+    var part = read_piece(nested.head, names)
     if not can_hold(parent.kind, part.kind) {
       fail nested.head.mistake(misplaced(parent.kind, part.kind))
     }
@@ -65,7 +66,7 @@ fn fill(
       )
     }
 
-    waiting.append(fill(edit part, nested.children, equipment, inside + [part.kind], edit room))
+    waiting.append(fill(edit part, nested.children, names, inside + [part.kind], edit room))
     parent.parts.push(part)
     check_size(parent, nested.head)
   }

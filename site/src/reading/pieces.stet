@@ -3,7 +3,8 @@ import ../farm/exceptions { Change, Exception }
 import ../farm/kinds { Kind }
 import ../farm/outline { Count, Entry, max_count }
 import ../farm/tags { Step }
-import ./equipment { Equipment, kind_named, leading_kind }
+import ./kind_words { kind_named, leading_kind }
+import ./model_names { ModelNames }
 import ./phrases { Phrase }
 
 // Returns what's before the word "of", and what's after it.
@@ -12,21 +13,21 @@ pub fn cut_at_of(line: Phrase) -> (Phrase, Phrase?) {
   (line.part(0, at), line.part(at + 4, line.text.size))
 }
 
-pub fn read_piece(phrase: Phrase, equipment: Equipment) -> Entry {
+pub fn read_piece(phrase: Phrase, names: ModelNames) -> Entry {
   (number, rest) = leading_count(phrase)
   count = Count.of(number else 1)
     else fail phrase.mistake("A count goes from 1 to {max_count.with_commas()}.")
-  (kind, name) = kind_and_name(rest, equipment) else fail phrase.mistake(
+  (kind, name) = kind_and_name(rest, names) else fail phrase.mistake(
     "Give a whole count, and then transformer, inverter, mppt, box, string, panel or a known model."
   )
 
   // Otherwise "4x16 strings" would be four, of a model that's called x16.
   touches_count = phrase.start < name.start < phrase.first_word().0.place().end
-  if touches_count and not equipment.kinds.has(name.text) {
+  if touches_count and names.kind_of(name.text) is none {
     fail phrase.mistake("Give one whole count, with a space after it.")
   }
 
-  Entry { line: phrase.line, count, kind, model: equipment.used_name(name, kind) }
+  Entry { line: phrase.line, count, kind, model: names.used_name(name, kind) }
 }
 
 // Takes "16", "16x", "16 x" or "16 ×" from the start.
@@ -41,18 +42,18 @@ fn leading_count(phrase: Phrase) -> (Int?, Phrase) {
 }
 
 // Accepts "panel Aurora", "Aurora panels", "panels" and "Aurora".
-fn kind_and_name(phrase: Phrase, equipment: Equipment) -> (Kind, Phrase)? {
+fn kind_and_name(phrase: Phrase, names: ModelNames) -> (Kind, Phrase)? {
   if leading_kind(phrase) is some(found) { return found }
   (first, rest) = phrase.first_word()
   if kind_named(rest) is some(kind) and first.starts_with_letter() { return (kind, first) }
-  if equipment.kinds.get(phrase.text) is some(kind) { return (kind, first) }
+  if names.kind_of(phrase.text) is some(kind) { return (kind, first) }
 
   // This name will be refused, with the model that was meant.
-  (try equipment.in_any_capitals(phrase.text).first()?.kind, first)
+  (try names.in_any_capitals(phrase.text).first()?.kind, first)
 }
 
 // Reads a line such as "except INV2.JB3.S16: 24 panels" or "except JB1-2,5: use JB24".
-pub fn read_exception(line: Phrase, equipment: Equipment) -> Exception {
+pub fn read_exception(line: Phrase, names: ModelNames) -> Exception {
   (tag, some(change)) = line.first_word().1.cut(':') else fail line.mistake(
     "An exception has a tag, a colon and a change, as in “except JB3.S16: 24 panels”."
   )
@@ -67,7 +68,7 @@ pub fn read_exception(line: Phrase, equipment: Equipment) -> Exception {
 
   Exception {
     line: line.line,
-    change: read_change(change, target[target.size - 1].kind, equipment),
+    change: read_change(change, target[target.size - 1].kind, names),
     target,
   }
 }
@@ -91,10 +92,10 @@ fn read_step(text: Str) -> Step? {
   Step { kind, numbers }
 }
 
-fn read_change(phrase: Phrase, changed: Kind, equipment: Equipment) -> Change {
+fn read_change(phrase: Phrase, changed: Kind, names: ModelNames) -> Change {
   (first, name) = phrase.first_word()
   if first.says("use") and not name.text.is_empty() {
-    return :refit(equipment.used_name(name, changed))
+    return :refit(names.used_name(name, changed))
   }
 
   (number, rest) = leading_count(phrase)
