@@ -1,8 +1,53 @@
-// Reads a figure such as "voc 49.6 V" or "max 1.2MW".
-import ../electrical/figures { Figure, has_figure }
+// Reads a figure such as "voc 49.6 V" or "max 1.2MW", and refuses one that can't be right.
+import ../electrical/figures { Catalog, Figure, Model, has_figure, ordered_pairs }
 import ../electrical/units { Millionths, Unit }
 import ../farm/kinds { Kind }
-import ./phrases { Phrase }
+import ./phrases { Phrase, Place }
+
+// The figures that have been read, and where each one was written.
+pub type StatedFigures {
+  pub readonly catalog: Catalog = Catalog {},
+  pub readonly places: Map<(Model, Figure), Place> = Map(),
+}
+  // A figure that no panel could have is a slip, which can make a string's loads look too low.
+  claim every model: Model { could_be_real(model, @catalog) }
+
+spec fn could_be_real(model: Model, catalog: Catalog) -> Bool {
+  (if catalog.get(model, :voc_temp) is some(drift) { -1_000_000 <= drift <= -50_000 })
+    and (if catalog.get(model, :vmp_temp) is some(drift) { -1_000_000 <= drift <= -50_000 })
+    and (if catalog.get(model, :vmp) is some(vmp) and catalog.get(model, :voc) is some(voc) {
+      vmp <= voc
+    })
+    and (if catalog.get(model, :imp) is some(imp) and catalog.get(model, :isc) is some(isc) {
+      imp <= isc
+    })
+}
+
+pub fn StatedFigures.new() -> StatedFigures { StatedFigures {} }
+
+pub fn StatedFigures.add(edit self, model: Model, phrase: Phrase) {
+  (figure, value) = read_figure(phrase, model.kind)
+  key = (copy model, figure)
+  if @places.get(key) is some(earlier) {
+    fail phrase.mistake("This figure was already given, on line {earlier.line}.")
+  }
+
+  @check_order(phrase, model, figure, value)
+  @places[key] = phrase.place()
+  @catalog.figures[key] = value
+}
+
+fn StatedFigures.check_order(self, phrase: Phrase, model: Model, figure: Figure, value: Int) {
+  for (lesser, greater) in ordered_pairs {
+    low = if figure == lesser { value } else { @catalog.get(model, lesser) else continue }
+    high = if figure == greater { value } else { @catalog.get(model, greater) else continue }
+    if low > high {
+      fail phrase.mistake(
+        "This panel's “{lesser.word}” of {lesser.unit.exact(low)} is over its “{greater.word}” of {greater.unit.exact(high)}, which no panel's can be."
+      )
+    }
+  }
+}
 
 // Each spelling, in lower case, with its size in thousandths of the unit.
 table unit_spelled(spelling: Str) -> (Unit, Int)? {
@@ -24,7 +69,7 @@ table unit_spelled(spelling: Str) -> (Unit, Int)? {
   else                     => none
 }
 
-pub fn read_figure(phrase: Phrase, kind: Kind) -> (Figure, Int) {
+fn read_figure(phrase: Phrase, kind: Kind) -> (Figure, Int) {
   // A figure outside its range could make a load that's partly known look larger than it is.
   claim if succeeds { has_figure(kind, result.0) and result.0.allows(result.1) }
 

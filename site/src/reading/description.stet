@@ -1,26 +1,28 @@
 // Reads a whole description. Its figures are read first, so they can be anywhere in the text.
 import ../farm/outline { Entry }
 import ./blocks { Block, read_blocks }
-import ./equipment { Equipment, gives_figures }
+import ./datasheets { StatedFigures }
+import ./figure_lines { FigureLines, gives_figures, read_figure_lines }
 import ./layout { read_layout }
+import ./model_names { ModelNames }
 import ./phrases { Mistake, Place }
+import ./site_settings { SiteSettings }
 
 // `lines` has the place of each line's words, by its number.
-pub data Description { equipment: Equipment, site: Entry, lines: Map<Int, Place> }
+pub data Description {
+  settings: SiteSettings,
+  names: ModelNames,
+  figures: StatedFigures,
+  site: Entry,
+  lines: Map<Int, Place>,
+}
 
 pub fn read_description(text: Str) -> Description fails Mistake {
   blocks = read_blocks(text)
-  var equipment = Equipment()
-  for block in blocks {
-    if gives_figures(block) { equipment.read(block) }
-  }
-
-  site = read_layout(blocks.filter(block => not gives_figures(block)), equipment.names)
-  Description {
-    equipment,
-    site,
-    lines: Map.of(places_of(blocks), place => (Int(place.line), place)),
-  }
+  FigureLines { settings, names, figures } = take read_figure_lines(blocks)
+  site = read_layout(blocks.filter(block => not gives_figures(block)), names)
+  lines = Map.of(places_of(blocks), place => (Int(place.line), place))
+  Description { settings, names, figures, site, lines }
 }
 
 fn places_of(blocks: [Block]) -> List<Place> {

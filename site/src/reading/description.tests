@@ -40,10 +40,10 @@ test "a mistake after “junction box” is marked on its own words" {
 }
 
 test "figures can go on over indented lines" {
-  equipment = read_description("site Big Field: cold -5 C\nbox B:\n  max 9 A,\n  max 7 V").equipment
-  expect equipment.site_name == "Big Field"
-  expect equipment.catalog.get(the_site, :cold) == -5 * one
-  expect equipment.places.get((Model { kind: :box, name: "B" }, :max_voltage))
+  description = read_description("site Big Field: cold -5 C\nbox B:\n  max 9 A,\n  max 7 V")
+  expect description.settings.name == "Big Field"
+  expect description.figures.catalog.get(the_site, :cold) == -5 * one
+  expect description.figures.places.get((Model { kind: :box, name: "B" }, :max_voltage))
     == Place { line: 4, start: 2, end: 9 }
 }
 
@@ -235,7 +235,7 @@ test "every line changes the farm or its figures, or else is a mistake" (
     longer = "{text}{" ".repeat(indent)}{sort.words.replace("N", "{number}")}\n"
     before = read_description(text)
     after = read_description(longer) catch _ { continue }
-    expect (after.site, after.equipment) != (before.site, before.equipment)
+    expect Description { ..after, lines: before.lines } != before
     text = longer
   }
 }
@@ -255,7 +255,7 @@ table Mention | words: Str {
 
 fn meaning(text: Str) -> (Entry, Catalog)? {
   description = read_description(text) catch _ { return none }
-  (description.site, description.equipment.catalog)
+  (description.site, description.figures.catalog)
 }
 
 test "whatever the page calls a kind of equipment is read as that kind" (capitals: [Bool; 8]) {
@@ -347,8 +347,8 @@ test "a site's figures aren't taken for its name when the colon is left out" {
 
 test "a site's name can have numbers, commas and a figure's word" {
   name = each("Hot Springs 2", "Cold Ash, Phase 3", "Upshot 25", "Mesa 250 MW", "Top 40", "Clip 2")
-  expect read_description("site {name}").equipment.site_name == name
-  expect read_description("site Hot 100:").equipment.site_name == "Hot 100"
+  expect read_description("site {name}").settings.name == name
+  expect read_description("site Hot 100:").settings.name == "Hot 100"
 }
 
 // What a site's name can be made of, and what can come between two of those.
@@ -436,7 +436,7 @@ test "each place leads back to its own words, whatever comes before them" {
     (each("", "\u{feff}", "\u{feff}#é\n"), each("\n", "\r\n"), each(" ", "\u{a0}"))
   text = "{start}site Pré:{blank}cold -5 C{ending}box{ending}{blank}2 × string"
   description = read_description(text)
-  found = (description.equipment.places.values() + description.lines.values()).map(place => {
+  found = (description.figures.places.values() + description.lines.values()).map(place => {
     (from, to) = place.offsets_in(text)
     text.bytes[from..to].utf8_lossy()
   })
@@ -527,9 +527,9 @@ test "“short tags” can be anywhere among the site's figures, in any capitals
     "site Fen Road\n  cold -10 C\n  W",
     "site: W\nbox\nsite Fen Road: cold -10 C, W",
   )
-  equipment = read_description(text.replace("W", typed)).equipment
-  expect equipment.has_short_tags and equipment.site_name == "Fen Road"
-  expect equipment.catalog == read_description("site: cold -10 C").equipment.catalog
+  description = read_description(text.replace("W", typed))
+  expect description.settings.has_short_tags and description.settings.name == "Fen Road"
+  expect description.figures.catalog == read_description("site: cold -10 C").figures.catalog
 }
 
 test "“short tags” is a mistake among the figures of anything but the site" {
@@ -547,7 +547,7 @@ test "nothing else asks for short tags" {
   }
 
   for text in ["site: cold 1 C", "site: # short tags", "site Short Tags", "site Short Tags:"] {
-    expect not read_description(text).equipment.has_short_tags
+    expect not read_description(text).settings.has_short_tags
   }
 }
 
@@ -581,5 +581,5 @@ test "a site's name that reads as a temperature needs its colon, unless it's one
   expect complaint("site Old Name: cold -15 C\nsite Hot 100\nbox")
     == "2: Put a colon between the site's name and its figures."
   name = each("Hot100", "cold5 Farm")
-  expect read_description("site {name}").equipment.site_name == name
+  expect read_description("site {name}").settings.name == name
 }

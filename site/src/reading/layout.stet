@@ -3,7 +3,7 @@ import ../farm/exceptions { Exception, Misfit }
 import ../farm/kinds { Kind, can_hold }
 import ../farm/outline { Entry, is_well_nested, max_count }
 import ./blocks { Block, deepest, is_exception }
-import ./equipment { gives_figures }
+import ./figure_lines { gives_figures }
 import ./model_names { ModelNames }
 import ./phrases { Mistake, Phrase }
 import ./pieces { cut_at_of, read_exception, read_piece }

@@ -27,31 +27,31 @@ pub type Design {
   claim has_each_once(@folded, @site)
   claim every item in @folded { is_path_in(@site, item.card.path) }
   claim every item in @folded {
-    is_right(item, @description.site, @description.equipment.catalog)
+    is_right(item, @description.site, @description.figures.catalog)
   }
 
 pub fn Design.new(text: Str) -> Design {
   description = read_description(text)
   site = fold(description.site)
-  folded = items_of(site, description.equipment.catalog, Unfolding.folded(), 1 << 56)
+  folded = items_of(site, description.figures.catalog, Unfolding.folded(), 1 << 56)
     else panic("no list is that long")
   Design { description, site, folded }
 }
 
-pub fn Design.catalog(self) -> read Catalog { @description.equipment.catalog }
+pub fn Design.catalog(self) -> read Catalog { @description.figures.catalog }
 
 pub fn Design.title(self) -> Text {
-  name = @description.equipment.site_name
+  name = @description.settings.name
   if name.is_empty() { "Solar farm" } else { name }
 }
 
 // The steps of a path that are in its tag, as that's shown.
 pub fn Design.tag_steps(self, path: [Step]) -> List<Step> {
-  if @description.equipment.has_short_tags { shortened(@site, path) } else { path }
+  if @description.settings.has_short_tags { shortened(@site, path) } else { path }
 }
 
 pub fn Design.tags(self, path: [Step]) -> Text {
-  claim @description.equipment.has_short_tags or result == tag_text(path)
+  claim @description.settings.has_short_tags or result == tag_text(path)
 
   tag_text(@tag_steps(path))
 }
@@ -63,7 +63,7 @@ pub proof fn shown_tags_are_unique(design: Design, a: [Step], b: [Step]) {
   require design.tags(a) == design.tags(b)
   claim a == b
 
-  if design.description.equipment.has_short_tags {
+  if design.description.settings.has_short_tags {
     short_tags_are_unique(design.site, a, b)
   } else {
     tags_are_unique(a, b)
@@ -74,7 +74,7 @@ pub proof fn shown_tags_are_unique(design: Design, a: [Step], b: [Step]) {
 pub fn Design.items(self, unfolding: Unfolding, limit: Size) -> List<Item>? {
   claim if result is some(items) {
     every item in items {
-      is_right(item, @description.site, @description.equipment.catalog)
+      is_right(item, @description.site, @description.figures.catalog)
     }
   }
 
@@ -174,7 +174,7 @@ pub fn Design.overloaded_places(self) -> List<Place> {
     if item.verdict != :overloaded { continue }
     for place in @lines_of(item.card.path) { places.add(place) }
     for check in item.checks {
-      rating = @description.equipment.places.get((model_of(item.card.piece), check.limit.rating))
+      rating = @description.figures.places.get((model_of(item.card.piece), check.limit.rating))
       if check.verdict() == :overloaded and rating is some(place) { places.add(place) }
     }
   }

@@ -61,7 +61,7 @@ view MistakeNotice(mistake: Mistake) {
 // It edits the figure in the text, so the text stays the only record of the design.
 view ColdSlider() {
   fn set_cold(degrees: Int) {
-    place = workspace.design.description.equipment.places.get((the_site, :cold)) else return
+    place = workspace.design.description.figures.places.get((the_site, :cold)) else return
     source.rewrite(place, "cold {degrees} C")
   }
 
