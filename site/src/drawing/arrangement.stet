@@ -25,11 +25,10 @@ pub fn Spot.x(self, columns: [Column]) -> Int { columns[@column].x }
 
 pub fn Spot.y(self) -> Int { top_margin + @row * row_height }
 
-// `tags` are in full, and `tag_steps` are what's drawn of them. `parent` is none at the top level.
-// `bus_from` is the row of the sibling above, if there is one.
+// `parent` is none at the top level. `bus_from` is the row of the sibling above, if there is one.
 pub data Placed {
-  key tags: Text,
-  tag_steps: List<Step>,
+  key full_tags: Text,
+  shown_steps: List<Step>,
   item: Item,
   spot: Spot,
   parent: Spot?,
@@ -88,8 +87,8 @@ fn place(design: Design, items: [Item]) -> List<Placed> {
     spot = Spot { column, row }
     trail.truncate(depth)
     placed.push(Placed {
-      tags: item.card.tags(),
-      tag_steps: design.tag_steps(item.card.path),
+      full_tags: item.card.full_tags(),
+      shown_steps: design.shown_steps(item.card.path),
       item: copy item,
       spot,
       parent: trail.last(),

@@ -4,7 +4,7 @@ import ../report/plain_farm { Writer }
 test "branches get rows of their own, and strings line up" {
   design = Design("inverter\n  box\n    string of panel\n    string of 2 panels\n  string of panel")
   sheet = arrange(design, design.folded)
-  expect sheet.placed.map(it => "{it.tags} {it.spot.column},{it.spot.row}") == [
+  expect sheet.placed.map(it => "{it.full_tags} {it.spot.column},{it.spot.row}") == [
     "INV1 0,0",
     "INV1.JB1 1,0",
     "INV1.JB1.S1 2,0",

@@ -32,10 +32,10 @@ pub view Diagram(sheet: Sheet) {
       <g transform="translate({placed.spot.x(sheet.columns)} {placed.spot.y()})">
         <Node
           item={placed.item}
-          tag_steps={placed.tag_steps}
+          shown_steps={placed.shown_steps}
           on.select={selection.select(placed.item.card.path)}
         />
-        <FoldButton card={placed.item.card} tag_steps={placed.tag_steps}/>
+        <FoldButton card={placed.item.card} shown_steps={placed.shown_steps}/>
       </g>
     }
     <g class="title-block" transform="translate(16 {sheet.height - 26})">

@@ -3,7 +3,7 @@ import ../farm/cards { Card }
 import ../farm/tags { Step, first_address, tag_text }
 import ../workspace
 
-pub view FoldButton(card: Card, tag_steps: [Step]) {
+pub view FoldButton(card: Card, shown_steps: [Step]) {
   fn toggle() {
     workspace.toggle(card.group())
     Window.focus(fold_button_id(card.group()))
@@ -12,7 +12,8 @@ pub view FoldButton(card: Card, tag_steps: [Step]) {
   if card.twins.size < 2 { return }
 
   is_folded = card.side_by_side() > 1
-  group_steps = tag_steps[..tag_steps.size - 1] + [Step { ..card.own_step(), numbers: card.twins }]
+  group_steps =
+    shown_steps[..shown_steps.size - 1] + [Step { ..card.own_step(), numbers: card.twins }]
 
   <g
     id={fold_button_id(card.path)}
@@ -23,9 +24,9 @@ pub view FoldButton(card: Card, tag_steps: [Step]) {
     tabindex="0"
     aria-label={
       if is_folded {
-        "Unfold {tag_text(tag_steps)}"
+        "Unfold {tag_text(shown_steps)}"
       } else {
-        "Fold {tag_text(tag_steps)} into {tag_text(group_steps)}"
+        "Fold {tag_text(shown_steps)} into {tag_text(group_steps)}"
       }
     }
     on.click={toggle()}

@@ -10,8 +10,8 @@ import ./symbols { Silhouette, Symbol }
 
 const gauge_width = 30
 
-pub view Node(item: Item, tag_steps: [Step], on.select) {
-  (card, tags) = (item.card, tag_text(tag_steps))
+pub view Node(item: Item, shown_steps: [Step], on.select) {
+  (card, tags) = (item.card, tag_text(shown_steps))
   is_chain = card.piece.kind == :panel and card.side_by_side() > 1
 
   <g
@@ -25,7 +25,7 @@ pub view Node(item: Item, tag_steps: [Step], on.select) {
   >
     <title>"{card.piece.kind.title} {tags} {card.piece.model}"</title>
     <Cell item={item} class="target" fill="none"/>
-    <Tags steps={tag_steps}/>
+    <Tags steps={shown_steps}/>
     <g class="symbol">
       if is_chain { <Chain count={card.side_by_side()}/> } else { <Stack card={card}/> }
     </g>

@@ -71,7 +71,7 @@ fn joined_to(start: Stretch, wires: [Stretch]) -> List<Stretch> {
 
 fn check_wires(design: Design, tab: BrowserTab) {
   Sheet { placed, columns, .. } = arrange(design, design.folded)
-  var symbols = Map.of(placed, it => ((it.spot.x(columns), it.spot.y()), it.tags))
+  var symbols = Map.of(placed, it => ((it.spot.x(columns), it.spot.y()), it.full_tags))
   symbols[grid_middle] = ""
 
   wires = wires_in(tab, symbols)
@@ -79,7 +79,7 @@ fn check_wires(design: Design, tab: BrowserTab) {
     // A panel feeds the symbol before it, since they're in series.
     card = it.item.card
     fed = if card.piece.kind == :panel {
-      placed[at - 1].tags
+      placed[at - 1].full_tags
     } else {
       tag_text(card.path[..card.path.size - 1])
     }
@@ -88,7 +88,7 @@ fn check_wires(design: Design, tab: BrowserTab) {
     reached = symbols.filter(
       (middle, _) => joined.any(wire => wire.touches(terminal(middle.0 + reach, middle.1)))
     )
-    expect (it.tags, reached.values()) == (it.tags, [fed])
+    expect (it.full_tags, reached.values()) == (it.full_tags, [fed])
   }
 }
 
@@ -174,7 +174,7 @@ test "a piece is stamped with its verdict and Caution or Spare, clear of the wir
       var said = List<Text>()
       if item.verdict != :within { said.push(item.verdict.title) }
       if not item.cautions.is_empty() { said.push("Caution") }
-      if item.card.piece.kind == :mppt and item.card.piece.inputs == 0 { said.push("Spare") }
+      if item.card.piece.kind == :mppt and item.card.piece.held_count == 0 { said.push("Spare") }
       said
     })
 

@@ -30,7 +30,7 @@ pub fn cautions_of(piece: Piece, catalog: Catalog) -> List<Caution> {
 }
 
 fn emptiness(piece: Piece) -> Caution? {
-  if piece.kind == :string and piece.inputs == 0 { Caution.no_panels } else { none }
+  if piece.kind == :string and piece.held_count == 0 { Caution.no_panels } else { none }
 }
 
 fn missing_mppts(piece: Piece, catalog: Catalog) -> Caution? {

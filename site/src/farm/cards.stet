@@ -12,8 +12,8 @@ pub data Card { path: List<Step>, twins: List<Int>, piece: Piece }
 
 pub data TooManyCards {}
 
-// In full, as an exception has them. `Design.tags` gives them as they're shown.
-pub fn Card.tags(self) -> Text { tag_text(@path) }
+// An exception is written with these, even where short tags are shown.
+pub fn Card.full_tags(self) -> Text { tag_text(@path) }
 
 pub fn Card.copies(self) -> Int { copies(@path) }
 

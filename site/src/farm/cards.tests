@@ -8,7 +8,7 @@ fn small_site() -> Piece {
 }
 
 fn tags_shown(unfolding: Unfolding) -> Text {
-  list_cards(small_site(), unfolding, 100)[1..].map(card => card.tags()).join(" ")
+  list_cards(small_site(), unfolding, 100)[1..].map(card => card.full_tags()).join(" ")
 }
 
 test "a folded farm has a card for each level" {

@@ -8,7 +8,7 @@ pub type Change = resize(count: Size, kind: Kind) | refit(model: Text)
 pub data Exception { line: Size, target: List<Step>, change: Change }
 
 pub type Misfit =
-  | no_such_number(kind: Kind, number: Int, inputs: Int)
+  | no_such_number(kind: Kind, number: Int, held_count: Int)
   | other_kind(named: Kind, number: Int, found: Kind)
   | holds_other_kind(holder: Kind, found: Kind)
   | cannot_hold(holder: Kind, counted: Kind)
@@ -34,9 +34,9 @@ fn Exception.apply_from(self, level: Size, edit entry: Entry, edit room: Int) fa
   claim if succeeds and is_well_nested(old entry) { is_well_nested(entry) }
 
   step = @target.get(level) else return @alter(edit entry)
-  inputs = entry.inputs()
-  if step.numbers.first_where(number => not (1 <= number <= inputs)) is some(number) {
-    fail Misfit.no_such_number(step.kind, number, inputs)
+  held_count = entry.held_count()
+  if step.numbers.first_where(number => not (1 <= number <= held_count)) is some(number) {
+    fail Misfit.no_such_number(step.kind, number, held_count)
   }
 
   var parts = List<Entry>()
@@ -174,11 +174,11 @@ pub spec fn Exception.turns(self, before: Entry, after: Entry, level: Size) -> B
   decreases (@target.size - level, 1)
 
   if level >= @target.size { return @alters(before, after) }
-  inputs = before.parts.sum(part => part.count)
+  held_count = before.parts.sum(part => part.count)
   (after.kind, after.model, after.line) == (before.kind, before.model, before.line)
-    and after.parts.sum(part => part.count) == inputs
-    and (every number in @target[level].numbers { 1 <= number <= inputs })
-    and every number in 1..=inputs { @turns_part(before.parts, after.parts, number, level) }
+    and after.parts.sum(part => part.count) == held_count
+    and (every number in @target[level].numbers { 1 <= number <= held_count })
+    and every number in 1..=held_count { @turns_part(before.parts, after.parts, number, level) }
 }
 
 spec fn Exception.turns_part(

@@ -9,13 +9,13 @@ part proofs/folding
 pub type Piece {
   pub readonly kind: Kind,
   pub readonly model: Text,
-  pub readonly inputs: Int,  // What it holds directly. An inverter's rated inputs are `inputs_of`.
+  pub readonly held_count: Int,
   pub readonly groups: List<Group>,
 }
-  // Each number from 1 to `inputs` belongs to just one piece.
+  // Each number from 1 to `held_count` belongs to just one piece.
   claim every number: Int {
     @groups.sum(group => group.numbers.count_of(number))
-      == (if 1 <= number <= @inputs { 1 } else { 0 })
+      == (if 1 <= number <= @held_count { 1 } else { 0 })
   }
   claim every group in @groups { can_hold(@kind, group.piece.kind) }
   claim are_tidy(@groups)
@@ -60,7 +60,7 @@ pub fn Piece.count(self, kind: Kind) -> Int {
 pub spec fn stands_for(piece: Piece, entry: Entry) -> Bool {
   piece.kind == entry.kind
     and piece.model == entry.model
-    and piece.inputs == entry.parts.sum(part => part.count)
+    and piece.held_count == entry.parts.sum(part => part.count)
     and every group in piece.groups {
       every number in group.numbers {
         part_numbered(entry.parts, number) is some(part) and stands_for(group.piece, part)
@@ -73,13 +73,13 @@ pub fn fold(entry: Entry) -> Piece {
   claim stands_for(result, entry)
   claim every kinds: List<Kind> { count_in(result, kinds) == written_count(entry, kinds) }
 
-  var groups = List<Group>(), inputs = 0
+  var groups = List<Group>(), held_count = 0
   for done, part in entry.parts {
     invariant are_tidy(groups)
-    invariant inputs == entry.parts[..done].sum(it => it.count)
+    invariant held_count == entry.parts[..done].sum(it => it.count)
     invariant every number: Int {
       groups.sum(group => group.numbers.count_of(number))
-        == (if 1 <= number <= inputs { 1 } else { 0 })
+        == (if 1 <= number <= held_count { 1 } else { 0 })
     }
 
     invariant every kinds: List<Kind> {
@@ -89,17 +89,17 @@ pub fn fold(entry: Entry) -> Piece {
 
     invariant every group in groups {
       every number in group.numbers {
-        number <= inputs
+        number <= held_count
           and part_numbered(entry.parts[..done], number) is some(it)
           and stands_for(group.piece, it)
       }
     }
 
-    join(edit groups, numbers_after(inputs, part.count), fold(part))
-    inputs += part.count
+    join(edit groups, numbers_after(held_count, part.count), fold(part))
+    held_count += part.count
   }
 
-  Piece { kind: entry.kind, model: entry.model, inputs, groups }
+  Piece { kind: entry.kind, model: entry.model, held_count, groups }
 }
 
 fn numbers_after(last: Int, count: Size) -> List<Int> {

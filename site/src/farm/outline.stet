@@ -10,7 +10,7 @@ pub type Count = Int where 1 <= it <= max_count
 pub data Entry { line: Size, count: Count, kind: Kind, model: Text, parts: List<Entry> = [] }
 
 // How many pieces are connected straight to one of these.
-pub fn Entry.inputs(self) -> Int { @parts.sum(part => part.count) }
+pub fn Entry.held_count(self) -> Int { @parts.sum(part => part.count) }
 
 pub spec fn is_well_nested(entry: Entry) -> Bool {
   (every part in entry.parts { can_hold(entry.kind, part.kind) and is_well_nested(part) })

@@ -18,7 +18,7 @@ pub fn shortened(parent: Piece, path: [Step]) -> List<Step> {
 }
 
 fn keeps_first_step(parent: Piece, path: [Step]) -> Bool {
-  if path.size <= 1 or parent.inputs != 1 { return true }
+  if path.size <= 1 or parent.held_count != 1 { return true }
 
   // A lone box and a box that's first in it would both be JB1. So it stays in front of its boxes,
   // and a transformer does likewise.

@@ -113,7 +113,7 @@ fn apply_own(edit parent: Entry, take waiting: List<Waiting>, edit room: Int) ->
 }
 
 fn check_size(entry: Entry, latest: Phrase) {
-  if entry.inputs() > max_count {
+  if entry.held_count() > max_count {
     fail latest.mistake(
       "One {entry.kind.name} can't hold more than {max_count.with_commas()} pieces."
     )
@@ -139,8 +139,8 @@ fn misplaced(parent: Kind, child: Kind) -> Text {
 
 fn explain(misfit: Misfit) -> Text {
   match misfit {
-    :no_such_number(kind, number, inputs) =>
-      "There's no {kind.prefix}{number}, since the numbers there end at {inputs}."
+    :no_such_number(kind, number, held_count) =>
+      "There's no {kind.prefix}{number}, since the numbers there end at {held_count}."
     :other_kind(named, number, found) =>
       "There's no {named.prefix}{number} there, but there is {found.prefix}{number}."
     :holds_other_kind(holder, found) =>

@@ -46,21 +46,21 @@ pub fn Design.title(self) -> Text {
 }
 
 // The steps of a path that are in its tag, as that's shown.
-pub fn Design.tag_steps(self, path: [Step]) -> List<Step> {
+pub fn Design.shown_steps(self, path: [Step]) -> List<Step> {
   if @description.settings.has_short_tags { shortened(@site, path) } else { path }
 }
 
-pub fn Design.tags(self, path: [Step]) -> Text {
+pub fn Design.shown_tags(self, path: [Step]) -> Text {
   claim @description.settings.has_short_tags or result == tag_text(path)
 
-  tag_text(@tag_steps(path))
+  tag_text(@shown_steps(path))
 }
 
 // Whether they're short or full, no two pieces are shown with the same tag.
 pub proof fn shown_tags_are_unique(design: Design, a: [Step], b: [Step]) {
   require is_path_in(design.site, a) and names_one_piece(a)
   require is_path_in(design.site, b) and names_one_piece(b)
-  require design.tags(a) == design.tags(b)
+  require design.shown_tags(a) == design.shown_tags(b)
   claim a == b
 
   if design.description.settings.has_short_tags {

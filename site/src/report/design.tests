@@ -102,7 +102,7 @@ test "a junction box has no model, and is held to a box's rating" {
   text = "junction box of 3 strings of 3 panels\npanel: isc 10 A\nbox: max 20 A"
   design = Design(text)
   expect counts(design) == (9, 1, 12)
-  expect design.folded[0].card.tags() == "JB1" and design.folded[0].card.piece.model == ""
+  expect design.folded[0].card.full_tags() == "JB1" and design.folded[0].card.piece.model == ""
   expect findings(text)[0]
     == "1 box: Design current is 30 A, which is 10 A over the rating of 20 A."
   expect marked(text) == ["junction box of 3 strings of 3 panels", "max 20 A"]
@@ -118,7 +118,7 @@ test "a junction box can have a model, a new count and figures" {
     """
   design = Design(text)
   expect counts(design) == (27, 3, 37)
-  expect design.folded[1].card.tags() == "INV1.JB1–3"
+  expect design.folded[1].card.full_tags() == "INV1.JB1–3"
     and design.folded[1].card.piece.model == "JB16"
   expect marked(text) == ["2 x junction box JB16 of 3 strings of 3 panels", "max 20 A"]
 }

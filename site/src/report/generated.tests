@@ -26,7 +26,7 @@ fn unfolded_somehow(design: Design, edit writer: Writer) -> List<Item> {
 fn positions_by_tag(items: [Item]) -> Map<Text, Int> {
   var positions = Map<Text, Int>()
   for at, item in items {
-    tags = spelled_out(item.card.tags())
+    tags = spelled_out(item.card.full_tags())
     expect tags.size == item.card.copies()
     for tag in tags {
       expect not positions.has(tag)
@@ -67,7 +67,8 @@ test "pieces in one parent are folded together just if they're identical" (seed:
 fn shown_tags(design: Design, items: [Item]) -> Map<Text, Text> {
   var tags = Map<Text, Text>()
   for item in items {
-    (full, shown) = (spelled_out(item.card.tags()), spelled_out(design.tags(item.card.path)))
+    (full, shown) =
+      (spelled_out(item.card.full_tags()), spelled_out(design.shown_tags(item.card.path)))
     expect shown.size == full.size
     for at, tag in full { tags[tag] = shown[at] }
   }

@@ -90,7 +90,7 @@ test "every piece is on just one card, with the model's loads and verdict" (
   items = design.items(unfolding, 1000) else panic("the farm is small")
   model = plain_model(lengths)
   expect items.sum(item => item.card.copies()) == model.size
-  expect Set.of(items.map(item => item.card.tags())).size == items.size
+  expect Set.of(items.map(item => item.card.full_tags())).size == items.size
   for expected in model {
     item = items.first_where(it => it.card.has(expected.address)) else panic("a piece isn't shown")
     expect item.checks[0].load.at_least == expected.volts * one

@@ -28,7 +28,9 @@ fn findings(design: Design) -> List<Text> {
 fn loads(design: Design, kind: Kind) -> List<Text> {
   design.folded
     .filter(item => item.card.piece.kind == kind)
-    .map(item => "{item.card.tags()} {item.checks.map(it => "{it.load.at_least / one}").join(" ")}")
+    .map(
+      item => "{item.card.full_tags()} {item.checks.map(it => "{it.load.at_least / one}").join(" ")}"
+    )
 }
 
 fn marked(layout: Str) -> List<Text> {
@@ -70,7 +72,7 @@ test "an MPPT borrows no rating from its inverter, and needs both V and A" {
   text = with_mppt_figures(two_inverters).replace("mppt: max 1500 V, max 40 A", ratings)
   design = Design(text)
   expect totals(design) == "1248 panels, 24 unchecked, 1298 within"
-  expect design.folded.filter(item => item.verdict == :unchecked).map(item => item.card.tags())
+  expect design.folded.filter(item => item.verdict == :unchecked).map(item => item.card.full_tags())
     == ["INV1–2.MPPT1–12"]
 }
 

@@ -10,19 +10,19 @@ import ./design { Design }
 import ./findings { Concern, topics_of }
 import ./items { Item }
 
-// `tags` has each item's, as they're shown. `still_folded` is the first kind that there was no room
-// to list one by one. `catalog` has the figures that the items were worked out for.
+// `shown_tags` has each item's. `still_folded` is the first kind that there was no room to list one
+// by one. `catalog` has the figures that the items were worked out for.
 pub data Schedule {
   title: Text,
   catalog: Catalog,
   items: List<Item>,
-  tags: List<Text>,
+  shown_tags: List<Text>,
   still_folded: Kind?,
 }
 
 fn Schedule.new(design: Design, take items: List<Item>, still_folded: Kind?) -> Schedule {
-  tags = items.map(item => design.tags(item.card.path))
-  Schedule { title: design.title(), catalog: design.catalog(), items, tags, still_folded }
+  shown_tags = items.map(item => design.shown_tags(item.card.path))
+  Schedule { title: design.title(), catalog: design.catalog(), items, shown_tags, still_folded }
 }
 
 pub fn schedule_of(design: Design, most_rows: Size) -> Schedule {
@@ -57,7 +57,7 @@ pub data Row {
 pub Row is fields.Fields
 
 pub fn Schedule.rows(self) -> List<Row> {
-  List.filled_by(@items.size, position => row_of(@items[position], @tags[position], position))
+  List.filled_by(@items.size, position => row_of(@items[position], @shown_tags[position], position))
 }
 
 fn row_of(item: Item, tag: Str, position: Size) -> Row {

@@ -8,7 +8,7 @@ fn farm(layout: Str) -> Design { Design(with_short_tags(layout)) }
 
 fn tags_in(design: Design, unfolding: Unfolding = Unfolding.folded()) -> Text {
   items = design.items(unfolding, 1000) else panic("the farm is small")
-  items.map(item => design.tags(item.card.path)).join(" ")
+  items.map(item => design.shown_tags(item.card.path)).join(" ")
 }
 
 fn full_tags_in(layout: Str) -> Text {

@@ -43,7 +43,7 @@ view Flags() {
       class="plain flag toned is-{item.verdict.name}"
       style.--line={line}
       aria-label="Line {line}: {item.verdict.title}"
-      data-tip="{item.verdict.title}: {workspace.design.tags(item.card.path)}"
+      data-tip="{item.verdict.title}: {workspace.design.shown_tags(item.card.path)}"
       on.click={selection.select(item.card.path)}
     >
       <Icon name={if item.verdict == :overloaded { icons.zap } else { icons.circle_dashed }}/>

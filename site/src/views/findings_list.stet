@@ -26,7 +26,9 @@ view FindingRow(finding: Finding) {
     <span class="pill">{topic.concern.title}</span>
     <strong>"{topic.model.kind.counted(finding.pieces)} {topic.model.name}"</strong>
     for at, path in finding.paths[..shown] key at {
-      <button class="link" on.click={selection.select(path)}>{workspace.design.tags(path)}</button>
+      <button class="link" on.click={selection.select(path)}>
+        {workspace.design.shown_tags(path)}
+      </button>
     }
     if shown < finding.paths.size {
       <button class="link" on.click={@shows_all = true}>"{finding.paths.size - shown} more"</button>

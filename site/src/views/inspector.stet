@@ -12,13 +12,13 @@ import ../source
 import ../workspace
 
 pub view Inspector(item: Item) {
-  (piece, tags) = (item.card.piece, workspace.design.tags(item.card.path))
+  (piece, shown_tags) = (item.card.piece, workspace.design.shown_tags(item.card.path))
 
   <aside class="inspector" aria-label="Selected equipment">
     <header>
-      <h2>{tags}</h2>
-      if tags != item.card.tags() {
-        <span class="full-tag muted">"Full tag: {item.card.tags()}"</span>
+      <h2>{shown_tags}</h2>
+      if shown_tags != item.card.full_tags() {
+        <span class="full-tag muted">"Full tag: {item.card.full_tags()}"</span>
       }
       <span class="pill is-{item.verdict.name}">{item.verdict.title}</span>
       <p class="muted">{summary(item.card)}</p>
@@ -65,7 +65,7 @@ view Links(card: Card) {
 fn unchanged_exception(card: Card) -> Text? {
   held = (try card.piece.groups.first()).piece.kind
   if card.piece.groups.any(group => group.piece.kind != held) { return none }
-  "except {card.tags()}: {card.piece.inputs} {held.plural}"
+  "except {card.full_tags()}: {card.piece.held_count} {held.plural}"
 }
 
 view CheckRow(check: Check) {

@@ -19,7 +19,7 @@ proof fn stands_only_for_twins(piece: Piece, a: Entry, b: Entry) {
   }
 
   prove every number: Int {
-    (1 <= number <= piece.inputs) == any group in piece.groups { group.numbers.has(number) }
+    (1 <= number <= piece.held_count) == any group in piece.groups { group.numbers.has(number) }
   }
 }
 
@@ -40,10 +40,10 @@ proof fn stands_for_both(piece: Piece, a: Entry, b: Entry) {
 }
 
 proof fn is_in_a_group(piece: Piece, number: Int) {
-  claim (1 <= number <= piece.inputs) == any group in piece.groups { group.numbers.has(number) }
+  claim (1 <= number <= piece.held_count) == any group in piece.groups { group.numbers.has(number) }
 
   prove piece.groups.sum(group => group.numbers.count_of(number))
-    == (if 1 <= number <= piece.inputs { 1 } else { 0 })
+    == (if 1 <= number <= piece.held_count { 1 } else { 0 })
 }
 
 proof fn folds_one_way(a: Piece, b: Piece, entry: Entry) {
@@ -79,7 +79,7 @@ spec fn are_within(ours: [Group], theirs: [Group]) -> Bool {
 }
 
 proof fn is_covered(a: Piece, b: Piece) {
-  require a.inputs == b.inputs
+  require a.held_count == b.held_count
   require every ours in a.groups {
     every theirs in b.groups {
       every number in ours.numbers {

@@ -7,7 +7,7 @@ proof fn finds_its_group(parent: Piece, path: [Step]) {
     and piece.kind == path[0].kind
     and can_hold(parent.kind, piece.kind)
     and is_path_in(piece, path[1..])
-  claim every number in path[0].numbers { 1 <= number <= parent.inputs }
+  claim every number in path[0].numbers { 1 <= number <= parent.held_count }
   claim every group in parent.groups {
     every number in path[0].numbers {
       if group.numbers.has(number) { first_on(parent, path) == group.piece }
@@ -18,7 +18,7 @@ proof fn finds_its_group(parent: Piece, path: [Step]) {
 }
 
 spec fn has_one_group(parent: Piece, number: Int) -> Bool {
-  (1 <= number <= parent.inputs) == (any group in parent.groups { group.numbers.has(number) })
+  (1 <= number <= parent.held_count) == (any group in parent.groups { group.numbers.has(number) })
     and agree_on(parent.groups, number)
 }
 
@@ -34,11 +34,11 @@ proof fn is_in_one_group(parent: Piece, number: Int) {
   claim has_one_group(parent, number)
 
   prove parent.groups.sum(group => group.numbers.count_of(number))
-    == (if 1 <= number <= parent.inputs { 1 } else { 0 })
+    == (if 1 <= number <= parent.held_count { 1 } else { 0 })
 }
 
 proof fn first_group_has_one(parent: Piece) {
-  require parent.inputs > 0
+  require parent.held_count > 0
   claim parent.groups.first() is some(group) and group.numbers.has(1)
 
   is_in_one_group(parent, 1)
