@@ -1,32 +1,38 @@
 // What overloads nothing, but can cost power.
 import ../farm/folding { Piece }
 import ./amounts { Gap }
-import ./figures { Catalog }
-import ./loads { load, model_of }
+import ./figures { Catalog, Figure }
+import ./loads { Quantity, load, model_of }
+import ./units { Bound }
 
 pub const uneven_percent = 5
+
+// The edges of a working range. Each is a figure, and the load that's held against it.
+pub table Edge | figure: Figure | quantity: Quantity {
+  min          | :min_voltage   | :lowest_hot_voltage
+  top          | :top_voltage   | :highest_cold_vmp
+  clip         | :clip_current  | :working_current
+}
+
+pub fn Edge.bound(self, stated: Int) -> Bound {
+  if self == :min { :least(stated) } else { :most(stated) }
+}
 
 pub type Caution =
   | no_panels
   | no_mppts
   | uneven_strings(lowest: Int, highest: Int)
-  | below_tracking(lowest: Int, minimum: Int)
-  | tracking_unknown(Gap)
-  | above_top(highest: Int, top: Int)
-  | top_unknown(Gap)
-  | clipped(current: Int, clip: Int)
-  | clip_unknown(Gap)
+  | past_edge(edge: Edge, load: Int, stated: Int)
+  | edge_unchecked(edge: Edge, gap: Gap)
 
 pub fn cautions_of(piece: Piece, catalog: Catalog) -> List<Caution> {
-  cautions = [
-    emptiness(piece),
-    missing_mppts(piece, catalog),
-    unevenness(piece, catalog),
-    tracking(piece, catalog),
-    topping(piece, catalog),
-    clipping(piece, catalog),
-  ]
-  cautions.filter_map(caution => caution)
+  of_wiring = [emptiness(piece), missing_mppts(piece, catalog), unevenness(piece, catalog)]
+  var cautions = of_wiring.filter_map(caution => caution)
+  for edge in Edge.all {
+    if caution_at(edge, piece, catalog) is some(caution) { cautions.push(caution) }
+  }
+
+  cautions
 }
 
 fn emptiness(piece: Piece) -> Caution? {
@@ -50,24 +56,15 @@ fn unevenness(piece: Piece, catalog: Catalog) -> Caution? {
   Caution.uneven_strings(lowest.at_least, highest)
 }
 
-fn tracking(piece: Piece, catalog: Catalog) -> Caution? {
-  minimum = try catalog.get(model_of(piece), :min_voltage)
-  lowest = load(piece, :lowest_hot_voltage, catalog)
-  if lowest.gap is some(gap) { return Caution.tracking_unknown(gap) }
-  if piece.count(:panel) == 0 or lowest.at_least >= minimum { return none }
-  Caution.below_tracking(lowest.at_least, minimum)
-}
+fn caution_at(edge: Edge, piece: Piece, catalog: Catalog) -> Caution? {
+  stated = try catalog.get(model_of(piece), edge.figure)
+  working = load(piece, edge.quantity, catalog)
+  if working.gap is some(gap) { return Caution.edge_unchecked(edge, gap) }
 
-fn topping(piece: Piece, catalog: Catalog) -> Caution? {
-  top = try catalog.get(model_of(piece), :top_voltage)
-  highest = load(piece, :highest_cold_vmp, catalog)
-  if highest.gap is some(gap) { return Caution.top_unknown(gap) }
-  if highest.at_least > top { Caution.above_top(highest.at_least, top) } else { none }
-}
+  // A piece with no panels is at 0 V, but has no string to be under its minimum.
+  if not edge.bound(stated).is_broken_by(working.at_least) or piece.count(:panel) == 0 {
+    return none
+  }
 
-fn clipping(piece: Piece, catalog: Catalog) -> Caution? {
-  clip = try catalog.get(model_of(piece), :clip_current)
-  current = load(piece, :working_current, catalog)
-  if current.gap is some(gap) { return Caution.clip_unknown(gap) }
-  if current.at_least > clip { Caution.clipped(current.at_least, clip) } else { none }
+  Caution.past_edge(edge, working.at_least, stated)
 }

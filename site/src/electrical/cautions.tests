@@ -30,11 +30,11 @@ test "on a hot day, the shortest string has to reach the inverter's minimum" {
   catalog.figures[(panel, :vmp)] = 40 * one
   catalog.figures[(panel, :vmp_temp)] = -400_000
   expect cautions_of(with_strings(:inverter, [20]), catalog)
-    == [:tracking_unknown(Gap { model: the_site, figure: :hot })]
+    == [:edge_unchecked(:min, Gap { model: the_site, figure: :hot })]
 
   catalog.figures[(the_site, :hot)] = 75 * one
   expect cautions_of(with_strings(:inverter, [26, 20]), catalog) == []
   expect cautions_of(with_strings(:inverter, [26, 19]), catalog)
-    == [:below_tracking(608 * one, 640 * one)]
+    == [:past_edge(:min, 608 * one, 640 * one)]
   expect cautions_of(with_strings(:inverter, []), catalog) == []
 }

@@ -72,26 +72,29 @@ fn own_load(model: Model, quantity: Quantity, catalog: Catalog) -> Amount {
 
   stated = catalog.get(model, quantity.figure) else return lacking(model, quantity.figure, 0)
   match quantity {
-    :cold_voltage => {
-      drift = catalog.get(model, :voc_temp) else return lacking(model, :voc_temp, stated)
-      cold = catalog.get(the_site, :cold) else return lacking(the_site, :cold, stated)
-      Amount { at_least: voltage_at(stated, drift, cold) }
-    }
-    :lowest_hot_voltage => {
-      drift = catalog.get(model, :vmp_temp) else return lacking(model, :vmp_temp, 0)
-      hot = catalog.get(the_site, :hot) else return lacking(the_site, :hot, 0)
-      Amount { at_least: voltage_at(stated, drift, hot) }
-    }
-    :highest_cold_vmp => {
-      drift = catalog.get(model, :vmp_temp) else return lacking(model, :vmp_temp, stated)
-      cold = catalog.get(the_site, :cold) else return lacking(the_site, :cold, stated)
-      Amount { at_least: voltage_at(stated, drift, cold) }
-    }
+    :cold_voltage => corrected(stated, model, :voc_temp, :cold, catalog)
+    :lowest_hot_voltage => corrected(stated, model, :vmp_temp, :hot, catalog)
+    :highest_cold_vmp => corrected(stated, model, :vmp_temp, :cold, catalog)
     :design_current => Amount {
       at_least: with_margin(stated, catalog.get(the_site, :margin) else 0),
     }
     else => Amount { at_least: stated }
   }
+}
+
+// A panel's voltage at one of the site's temperatures.
+fn corrected(
+  voltage: Int,
+  model: Model,
+  coefficient: Figure,
+  day: Figure,
+  catalog: Catalog,
+) -> Amount {
+  // Cold only raises a voltage, but heat could lower it by any amount.
+  at_least = if day == :cold { voltage } else { 0 }
+  drift = catalog.get(model, coefficient) else return lacking(model, coefficient, at_least)
+  temperature = catalog.get(the_site, day) else return lacking(the_site, day, at_least)
+  Amount { at_least: voltage_at(voltage, drift, temperature) }
 }
 
 fn lacking(model: Model, figure: Figure, at_least: Int) -> Amount {

@@ -20,7 +20,7 @@ pub table Unit       | symbol: Str {
 // A figure that a load shouldn't be over, or one that it shouldn't be under.
 pub type Bound = most(Int) | least(Int)
 
-fn Bound.is_broken_by(self, load: Int) -> Bool {
+pub fn Bound.is_broken_by(self, load: Int) -> Bool {
   match self {
     :most(figure) => load > figure
     :least(figure) => load < figure

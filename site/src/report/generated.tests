@@ -166,12 +166,8 @@ fn as_the_model_says(caution: Caution) -> Text {
     :no_panels => "empty"
     :no_mppts => "direct"
     :uneven_strings(lowest, highest) => "uneven {lowest} {highest}"
-    :below_tracking(lowest, figure) => "min {lowest} {figure}"
-    :above_top(highest, figure) => "top {highest} {figure}"
-    :clipped(current, figure) => "clip {current} {figure}"
-    :tracking_unknown(_) => "min?"
-    :top_unknown(_) => "top?"
-    :clip_unknown(_) => "clip?"
+    :past_edge(edge, working, stated) => "{edge.name} {working} {stated}"
+    :edge_unchecked(edge, _) => "{edge.name}?"
   }
 }
 

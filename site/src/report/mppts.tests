@@ -144,14 +144,14 @@ test "a load that's only just outside the working range is seen to be" {
 test "an inverter has a working range too, which its MPPTs don't borrow" {
   design = farm("inverter\n  3 strings of 26 panels\ninverter: max 2 mppts, clip 25 A")
   expect totals(design) == "78 panels, 82 within"
-  expect design.folded[0].cautions == [:no_mppts, :clipped(30 * one, 25 * one)]
+  expect design.folded[0].cautions == [:no_mppts, :past_edge(:clip, 30 * one, 25 * one)]
 
   shared = farm("{three_mppts}\ninverter: min 750 V, top 1100 V, clip 15 A")
   expect shared.folded.flat_map(item => item.cautions) == shared.folded[0].cautions
   expect shared.folded[0].cautions == [
-    :below_tracking(720 * one, 750 * one),
-    :above_top(1144 * one, 1100 * one),
-    :clipped(30 * one, 15 * one),
+    :past_edge(:min, 720 * one, 750 * one),
+    :past_edge(:top, 1144 * one, 1100 * one),
+    :past_edge(:clip, 30 * one, 15 * one),
   ]
 }
 

@@ -1,6 +1,6 @@
 // Says in a sentence what a check found.
 import ../electrical/amounts { Amount, Gap }
-import ../electrical/cautions { Caution }
+import ../electrical/cautions { Caution, Edge }
 import ../electrical/checks { Check }
 import ../electrical/figures { Catalog, the_site }
 import ../electrical/units { Bound, Unit }
@@ -38,13 +38,25 @@ pub fn explain_caution(caution: Caution) -> Text {
       "Strings or boxes are plugged straight into this inverter, so their MPPTs aren't given."
     :uneven_strings(lowest, highest) =>
       "Strings of {volts(lowest)} and {volts(highest)} at 25 °C are in parallel."
-    :below_tracking(lowest, minimum) => "A string falls to {Unit.volts.rounded(lowest, beside: :least(minimum))} when it's hot, below the minimum of {Unit.volts.exact(minimum)}."
-    :tracking_unknown(gap) => "The minimum voltage is unchecked, since that needs {gap_text(gap)}."
-    :above_top(highest, top) => "A string works at {Unit.volts.rounded(highest, beside: :most(top))} when it's cold, above the top of {Unit.volts.exact(top)}."
-    :top_unknown(gap) => "The top voltage is unchecked, since that needs {gap_text(gap)}."
-    :clipped(current, clip) => "The working current is {Unit.amps.rounded(current, beside: :most(clip))}, and is clipped at {Unit.amps.exact(clip)}."
-    :clip_unknown(gap) => "Clipping is unchecked, since that needs {gap_text(gap)}."
+    :past_edge(edge, load, stated) => explain_past_edge(edge, load, stated)
+    :edge_unchecked(edge, gap) => "{subject(edge)} is unchecked, since that needs {gap_text(gap)}."
   }
+}
+
+fn explain_past_edge(edge: Edge, load: Int, stated: Int) -> Text {
+  unit = edge.figure.unit
+  (shown, figure) = (unit.rounded(load, beside: edge.bound(stated)), unit.exact(stated))
+  match edge {
+    :min => "A string falls to {shown} when it's hot, below the minimum of {figure}."
+    :top => "A string works at {shown} when it's cold, above the top of {figure}."
+    :clip => "The working current is {shown}, and is clipped at {figure}."
+  }
+}
+
+table subject(edge: Edge) -> Str {
+  :min  => "The minimum voltage"
+  :top  => "The top voltage"
+  :clip => "Clipping"
 }
 
 pub fn conditions_text(catalog: Catalog) -> Text {

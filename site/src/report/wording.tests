@@ -47,7 +47,7 @@ test "an overload reads as over its rating, even if it's only partly known" (
 
 test "a caution's load reads as under its minimum, or over its top or its clip" (close: Close) {
   (low, high) = close.pair()
-  expect_true_to(explain_caution(:below_tracking(low, high)), low, high, :volts)
-  expect_true_to(explain_caution(:above_top(high, low)), high, low, :volts)
-  expect_true_to(explain_caution(:clipped(high, low)), high, low, :amps)
+  expect_true_to(explain_caution(:past_edge(:min, low, high)), low, high, :volts)
+  expect_true_to(explain_caution(:past_edge(:top, high, low)), high, low, :volts)
+  expect_true_to(explain_caution(:past_edge(:clip, high, low)), high, low, :amps)
 }
