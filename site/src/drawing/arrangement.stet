@@ -5,14 +5,10 @@ import ../farm/tags { Step }
 import ../report/design { Design }
 import ../report/items { Item }
 import ../report/wording { conditions_text }
-import ./names { extra_width }
-
-const column_width = 172
-pub const row_height = 88
+import ./sizes { column_width, extra_width, last_column_width, row_height }
 
 const left_margin = 116
 const top_margin = 84
-const last_column_width = 176
 const least_width = 700
 
 // A column is wider than usual by as much as its longest name or line of stamps needs.

@@ -3,10 +3,10 @@ import ../selection
 import ./arrangement { Column, Placed, Sheet, Spot }
 import ./fold_button { FoldButton }
 import ./node { Cell, Node }
+import ./sizes { bus_offset, label_left, label_width, series_wire_right, series_wire_top }
 import ./symbols { Symbol }
 
 const grid_x = 34
-const bus_offset = 36
 const letter_width = 8
 
 pub view Diagram(sheet: Sheet) {
@@ -23,7 +23,13 @@ pub view Diagram(sheet: Sheet) {
     <rect class="paper" width="100%" height="100%"/>
     <text class="heading" x={grid_x - 18} y="24">"grid"</text>
     for at, column in sheet.columns key at {
-      <Fitted words={column.heading} room={164} class="heading" x={column.x - 20} y="24"/>
+      <Fitted
+        words={column.heading}
+        room={label_width}
+        class="heading"
+        x={column.x + label_left}
+        y="24"
+      />
     }
     <Highlight sheet={sheet}/>
     for placed in sheet.placed { <Wire placed={placed} columns={sheet.columns}/> }
@@ -76,7 +82,7 @@ view Wire(placed: Placed, columns: [Column]) {
     // Panels are in series, so the wire snakes back from the far end of those in the row above.
     some(above) if placed.item.card.piece.kind == :panel => <path
       class="wire"
-      d="M{x + 17} {above}H{x + 164}V{y - 42}H{bus_x}V{y}H{x}"
+      d="M{x + 17} {above}H{x + series_wire_right}V{y + series_wire_top}H{bus_x}V{y}H{x}"
     />
     some(above) => {
       <path class="bus" d="M{bus_x} {above}V{y}"/>

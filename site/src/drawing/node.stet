@@ -4,7 +4,11 @@ import ../farm/cards { Card }
 import ../farm/tags { Step, copies, first_piece, tag_text }
 import ../report/items { Item }
 import ../report/wording { amount_text }
-import ./names { drawn_name, extra_width }
+import ./names { drawn_name }
+import ./sizes {
+  cell_left, cell_right, cell_top, chain_words_left, extra_width, label_left, label_width,
+  panel_cell_right, row_height, words_left,
+}
 import ./stamps { stamps_of, width_of }
 import ./symbols { Silhouette, Symbol }
 
@@ -29,7 +33,7 @@ pub view Node(item: Item, shown_steps: [Step], on.select) {
     <g class="symbol">
       if is_chain { <Chain count={card.side_by_side()}/> } else { <Stack card={card}/> }
     </g>
-    <g transform="translate({if is_chain { 74 } else { 31 }} 0)">
+    <g transform="translate({if is_chain { chain_words_left } else { words_left }} 0)">
       <text class="model" y="-6">{drawn_name(card.piece.model)}</text>
       for row, check in telling_checks(item) key row {
         <Reading check={check} y={14 + row * 13} has_gauge={not is_chain}/>
@@ -41,9 +45,10 @@ pub view Node(item: Item, shown_steps: [Step], on.select) {
 
 // The room that a node takes up.
 pub view Cell(item: Item, ...rect) {
-  usual_width = if item.card.piece.kind == :panel { 198 } else { 159 }
+  usual_right = if item.card.piece.kind == :panel { panel_cell_right } else { cell_right }
+  width = usual_right - cell_left + extra_width(item)
 
-  <rect x="-27" y="-43" width={usual_width + extra_width(item)} height="88" rx="8" .../>
+  <rect x={cell_left} y={cell_top} width={width} height={row_height} rx="8" .../>
 }
 
 // Tags that were cut short could read the same. So long ones are squeezed, and of a very long list
@@ -53,15 +58,30 @@ view Tags(steps: [Step]) {
   path = if is_too_long { first_piece(steps) } else { copy steps }
   own = tag_text(path[path.size - 1..]) + (if is_too_long { " etc." } else { "" })
   above = tag_text(path[..path.size - 1])
+  squeezed_to = if tag_width(above, own) > label_width { some(label_width) } else { none }
 
-  // Its own part is in larger letters, so a long list of MPPTs runs out of room sooner.
-  (small, large) = (above.char_count(), own.char_count())
-  squeezed_to = if small + large > 27 or 5 * small + 8 * large > 164 { some(164) } else { none }
-
-  <text class="tags" x="-20" y="-28" textLength={squeezed_to} lengthAdjust="spacingAndGlyphs">
+  <text
+    class="tags"
+    x={label_left}
+    y="-28"
+    textLength={squeezed_to}
+    lengthAdjust="spacingAndGlyphs"
+  >
     if not above.is_empty() { <tspan>"{above}."</tspan> }
     <tspan class="own">{own}</tspan>
   </text>
+}
+
+// About how wide a tag's letters are. Those of its own step are larger and bold, as sheet.css says.
+const small_letter = 5
+const large_letter = 8
+const average_letter = 6
+
+// The larger of two estimates. One counts each size of letter, since a long list of MPPTs is all in
+// large ones. The other takes the average, which is safer for a deep tag that's mostly capitals.
+fn tag_width(above: Str, own: Str) -> Int {
+  (small, large) = (above.char_count(), own.char_count())
+  max(small * small_letter + large * large_letter, (small + large) * average_letter)
 }
 
 view Stack(card: Card) {
