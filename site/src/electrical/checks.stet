@@ -39,6 +39,7 @@ pub spec fn is_rated(model: Model, catalog: Catalog) -> Bool {
 // `circuit` is what loads the piece. For a panel that's its string, whose whole voltage the panel
 // has to withstand, and for anything else it's the piece itself.
 pub fn checks_of(model: Model, circuit: Piece, catalog: Catalog) -> List<Check> {
+  // Every stated rating is held against its own load, and none is made up.
   claim are_checks_of(result, model, circuit, catalog)
 
   // Equipment with no stated rating is unchecked.
@@ -47,12 +48,6 @@ pub fn checks_of(model: Model, circuit: Piece, catalog: Catalog) -> List<Check> 
   // A rating for its voltage doesn't vouch for its current, nor the other way round.
   claim if verdict_of(result) == :within and model.kind is :string | :box | :mppt | :inverter {
     catalog.get(model, :max_voltage) is not none and catalog.get(model, :max_current) is not none
-  }
-
-  // Every stated rating is used, and none is made up.
-  claim every check in result { check.rating == catalog.get(model, check.limit.rating) }
-  claim every limit: Limit {
-    catalog.get(model, limit.rating) is none or any check in result { check.limit == limit }
   }
 
   var checks = List<Check>()

@@ -169,7 +169,7 @@ pub proof fn identical_branches_fold(
     if group.numbers.has(other) { stands_only_for_twins(group.piece, a, b) }
     if are_identical(a, b) {
       stands_for_both(group.piece, a, b)
-      is_in_a_group(piece, other)
+      is_in_one_group(piece, other)
       prove every rival in piece.groups {
         if rival.numbers.has(other) { rival.piece == group.piece }
       } by {

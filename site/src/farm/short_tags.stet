@@ -1,6 +1,6 @@
 // A short tag leaves out each piece above that's alone in its parent, as in INV2.S3 for
 // T1.INV2.JB1.S3.
-import ./folding { Group, Piece }
+import ./folding { Piece, has_one_group, is_in_one_group }
 import ./kinds { can_hold }
 import ./tags { Step, names_one_piece, tag_text, tags_are_unique }
 

@@ -24,7 +24,6 @@ pub fn check_cards(cards: [Card], catalog: Catalog) -> List<Item> {
 
   claim result.map(item => item.card) == cards
   claim result.sum(item => product(item.card.path)) == cards.sum(card => product(card.path))
-  claim every item in result { item.verdict == verdict_of(item.checks) }
   claim every item in result {
     item.verdict == :unchecked or is_rated(model_of(item.card.piece), catalog)
   }

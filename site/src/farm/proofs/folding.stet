@@ -1,4 +1,4 @@
-// The lemmas behind `identical_branches_fold`.
+// The lemmas behind `identical_branches_fold`. Those of short tags use `is_in_one_group` too.
 part of folding
 
 proof fn stands_only_for_twins(piece: Piece, a: Entry, b: Entry) {
@@ -39,11 +39,25 @@ proof fn stands_for_both(piece: Piece, a: Entry, b: Entry) {
   }
 }
 
-proof fn is_in_a_group(piece: Piece, number: Int) {
-  claim (1 <= number <= piece.held_count) == any group in piece.groups { group.numbers.has(number) }
+// Whether a number is in a group just if the piece holds that many, and is never in two.
+pub spec fn has_one_group(parent: Piece, number: Int) -> Bool {
+  (1 <= number <= parent.held_count) == (any group in parent.groups { group.numbers.has(number) })
+    and agree_on(parent.groups, number)
+}
 
-  prove piece.groups.sum(group => group.numbers.count_of(number))
-    == (if 1 <= number <= piece.held_count { 1 } else { 0 })
+spec fn agree_on(groups: [Group], number: Int) -> Bool {
+  every a in groups {
+    every b in groups {
+      if a.numbers.has(number) and b.numbers.has(number) { a == b }
+    }
+  }
+}
+
+pub proof fn is_in_one_group(parent: Piece, number: Int) {
+  claim has_one_group(parent, number)
+
+  prove parent.groups.sum(group => group.numbers.count_of(number))
+    == (if 1 <= number <= parent.held_count { 1 } else { 0 })
 }
 
 proof fn folds_one_way(a: Piece, b: Piece, entry: Entry) {
@@ -95,8 +109,8 @@ proof fn is_covered(a: Piece, b: Piece) {
       any other in b.groups { other.numbers.has(number) }
     }
   } by {
-    is_in_a_group(a, number)
-    is_in_a_group(b, number)
+    is_in_one_group(a, number)
+    is_in_one_group(b, number)
   }
 }
 

@@ -17,26 +17,6 @@ proof fn finds_its_group(parent: Piece, path: [Step]) {
   prove every number: Int { has_one_group(parent, number) }
 }
 
-spec fn has_one_group(parent: Piece, number: Int) -> Bool {
-  (1 <= number <= parent.held_count) == (any group in parent.groups { group.numbers.has(number) })
-    and agree_on(parent.groups, number)
-}
-
-spec fn agree_on(groups: [Group], number: Int) -> Bool {
-  every a in groups {
-    every b in groups {
-      if a.numbers.has(number) and b.numbers.has(number) { a == b }
-    }
-  }
-}
-
-proof fn is_in_one_group(parent: Piece, number: Int) {
-  claim has_one_group(parent, number)
-
-  prove parent.groups.sum(group => group.numbers.count_of(number))
-    == (if 1 <= number <= parent.held_count { 1 } else { 0 })
-}
-
 proof fn first_group_has_one(parent: Piece) {
   require parent.held_count > 0
   claim parent.groups.first() is some(group) and group.numbers.has(1)
