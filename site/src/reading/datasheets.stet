@@ -34,10 +34,25 @@ pub fn StatedFigures.add(edit self, model: Model, phrase: Phrase) {
 
   @check_order(phrase, model, figure, value)
   @places[key] = phrase.place()
+  spec before = @catalog
   @catalog.figures[key] = value
+  prove every other: Figure {
+    @catalog.get(model, other)
+      == if other == figure { some(value) } else { before.get(model, other) }
+  }
 }
 
 fn StatedFigures.check_order(self, phrase: Phrase, model: Model, figure: Figure, value: Int) {
+  claim if succeeds {
+    match figure {
+      :vmp => value <= (@catalog.get(model, :voc) else value)
+      :imp => value <= (@catalog.get(model, :isc) else value)
+      :voc => value >= (@catalog.get(model, :vmp) else value)
+      :isc => value >= (@catalog.get(model, :imp) else value)
+      else => true
+    }
+  }
+
   for (lesser, greater) in ordered_pairs {
     low = if figure == lesser { value } else { @catalog.get(model, lesser) else continue }
     high = if figure == greater { value } else { @catalog.get(model, greater) else continue }
