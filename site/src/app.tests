@@ -1,16 +1,17 @@
 import test_tabs { css, open_blank_tab, open_tab }
-import ./helpers { drawn_tags, open_with, small_farm, totals }
+import ./testing/browsing { drawn_tags, marked_words, open_with, shown_totals }
+import ./testing/farms { small_farm }
 
 with test_tabs
 
 test "the first screen shows a farm, with its totals" {
   // It has 2 + 8 + 32 + 512 + 13,312 pieces.
-  expect totals(open_tab("/")) == ["13,312", "7.32 MW", "1,527.5 V", "30", "2", "13,834"]
+  expect shown_totals(open_tab("/")) == ["13,312", "7.32 MW", "1,527.5 V", "30", "2", "13,834"]
 }
 
 test "the drawing shows each group's tags, loads and verdict" {
   tab = open_with(small_farm)
-  expect totals(tab) == ["70", "28 kW", "550 V", "1", "7", "72"]
+  expect shown_totals(tab) == ["70", "28 kW", "550 V", "1", "7", "72"]
   expect drawn_tags(tab) == [
     "INV1", "INV1.JB1", "INV1.JB1.S1–3", "INV1.JB1.S1–3.P1–10", "INV1.JB2", "INV1.JB2.S1–4",
     "INV1.JB2.S1–4.P1–10",
@@ -40,17 +41,17 @@ test "a stray space before an exception is a mistake, and hides no overload" {
   expect tab.value("Description").lines()[11] == " {line}"
   expect tab.is_visible("Out of date until line 12 is mended") and tab.is_disabled("Download SVG")
   expect tab.has_text(css(".mistake"), "Nothing goes under an exception.")
-  expect tab.texts(css(".is-marked")).join("").replace(" ", "") == line.replace(" ", "")
+  expect marked_words(tab) == line.replace(" ", "")
   tab.press("backspace")
   expect tab.count(css(".stale-notice, .mistake")) == 0 and not tab.is_disabled("Download SVG")
-  expect totals(tab) == ["13,312", "7.32 MW", "1,527.5 V", "30", "2", "13,834"]
+  expect shown_totals(tab) == ["13,312", "7.32 MW", "1,527.5 V", "30", "2", "13,834"]
 }
 
 test "an empty description says what to try" {
   tab = open_with("")
   expect tab.has_text(css(".drawing"), "Try “inverter of 4 strings of 20 panels”")
   tab.paste("Description", "inverter of 4 strings of 20 panels")
-  expect totals(tab) == ["80", "? kW", "? V", "0", "85", "0"]
+  expect shown_totals(tab) == ["80", "? kW", "? V", "0", "85", "0"]
 }
 
 test "the text outlasts a reload, and is the same in two tabs" {
@@ -114,7 +115,7 @@ test "a printout has the totals and the drawing, and no text or controls" {
 
   tab.set_printing(true)
   expect screen_only.filter(part => tab.is_visible(css(part))) == []
-  expect totals(tab) == ["70", "28 kW", "550 V", "1", "7", "72"]
+  expect shown_totals(tab) == ["70", "28 kW", "550 V", "1", "7", "72"]
   expect drawn_tags(tab) == tags and tags.size == 11
   expect tab.texts(css(".is-overloaded .stamp")) == ["Overloaded"]
 }

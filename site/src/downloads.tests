@@ -1,6 +1,7 @@
 import test_tabs { css, open_tab, wait }
 import ./examples { Example }
-import ./helpers { box_farm, one_transformer, open_with, small_farm, with_short_tags }
+import ./testing/browsing { open_with }
+import ./testing/farms { box_farm, one_transformer, small_farm, with_short_tags }
 
 with test_tabs
 

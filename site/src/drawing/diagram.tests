@@ -1,7 +1,7 @@
 import test_tabs { BrowserTab, css, open_tab }
-import ../helpers {
-  drawn_tags, one_transformer, open_with, small_farm, two_inverters, with_mppt_figures,
-  with_short_tags, with_spares,
+import ../testing/browsing { drawn_tags, open_with }
+import ../testing/farms {
+  one_transformer, small_farm, two_inverters, with_mppt_figures, with_short_tags, with_spares,
 }
 
 with test_tabs

@@ -1,13 +1,13 @@
 // Follows the wires of a drawing, as a reader would.
-import json
 import test_tabs { BrowserTab, css }
 import ../examples { Example }
 import ../farm/kinds { Kind }
 import ../farm/tags { tag_text }
-import ../helpers { open_with, with_mppt_figures, with_spares }
 import ../report/design { Design }
 import ../report/plain_checks { write_figures }
 import ../report/plain_farm { Writer }
+import ../testing/browsing { open_with, set_text }
+import ../testing/farms { with_mppt_figures, with_spares }
 import ./arrangement { Sheet, arrange }
 
 // How far a symbol's two terminals are from its middle.
@@ -98,7 +98,7 @@ test "each symbol is wired to the one that it feeds, and to no other" with test_
   for seed in 0..30 {
     var writer = Writer(u32(seed))
     _ = writer.write_layout()
-    tab.store(:unsent, "description", json.encode<Text>(writer.text()))
+    set_text(tab, writer.text())
     check_wires(Design(writer.text()), tab)
   }
 }
@@ -130,7 +130,7 @@ test "long names are whole, and clear of the wires and all else, on every kind o
       text = text.replace("{kind.name}A", "{kind.prefix}-".pad_end(20, fill: 'W'))
     }
 
-    tab.store(:unsent, "description", json.encode<Text>(text))
+    set_text(tab, text)
     design = Design(text)
     sheet = arrange(design, design.folded)
     pieces = design.folded.map(item => item.card.piece).filter(piece => piece.model != "")
@@ -168,7 +168,7 @@ test "a piece is stamped with its verdict and Caution or Spare, clear of the wir
   var texts = Example.all.map(it => "{it.source}") + List.filled_by(15, seed => rated_farm(seed))
   texts.push(with_mppt_figures("{with_spares}\n  mppt Other"))
   for text in texts {
-    tab.store(:unsent, "description", json.encode<Text>(text))
+    set_text(tab, text)
     design = Design(text)
     words = design.folded.map(item => {
       var said = List<Text>()

@@ -1,6 +1,6 @@
 import ../examples { Example }
 import ../farm/tags { tag_text }
-import ../helpers { box_farm, with_figures }
+import ../testing/farms { box_farm, with_box_figures }
 import ./findings { findings_in }
 import ./schedule { schedule_of }
 import ./working { load_text }
@@ -146,7 +146,7 @@ test "strings that are seen to be under a box load it, whatever blanks the box i
 }
 
 // What the page says of a layout that has the usual figures.
-fn outcome(layout: Str) -> Text { mistake_or_totals(with_figures(layout)) }
+fn outcome(layout: Str) -> Text { mistake_or_totals(with_box_figures(layout)) }
 
 fn mistake_or_totals(text: Str) -> Text {
   design = Design(text) catch mistake { return "{mistake.place.line}: {mistake.message}" }
@@ -168,14 +168,14 @@ const commented = "#2 x box\nbox # 1\n  4 strings of 26 panels#south, row #4"
 
 test "any other # begins a comment, which may hold anything" {
   expect outcome(commented) == "104 panels, 109 within"
-  expect findings(with_figures(commented)) == []
+  expect findings(with_box_figures(commented)) == []
 }
 
 test "a string with no panels gets a caution, and keeps its verdict" {
   layout = "{commented}\nexcept JB1: 6 strings\nexcept JB1.S5-6: 0 panels"
   expect outcome(layout) == "104 panels, 111 within"
-  expect findings(with_figures(layout)) == ["2 strings: There are no panels in this string."]
-  found = findings_in(Design(with_figures(layout)).folded)[0]
+  expect findings(with_box_figures(layout)) == ["2 strings: There are no panels in this string."]
+  found = findings_in(Design(with_box_figures(layout)).folded)[0]
   expect found.topic.concern == :caution and found.paths.map(path => tag_text(path)) == ["JB1.S5–6"]
 }
 

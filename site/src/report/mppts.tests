@@ -4,7 +4,7 @@ import ../electrical/units { one }
 import ../examples { Example }
 import ../farm/kinds { Kind }
 import ../farm/tags { tag_text }
-import ../helpers { two_inverters, with_mppt_figures, with_spares }
+import ../testing/farms { two_inverters, with_mppt_figures, with_spares }
 import ./design { Design }
 import ./findings { findings_in }
 import ./schedule { schedule_of }

@@ -1,5 +1,5 @@
 import ../examples { Example }
-import ../helpers { box_farm }
+import ../testing/farms { box_farm }
 
 test "a schedule has every panel and no tag twice, however little room it has" {
   design = Design(Example.larkfield.source)

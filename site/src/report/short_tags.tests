@@ -1,7 +1,7 @@
 // Farms with short tags, whose answers were worked out by hand.
 import ../farm/unfolding { Unfolding }
-import ../helpers { one_transformer, with_short_tags }
 import ../reading/phrases { Mistake }
+import ../testing/farms { one_transformer, with_short_tags }
 import ./design { Design }
 
 fn farm(layout: Str) -> Design { Design(with_short_tags(layout)) }

@@ -1,6 +1,6 @@
 // Reads the numbers back from the sentences, which the findings, the details and the CSV share.
 import ../electrical/checks { Limit }
-import ../helpers { amounts_in }
+import ../testing/answers { amounts_in }
 
 // Rounding goes wrong at these digits, so the numbers are made of nothing else.
 const edgy_digits = [0, 1, 4, 5, 9]

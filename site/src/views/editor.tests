@@ -1,28 +1,26 @@
 import test_tabs { BrowserTab, css, open_tab }
 import ../examples { Example }
-import ../helpers { drawn_tags, one_transformer, open_with, small_farm, totals, with_short_tags }
+import ../testing/browsing { drawn_tags, marked_words, open_with, shown_totals }
+import ../testing/farms { one_transformer, small_farm, with_short_tags }
 
 with test_tabs
 
-// A mark is drawn in pieces, one for each color, so this leaves out the spaces.
-fn marked(tab: BrowserTab) -> Text { tab.texts(css(".is-marked")).join("").replace(" ", "") }
-
 test "an overload is marked in the text, until it's mended" {
   tab = open_with(small_farm)
-  expect marked(tab) == "max40A" + "exceptINV1.JB2:4strings"
+  expect marked_words(tab) == "max40A" + "exceptINV1.JB2:4strings"
   expect tab.is_visible("Line 8: Overloaded")
     and tab.is_visible("Line 7: Unchecked")
     and tab.count(css(".flag")) == 2
   tab.paste("Description", "\nexcept INV1.JB2: use Big\nbox Big: max 600 V, max 50 A")
-  expect marked(tab) == "" and tab.count(css(".flag")) == 1
+  expect marked_words(tab) == "" and tab.count(css(".flag")) == 1
 }
 
 test "an overloaded junction box is drawn and marked as a box is" {
   tab = open_with("junction box of 3 strings of 3 panels\npanel: isc 10 A\nJunction Box: max 20 A")
-  expect totals(tab) == ["9", "? kW", "? V", "1", "12", "0"]
+  expect shown_totals(tab) == ["9", "? kW", "? V", "1", "12", "0"]
   expect tab.texts(css(".node.is-overloaded .tags")) == ["JB1"]
   expect tab.texts(css(".model")).join("") == ""
-  expect marked(tab) == "junctionboxof3stringsof3panels" + "max20A"
+  expect marked_words(tab) == "junctionboxof3stringsof3panels" + "max20A"
 }
 
 test "findings are listed worst first, and each leads to its piece" {
@@ -48,7 +46,7 @@ test "a flag is level with its line, however far down, and leads to its piece" {
 test "a mistake takes the place of the findings and their marks" {
   tab = open_with(small_farm)
   tab.paste("Description", "\nstring: max 20")
-  expect tab.is_visible("Give this figure's unit as V or A.") and marked(tab) == "max20"
+  expect tab.is_visible("Give this figure's unit as V or A.") and marked_words(tab) == "max20"
   expect tab.count(css(".findings, .flag, #cold")) == 0
 }
 
@@ -58,7 +56,7 @@ test "the slider rewrites the cold morning, and finds the degree at which the in
   tab.type("Coldest morning", "-32")
   expect tab.is_visible("Every piece is within its stated ratings.")
   tab.type("Coldest morning", "-33")
-  expect totals(tab)[2..4] == ["801.7 V", "1"] and tab.is_visible("−33 °C")
+  expect shown_totals(tab)[2..4] == ["801.7 V", "1"] and tab.is_visible("−33 °C")
   expect not tab.is_visible("Every piece is within its stated ratings.")
   expect tab.value("Description") == Example.barn.source.replace("cold -15 C", "cold -33 C")
 }
@@ -70,7 +68,7 @@ test "the slider and the marks find their words after a pasted byte order mark" 
   expect tab.value("Description") == "\u{feff}{small_farm.replace("-15 C", "-20 C")}"
   tab.type("Description", "")
   tab.paste("Description", "\u{feff}box: max 20")
-  expect marked(tab) == "max20"
+  expect marked_words(tab) == "max20"
 }
 
 test "a finding about many groups names three, until it's asked for the rest" {

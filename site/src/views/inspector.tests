@@ -1,9 +1,7 @@
-import json
 import test_tabs { css, open_tab }
-import ../helpers {
-  amounts_in, drawn_tags, one_transformer, open_with, small_farm, totals, with_mppt_figures,
-  with_short_tags,
-}
+import ../testing/answers { amounts_in }
+import ../testing/browsing { drawn_tags, open_with, set_text, shown_totals }
+import ../testing/farms { one_transformer, small_farm, with_mppt_figures, with_short_tags }
 
 with test_tabs
 
@@ -68,11 +66,12 @@ test "an added exception changes nothing until its count is edited" {
   tab.click("Add an exception")
   tab.click("Add an exception")
   expect tab.value("Description") == "3 strings of 26 panels\nexcept S2: 26 panels\n"
-  expect totals(tab)[0] == "78"
+  expect shown_totals(tab)[0] == "78"
   tab.press("backspace")
   tab.press("4")
   tab.click("Folded")
-  expect drawn_tags(tab) == ["S1,3", "S1,3.P1–26", "S2", "S2.P1–24"] and totals(tab)[0] == "76"
+  expect drawn_tags(tab) == ["S1,3", "S1,3.P1–26", "S2", "S2.P1–24"]
+    and shown_totals(tab)[0] == "76"
 }
 
 test "an exception is added at the text's own margin" {
@@ -90,13 +89,15 @@ test "an exception can be added to any symbol, and changes nothing, however the 
     ("\u{feff}", "\t\u{a0}", "\n   "),
   )
   tab = open_with("{before}{margin}{small_farm.replace("\n", "\n{margin}")}{after}")
-  (figures, tags) = (totals(tab), drawn_tags(tab))
+  (figures, tags) = (shown_totals(tab), drawn_tags(tab))
   expect tags.size == 7
   for tag in tags.filter(it => not it.contains(".P")) {
     tab.click(css(`.node[aria-label^="` + tag + `, "]`))
     tab.click("Add an exception")
     expect tab.value("Description").contains("except {tag}: ")
-    expect tab.texts(css(".mistake")) == [] and totals(tab) == figures and drawn_tags(tab) == tags
+    expect tab.texts(css(".mistake")) == []
+      and shown_totals(tab) == figures
+      and drawn_tags(tab) == tags
   }
 }
 
@@ -148,7 +149,7 @@ test "a piece shows its full tag beside a short one, and its exception has the f
   expect tab.texts(css(".inspector :is(h2, .full-tag)")) == ["INV2.JB3", "Full tag: T1.INV2.JB3"]
   tab.click("Add an exception")
   expect tab.value("Description").ends_with("1 MVA\nexcept T1.INV2.JB3: 7 strings\n")
-  expect totals(tab)[0] == "702" and tab.count(css(".mistake")) == 0
+  expect shown_totals(tab)[0] == "702" and tab.count(css(".mistake")) == 0
   tab.click("T1, Within ratings")
   expect tab.texts(css(".inspector :is(h2, .full-tag)")) == ["T1"]
 }
@@ -181,7 +182,7 @@ test "each load in a piece's details reads on its true side, whichever way it wo
   tab.click("{tag}, Within ratings")
   for load in [12_344_440, 12_345_560, 765_444_440, 999_999_980] {
     for rating in [load - 1, load, load + 1] {
-      tab.store(:unsent, "description", json.encode<Text>(evenly_loaded(load, rating)))
+      set_text(tab, evenly_loaded(load, rating))
       pairs = tab.texts(css(".checks strong")).map(amounts_in)
       expect pairs.size == checks
       for pair in pairs {

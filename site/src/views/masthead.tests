@@ -1,5 +1,5 @@
 import test_tabs { css, open_tab }
-import ../helpers { drawn_tags, open_with, totals }
+import ../testing/browsing { drawn_tags, open_with, shown_totals }
 
 with test_tabs
 
@@ -9,7 +9,7 @@ test "one example gives way to another at once, folded and with nothing selected
   tab.click("T1, Unchecked")
   tab.click("Examples")
   tab.click("Barn roof")
-  expect totals(tab)[0] == "51" and tab.count(css(".inspector")) == 0
+  expect shown_totals(tab)[0] == "51" and tab.count(css(".inspector")) == 0
   expect tab.texts(css(".levels [aria-pressed=true]")) == ["Folded"]
 }
 
@@ -19,7 +19,7 @@ test "someone's own text is only replaced if they agree" {
   tab.click("Examples")
   tab.click("Barn roof")
   tab.click(answer)
-  expect totals(tab)[0] == panels
+  expect shown_totals(tab)[0] == panels
 }
 
 test "a file from Windows opens, and one that isn't text is refused" {
@@ -39,7 +39,7 @@ test "every line of a file is read, however its lines end" {
   tab.add_file("farm.txt", "text/plain", text.replace("\n", ending))
   tab.type(css("input[type=file]"), "farm.txt")
   expect tab.value("Description") == text
-  expect totals(tab)[0] == "48"
+  expect shown_totals(tab)[0] == "48"
 }
 
 test "a file with a mistake isn't shown beside the farm that it replaced" {

@@ -1,5 +1,6 @@
 import test_tabs { BrowserTab, css, open_tab, wait }
-import ../helpers { drawn_tags, open_with, totals, two_inverters, with_spares }
+import ../testing/browsing { drawn_tags, open_with, shown_totals }
+import ../testing/farms { two_inverters, with_spares }
 
 with test_tabs
 
@@ -7,7 +8,7 @@ test "a group unfolds by its count, and folds again from any of its pieces" {
   tab = open_with("2 strings of 5 panels")
   expect tab.texts(css(".fold")) == ["×2", "×5"]
   tab.click("Unfold S1–2")
-  expect drawn_tags(tab) == ["S1", "S1.P1–5", "S2", "S2.P1–5"] and totals(tab)[0] == "10"
+  expect drawn_tags(tab) == ["S1", "S1.P1–5", "S2", "S2.P1–5"] and shown_totals(tab)[0] == "10"
   expect tab.texts(css(".fold")) == ["fold", "×5", "fold", "×5"]
   tab.click("Fold S2 into S1–2")
   expect drawn_tags(tab) == ["S1–2", "S1–2.P1–5"]
@@ -146,7 +147,7 @@ test "a large drawing catches up once the typing pauses" {
   tab = open_with("210 boxes")
   tab.click("Boxes")
   tab.paste("Description", "\nstring")
-  expect totals(tab)[4] == "211"
+  expect shown_totals(tab)[4] == "211"
   wait(400ms)
   expect drawn_tags(tab).last() == "S211"
 }

@@ -1,15 +1,15 @@
-import json
 import test_tabs { BrowserTab, css, open_tab, role }
 import ../examples { Example }
 import ../farm/tags { tag_text }
-import ../helpers {
-  box_farm, one_transformer, open_with, small_farm, totals, two_inverters, with_figures,
-  with_mppt_figures, with_short_tags,
-}
 import ../report/design { Design }
 import ../report/findings { findings_in }
 import ../report/plain_checks { write_figures }
 import ../report/plain_farm { Writer, spelled_out }
+import ../testing/browsing { open_with, set_text, shown_totals }
+import ../testing/farms {
+  box_farm, one_transformer, small_farm, two_inverters, with_box_figures, with_mppt_figures,
+  with_short_tags,
+}
 
 with test_tabs
 
@@ -40,8 +40,9 @@ const under_minimum =
   "inverter\n  2 strings of 20 panels\ninverter: min 850 V, max 1500 V, max 100 A"
 
 test "an inverter that's under its minimum is within ratings, with a caution" {
-  tab = open_with(with_figures(under_minimum))
-  expect totals(tab)[3..] == ["0", "0", "43"] and tab.has_text(css(".findings"), "falls to 720 V")
+  tab = open_with(with_box_figures(under_minimum))
+  expect shown_totals(tab)[3..] == ["0", "0", "43"]
+    and tab.has_text(css(".findings"), "falls to 720 V")
   tab.click("Schedule")
   expect tab.texts(css("tbody tr > :last-child"))
     == ["Within ratings Caution"] + List.filled<Text>(4, "Within ratings")
@@ -85,7 +86,7 @@ test "a row says Caution just if the findings have one for its piece, whatever i
   var seen = Set<Text>()
   for seed in 0..20 {
     (text, verdicts) = made_up(seed)
-    tab.store(:unsent, "description", json.encode<Text>(text))
+    set_text(tab, text)
     tags = tab.texts(css("tbody tr > :first-child"))
     for at, said in tab.texts(css("tbody tr > :last-child")) {
       expect verdicts.get(spelled_out(tags[at])[0]) == said
@@ -134,7 +135,7 @@ test "a printout has the rows of all the pages, in their order, however they wer
     ("JB2", "Panel", "Tag", 12),
     ("caution", "", "Kind", 3),
   )
-  tab = open_with(with_figures(mixed_farm))
+  tab = open_with(with_box_figures(mixed_farm))
   tab.click("Schedule")
   tab.type(css(".schedule input[type=search]"), search)
   if kind != "" { tick(tab, "Filter by Kind", kind) }
@@ -161,7 +162,7 @@ test "each printout is of the schedule as it is then, even if it has no rows" {
     ("30 boxes of 200 strings", "", 60, "too many strings to list one by one"),
   ] {
     tab.type(css(".schedule input[type=search]"), search)
-    tab.store(:unsent, "description", json.encode<Text>(text))
+    set_text(tab, text)
     tab.set_printing(true)
     expect cells_in(tab).size == rows * 7 and tab.has_text(css(".schedule"), words)
     tab.set_printing(false)
@@ -172,7 +173,7 @@ test "a printout follows an edit that another tab makes while it's open" {
   tab = open_with("30 boxes")
   tab.click("Schedule")
   tab.set_printing(true)
-  tab.store(:unsent, "description", `"2 boxes"`)
+  set_text(tab, "2 boxes")
   expect tab.texts(css("tbody tr > :first-child")) == ["JB1", "JB2"]
 }
 
@@ -266,7 +267,7 @@ test "a printout says what the drawing does of its farm, whatever else it has to
     ("site {"W".repeat(200)}: cold 0 C\nbox", "W".repeat(200)),
   ] {
     tab.click("Diagram")
-    tab.store(:unsent, "description", json.encode<Text>(text))
+    set_text(tab, text)
     drawn = tab.texts(css(".title-block text"))
     tab.click("Schedule")
     tab.set_printing(true)
