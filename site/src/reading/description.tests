@@ -2,6 +2,7 @@ import ../electrical/figures { Catalog, Model, the_site }
 import ../electrical/units { one }
 import ../examples { Example }
 import ../farm/kinds { Kind }
+import ../testing/answers { complaint }
 
 fn sketch(parts: [Entry]) -> Text {
   parts
@@ -13,11 +14,6 @@ fn sketch(parts: [Entry]) -> Text {
 }
 
 fn outline(text: Str) -> Text { sketch(read_description(text).site.parts) }
-
-fn complaint(text: Str) -> Text {
-  _ = read_description(text) catch mistake { return "{mistake.place.line}: {mistake.message}" }
-  ""
-}
 
 test "a piece can be written in several ways" {
   line = each("2 x string of 3 x A", "2 Strings OF 3 A panels", "2× string\n\t3x panel A")

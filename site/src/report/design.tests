@@ -1,19 +1,8 @@
 import ../examples { Example }
-import ../farm/tags { tag_text }
+import ../testing/answers { complaint, findings, marked, mistake_in, totals }
 import ../testing/farms { box_farm, with_box_figures }
-import ./findings { findings_in }
 import ./schedule { schedule_of }
 import ./working { load_text }
-
-fn findings(text: Str) -> List<Text> {
-  findings_in(Design(text).folded)
-    .map(it => "{it.topic.model.kind.counted(it.pieces)}: {it.topic.message}")
-}
-
-fn marked(text: Str) -> List<Text> {
-  lines = text.lines()
-  Design(text).overloaded_places().map(place => "{lines[place.line - 1][place.start..place.end]}")
-}
 
 test "each example has the panels that its lines multiply out to" {
   counts = Example.all.map(example => Design(example.source).site.count(:panel))
@@ -30,12 +19,12 @@ test "each example has the panels that its lines multiply out to" {
 test "a long row overloads its panels, its box and its inverter" {
   over = "Cold-morning voltage is 1,527.5 V, which is 27.54 V over the rating of 1,500 V."
   expect findings(Example.larkfield.source) == [
-    "28 panels: {over}",
-    "1 box: {over}",
-    "1 inverter: {over}",
-    "1 box: Strings of 1,289.6 V and 1,388.8 V at 25 °C are in parallel.",
-    "1 box: Strings of 1,190.4 V and 1,289.6 V at 25 °C are in parallel.",
-    "2 transformers: No rating is stated in kVA.",
+    "Overloaded, 28 panels at T1.INV2.JB1.S16.P1–28: {over}",
+    "Overloaded, 1 box at T1.INV2.JB1: {over}",
+    "Overloaded, 1 inverter at T1.INV2: {over}",
+    "Caution, 1 box at T1.INV2.JB1: Strings of 1,289.6 V and 1,388.8 V at 25 °C are in parallel.",
+    "Caution, 1 box at T1.INV2.JB4: Strings of 1,190.4 V and 1,289.6 V at 25 °C are in parallel.",
+    "Unchecked, 2 transformers at T1 T2: No rating is stated in kVA.",
   ]
 }
 
@@ -61,7 +50,7 @@ test "every line that's folded into an overloaded group is marked, and no other"
 test "without a cold morning, a voltage can fail but can't pass" {
   panel = "panel: voc 50 V, voc-temp -0.3 %/C, max 1000 V"
   expect findings("{panel}\nstring of 20 panels")[0]
-    == "20 panels: Cold-morning voltage needs “cold” for the site."
+    == "Unchecked, 20 panels at S1.P1–20: Cold-morning voltage needs “cold” for the site."
   expect Design("{panel}\nstring of 20 panels").pieces_that_are(:within) == 0
   expect Design("{panel}\nstring of 21 panels").pieces_that_are(:overloaded) == 21
 }
@@ -80,31 +69,23 @@ test "an inverter is loaded by its panels' power, and a transformer by its inver
     transformer of 3 inverters of 2 strings of 10 panels
     """
   expect findings(text)[..2] == [
-    "3 inverters: DC power is 10 kW, which is 1 kW over the rating of 9 kW.",
-    "1 transformer: AC power is 24 kVA, which is 4 kVA over the rating of 20 kVA.",
+    "Overloaded, 3 inverters at T1.INV1–3: DC power is 10 kW, which is 1 kW over the rating of 9 kW.",
+    "Overloaded, 1 transformer at T1: AC power is 24 kVA, which is 4 kVA over the rating of 20 kVA.",
   ]
 }
 
 test "a finding counts its pieces in every copy of their parent" {
-  expect findings("2 boxes of 3 strings of 5 panels")[0] == "30 panels: No rating is stated in V."
-}
-
-// The panels, and then the pieces that are overloaded and unchecked.
-fn counts(design: Design) -> (Int, Int, Int) {
-  (
-    design.site.count(:panel),
-    design.pieces_that_are(:overloaded),
-    design.pieces_that_are(:unchecked),
-  )
+  expect findings("2 boxes of 3 strings of 5 panels")[0]
+    == "Unchecked, 30 panels at JB1–2.S1–3.P1–5: No rating is stated in V."
 }
 
 test "a junction box has no model, and is held to a box's rating" {
   text = "junction box of 3 strings of 3 panels\npanel: isc 10 A\nbox: max 20 A"
   design = Design(text)
-  expect counts(design) == (9, 1, 12)
+  expect totals(text) == "9 panels, 1 overloaded, 12 unchecked"
   expect design.folded[0].card.full_tags() == "JB1" and design.folded[0].card.piece.model == ""
   expect findings(text)[0]
-    == "1 box: Design current is 30 A, which is 10 A over the rating of 20 A."
+    == "Overloaded, 1 box at JB1: Design current is 30 A, which is 10 A over the rating of 20 A."
   expect marked(text) == ["junction box of 3 strings of 3 panels", "max 20 A"]
 }
 
@@ -117,7 +98,7 @@ test "a junction box can have a model, a new count and figures" {
     junction box JB16: max 20 A
     """
   design = Design(text)
-  expect counts(design) == (27, 3, 37)
+  expect totals(text) == "27 panels, 3 overloaded, 37 unchecked"
   expect design.folded[1].card.full_tags() == "INV1.JB1–3"
     and design.folded[1].card.piece.model == "JB16"
   expect marked(text) == ["2 x junction box JB16 of 3 strings of 3 panels", "max 20 A"]
@@ -145,62 +126,56 @@ test "strings that are seen to be under a box load it, whatever blanks the box i
   expect marked(text) == ["max 20 A", "box"]
 }
 
-// What the page says of a layout that has the usual figures.
-fn outcome(layout: Str) -> Text { mistake_or_totals(with_box_figures(layout)) }
-
-fn mistake_or_totals(text: Str) -> Text {
-  design = Design(text) catch mistake { return "{mistake.place.line}: {mistake.message}" }
-  verdicts = Verdict.all
-    .filter(verdict => design.pieces_that_are(verdict) > 0)
-    .map(verdict => "{design.pieces_that_are(verdict)} {verdict.name}")
-  "{design.site.count(:panel)} panels, {verdicts.join(", ")}"
-}
-
 test "a cable's size doesn't swallow the rest of its line" {
   advice =
     "A # can't go straight before a number. Leave it out, or put a space after it for a comment."
-  expect outcome("box\n  16 string {each("#10", "AWG#10")} of 26 panels") == "2: {advice}"
-  expect outcome("site Plot #2: margin 25 %") == "1: {advice}"
-  expect outcome("box\n  16 string of 26 panels") == "416 panels, 1 overloaded, 432 within"
+  expect complaint(with_box_figures("box\n  16 string {each("#10", "AWG#10")} of 26 panels"))
+    == "2: {advice}"
+  expect complaint(with_box_figures("site Plot #2: margin 25 %")) == "1: {advice}"
+  expect totals(with_box_figures("box\n  16 string of 26 panels"))
+    == "416 panels, 1 overloaded, 432 within"
 }
 
 const commented = "#2 x box\nbox # 1\n  4 strings of 26 panels#south, row #4"
 
 test "any other # begins a comment, which may hold anything" {
-  expect outcome(commented) == "104 panels, 109 within"
+  expect totals(with_box_figures(commented)) == "104 panels, 109 within"
   expect findings(with_box_figures(commented)) == []
 }
 
 test "a string with no panels gets a caution, and keeps its verdict" {
   layout = "{commented}\nexcept JB1: 6 strings\nexcept JB1.S5-6: 0 panels"
-  expect outcome(layout) == "104 panels, 111 within"
-  expect findings(with_box_figures(layout)) == ["2 strings: There are no panels in this string."]
-  found = findings_in(Design(with_box_figures(layout)).folded)[0]
-  expect found.topic.concern == :caution and found.paths.map(path => tag_text(path)) == ["JB1.S5–6"]
+  expect totals(with_box_figures(layout)) == "104 panels, 111 within"
+  expect findings(with_box_figures(layout))
+    == ["Caution, 2 strings at JB1.S5–6: There are no panels in this string."]
 }
 
 test "a count that's out of place isn't taken for a model's name" {
-  expect outcome("box\n  {each("string x16", "4 x16 strings")} of 26 panels")
+  expect complaint(with_box_figures("box\n  {each("string x16", "4 x16 strings")} of 26 panels"))
     == "2: The count goes first, as in “16 x string”."
-  expect outcome("string of 10 X22 panels\npanel X22: isc 10 A") == "10 panels, 11 unchecked"
+  expect totals(with_box_figures("string of 10 X22 panels\npanel X22: isc 10 A"))
+    == "10 panels, 11 unchecked"
 }
 
 test "a name in the wrong capitals doesn't miss its model's ratings" {
   rest = "  16 strings of 26 panels\nbox JB16: max 1500 V, max 100 A"
   advice = "jb16 has no figures, but JB16 does. Use the same capitals."
-  expect outcome("box jb16\n{rest}") == "1: {advice}"
-  expect outcome("box JB16\n{rest}") == "416 panels, 1 overloaded, 432 within"
-  expect outcome("box JB16\n{rest}\nexcept JB1: use jb16") == "4: {advice}"
-  expect outcome("box jb16\n{rest}\nbox jb16: max 1500 V, max 200 A") == "416 panels, 433 within"
+  expect complaint(with_box_figures("box jb16\n{rest}")) == "1: {advice}"
+  expect totals(with_box_figures("box JB16\n{rest}")) == "416 panels, 1 overloaded, 432 within"
+  expect complaint(with_box_figures("box JB16\n{rest}\nexcept JB1: use jb16")) == "4: {advice}"
+  expect totals(with_box_figures("box jb16\n{rest}\nbox jb16: max 1500 V, max 200 A"))
+    == "416 panels, 433 within"
 }
 
 test "an exception doesn't change a string outside the box that it's under" {
   layout = "inverter\n  2 strings of 20 panels\n  box\n    box of 3 strings of 20 panels"
-  expect outcome("{layout}\n    except S1: 28 panels")
+  expect complaint(with_box_figures("{layout}\n    except S1: 28 panels"))
     == "5: The line that this is under holds no strings directly. Give a fuller tag, or move the exception."
-  expect outcome("{layout}\n    except {each("JB1.S1", "INV1.JB3.JB1.S1")}: 28 panels")
-    == "108 panels, 31 overloaded, 1 unchecked, 84 within"
-  expect outcome("3 strings of 20 panels\n  except S3: 18 panels") == "58 panels, 61 within"
+  expect totals(
+    with_box_figures("{layout}\n    except {each("JB1.S1", "INV1.JB3.JB1.S1")}: 28 panels")
+  ) == "108 panels, 31 overloaded, 1 unchecked, 84 within"
+  expect totals(with_box_figures("3 strings of 20 panels\n  except S3: 18 panels"))
+    == "58 panels, 61 within"
 }
 
 test "a margin doesn't vanish into the site's name" {
@@ -209,13 +184,14 @@ test "a margin doesn't vanish into the site's name" {
     "site Fen, Margin 25: cold -15 C",
     "site Fen 25 % margin\n  cold -15 C",
   )
-  expect mistake_or_totals(box_farm(site)).starts_with("1: Figures go after the colon")
+  expect complaint(box_farm(site)).starts_with("1: Figures go after the colon")
 }
 
 test "a margin after the colon counts, whatever the site is called" {
   name = each("Fen", "Margin Lane 2", "Hot 100", "Fen 50 MW")
-  expect findings(box_farm("site {name}: cold -15 C, margin 25 %"))
-    == ["1 box: Design current is 120 A, which is 20 A over the rating of 100 A."]
+  expect findings(box_farm("site {name}: cold -15 C, margin 25 %")) == [
+    "Overloaded, 1 box at JB1: Design current is 120 A, which is 20 A over the rating of 100 A.",
+  ]
 }
 
 const long_string = """
@@ -228,15 +204,15 @@ const long_string = """
 fn peak_voltage(text: Str) -> Int { Design(text).folded[0].checks[0].load.at_least }
 
 test "a coefficient that no panel has doesn't let a string pass" {
-  expect mistake_or_totals(long_string) == "28 panels, 29 overloaded"
+  expect totals(long_string) == "28 panels, 29 overloaded"
   expect peak_voltage(long_string) == 1_540_000_000
-  expect mistake_or_totals(long_string.replace("-0.25", each("-0.0025", "-0.049", "0")))
+  expect complaint(long_string.replace("-0.25", each("-0.0025", "-0.049", "0")))
     == "3: “voc-temp” goes from −1 %/°C to −0.05 %/°C."
-  expect mistake_or_totals(long_string.replace("isc", "vmp-temp -0.003 %/C, isc"))
+  expect complaint(long_string.replace("isc", "vmp-temp -0.003 %/C, isc"))
     == "3: “vmp-temp” goes from −1 %/°C to −0.05 %/°C."
 
   mildest = long_string.replace("-0.25", "-0.05")
-  expect mistake_or_totals(mildest) == "28 panels, 29 within"
+  expect totals(mildest) == "28 panels, 29 within"
   expect peak_voltage(mildest) == 1_428_000_000
 }
 
@@ -247,29 +223,26 @@ test "a Vmp over its Voc, or an Imp over its Isc, is a mistake at the later of t
     ("panel B: vmp 50 V, voc 42 V", "voc 42 V", "“vmp” of 50 V is over its “voc” of 42 V"),
   )
   text = "{long_string}\n{line}"
-  expect mistake_or_totals(text) == "5: This panel's {message}, which no panel's can be."
-  _ = Design(text) catch mistake {
-    expect line[mistake.place.start..mistake.place.end] == words
-    return
-  }
+  expect complaint(text) == "5: This panel's {message}, which no panel's can be."
+  expect mistake_in(text) is some(mistake) and line[mistake.place.start..mistake.place.end] == words
 }
 
 test "equal figures are fine, and so is one without the other" {
   line = each("panel: vmp 50 V, imp 12 A", "panel B: vmp 60 V")
-  expect mistake_or_totals("{long_string}\n{line}") == "28 panels, 29 overloaded"
+  expect totals("{long_string}\n{line}") == "28 panels, 29 overloaded"
 }
 
 test "an overload reads as more than its rating" {
   transformer = "transformer of 3 inverters\ninverter: ac 1048 kVA\ntransformer: max 3142 kVA"
   said = "AC power is 3.144 MVA, which is 2 kVA over the rating of 3.142 MVA."
-  expect findings(transformer)[0] == "1 transformer: {said}"
+  expect findings(transformer)[0] == "Overloaded, 1 transformer at T1: {said}"
   expect schedule_of(Design(transformer), 9).csv().contains(`Overloaded,"` + said + `"`)
 
   inverter = "inverter of 77 strings of 26 panels\npanel: power 550 W\ninverter: max"
   expect findings("{inverter} 1101 kW")[0]
-    == "1 inverter: DC power is 1.1011 MW, which is 100 W over the rating of 1.101 MW."
+    == "Overloaded, 1 inverter at INV1: DC power is 1.1011 MW, which is 100 W over the rating of 1.101 MW."
   expect findings("{inverter} 1000 kW")[0]
-    == "1 inverter: DC power is 1.1 MW, which is 101.1 kW over the rating of 1 MW."
+    == "Overloaded, 1 inverter at INV1: DC power is 1.1 MW, which is 101.1 kW over the rating of 1 MW."
 }
 
 test "a string that's under its minimum reads as less" {
@@ -281,7 +254,7 @@ test "a string that's under its minimum reads as less" {
     inverter: min {minimum} V
     """
   expect findings(text)[0]
-    == "1 inverter: A string falls to {load} V when it's hot, below the minimum of {minimum} V."
+    == "Caution, 1 inverter at INV1: A string falls to {load} V when it's hot, below the minimum of {minimum} V."
 }
 
 test "a figure counts the same in any of its units" {
@@ -294,10 +267,10 @@ test "a figure counts the same in any of its units" {
     transformer: max 0.05 MVA
     """
   design = Design(text)
-  expect mistake_or_totals(text) == "104 panels, 1 overloaded, 109 within"
+  expect totals(text) == "104 panels, 1 overloaded, 109 within"
   expect load_text(design.site, :power, design.catalog()) == "57.2 kW"
   expect load_text(design.site, :cold_voltage, design.catalog()) == "1,430 V"
-  expect findings(text)
-    == ["1 inverter: Design current is 60 A, which is 10 A over the rating of 50 A."]
-  expect findings_in(design.folded)[0].paths.map(path => tag_text(path)) == ["T1.INV1"]
+  expect findings(text) == [
+    "Overloaded, 1 inverter at T1.INV1: Design current is 60 A, which is 10 A over the rating of 50 A.",
+  ]
 }

@@ -2,10 +2,10 @@
 import ../electrical/cautions { Caution }
 import ../electrical/checks { Limit, Verdict }
 import ../electrical/loads { Quantity, load }
-import ../farm/folding { Piece }
 import ../farm/kinds { Kind, can_hold }
 import ../farm/tags { tag_text }
 import ../farm/unfolding { Unfolding }
+import ../testing/answers { complaint, mistake_in }
 import ./design { Design }
 import ./findings { findings_in }
 import ./items { Item }
@@ -128,15 +128,10 @@ test "“short tags” changes nothing but tags, and without it they're full" (s
   expect shown_tags(full, items) == Map.of(site.listed(), it => (it.tag, it.tag))
 }
 
-fn mistaken_line(text: Str) -> Int? {
-  _ = Design(text) catch mistake { return mistake.place.line }
-  none
-}
-
 test "an exception that doesn't fit the model is a mistake on its line" (seed: u32) {
   var writer = Writer(seed)
   _ = writer.write_layout()
-  for text in writer.misfits { expect mistaken_line(text) == text.lines().size }
+  for text in writer.misfits { expect mistake_in(text)?.place.line == text.lines().size }
 }
 
 test "each piece has the model's loads, ratings and verdict, however it's unfolded" (seed: u32) {
@@ -371,10 +366,6 @@ fn with_exception(lines: [Text], under: Int, exception: Str, edit writer: Writer
   text
 }
 
-fn farm_or_complaint(text: Str) -> (Piece?, Text) {
-  (some(Design(text).site), "") catch mistake { (none, mistake.message) }
-}
-
 test "an indented exception's tag begins with a kind that its line holds, has or is inside" (
   seed: u32,
 ) {
@@ -385,17 +376,19 @@ test "an indented exception's tag begins with a kind that its line holds, has or
   trail = trail_of(lines, at)
   for kind in Kind.all.filter(it => it != :site) {
     exception = "except {kind.prefix}{1 + writer.rng.below(2)}: use Odd"
-    found = farm_or_complaint(with_exception(lines, at, exception, edit writer))
+    text = with_exception(lines, at, exception, edit writer)
     if held_by(lines, at).has(kind.name) or trail.any(it => kind_on(lines[it]) == kind.name) {
       // It does what it would under the nearest line that holds that kind, or else at the margin.
-      expect not found.1.contains("fuller tag")
-      expect found
-        == farm_or_complaint(match trail.first_where(it => held_by(lines, it).has(kind.name)) {
-          some(holder) => with_exception(lines, holder, exception, edit writer)
-          none => "{lines.join("\n")}\n{exception}"
-        })
+      moved = match trail.first_where(it => held_by(lines, it).has(kind.name)) {
+        some(holder) => with_exception(lines, holder, exception, edit writer)
+        none => "{lines.join("\n")}\n{exception}"
+      }
+
+      expect not complaint(text).contains("fuller tag")
+      expect mistake_in(text)?.message == mistake_in(moved)?.message
+      if mistake_in(text) is none { expect Design(text).site == Design(moved).site }
     } else {
-      expect found.1.ends_with("Give a fuller tag, or move the exception.")
+      expect complaint(text).ends_with("Give a fuller tag, or move the exception.")
     }
   }
 }

@@ -1,106 +1,89 @@
 // Farms of string inverters, with answers that were worked out by hand.
-import ../electrical/checks { Verdict }
 import ../electrical/units { one }
 import ../examples { Example }
 import ../farm/kinds { Kind }
-import ../farm/tags { tag_text }
+import ../testing/answers { findings, marked, totals }
 import ../testing/farms { two_inverters, with_mppt_figures, with_spares }
 import ./design { Design }
-import ./findings { findings_in }
 import ./schedule { schedule_of }
 
-fn farm(layout: Str) -> Design { Design(with_mppt_figures(layout)) }
-
-fn totals(design: Design) -> Text {
-  verdicts = Verdict.all
-    .filter(verdict => design.pieces_that_are(verdict) > 0)
-    .map(verdict => "{design.pieces_that_are(verdict)} {verdict.name}")
-  "{design.site.count(:panel)} panels, {verdicts.join(", ")}"
-}
-
-fn findings(design: Design) -> List<Text> {
-  findings_in(design.folded).map(
-    it => "{it.topic.concern.title} {it.paths.map(path => tag_text(path)).join(" ")}: {it.topic.message}"
-  )
-}
-
 // Each symbol of a kind, with the loads that it's checked for, in whole units.
-fn loads(design: Design, kind: Kind) -> List<Text> {
-  design.folded
+fn loads(text: Str, kind: Kind) -> List<Text> {
+  Design(text).folded
     .filter(item => item.card.piece.kind == kind)
     .map(
       item => "{item.card.full_tags()} {item.checks.map(it => "{it.load.at_least / one}").join(" ")}"
     )
 }
 
-fn marked(layout: Str) -> List<Text> {
-  lines = with_mppt_figures(layout).lines().map(line => "{line}")
-  farm(layout).overloaded_places().map(place => "{lines[place.line - 1][place.start..place.end]}")
-}
-
 test "identical MPPTs share a symbol, and each has a row of the schedule" {
-  design = farm(two_inverters)
-  expect totals(design) == "1248 panels, 1322 within" and findings(design) == []
-  expect loads(design, :mppt) == ["INV1–2.MPPT1–12 1430 30"]
-  expect loads(design, :inverter) == ["INV1–2 1430 360"]
-  rows = schedule_of(design, 4000).rows()
+  text = with_mppt_figures(two_inverters)
+  expect totals(text) == "1248 panels, 1322 within" and findings(text) == []
+  expect loads(text, :mppt) == ["INV1–2.MPPT1–12 1430 30"]
+  expect loads(text, :inverter) == ["INV1–2 1430 360"]
+  rows = schedule_of(Design(text), 4000).rows()
   expect rows.size == 122 and rows.count(row => row.kind == "MPPT") == 24
 }
 
 test "a schedule that has no room for the strings still lists each MPPT, if it can" {
-  design = farm(two_inverters)
+  text = with_mppt_figures(two_inverters)
   (room, size, still_folded) = each((100, 2 + 24 * 3, Kind.string), (50, 2 * 4, Kind.mppt))
-  schedule = schedule_of(design, room)
+  schedule = schedule_of(Design(text), room)
   expect schedule.items.size == size and schedule.still_folded == still_folded
 }
 
 test "a third string overloads its MPPT, and not the inverter" {
-  layout = "{two_inverters}\nexcept INV2.MPPT5: 3 strings"
-  design = farm(layout)
-  expect totals(design) == "1274 panels, 1 overloaded, 1348 within"
-  expect findings(design)
-    == ["Overloaded INV2.MPPT5: Design current is 45 A, which is 5 A over the rating of 40 A."]
-  expect marked(layout) == ["except INV2.MPPT5: 3 strings", "max 40 A"]
-  expect loads(design, :inverter) == ["INV1 1430 360", "INV2 1430 375"]
-  expect loads(design, :mppt)
+  text = with_mppt_figures("{two_inverters}\nexcept INV2.MPPT5: 3 strings")
+  expect totals(text) == "1274 panels, 1 overloaded, 1348 within"
+  expect findings(text) == [
+    "Overloaded, 1 MPPT at INV2.MPPT5: Design current is 45 A, which is 5 A over the rating of 40 A.",
+  ]
+  expect marked(text) == ["except INV2.MPPT5: 3 strings", "max 40 A"]
+  expect loads(text, :inverter) == ["INV1 1430 360", "INV2 1430 375"]
+  expect loads(text, :mppt)
     == ["INV1.MPPT1–12 1430 30", "INV2.MPPT1–4,6–12 1430 30", "INV2.MPPT5 1430 45"]
-  expect farm("{two_inverters}\nexcept INV1: 10 mppts").site.count(:panel) == 1144
+  expect Design(with_mppt_figures("{two_inverters}\nexcept INV1: 10 mppts")).site.count(:panel)
+    == 1144
 }
 
 test "an MPPT borrows no rating from its inverter, and needs both V and A" {
   ratings = each("", "mppt: max 1500 V", "mppt: max 40 A", "mppt: max 90 kW, max 2 inputs")
   text = with_mppt_figures(two_inverters).replace("mppt: max 1500 V, max 40 A", ratings)
-  design = Design(text)
-  expect totals(design) == "1248 panels, 24 unchecked, 1298 within"
-  expect design.folded.filter(item => item.verdict == :unchecked).map(item => item.card.full_tags())
+  expect totals(text) == "1248 panels, 24 unchecked, 1298 within"
+  expect Design(text).folded
+      .filter(item => item.verdict == :unchecked)
+      .map(item => item.card.full_tags())
     == ["INV1–2.MPPT1–12"]
 }
 
 test "an inverter's inputs are the strings and boxes on its MPPTs, and a spare is one of those MPPTs" {
-  design = farm("{with_spares}\ninverter: max 17 inputs, max 12 mppts")
-  expect totals(design) == "468 panels, 500 within" and findings(design) == []
-  expect findings(farm("{with_spares}\ninverter: max 16 inputs, max 12 mppts"))
-    == ["Overloaded INV1: Input count is 17 inputs, which is 1 input over the rating of 16 inputs."]
-  too_many = "{with_spares}\ninverter: max 17 inputs, max 11 mppts"
-  expect findings(farm(too_many))
-    == ["Overloaded INV1: MPPT count is 12 MPPTs, which is 1 MPPT over the rating of 11 MPPTs."]
+  text = with_mppt_figures("{with_spares}\ninverter: max 17 inputs, max 12 mppts")
+  expect totals(text) == "468 panels, 500 within" and findings(text) == []
+  expect findings(with_mppt_figures("{with_spares}\ninverter: max 16 inputs, max 12 mppts")) == [
+    "Overloaded, 1 inverter at INV1: Input count is 17 inputs, which is 1 input over the rating of 16 inputs.",
+  ]
+  too_many = with_mppt_figures("{with_spares}\ninverter: max 17 inputs, max 11 mppts")
+  expect findings(too_many) == [
+    "Overloaded, 1 inverter at INV1: MPPT count is 12 MPPTs, which is 1 MPPT over the rating of 11 MPPTs.",
+  ]
   expect marked(too_many) == ["inverter", "max 11 mppts"]
 }
 
 test "an inverter that states its MPPTs gets a caution if its strings or boxes aren't on any" {
-  design =
-    farm("inverter of {each("3 strings", "box of 3 strings")} of 26 panels\ninverter: max 2 mppts")
-  expect findings(design) == [
-    "Caution INV1: Strings or boxes are plugged straight into this inverter, so their MPPTs aren't given.",
+  text = with_mppt_figures(
+    "inverter of {each("3 strings", "box of 3 strings")} of 26 panels\ninverter: max 2 mppts"
+  )
+  expect findings(text) == [
+    "Caution, 1 inverter at INV1: Strings or boxes are plugged straight into this inverter, so their MPPTs aren't given.",
   ]
-  expect findings(farm("inverter\ninverter: max 2 mppts")) == []
+  expect findings(with_mppt_figures("inverter\ninverter: max 2 mppts")) == []
 }
 
 test "strings on one MPPT may differ by a twentieth, and those on different ones freely" {
-  expect findings(farm("{two_inverters}\nexcept INV1.MPPT1.S2: 24 panels"))
-    == ["Caution INV1.MPPT1: Strings of 1,200 V and 1,300 V at 25 °C are in parallel."]
-  expect findings(farm("{two_inverters}\nexcept INV1.MPPT1.S2: 25 panels")) == []
-  expect findings(farm("{two_inverters}\nexcept INV1.MPPT1.S1-2: 24 panels")) == []
+  expect findings(with_mppt_figures("{two_inverters}\nexcept INV1.MPPT1.S2: 24 panels"))
+    == ["Caution, 1 MPPT at INV1.MPPT1: Strings of 1,200 V and 1,300 V at 25 °C are in parallel."]
+  expect findings(with_mppt_figures("{two_inverters}\nexcept INV1.MPPT1.S2: 25 panels")) == []
+  expect findings(with_mppt_figures("{two_inverters}\nexcept INV1.MPPT1.S1-2: 24 panels")) == []
 }
 
 const three_mppts = """
@@ -111,42 +94,42 @@ const three_mppts = """
   """
 
 test "strings outside an MPPT's working range get cautions, and change no verdict" {
-  design = farm("{three_mppts}\nmppt: min 750 V, top 1100 V, clip 15 A")
-  expect totals(design) == "72 panels, 79 within"
-  expect findings(design) == [
-    "Caution INV1.MPPT1: A string works at 1,144 V when it's cold, above the top of 1,100 V. The working current is 20 A, and is clipped at 15 A.",
-    "Caution INV1.MPPT2: A string falls to 720 V when it's hot, below the minimum of 750 V.",
+  text = with_mppt_figures("{three_mppts}\nmppt: min 750 V, top 1100 V, clip 15 A")
+  expect totals(text) == "72 panels, 79 within"
+  expect findings(text) == [
+    "Caution, 1 MPPT at INV1.MPPT1: A string works at 1,144 V when it's cold, above the top of 1,100 V. The working current is 20 A, and is clipped at 15 A.",
+    "Caution, 1 MPPT at INV1.MPPT2: A string falls to 720 V when it's hot, below the minimum of 750 V.",
   ]
 }
 
 test "a load may equal its working range, and a figure that's missing is named" {
   text = with_mppt_figures("{three_mppts}\nmppt: min 720 V, top 1144 V, clip 20 A")
-  expect findings(Design(text)) == []
+  expect findings(text) == []
 
-  without_imp = Design(text.replace(", imp 10 A", ""))
+  without_imp = text.replace(", imp 10 A", "")
   expect totals(without_imp) == "72 panels, 79 within"
   expect findings(without_imp) == [
-    "Caution INV1.MPPT1 INV1.MPPT2: Clipping is unchecked, since that needs “imp” for the panel.",
+    "Caution, 2 MPPTs at INV1.MPPT1 INV1.MPPT2: Clipping is unchecked, since that needs “imp” for the panel.",
   ]
-  expect findings(Design(text.replace("cold -15 C, ", "")))[0]
-    == "Caution INV1.MPPT1 INV1.MPPT2: The top voltage is unchecked, since that needs “cold” for the site."
+  expect findings(text.replace("cold -15 C, ", ""))[0]
+    == "Caution, 2 MPPTs at INV1.MPPT1 INV1.MPPT2: The top voltage is unchecked, since that needs “cold” for the site."
 }
 
 test "a load that's only just outside the working range is seen to be" {
-  expect findings(farm("{three_mppts}\nmppt: top 1143.99 V, clip 19.999999 A")) == [
-    "Caution INV1.MPPT1: A string works at 1,144 V when it's cold, above the top of 1,143.99 V. The working current is 20 A, and is clipped at 19.999999 A.",
+  expect findings(with_mppt_figures("{three_mppts}\nmppt: top 1143.99 V, clip 19.999999 A")) == [
+    "Caution, 1 MPPT at INV1.MPPT1: A string works at 1,144 V when it's cold, above the top of 1,143.99 V. The working current is 20 A, and is clipped at 19.999999 A.",
   ]
   text = with_mppt_figures("{three_mppts}\nmppt: clip 20 A").replace("imp 10 A", "imp 10.001 A")
-  expect findings(Design(text))
-    == ["Caution INV1.MPPT1: The working current is 20.002 A, and is clipped at 20 A."]
+  expect findings(text)
+    == ["Caution, 1 MPPT at INV1.MPPT1: The working current is 20.002 A, and is clipped at 20 A."]
 }
 
 test "an inverter has a working range too, which its MPPTs don't borrow" {
-  design = farm("inverter\n  3 strings of 26 panels\ninverter: max 2 mppts, clip 25 A")
-  expect totals(design) == "78 panels, 82 within"
-  expect design.folded[0].cautions == [:no_mppts, :past_edge(:clip, 30 * one, 25 * one)]
+  text = with_mppt_figures("inverter\n  3 strings of 26 panels\ninverter: max 2 mppts, clip 25 A")
+  expect totals(text) == "78 panels, 82 within"
+  expect Design(text).folded[0].cautions == [:no_mppts, :past_edge(:clip, 30 * one, 25 * one)]
 
-  shared = farm("{three_mppts}\ninverter: min 750 V, top 1100 V, clip 15 A")
+  shared = Design(with_mppt_figures("{three_mppts}\ninverter: min 750 V, top 1100 V, clip 15 A"))
   expect shared.folded.flat_map(item => item.cautions) == shared.folded[0].cautions
   expect shared.folded[0].cautions == [
     :past_edge(:min, 720 * one, 750 * one),
@@ -156,11 +139,12 @@ test "an inverter has a working range too, which its MPPTs don't borrow" {
 }
 
 test "the example of string inverters has a spare, and a caution for its short row" {
-  design = Design(Example.orchard.source)
-  expect totals(design) == "2286 panels, 2426 within"
-  expect findings(design)
-    == ["Caution INV4.MPPT11: Strings of 1,190.4 V and 1,289.6 V at 25 °C are in parallel."]
-  expect loads(design, :mppt).has("INV1–3.MPPT12 0 0 0")
+  text = Example.orchard.source
+  expect totals(text) == "2286 panels, 2426 within"
+  expect findings(text) == [
+    "Caution, 1 MPPT at INV4.MPPT11: Strings of 1,190.4 V and 1,289.6 V at 25 °C are in parallel.",
+  ]
+  expect loads(text, :mppt).has("INV1–3.MPPT12 0 0 0")
 }
 
 test "each figure of a working range names the first figure that it lacks" {
@@ -169,8 +153,8 @@ test "each figure of a working range names the first figure that it lacks" {
     panel A: vmp 40 V
     mppt: min 500 V, top 1300 V, clip 30 A
     """
-  expect findings(Design(text))[0]
-    == "Caution INV1.MPPT1: The minimum voltage is unchecked, since that needs “vmp-temp” for A. The top voltage is unchecked, since that needs “vmp-temp” for A. Clipping is unchecked, since that needs “imp” for A."
-  expect findings(Design("{text}\npanel A: vmp-temp -0.25 %/C, imp 16 A\nsite: cold -15 C"))[0]
-    == "Caution INV1.MPPT1: The minimum voltage is unchecked, since that needs “hot” for the site. The working current is 32 A, and is clipped at 30 A."
+  expect findings(text)[0]
+    == "Caution, 1 MPPT at INV1.MPPT1: The minimum voltage is unchecked, since that needs “vmp-temp” for A. The top voltage is unchecked, since that needs “vmp-temp” for A. Clipping is unchecked, since that needs “imp” for A."
+  expect findings("{text}\npanel A: vmp-temp -0.25 %/C, imp 16 A\nsite: cold -15 C")[0]
+    == "Caution, 1 MPPT at INV1.MPPT1: The minimum voltage is unchecked, since that needs “hot” for the site. The working current is 32 A, and is clipped at 30 A."
 }

@@ -1,6 +1,6 @@
 // Farms with short tags, whose answers were worked out by hand.
 import ../farm/unfolding { Unfolding }
-import ../reading/phrases { Mistake }
+import ../testing/answers { complaint }
 import ../testing/farms { one_transformer, with_short_tags }
 import ./design { Design }
 
@@ -36,10 +36,8 @@ test "with nothing alone, the tags are the full ones" {
 
 test "an exception is written with a full tag, and a mistake asks for one" {
   expect farm("{one_transformer}\nexcept T1.INV2.JB3: 7 strings").site.count(:panel) == 702
-  expect farm("{one_transformer}\nexcept INV2.JB3: 7 strings") fails Mistake {
-    message: "Begin this tag at the top, as in T1, or indent the line under what it's in.",
-    ..,
-  }
+  expect complaint(with_short_tags("{one_transformer}\nexcept INV2.JB3: 7 strings"))
+    == "4: Begin this tag at the top, as in T1, or indent the line under what it's in."
 }
 
 test "lone pieces are left out at any level, and a tag ends with its own piece" {

@@ -1,4 +1,44 @@
 // Reads back what the program says of a description.
+import ../electrical/checks { Verdict }
+import ../farm/tags { tag_text }
+import ../reading/description { read_description }
+import ../reading/phrases { Mistake }
+import ../report/design { Design }
+import ../report/findings { findings_in }
+
+pub fn mistake_in(text: Str) -> Mistake? {
+  _ = read_description(text) catch mistake { return mistake }
+  none
+}
+
+// The mistake's line and its message, or "" if there's none.
+pub fn complaint(text: Str) -> Text {
+  mistake_in(text).map(it => "{it.place.line}: {it.message}") else ""
+}
+
+// As in "28 panels, 1 overloaded, 28 within". A verdict that no piece has is left out.
+pub fn totals(text: Str) -> Text {
+  design = Design(text)
+  verdicts = Verdict.all
+    .filter(verdict => design.pieces_that_are(verdict) > 0)
+    .map(verdict => "{design.pieces_that_are(verdict)} {verdict.name}")
+  "{design.site.count(:panel)} panels, {verdicts.join(", ")}"
+}
+
+// Each is as in "Caution, 2 strings at JB1.S5–6: There are no panels in this string."
+pub fn findings(text: Str) -> List<Text> {
+  findings_in(Design(text).folded).map(finding => {
+    topic = finding.topic
+    tags = finding.paths.map(path => tag_text(path)).join(" ")
+    "{topic.concern.title}, {topic.model.kind.counted(finding.pieces)} at {tags}: {topic.message}"
+  })
+}
+
+// The words that are marked as overloaded.
+pub fn marked(text: Str) -> List<Text> {
+  lines = text.lines()
+  Design(text).overloaded_places().map(place => "{lines[place.line - 1][place.start..place.end]}")
+}
 
 // How many millionths of a V, an A, a kW or a kVA each is.
 table millionths_in(symbol: Str) -> Int? {
