@@ -1,5 +1,5 @@
 import ../report/design { Design }
-import ../report/plain_farm { Writer }
+import ../testing/made_up { made_up_layout }
 
 test "branches get rows of their own, and strings line up" {
   design = Design("inverter\n  box\n    string of panel\n    string of 2 panels\n  string of panel")
@@ -31,9 +31,7 @@ test "a farm has a column for MPPTs just if it has any" {
 }
 
 test "MPPTs have one column to themselves, after each inverter and before each box" (seed: u32) {
-  var writer = Writer(seed)
-  _ = writer.write_layout()
-  design = Design(writer.text())
+  design = Design(made_up_layout(seed).text)
   placed = arrange(design, design.folded).placed
   mppt = placed.first_where(it => it.item.card.piece.kind == :mppt) else return
   for it in placed {

@@ -4,10 +4,9 @@ import ../examples { Example }
 import ../farm/kinds { Kind }
 import ../farm/tags { tag_text }
 import ../report/design { Design }
-import ../report/plain_checks { write_figures }
-import ../report/plain_farm { Writer }
 import ../testing/browsing { open_with, set_text }
 import ../testing/farms { with_mppt_figures, with_spares }
+import ../testing/made_up { made_up_farm, made_up_layout }
 import ./arrangement { Sheet, arrange }
 
 // How far a symbol's two terminals are from its middle.
@@ -96,10 +95,9 @@ test "each symbol is wired to the one that it feeds, and to no other" with test_
   set_time_limit(180s)
   tab = open_with("")
   for seed in 0..30 {
-    var writer = Writer(u32(seed))
-    _ = writer.write_layout()
-    set_text(tab, writer.text())
-    check_wires(Design(writer.text()), tab)
+    text = made_up_layout(seed).text
+    set_text(tab, text)
+    check_wires(Design(text), tab)
   }
 }
 
@@ -123,9 +121,7 @@ test "long names are whole, and clear of the wires and all else, on every kind o
   tab = open_with("")
   var named = Set<Kind>()
   for seed in 0..15 {
-    var writer = Writer(u32(seed))
-    _ = writer.write_layout()
-    var text = writer.text()
+    var text = made_up_layout(seed).text
     for kind in Kind.all {
       text = text.replace("{kind.name}A", "{kind.prefix}-".pad_end(20, fill: 'W'))
     }
@@ -153,19 +149,13 @@ test "long names are whole, and clear of the wires and all else, on every kind o
   expect named.size == 6
 }
 
-fn rated_farm(seed: Int) -> Text {
-  var writer = Writer(u32(seed))
-  site = writer.write_layout()
-  _ = write_figures(edit writer, site)
-  writer.text()
-}
-
 test "a piece is stamped with its verdict and Caution or Spare, clear of the wires and all else"
     with test_tabs {
   set_time_limit(180s)
   tab = open_with("")
   var seen = Set<Text>()
-  var texts = Example.all.map(it => "{it.source}") + List.filled_by(15, seed => rated_farm(seed))
+  var texts =
+    Example.all.map(it => "{it.source}") + List.filled_by(15, seed => made_up_farm(seed).text)
   texts.push(with_mppt_figures("{with_spares}\n  mppt Other"))
   for text in texts {
     set_text(tab, text)

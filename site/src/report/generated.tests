@@ -6,11 +6,12 @@ import ../farm/kinds { Kind, can_hold }
 import ../farm/tags { tag_text }
 import ../farm/unfolding { Unfolding }
 import ../testing/answers { complaint, mistake_in }
+import ../testing/made_up { made_up_farm, made_up_layout }
+import ../testing/plain_checks { Load, limits_for }
+import ../testing/plain_farm { Thing, Writer, spelled_out }
 import ./design { Design }
 import ./findings { findings_in }
 import ./items { Item }
-import ./plain_checks { Load, limits_for, write_figures }
-import ./plain_farm { Thing, Writer, spelled_out }
 import ./schedule { schedule_of }
 
 fn unfolded_somehow(design: Design, edit writer: Writer) -> List<Item> {
@@ -38,24 +39,22 @@ fn positions_by_tag(items: [Item]) -> Map<Text, Int> {
 }
 
 test "the tags name each of the model's pieces once, and nothing else" (seed: u32) {
-  var writer = Writer(seed)
-  site = writer.write_layout()
-  design = Design(writer.text())
-  items = unfolded_somehow(design, edit writer)
+  var farm = made_up_layout(seed)
+  design = Design(farm.text)
+  items = unfolded_somehow(design, edit farm.writer)
   positions = positions_by_tag(items)
-  expect positions.keys().sorted() == site.listed().map(it => it.tag).sorted()
-  for listed in site.listed() {
+  expect positions.keys().sorted() == farm.site.listed().map(it => it.tag).sorted()
+  for listed in farm.site.listed() {
     piece = items[positions[listed.tag]].card.piece
     expect (piece.kind, piece.model) == (listed.thing.kind, listed.thing.model)
   }
 }
 
 test "pieces in one parent are folded together just if they're identical" (seed: u32) {
-  var writer = Writer(seed)
-  site = writer.write_layout()
-  positions = positions_by_tag(Design(writer.text()).folded)
+  farm = made_up_layout(seed)
+  positions = positions_by_tag(Design(farm.text).folded)
   var shapes = Map<Int, Text>(), twins = Map<(Text, Text), Int>()
-  for listed in site.listed() {
+  for listed in farm.site.listed() {
     (at, shape) = (positions[listed.tag], listed.thing.shape())
     parent: Text = listed.tag[..listed.tag.find_last('.') else 0]
     expect shapes.get_or_insert(at, shape) == shape
@@ -86,18 +85,16 @@ fn with_each_piece_alone(site: Thing) -> List<Thing> {
 }
 
 test "short tags are the model's, and unique, however the farm is unfolded" (seed: u32) {
-  var writer = Writer(seed)
-  site = writer.write_layout()
-  design = Design("{writer.text()}\nsite: short tags")
-  tags = shown_tags(design, unfolded_somehow(design, edit writer))
-  expect tags == site.short_tags(false) and are_unique(tags)
+  var farm = made_up_layout(seed)
+  design = Design("{farm.text}\nsite: short tags")
+  tags = shown_tags(design, unfolded_somehow(design, edit farm.writer))
+  expect tags == farm.site.short_tags(false) and are_unique(tags)
 }
 
 test "a lone piece is left out of every tag beneath it, unless two tags would be the same" {
   var clashes = 0, shortened = 0
   for seed in 0..30 {
-    var writer = Writer(u32(seed))
-    for site in with_each_piece_alone(writer.write_layout()) {
+    for site in with_each_piece_alone(made_up_layout(seed).site) {
       design = Design("site: short tags\n{site.parts.map(it => written_out(it, "")).join("")}")
       (tags, asked) = (shown_tags(design, design.folded), site.short_tags(true))
       expect are_unique(tags) and (tags == asked) == are_unique(asked)
@@ -113,44 +110,39 @@ test "a lone piece is left out of every tag beneath it, unless two tags would be
 }
 
 test "“short tags” changes nothing but tags, and without it they're full" (seed: u32) {
-  var writer = Writer(seed)
-  site = writer.write_layout()
-  _ = write_figures(edit writer, site)
-  (full, short) = (Design(writer.text()), Design("{writer.text()}\nsite: short tags"))
+  var farm = made_up_farm(seed)
+  (full, short) = (Design(farm.text), Design("{farm.text}\nsite: short tags"))
   expect short.site == full.site and short.folded == full.folded
   expect short.catalog() == full.catalog()
   expect short.overloaded_places() == full.overloaded_places()
   expect short.worst_by_line() == full.worst_by_line()
 
-  var same_choices = copy writer
-  items = unfolded_somehow(full, edit writer)
+  var same_choices = copy farm.writer
+  items = unfolded_somehow(full, edit farm.writer)
   expect unfolded_somehow(short, edit same_choices) == items
-  expect shown_tags(full, items) == Map.of(site.listed(), it => (it.tag, it.tag))
+  expect shown_tags(full, items) == Map.of(farm.site.listed(), it => (it.tag, it.tag))
 }
 
 test "an exception that doesn't fit the model is a mistake on its line" (seed: u32) {
-  var writer = Writer(seed)
-  _ = writer.write_layout()
-  for text in writer.misfits { expect mistake_in(text)?.place.line == text.lines().size }
+  farm = made_up_layout(seed)
+  for text in farm.writer.misfits { expect mistake_in(text)?.place.line == text.lines().size }
 }
 
 test "each piece has the model's loads, ratings and verdict, however it's unfolded" (seed: u32) {
-  var writer = Writer(seed)
-  site = writer.write_layout()
-  sheets = write_figures(edit writer, site)
-  design = Design(writer.text())
-  items = unfolded_somehow(design, edit writer)
+  var farm = made_up_farm(seed)
+  design = Design(farm.text)
+  items = unfolded_somehow(design, edit farm.writer)
   positions = positions_by_tag(items)
-  for listed in site.listed() {
+  for listed in farm.site.listed() {
     item = items[positions[listed.tag]]
     found = item.checks.map(
       it => (it.limit, Load { least: it.load.at_least, is_known: it.load.gap is none }, it.rating)
     )
-    expect found == sheets.judge(listed).map(it => (it.limit, it.load, it.rating?.value))
-    expect item.verdict == sheets.verdict(listed)
+    expect found == farm.sheets.judge(listed).map(it => (it.limit, it.load, it.rating?.value))
+    expect item.verdict == farm.sheets.verdict(listed)
   }
 
-  verdicts = site.listed().map(it => sheets.verdict(it))
+  verdicts = farm.site.listed().map(it => farm.sheets.verdict(it))
   for verdict in Verdict.all {
     expect design.pieces_that_are(verdict) == verdicts.count(it => it == verdict)
   }
@@ -167,27 +159,23 @@ fn as_the_model_says(caution: Caution) -> Text {
 }
 
 test "each piece has the model's cautions, however it's unfolded" (seed: u32) {
-  var writer = Writer(seed)
-  site = writer.write_layout()
-  sheets = write_figures(edit writer, site)
-  items = unfolded_somehow(Design(writer.text()), edit writer)
+  var farm = made_up_farm(seed)
+  items = unfolded_somehow(Design(farm.text), edit farm.writer)
   positions = positions_by_tag(items)
-  for listed in site.listed() {
+  for listed in farm.site.listed() {
     expect items[positions[listed.tag]].cautions.map(as_the_model_says)
-      == sheets.cautions(listed.thing)
+      == farm.sheets.cautions(listed.thing)
   }
 }
 
 test "just the model's empty strings are said to have no panels, however they came to be" (
   seed: u32,
 ) {
-  var writer = Writer(seed)
-  site = writer.write_layout()
-  _ = write_figures(edit writer, site)
-  found = findings_in(unfolded_somehow(Design(writer.text()), edit writer))
+  var farm = made_up_farm(seed)
+  found = findings_in(unfolded_somehow(Design(farm.text), edit farm.writer))
     .filter(it => it.topic.concern == :caution and it.topic.message.contains("no panels"))
     .flat_map(it => it.paths.flat_map(path => spelled_out(tag_text(path))))
-  empty = site.listed().filter(it => it.thing.kind == :string and it.thing.parts.is_empty())
+  empty = farm.site.listed().filter(it => it.thing.kind == :string and it.thing.parts.is_empty())
   expect found.sorted() == empty.map(it => it.tag).sorted()
 }
 
@@ -195,41 +183,40 @@ test "a schedule has the model's pieces and verdicts, and says truly what it lef
   seed: u32,
   room: u8,
 ) {
-  var writer = Writer(seed)
-  site = writer.write_layout()
-  sheets = write_figures(edit writer, site)
-  schedule = schedule_of(Design(writer.text()), room)
+  farm = made_up_farm(seed)
+  schedule = schedule_of(Design(farm.text), room)
   found = schedule.rows()
     .flat_map(row => spelled_out(row.tag).map(tag => "{tag} {row.kind} {row.model} {row.verdict}"))
-  expected = site.listed()
-    .map(it => "{it.tag} {it.thing.kind.title} {it.thing.model} {sheets.verdict(it).title}")
+  expected = farm.site.listed()
+    .map(it => "{it.tag} {it.thing.kind.title} {it.thing.model} {farm.sheets.verdict(it).title}")
   expect found.sorted() == expected.sorted()
   match schedule.still_folded {
-    some(kind) => expect site.listed().any(it => it.thing.kind == kind)
+    some(kind) => expect farm.site.listed().any(it => it.thing.kind == kind)
     none => expect schedule.rows().all(row => row.quantity == 1 or row.kind == "Panel")
   }
 }
 
 test "just the lines and ratings of the model's overloads are marked" (seed: u32) {
-  var writer = Writer(seed)
-  site = writer.write_layout()
-  sheets = write_figures(edit writer, site)
+  farm = made_up_farm(seed)
   var marks = Set<(Int, Text)>(), flags = Map<Int, Verdict>()
-  for listed in site.listed() {
+  for listed in farm.site.listed() {
     line = listed.thing.line
-    if sheets.verdict(listed) == :unchecked and not flags.has(line) { flags[line] = :unchecked }
-    for judged in sheets.judge(listed) {
+    if farm.sheets.verdict(listed) == :unchecked and not flags.has(line) {
+      flags[line] = :unchecked
+    }
+
+    for judged in farm.sheets.judge(listed) {
       if judged.is_over() and judged.rating is some(rating) {
         flags[line] = :overloaded
-        marks.add((line, writer.lines[line - 1].trim()))
+        marks.add((line, farm.writer.lines[line - 1].trim()))
         marks.add((rating.line, rating.words))
       }
     }
   }
 
-  design = Design(writer.text())
+  design = Design(farm.text)
   found = design.overloaded_places()
-    .map(it => (Int(it.line), "{writer.lines[it.line - 1][it.start..it.end]}"))
+    .map(it => (Int(it.line), "{farm.writer.lines[it.line - 1][it.start..it.end]}"))
   expect found == marks.map(mark => mark).sorted()
   expect design.worst_by_line().map((line, item) => (line, item.verdict)).sorted_by(it => it.0)
     == flags.map((line, verdict) => (line, verdict)).sorted_by(it => it.0)
@@ -252,18 +239,17 @@ fn sums_of(text: Str) -> List<(Int, Bool)> {
 test "an inverter's panels, loads and inputs are the same however they're shared among MPPTs" (
   seed: u32,
 ) {
-  var writer = Writer(seed)
-  site = writer.write_layout()
-  layout_size = writer.lines.size
-  _ = write_figures(edit writer, site)
-  figures = "inverter Whole: max 1 kW, max 1 input\n{writer.lines[layout_size..].join("\n")}"
+  var farm = made_up_farm(seed)
+  layout_size = made_up_layout(seed).writer.lines.size
+  figures = "inverter Whole: max 1 kW, max 1 input\n{farm.writer.lines[layout_size..].join("\n")}"
 
-  var inputs = site.listed().filter(it => it.thing.kind is :box | :string).map(it => copy it.thing)
-  writer.rng.shuffle(edit inputs)
+  var inputs =
+    farm.site.listed().filter(it => it.thing.kind is :box | :string).map(it => copy it.thing)
+  farm.writer.rng.shuffle(edit inputs)
   inputs.truncate(8)
-  var mppts = List.filled<Text>(1 + writer.rng.below(5), "  mppt\n")
+  var mppts = List.filled<Text>(1 + farm.writer.rng.below(5), "  mppt\n")
   for input in inputs {
-    at = writer.rng.below(mppts.size)
+    at = farm.writer.rng.below(mppts.size)
     mppts[at].add(written_out(input, "    "))
   }
 
@@ -277,19 +263,17 @@ test "the made-up farms have every nesting, verdict, kind of overload and cautio
   var overloads = Set<(Kind, Limit)>(), partly_known = Set<Limit>(), text = "", misfits = 0
   var cautions = Set<(Kind, Text)>()
   for seed in 0..200 {
-    var writer = Writer(u32(seed))
-    site = writer.write_layout()
-    sheets = write_figures(edit writer, site)
-    text.add(writer.text())
-    misfits += writer.misfits.size
-    for listed in site.listed() {
+    farm = made_up_farm(seed)
+    text.add(farm.text)
+    misfits += farm.writer.misfits.size
+    for listed in farm.site.listed() {
       nestings.add((listed.parent.kind, listed.thing.kind))
-      verdicts.add((listed.thing.kind, sheets.verdict(listed)))
-      for caution in sheets.cautions(listed.thing) {
+      verdicts.add((listed.thing.kind, farm.sheets.verdict(listed)))
+      for caution in farm.sheets.cautions(listed.thing) {
         cautions.add((listed.thing.kind, "{caution.cut(' ').0}"))
       }
 
-      for judged in sheets.judge(listed).filter(it => it.is_over()) {
+      for judged in farm.sheets.judge(listed).filter(it => it.is_over()) {
         overloads.add((listed.thing.kind, judged.limit))
         if not judged.load.is_known { partly_known.add(judged.limit) }
       }
@@ -321,15 +305,14 @@ fn blanks_to(column: Int, edit writer: Writer) -> Text {
 }
 
 test "two texts whose lines begin in the same columns are the same farm" (seed: u32) {
-  var writer = Writer(seed)
-  _ = writer.write_layout()
+  var farm = made_up_layout(seed)
   var retyped = ""
-  for line in copy writer.lines {
+  for line in copy farm.writer.lines {
     words = line.trim_start()
-    retyped.add("{blanks_to(line.size - words.size, edit writer)}{words}\n")
+    retyped.add("{blanks_to(line.size - words.size, edit farm.writer)}{words}\n")
   }
 
-  expect Design(retyped).site == Design(writer.text()).site
+  expect Design(retyped).site == Design(farm.text).site
 }
 
 fn indent_of(line: Str) -> Int { line.size - line.trim_start().size }
@@ -369,18 +352,17 @@ fn with_exception(lines: [Text], under: Int, exception: Str, edit writer: Writer
 test "an indented exception's tag begins with a kind that its line holds, has or is inside" (
   seed: u32,
 ) {
-  var writer = Writer(seed)
-  _ = writer.write_layout()
-  lines = writer.lines.filter(line => not line.contains("except"))
-  at = writer.rng.below(lines.size)
+  var farm = made_up_layout(seed)
+  lines = farm.writer.lines.filter(line => not line.contains("except"))
+  at = farm.writer.rng.below(lines.size)
   trail = trail_of(lines, at)
   for kind in Kind.all.filter(it => it != :site) {
-    exception = "except {kind.prefix}{1 + writer.rng.below(2)}: use Odd"
-    text = with_exception(lines, at, exception, edit writer)
+    exception = "except {kind.prefix}{1 + farm.writer.rng.below(2)}: use Odd"
+    text = with_exception(lines, at, exception, edit farm.writer)
     if held_by(lines, at).has(kind.name) or trail.any(it => kind_on(lines[it]) == kind.name) {
       // It does what it would under the nearest line that holds that kind, or else at the margin.
       moved = match trail.first_where(it => held_by(lines, it).has(kind.name)) {
-        some(holder) => with_exception(lines, holder, exception, edit writer)
+        some(holder) => with_exception(lines, holder, exception, edit farm.writer)
         none => "{lines.join("\n")}\n{exception}"
       }
 

@@ -3,13 +3,13 @@ import ../examples { Example }
 import ../farm/tags { tag_text }
 import ../report/design { Design }
 import ../report/findings { findings_in }
-import ../report/plain_checks { write_figures }
-import ../report/plain_farm { Writer, spelled_out }
 import ../testing/browsing { open_with, set_text, shown_totals }
 import ../testing/farms {
   box_farm, one_transformer, small_farm, two_inverters, with_box_figures, with_mppt_figures,
   with_short_tags,
 }
+import ../testing/made_up { MadeUp, made_up_farm }
+import ../testing/plain_farm { spelled_out }
 
 with test_tabs
 
@@ -63,20 +63,17 @@ test "a Caution can be seen on a laptop without scrolling sideways" {
   expect caution.x + caution.width <= frame.x + frame.width
 }
 
-// A made-up farm's text, and what each piece's row should say of it, by its tag.
-fn made_up(seed: Int) -> (Text, Map<Text, Text>) {
-  var writer = Writer(u32(seed))
-  site = writer.write_layout()
-  sheets = write_figures(edit writer, site)
-  var verdicts = Map.of(site.listed(), it => (it.tag, "{sheets.verdict(it).title}"))
-  for finding in findings_in(Design(writer.text()).folded) {
+// What each piece's row should say of it, by its tag.
+fn verdicts_by_tag(farm: MadeUp) -> Map<Text, Text> {
+  var verdicts = Map.of(farm.site.listed(), it => (it.tag, "{farm.sheets.verdict(it).title}"))
+  for finding in findings_in(Design(farm.text).folded) {
     if finding.topic.concern != :caution { continue }
     for tag in finding.paths.flat_map(path => spelled_out(tag_text(path))) {
       verdicts.get_or_insert(tag, "").add(" Caution")
     }
   }
 
-  (writer.text(), verdicts)
+  verdicts
 }
 
 test "a row says Caution just if the findings have one for its piece, whatever its verdict" {
@@ -85,8 +82,9 @@ test "a row says Caution just if the findings have one for its piece, whatever i
   tab.click("Schedule")
   var seen = Set<Text>()
   for seed in 0..20 {
-    (text, verdicts) = made_up(seed)
-    set_text(tab, text)
+    farm = made_up_farm(seed)
+    verdicts = verdicts_by_tag(farm)
+    set_text(tab, farm.text)
     tags = tab.texts(css("tbody tr > :first-child"))
     for at, said in tab.texts(css("tbody tr > :last-child")) {
       expect verdicts.get(spelled_out(tags[at])[0]) == said
