@@ -1,6 +1,8 @@
 import ../farm/folding { fold }
 import ../farm/kinds { Kind }
 import ../farm/outline { Count, Entry }
+import ../testing/answers { findings, totals }
+import ../testing/farms { with_box_figures }
 import ./figures { Model, the_site }
 import ./units { one }
 
@@ -37,4 +39,11 @@ test "on a hot day, the shortest string has to reach the inverter's minimum" {
   expect cautions_of(with_strings(:inverter, [26, 19]), catalog)
     == [:past_edge(:min, 608 * one, 640 * one)]
   expect cautions_of(with_strings(:inverter, []), catalog) == []
+}
+
+test "a string with no panels gets a caution, and keeps its verdict" {
+  layout = "box of 4 strings of 26 panels\nexcept JB1: 6 strings\nexcept JB1.S5-6: 0 panels"
+  expect totals(with_box_figures(layout)) == "104 panels, 111 within"
+  expect findings(with_box_figures(layout))
+    == ["Caution, 2 strings at JB1.S5–6: There are no panels in this string."]
 }

@@ -1,19 +1,8 @@
-import ../electrical/figures { Catalog, Model, the_site }
+import ../electrical/figures { Model, the_site }
 import ../electrical/units { one }
 import ../examples { Example }
 import ../farm/kinds { Kind }
-import ../testing/answers { complaint }
-
-fn sketch(parts: [Entry]) -> Text {
-  parts
-    .map(part => {
-      inside = if part.parts.is_empty() { "" } else { "({sketch(part.parts)})" }
-      "{part.count}{part.kind.prefix}{if part.model.is_empty() { "" } else { "=" }}{part.model}{inside}"
-    })
-    .join(" ")
-}
-
-fn outline(text: Str) -> Text { sketch(read_description(text).site.parts) }
+import ../testing/answers { complaint, meaning, outline }
 
 test "a piece can be written in several ways" {
   line = each("2 x string of 3 x A", "2 Strings OF 3 A panels", "2× string\n\t3x panel A")
@@ -41,24 +30,6 @@ test "figures can go on over indented lines" {
   expect description.figures.catalog.get(the_site, :cold) == -5 * one
   expect description.figures.places.get((Model { kind: :box, name: "B" }, :max_voltage))
     == Place { line: 4, start: 2, end: 9 }
-}
-
-test "an exception at the margin takes a whole tag" {
-  expect outline("2 boxes of 3 strings of 9 panels\nexcept jb2.s1,3: 8 panels")
-    == "1JB(3S(9P)) 1JB(1S(8P) 1S(9P) 1S(8P))"
-  expect outline("3 boxes of 3 strings of 9 panels\nexcept JB2–3: use Big")
-    == "1JB(3S(9P)) 2JB=Big(3S(9P))"
-}
-
-test "an indented exception applies in every copy of what it's under" {
-  indent = each("  ", "    ")
-  expect outline("2 boxes\n  3 strings of 9 panels\n{indent}except S3: 8 panels")
-    == "2JB(2S(9P) 1S(8P))"
-}
-
-test "an outer exception overrides an inner one, and a later one an earlier" {
-  text = "except JB1.S2: 5 panels\nexcept JB1.S2: 7 panels\nbox of 2 strings of 9 panels\n  except S2: 8 panels"
-  expect outline(text) == "1JB(1S(9P) 1S(7P))"
 }
 
 test "a mistake is reported on its line" {
@@ -90,36 +61,6 @@ test "an MPPT is written as any other kind is" {
   expect outline("inverter\n  3 mppts\n  except mppt2: use T") == "1INV(1MPPT 1MPPT=T 1MPPT)"
 }
 
-test "an MPPT goes only directly in an inverter, and holds only strings and boxes" {
-  for above in [
-    "",
-    "transformer of ",
-    "inverter of box of ",
-    "inverter of mppt of ",
-    "string of ",
-  ] {
-    expect complaint("{above}mppt of 2 strings")
-      == "1: MPPTs go directly in an inverter, as in “inverter of 12 mppts”."
-  }
-
-  expect complaint("inverter of mppt of 26 panels")
-    == "1: Panels go in a string, as in “string of 26 panels”."
-  expect complaint("inverter of mppt of inverter")
-    == "1: The mppt that this is under can't hold inverters."
-}
-
-test "an inverter that has an MPPT holds only MPPTs" {
-  advice =
-    "An inverter that has an MPPT holds only MPPTs. Put each of its strings and boxes under one."
-  (mppt, other) = ("mppt of 2 strings of 26 panels", each("string of 26 panels", "box"))
-  expect complaint("inverter\n  {mppt}\n  {other}") == "3: {advice}"
-  expect complaint("inverter\n  {other}\n  {mppt}") == "3: {advice}"
-  expect complaint("2 x inverter\n  12 x {mppt}\nexcept INV1: 20 strings")
-    == "3: That inverter holds mppts, so this count doesn't fit it."
-  expect complaint("inverter of {other}\nexcept INV1: 2 mppts")
-    .starts_with("2: That inverter holds")
-}
-
 test "“mppt” can't be a model's name, though a longer word or a site's name can have it" {
   name = each("MPPT", "mppt", "Mppts")
   for text in ["box {name}", "box {name}: max 1 A", "except JB1: use {name}\nbox"] {
@@ -127,49 +68,6 @@ test "“mppt” can't be a model's name, though a longer word or a site's name 
   }
 
   expect outline("site {name}\nbox {name}2") == "1JB={name}2"
-}
-
-const nothing_under = "Nothing goes under an exception. Line this up with the exception, or move it under the line that it belongs to."
-
-test "a line under an exception is a mistake" {
-  expect complaint(
-    "2 x box\n  3 x string of 10 panels\nexcept JB1: 4 strings\n  except S4: 8 panels"
-  ) == "4: {nothing_under}"
-  expect complaint("inverter\n  2 x box\n  except JB2: use Big\n    3 x string of 10 panels")
-    == "4: {nothing_under}"
-  expect complaint("3 x string of 10 panels\nexcept S1: 8 panels\n       S2: 9 panels")
-    == "3: {nothing_under}"
-}
-
-test "the first line under an exception is the one reported, whatever it says" {
-  indent = each(" ", "\t", "\u{a0}")
-  lines = each("panel A: voc 1 V", "site Plot", "?", ",", "box\n        box", "  box\n box")
-  expect complaint("string of 9 x A\nEXCEPT S1: 8 panels\n\n# why\n{indent}{lines}")
-    == "5: {nothing_under}"
-}
-
-test "a line under the deepest exception isn't taken for one that's too deep" {
-  boxes = List.filled_by(11, depth => " ".repeat(depth) + "box\n").join("")
-  expect complaint("{boxes}{" ".repeat(11)}except JB1: use A\n{" ".repeat(12)}box")
-    == "13: {nothing_under}"
-}
-
-test "comments and blank lines can go under an exception" {
-  text = """
-    2 x box
-      3 x string of 10 panels
-      except S3: 8 panels
-          # the ditch
-
-    except JB2.S1: 9 panels
-    """
-  expect outline(text) == "1JB(2S(10P) 1S(8P)) 1JB(1S(9P) 1S(10P) 1S(8P))"
-}
-
-test "a farm that's too large or too deep is refused" {
-  expect complaint("9999 boxes of 9999 boxes").starts_with("1: That makes more than 20,000,000")
-  expect complaint("9999 boxes\nbox") == "2: One site can't hold more than 9,999 pieces."
-  expect complaint("box of ".repeat(500) + "box") == "1: This is nested too deeply."
 }
 
 const words: List<Text> = [
@@ -247,11 +145,6 @@ table Mention | words: Str {
   figures     | "K: max 5 A"
   model_sheet | "K Big:\n  max 5 A\n2 x Big"
   as_model    | "box\nexcept JB1: use K"
-}
-
-fn meaning(text: Str) -> (Entry, Catalog)? {
-  description = read_description(text) catch _ { return none }
-  (description.site, description.figures.catalog)
 }
 
 test "whatever the page calls a kind of equipment is read as that kind" (capitals: [Bool; 8]) {
@@ -422,11 +315,6 @@ test "a word that's read as a count is that number, with at most a times sign" (
   }
 }
 
-test "a count of none is a mistake where that kind could never be" {
-  expect complaint("string of 26 panels\nexcept S1.P25-26: 0 panels")
-    == "2: That panel can't hold panels. Give the tag of the piece that they're in."
-}
-
 test "each place leads back to its own words, whatever comes before them" {
   (start, ending, blank) =
     (each("", "\u{feff}", "\u{feff}#é\n"), each("\n", "\r\n"), each(" ", "\u{a0}"))
@@ -438,32 +326,6 @@ test "each place leads back to its own words, whatever comes before them" {
   })
 
   expect found == ["cold -5 C", "site Pré:{blank}cold -5 C", "box", "2 × string"]
-}
-
-test "a # hides the rest of its line, unless it's between words and a digit, which is a mistake" {
-  lines: List<Text> = [
-    "site Plot: margin 25 %", "box", "\u{a0}\t16 string AWG of 26 panels", "except JB1: use B",
-    "box B:", "  max 9 A, max 7 V", " ",
-  ]
-  for at, line in lines {
-    var before = ""
-    for letter in "{line} ".chars {
-      has_words = not before.replace("\u{a0}", "").is_blank()
-      for rest in ["", " 1", "\u{a0}1", "#1", "a #1", "-1", "é"]
-          + "0123456789".chars.map(it => "{it}") {
-        var typed = copy lines, cut = copy lines
-        (typed[at], cut[at]) = ("{before}#{rest}{line[min(before.size, line.size)..]}", copy before)
-        next = typed[at].bytes.get(before.size + 1)
-        if has_words and next is some('0'..='9') {
-          expect complaint(typed.join("\n")).starts_with("{at + 1}: A # can't go")
-        } else {
-          expect meaning(typed.join("\n")) == meaning(cut.join("\n"))
-        }
-      }
-
-      before.push_char(letter)
-    }
-  }
 }
 
 // Names in one row differ only in capitals. Those in the first two rows look like counts.

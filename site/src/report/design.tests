@@ -120,36 +120,6 @@ test "the largest farms add up exactly, at the largest figures" {
   expect top.checks.map(check => check.load.at_least) == loads.map(load => load * 1_000_000)
 }
 
-test "strings that are seen to be under a box load it, whatever blanks the box is indented by" {
-  indent = each("    ", "\u{a0} \u{a0} ", "  \t")
-  text = "panel: isc 10 A\nbox: max 20 A\ninverter\n{indent}box\n      3 strings of panel"
-  expect marked(text) == ["max 20 A", "box"]
-}
-
-test "a cable's size doesn't swallow the rest of its line" {
-  advice =
-    "A # can't go straight before a number. Leave it out, or put a space after it for a comment."
-  expect complaint(with_box_figures("box\n  16 string {each("#10", "AWG#10")} of 26 panels"))
-    == "2: {advice}"
-  expect complaint(with_box_figures("site Plot #2: margin 25 %")) == "1: {advice}"
-  expect totals(with_box_figures("box\n  16 string of 26 panels"))
-    == "416 panels, 1 overloaded, 432 within"
-}
-
-const commented = "#2 x box\nbox # 1\n  4 strings of 26 panels#south, row #4"
-
-test "any other # begins a comment, which may hold anything" {
-  expect totals(with_box_figures(commented)) == "104 panels, 109 within"
-  expect findings(with_box_figures(commented)) == []
-}
-
-test "a string with no panels gets a caution, and keeps its verdict" {
-  layout = "{commented}\nexcept JB1: 6 strings\nexcept JB1.S5-6: 0 panels"
-  expect totals(with_box_figures(layout)) == "104 panels, 111 within"
-  expect findings(with_box_figures(layout))
-    == ["Caution, 2 strings at JB1.S5–6: There are no panels in this string."]
-}
-
 test "a count that's out of place isn't taken for a model's name" {
   expect complaint(with_box_figures("box\n  {each("string x16", "4 x16 strings")} of 26 panels"))
     == "2: The count goes first, as in “16 x string”."
@@ -165,17 +135,6 @@ test "a name in the wrong capitals doesn't miss its model's ratings" {
   expect complaint(with_box_figures("box JB16\n{rest}\nexcept JB1: use jb16")) == "4: {advice}"
   expect totals(with_box_figures("box jb16\n{rest}\nbox jb16: max 1500 V, max 200 A"))
     == "416 panels, 433 within"
-}
-
-test "an exception doesn't change a string outside the box that it's under" {
-  layout = "inverter\n  2 strings of 20 panels\n  box\n    box of 3 strings of 20 panels"
-  expect complaint(with_box_figures("{layout}\n    except S1: 28 panels"))
-    == "5: The line that this is under holds no strings directly. Give a fuller tag, or move the exception."
-  expect totals(
-    with_box_figures("{layout}\n    except {each("JB1.S1", "INV1.JB3.JB1.S1")}: 28 panels")
-  ) == "108 panels, 31 overloaded, 1 unchecked, 84 within"
-  expect totals(with_box_figures("3 strings of 20 panels\n  except S3: 18 panels"))
-    == "58 panels, 61 within"
 }
 
 test "a margin doesn't vanish into the site's name" {

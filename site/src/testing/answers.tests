@@ -1,5 +1,7 @@
 // Reads back what the program says of a description.
 import ../electrical/checks { Verdict }
+import ../electrical/figures { Catalog }
+import ../farm/outline { Entry }
 import ../farm/tags { tag_text }
 import ../reading/description { read_description }
 import ../reading/phrases { Mistake }
@@ -14,6 +16,24 @@ pub fn mistake_in(text: Str) -> Mistake? {
 // The mistake's line and its message, or "" if there's none.
 pub fn complaint(text: Str) -> Text {
   mistake_in(text).map(it => "{it.place.line}: {it.message}") else ""
+}
+
+fn sketch(parts: [Entry]) -> Text {
+  parts
+    .map(part => {
+      inside = if part.parts.is_empty() { "" } else { "({sketch(part.parts)})" }
+      "{part.count}{part.kind.prefix}{if part.model.is_empty() { "" } else { "=" }}{part.model}{inside}"
+    })
+    .join(" ")
+}
+
+// As in "2JB=Big(3S(9P))", for two boxes of the model Big, each with three strings of nine panels.
+pub fn outline(text: Str) -> Text { sketch(read_description(text).site.parts) }
+
+// The farm and its figures, or none if there's a mistake.
+pub fn meaning(text: Str) -> (Entry, Catalog)? {
+  description = read_description(text) catch _ { return none }
+  (description.site, description.figures.catalog)
 }
 
 // As in "28 panels, 1 overloaded, 28 within". A verdict that no piece has is left out.
