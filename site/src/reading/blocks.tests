@@ -1,4 +1,4 @@
-import ../testing/answers { complaint, findings, marked, meaning, outline, totals }
+import ../testing/answers { complaint, findings, marked, meaning, outline_of, totals }
 import ../testing/farms { with_box_figures }
 
 test "strings that are seen to be under a box load it, whatever blanks the box is indented by" {
@@ -41,7 +41,7 @@ test "comments and blank lines can go under an exception" {
 
     except JB2.S1: 9 panels
     """
-  expect outline(text) == "1JB(2S(10P) 1S(8P)) 1JB(1S(9P) 1S(10P) 1S(8P))"
+  expect outline_of(text) == "1JB(2S(10P) 1S(8P)) 1JB(1S(9P) 1S(10P) 1S(8P))"
 }
 
 test "a cable's size doesn't swallow the rest of its line" {

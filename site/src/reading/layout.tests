@@ -1,22 +1,22 @@
-import ../testing/answers { complaint, outline, totals }
+import ../testing/answers { complaint, outline_of, totals }
 import ../testing/farms { with_box_figures }
 
 test "an exception at the margin takes a whole tag" {
-  expect outline("2 boxes of 3 strings of 9 panels\nexcept jb2.s1,3: 8 panels")
+  expect outline_of("2 boxes of 3 strings of 9 panels\nexcept jb2.s1,3: 8 panels")
     == "1JB(3S(9P)) 1JB(1S(8P) 1S(9P) 1S(8P))"
-  expect outline("3 boxes of 3 strings of 9 panels\nexcept JB2–3: use Big")
+  expect outline_of("3 boxes of 3 strings of 9 panels\nexcept JB2–3: use Big")
     == "1JB(3S(9P)) 2JB=Big(3S(9P))"
 }
 
 test "an indented exception applies in every copy of what it's under" {
   indent = each("  ", "    ")
-  expect outline("2 boxes\n  3 strings of 9 panels\n{indent}except S3: 8 panels")
+  expect outline_of("2 boxes\n  3 strings of 9 panels\n{indent}except S3: 8 panels")
     == "2JB(2S(9P) 1S(8P))"
 }
 
 test "an outer exception overrides an inner one, and a later one an earlier" {
   text = "except JB1.S2: 5 panels\nexcept JB1.S2: 7 panels\nbox of 2 strings of 9 panels\n  except S2: 8 panels"
-  expect outline(text) == "1JB(1S(9P) 1S(7P))"
+  expect outline_of(text) == "1JB(1S(9P) 1S(7P))"
 }
 
 test "an exception doesn't change a string outside the box that it's under" {

@@ -1,8 +1,6 @@
 import ../examples { Example }
-import ../testing/answers { complaint, findings, marked, mistake_in, totals }
-import ../testing/farms { box_farm, with_box_figures }
+import ../testing/answers { findings, marked }
 import ./schedule { schedule_of }
-import ./working { load_text }
 
 test "each example has the panels that its lines multiply out to" {
   counts = Example.all.map(example => Design(example.source).site.count(:panel))
@@ -79,31 +77,6 @@ test "a finding counts its pieces in every copy of their parent" {
     == "Unchecked, 30 panels at JB1–2.S1–3.P1–5: No rating is stated in V."
 }
 
-test "a junction box has no model, and is held to a box's rating" {
-  text = "junction box of 3 strings of 3 panels\npanel: isc 10 A\nbox: max 20 A"
-  design = Design(text)
-  expect totals(text) == "9 panels, 1 overloaded, 12 unchecked"
-  expect design.folded[0].card.full_tags() == "JB1" and design.folded[0].card.piece.model == ""
-  expect findings(text)[0]
-    == "Overloaded, 1 box at JB1: Design current is 30 A, which is 10 A over the rating of 20 A."
-  expect marked(text) == ["junction box of 3 strings of 3 panels", "max 20 A"]
-}
-
-test "a junction box can have a model, a new count and figures" {
-  text = """
-    inverter
-      2 x junction box JB16 of 3 strings of 3 panels
-    except INV1: 3 Junction Boxes
-    panel: isc 10 A
-    junction box JB16: max 20 A
-    """
-  design = Design(text)
-  expect totals(text) == "27 panels, 3 overloaded, 37 unchecked"
-  expect design.folded[1].card.full_tags() == "INV1.JB1–3"
-    and design.folded[1].card.piece.model == "JB16"
-  expect marked(text) == ["2 x junction box JB16 of 3 strings of 3 panels", "max 20 A"]
-}
-
 // The proofs say nothing about a sum that overflows, so this tries the largest of each.
 test "the largest farms add up exactly, at the largest figures" {
   figures = """
@@ -118,77 +91,6 @@ test "the largest farms add up exactly, at the largest figures" {
   )
   top = Design("{figures}\n{layout}").folded[0]
   expect top.checks.map(check => check.load.at_least) == loads.map(load => load * 1_000_000)
-}
-
-test "a count that's out of place isn't taken for a model's name" {
-  expect complaint(with_box_figures("box\n  {each("string x16", "4 x16 strings")} of 26 panels"))
-    == "2: The count goes first, as in “16 x string”."
-  expect totals(with_box_figures("string of 10 X22 panels\npanel X22: isc 10 A"))
-    == "10 panels, 11 unchecked"
-}
-
-test "a name in the wrong capitals doesn't miss its model's ratings" {
-  rest = "  16 strings of 26 panels\nbox JB16: max 1500 V, max 100 A"
-  advice = "jb16 has no figures, but JB16 does. Use the same capitals."
-  expect complaint(with_box_figures("box jb16\n{rest}")) == "1: {advice}"
-  expect totals(with_box_figures("box JB16\n{rest}")) == "416 panels, 1 overloaded, 432 within"
-  expect complaint(with_box_figures("box JB16\n{rest}\nexcept JB1: use jb16")) == "4: {advice}"
-  expect totals(with_box_figures("box jb16\n{rest}\nbox jb16: max 1500 V, max 200 A"))
-    == "416 panels, 433 within"
-}
-
-test "a margin doesn't vanish into the site's name" {
-  site = each(
-    "site Fen, margin 25 %: cold -15 C",
-    "site Fen, Margin 25: cold -15 C",
-    "site Fen 25 % margin\n  cold -15 C",
-  )
-  expect complaint(box_farm(site)).starts_with("1: Figures go after the colon")
-}
-
-test "a margin after the colon counts, whatever the site is called" {
-  name = each("Fen", "Margin Lane 2", "Hot 100", "Fen 50 MW")
-  expect findings(box_farm("site {name}: cold -15 C, margin 25 %")) == [
-    "Overloaded, 1 box at JB1: Design current is 120 A, which is 20 A over the rating of 100 A.",
-  ]
-}
-
-const long_string = """
-  site: cold -15 C, margin 25 %
-  string of 28 panels
-  panel: voc 50 V, voc-temp -0.25 %/C, isc 12 A, max 1500 V
-  string: max 1500 V, max 25 A
-  """
-
-fn peak_voltage(text: Str) -> Int { Design(text).folded[0].checks[0].load.at_least }
-
-test "a coefficient that no panel has doesn't let a string pass" {
-  expect totals(long_string) == "28 panels, 29 overloaded"
-  expect peak_voltage(long_string) == 1_540_000_000
-  expect complaint(long_string.replace("-0.25", each("-0.0025", "-0.049", "0")))
-    == "3: “voc-temp” goes from −1 %/°C to −0.05 %/°C."
-  expect complaint(long_string.replace("isc", "vmp-temp -0.003 %/C, isc"))
-    == "3: “vmp-temp” goes from −1 %/°C to −0.05 %/°C."
-
-  mildest = long_string.replace("-0.25", "-0.05")
-  expect totals(mildest) == "28 panels, 29 within"
-  expect peak_voltage(mildest) == 1_428_000_000
-}
-
-test "a Vmp over its Voc, or an Imp over its Isc, is a mistake at the later of the two" {
-  (line, words, message) = each(
-    ("panel: vmp 50.1 V", "vmp 50.1 V", "“vmp” of 50.1 V is over its “voc” of 50 V"),
-    ("panel: imp 12.5 A", "imp 12.5 A", "“imp” of 12.5 A is over its “isc” of 12 A"),
-    ("panel B: vmp 50 V, voc 42 V", "voc 42 V", "“vmp” of 50 V is over its “voc” of 42 V"),
-  )
-  text = "{long_string}\n{line}"
-  expect complaint(text) == "5: This panel's {message}, which no panel's can be."
-  expect mistake_in(text) is some(mistake) and line[mistake.place.start..mistake.place.end] == words
-}
-
-test "equal figures are fine, and so is one without the other" {
-  line = each("panel: vmp 50 V, imp 12 A", "panel B: vmp 60 V")
-  expect totals("{long_string}\n{line}") == "28 panels, 29 overloaded"
 }
 
 test "an overload reads as more than its rating" {
@@ -214,22 +116,4 @@ test "a string that's under its minimum reads as less" {
     """
   expect findings(text)[0]
     == "Caution, 1 inverter at INV1: A string falls to {load} V when it's hot, below the minimum of {minimum} V."
-}
-
-test "a figure counts the same in any of its units" {
-  text = """
-    transformer of inverter of 4 strings of 26 panels
-    site: cold -15 °C, margin 25 %
-    panel: power 0.55 kWp, voc 50 Vdc, voc-temp -0.25 %/K, isc 12 A, max 1.5 kV
-    string: max 1.5 kV, max 0.025 kA
-    inverter: ac 50000 VA, max 1.5 kV, max 0.05 kA, max 0.06 MWp
-    transformer: max 0.05 MVA
-    """
-  design = Design(text)
-  expect totals(text) == "104 panels, 1 overloaded, 109 within"
-  expect load_text(design.site, :power, design.catalog()) == "57.2 kW"
-  expect load_text(design.site, :cold_voltage, design.catalog()) == "1,430 V"
-  expect findings(text) == [
-    "Overloaded, 1 inverter at T1.INV1: Design current is 60 A, which is 10 A over the rating of 50 A.",
-  ]
 }

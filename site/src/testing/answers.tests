@@ -28,7 +28,7 @@ fn sketch(parts: [Entry]) -> Text {
 }
 
 // As in "2JB=Big(3S(9P))", for two boxes of the model Big, each with three strings of nine panels.
-pub fn outline(text: Str) -> Text { sketch(read_description(text).site.parts) }
+pub fn outline_of(text: Str) -> Text { sketch(read_description(text).site.parts) }
 
 // The farm and its figures, or none if there's a mistake.
 pub fn meaning(text: Str) -> (Entry, Catalog)? {
