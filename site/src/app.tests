@@ -147,34 +147,3 @@ test "a printout that's out of date says so, without covering any of the farm" {
   notice = tab.bounding_box(css(".stale-notice"))
   expect not tab.bounding_boxes(css(".totals, #sheet")).any(part => part.overlaps(notice))
 }
-
-test "a printed schedule has every row, whichever page is on show" {
-  set_time_limit(120s)
-  tab = open_tab("/")
-  tab.click("Schedule")
-  tab.click(each("Page 1", "Page 2"))
-  tab.set_printing(true)
-  tab.resize(720, 1000)  // About a sheet of A4.
-  tags = tab.texts(css("tbody tr > :first-child"))
-  expect tags.size == 1066 and Set.of(tags).size == 1066
-  expect (tags[0], tags[1065]) == ("T1", "T2.INV4.JB4.S16.P1–26")
-  expect not tab.has_text(css(".preview"), "of 1,066") and not tab.is_visible(css(".editor"))
-  rows = tab.bounding_boxes(css("tbody tr"))
-  for frame in tab.bounding_boxes(css(":has(tbody)")) {
-    expect frame.x <= rows[0].x and rows[0].x + rows[0].width <= frame.x + frame.width
-    expect frame.y <= rows[0].y and rows[1065].y + rows[1065].height <= frame.y + frame.height
-  }
-}
-
-test "a schedule that's filtered prints just those rows, and says how many they are" {
-  tab = open_tab("/")
-  tab.click("Schedule")
-  tab.click("Filter by Verdict")
-  tab.click(css("label", showing: "Overloaded"))
-  tab.set_printing(true)
-  expect tab.texts(css("tbody tr > :first-child"))
-    == ["T1.INV2", "T1.INV2.JB1", "T1.INV2.JB1.S16.P1–28"]
-  expect tab.texts(css("tbody tr > :last-child"))
-    == ["Overloaded", "Overloaded Caution", "Overloaded"]
-  expect tab.has_text(css(".preview"), "This has 3 of 1,066 rows.")
-}

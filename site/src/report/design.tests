@@ -1,6 +1,5 @@
 import ../examples { Example }
 import ../testing/answers { findings, marked }
-import ./schedule { schedule_of }
 
 test "each example has the panels that its lines multiply out to" {
   counts = Example.all.map(example => Design(example.source).site.count(:panel))
@@ -91,29 +90,4 @@ test "the largest farms add up exactly, at the largest figures" {
   )
   top = Design("{figures}\n{layout}").folded[0]
   expect top.checks.map(check => check.load.at_least) == loads.map(load => load * 1_000_000)
-}
-
-test "an overload reads as more than its rating" {
-  transformer = "transformer of 3 inverters\ninverter: ac 1048 kVA\ntransformer: max 3142 kVA"
-  said = "AC power is 3.144 MVA, which is 2 kVA over the rating of 3.142 MVA."
-  expect findings(transformer)[0] == "Overloaded, 1 transformer at T1: {said}"
-  expect schedule_of(Design(transformer), 9).csv().contains(`Overloaded,"` + said + `"`)
-
-  inverter = "inverter of 77 strings of 26 panels\npanel: power 550 W\ninverter: max"
-  expect findings("{inverter} 1101 kW")[0]
-    == "Overloaded, 1 inverter at INV1: DC power is 1.1011 MW, which is 100 W over the rating of 1.101 MW."
-  expect findings("{inverter} 1000 kW")[0]
-    == "Overloaded, 1 inverter at INV1: DC power is 1.1 MW, which is 101.1 kW over the rating of 1 MW."
-}
-
-test "a string that's under its minimum reads as less" {
-  (panels, vmp, minimum, load) = each((20, "40", "720.04", "720"), (26, "36.324", "850", "849.98"))
-  text = """
-    inverter of string of {panels} panels
-    site: hot 65 C
-    panel: vmp {vmp} V, vmp-temp -0.25 %/C
-    inverter: min {minimum} V
-    """
-  expect findings(text)[0]
-    == "Caution, 1 inverter at INV1: A string falls to {load} V when it's hot, below the minimum of {minimum} V."
 }

@@ -13,6 +13,25 @@ import ../testing/plain_farm { spelled_out }
 
 with test_tabs
 
+fn cells_in(tab: BrowserTab) -> List<Text> { tab.texts(css("tbody tr > *")) }
+
+// Reads the rows as a person would, a page at a time, and stays on the last.
+fn cells_on_all_pages(tab: BrowserTab) -> List<Text> {
+  var cells = cells_in(tab)
+  while tab.is_visible("Next page") and not tab.is_disabled("Next page") {
+    tab.click("Next page")
+    cells.append(cells_in(tab))
+  }
+
+  cells
+}
+
+fn tick(tab: BrowserTab, menu: Str, choice: Str) {
+  tab.click(menu)
+  tab.click(role(:checkbox, choice))
+  tab.press("escape")
+}
+
 test "the schedule lists each piece with its loads" {
   tab = open_with(small_farm)
   tab.click("Schedule")
@@ -95,6 +114,69 @@ test "a row says Caution just if the findings have one for its piece, whatever i
   expect seen.size == 3 * 2
 }
 
+test "the MPPTs can be picked out by their kind, on screen and on paper" {
+  tab = open_with(with_mppt_figures(two_inverters))
+  tab.click("Schedule")
+  tick(tab, "Filter by Kind", "MPPT")
+  on_screen = cells_on_all_pages(tab)
+  expect on_screen[..7] == ["INV1.MPPT1", "MPPT", "", "52", "1430.0", "30.0", "Within ratings"]
+  tab.set_printing(true)
+  expect cells_in(tab) == on_screen and tab.has_text(css(".schedule"), "This has 24 of 122 rows.")
+}
+
+test "the schedule lists, prints and is searched by short tags" {
+  tab = open_with(with_short_tags(one_transformer))
+  tab.click("Schedule")
+  on_screen = cells_on_all_pages(tab)
+  tags = on_screen.chunks(7).map(row => copy row[0])
+  expect tags.size == 57 and tags[0] == "T1" and tags[56] == "INV2.JB3.S4.P1–26"
+  expect tags[1..].all(tag => tag.starts_with("INV"))
+  tab.set_printing(true)
+  expect cells_in(tab) == on_screen
+  tab.set_printing(false)
+
+  tab.type(css(".schedule input[type=search]"), "T1")
+  expect tab.texts(css("tbody tr > :first-child")) == ["T1"]
+  tab.type(css(".schedule input[type=search]"), "INV2.JB3.S4")
+  expect tab.texts(css("tbody tr > :first-child")) == ["INV2.JB3.S4", "INV2.JB3.S4.P1–26"]
+  tab.click("INV2.JB3.S4")
+  expect tab.texts(css(".inspector :is(h2, .full-tag)"))
+    == ["INV2.JB3.S4", "Full tag: T1.INV2.JB3.S4"]
+}
+
+// The rest of this file is about the Schedule on paper.
+
+test "a printed schedule has every row, whichever page is on show" {
+  set_time_limit(120s)
+  tab = open_tab("/")
+  tab.click("Schedule")
+  tab.click(each("Page 1", "Page 2"))
+  tab.set_printing(true)
+  tab.resize(720, 1000)  // About a sheet of A4.
+  tags = tab.texts(css("tbody tr > :first-child"))
+  expect tags.size == 1066 and Set.of(tags).size == 1066
+  expect (tags[0], tags[1065]) == ("T1", "T2.INV4.JB4.S16.P1–26")
+  expect not tab.has_text(css(".preview"), "of 1,066") and not tab.is_visible(css(".editor"))
+  rows = tab.bounding_boxes(css("tbody tr"))
+  for frame in tab.bounding_boxes(css(":has(tbody)")) {
+    expect frame.x <= rows[0].x and rows[0].x + rows[0].width <= frame.x + frame.width
+    expect frame.y <= rows[0].y and rows[1065].y + rows[1065].height <= frame.y + frame.height
+  }
+}
+
+test "a schedule that's filtered prints just those rows, and says how many they are" {
+  tab = open_tab("/")
+  tab.click("Schedule")
+  tab.click("Filter by Verdict")
+  tab.click(css("label", showing: "Overloaded"))
+  tab.set_printing(true)
+  expect tab.texts(css("tbody tr > :first-child"))
+    == ["T1.INV2", "T1.INV2.JB1", "T1.INV2.JB1.S16.P1–28"]
+  expect tab.texts(css("tbody tr > :last-child"))
+    == ["Overloaded", "Overloaded Caution", "Overloaded"]
+  expect tab.has_text(css(".preview"), "This has 3 of 1,066 rows.")
+}
+
 // It has 1 + 3 + 36 + 35 rows, with every verdict and a caution beside each.
 const mixed_farm = """
   inverter
@@ -103,25 +185,6 @@ const mixed_farm = """
   except INV1.JB3.S12: 0 panels
   inverter: min 850 V
   """
-
-fn cells_in(tab: BrowserTab) -> List<Text> { tab.texts(css("tbody tr > *")) }
-
-// Reads the rows as a person would, a page at a time, and stays on the last.
-fn cells_on_all_pages(tab: BrowserTab) -> List<Text> {
-  var cells = cells_in(tab)
-  while tab.is_visible("Next page") and not tab.is_disabled("Next page") {
-    tab.click("Next page")
-    cells.append(cells_in(tab))
-  }
-
-  cells
-}
-
-fn tick(tab: BrowserTab, menu: Str, choice: Str) {
-  tab.click(menu)
-  tab.click(role(:checkbox, choice))
-  tab.press("escape")
-}
 
 test "a printout has the rows of all the pages, in their order, however they were chosen" {
   set_time_limit(180s)
@@ -192,36 +255,6 @@ test "the verdicts stay on the paper, however long the tags and names are" {
   paper = tab.bounding_box(css("html"))
   pills = tab.bounding_boxes(css("tbody .pill"))
   expect pills.size == 12 and pills.all(pill => pill.x + pill.width <= paper.x + paper.width)
-}
-
-test "the MPPTs can be picked out by their kind, on screen and on paper" {
-  tab = open_with(with_mppt_figures(two_inverters))
-  tab.click("Schedule")
-  tick(tab, "Filter by Kind", "MPPT")
-  on_screen = cells_on_all_pages(tab)
-  expect on_screen[..7] == ["INV1.MPPT1", "MPPT", "", "52", "1430.0", "30.0", "Within ratings"]
-  tab.set_printing(true)
-  expect cells_in(tab) == on_screen and tab.has_text(css(".schedule"), "This has 24 of 122 rows.")
-}
-
-test "the schedule lists, prints and is searched by short tags" {
-  tab = open_with(with_short_tags(one_transformer))
-  tab.click("Schedule")
-  on_screen = cells_on_all_pages(tab)
-  tags = on_screen.chunks(7).map(row => copy row[0])
-  expect tags.size == 57 and tags[0] == "T1" and tags[56] == "INV2.JB3.S4.P1–26"
-  expect tags[1..].all(tag => tag.starts_with("INV"))
-  tab.set_printing(true)
-  expect cells_in(tab) == on_screen
-  tab.set_printing(false)
-
-  tab.type(css(".schedule input[type=search]"), "T1")
-  expect tab.texts(css("tbody tr > :first-child")) == ["T1"]
-  tab.type(css(".schedule input[type=search]"), "INV2.JB3.S4")
-  expect tab.texts(css("tbody tr > :first-child")) == ["INV2.JB3.S4", "INV2.JB3.S4.P1–26"]
-  tab.click("INV2.JB3.S4")
-  expect tab.texts(css(".inspector :is(h2, .full-tag)"))
-    == ["INV2.JB3.S4", "Full tag: T1.INV2.JB3.S4"]
 }
 
 // The words that show above the table.
